@@ -1,0 +1,17 @@
+import time
+import ./history { History, Subject }
+import ./run { Build, Nanos, Run, nanos_per_ms }
+
+pub fn day(number: Int) -> time.Date { time.Date.of(2027, 1, number) else panic("not a day") }
+
+pub fn ms(amount: F64) -> Nanos {
+  (amount * F64(nanos_per_ms)).round().to_int() else panic("not a timing")
+}
+
+pub fn timed(build: Build, timings: [F64], card: Str = "Aurora", scene: Str = "Fog") -> Run {
+  Run { build, card, scene, timings: timings.map(ms), entered: day(1) }
+}
+
+pub fn history_of(runs: [Run]) -> History {
+  History(Subject { scene: "Fog", card: "Aurora" }, runs)
+}

@@ -1,0 +1,48 @@
+// Sorts the notebook's runs into histories, one for each card and scene.
+import ./run { Build, Run }
+
+// What a history is about.
+pub data Subject { scene: Text, card: Text }
+
+pub fn subject_of(run: Run) -> Subject { Subject { scene: run.scene, card: run.card } }
+
+pub type History { pub readonly subject: Subject, pub readonly runs: List<Run> }
+  // Timings from different cards are never pooled, and nor are those from different scenes.
+  claim every run in @runs { run.card == @subject.card and run.scene == @subject.scene }
+  // A history is ordered by build number, whatever the day of entry.
+  claim every i in 1..@runs.size { @runs[i - 1].build <= @runs[i].build }
+
+pub fn History.new(subject: Subject, notebook: [Run]) -> History {
+  claim result.subject == subject
+  claim is_permutation(result.runs, notebook.filter(run => subject_of(run) == subject))
+
+  var runs = notebook.filter(run => subject_of(run) == subject)
+
+  // The timings settle a tie, so that the order of entry can't affect any finding.
+  runs.sort_by(run => run.timings[..])
+  runs.sort_by(run => run.build)
+  History { subject, runs }
+}
+
+// The builds that have been timed, in order and without repeats.
+pub fn History.builds(self) -> List<Build> {
+  claim every run in @runs { result.has(run.build) }
+  claim every build in result { @runs.any(run => run.build == build) }
+
+  var builds = List<Build>()
+  for run in @runs {
+    if builds.last() != run.build { builds.push(run.build) }
+  }
+
+  builds
+}
+
+pub fn histories(notebook: [Run]) -> List<History> {
+  var subjects = List<Subject>()
+  for run in notebook {
+    if not subjects.has(subject_of(run)) { subjects.push(subject_of(run)) }
+  }
+
+  subjects.sort_by(subject => (subject.scene.lower_ascii(), subject.card.lower_ascii()))
+  subjects.map(subject => History(subject, notebook))
+}

@@ -1,0 +1,31 @@
+// A run is one line of the notebook: a few timings of one build, on one card, in one scene.
+import json { Json }
+import time
+
+// Fifteen digits leave room for builds that are numbered by their date and time, and are as many as
+// a chart or a spreadsheet can hold exactly.
+pub type Build = Int where 0 <= it <= 999_999_999_999_999
+
+pub const nanos_per_ms = 1_000_000
+
+// A timing is a whole number of nanoseconds, up to an hour, so that the rules compare them exactly.
+pub type Nanos = Int where 1 <= it <= 3_600_000 * nanos_per_ms
+
+pub type Timings = List<Nanos> where it.size >= 1
+
+pub data Run {
+  build: Build,
+  card: Text,
+  scene: Text,
+  timings: Timings,
+  entered: time.Date,
+  note: Text = "",
+}
+
+pub Run is Json
+
+// The time that stands for the whole run. One hitch among three timings doesn't move it.
+pub fn Run.median(self) -> Nanos {
+  sorted = @timings.sorted()
+  (sorted[(sorted.size - 1) / 2] + sorted[sorted.size / 2]) / 2
+}
