@@ -38,8 +38,12 @@ pub fn History.builds(self) -> List<Build> {
 }
 
 pub fn histories(notebook: [Run]) -> List<History> {
+  claim every run in notebook { result.any(history => history.subject == subject_of(run)) }
+
   var subjects = List<Subject>()
-  for run in notebook {
+  for at, run in notebook {
+    invariant every seen in notebook[..at] { subjects.has(subject_of(seen)) }
+
     if not subjects.has(subject_of(run)) { subjects.push(subject_of(run)) }
   }
 

@@ -1,0 +1,96 @@
+// A stretch is a series of runs at one level, and a step is what lies between two stretches. This
+// file says how much evidence a step needs.
+import ./run { Build, Nanos, Run }
+
+// The smallest change that counts as a step.
+pub type Percent = Int where 1 <= it <= 100
+
+pub fn exceeds(slow: Nanos, fast: Nanos, percent: Percent) -> Bool {
+  claim result == ((slow - fast) * 100 >= fast * percent)
+
+  slow * 100 >= fast * (100 + percent)
+}
+
+// Where the bulk of some timings lie. Strike out any one, and most of the rest are still at or
+// above `low`, and most are still at or below `high`.
+pub data Bulk { low: Nanos, high: Nanos }
+
+pub spec fn is_bulk_of(bulk: Bulk, timings: [Nanos]) -> Bool {
+  2 * (timings.count(timing => timing >= bulk.low) - 1) > timings.size - 1
+    and 2 * (timings.count(timing => timing <= bulk.high) - 1) > timings.size - 1
+}
+
+// A lone timing has no bulk, since nothing is left when it's struck out.
+fn bulk_of(timings: [Nanos]) -> Bulk? {
+  claim (result is none) == (timings.size < 2)
+  claim if result is some(bulk) { is_bulk_of(bulk, timings) }
+
+  if timings.size < 2 { return none }
+  sorted = timings.sorted()
+  Bulk { low: sorted[(sorted.size - 2) / 2], high: sorted[(sorted.size + 1) / 2] }
+}
+
+// The level is the median of the middle run, or of the faster of the two middle ones. A run with
+// only one timing gets half a vote, and no run gets more than one, however long it is.
+fn level_of(runs: [Run]) -> Nanos {
+  require not runs.is_empty()
+
+  var votes = List<Nanos>()
+  for run in runs {
+    median = run.median()
+    votes.push(median)
+    if run.timings.size > 1 { votes.push(median) }
+  }
+
+  votes.sort()
+  votes[(votes.size - 1) / 2]
+}
+
+pub type Stretch {
+  pub readonly runs: List<Run>,
+  pub readonly timings: List<Nanos>,
+  pub readonly level: Nanos,
+  pub readonly bulk: Bulk?,
+}
+  claim not @runs.is_empty()
+  claim @timings == @runs.flat_map(run => run.timings)
+  claim if @bulk is some(bulk) { is_bulk_of(bulk, @timings) }
+
+pub fn Stretch.new(runs: [Run]) -> Stretch {
+  require not runs.is_empty()
+  claim identical(result.runs[..], runs)
+
+  timings = runs.flat_map(run => run.timings)
+  Stretch { runs, level: level_of(runs), bulk: bulk_of(timings), timings }
+}
+
+pub fn Stretch.first_build(self) -> Build { @runs[0].build }
+pub fn Stretch.last_build(self) -> Build { @runs[@runs.size - 1].build }
+
+// The levels have to differ by `percent`, and so does the bulk of the timings.
+pub fn Stretch.is_slower_than(self, fast: Stretch, percent: Percent) -> Bool {
+  slow_bulk = @bulk else return false
+  fast_bulk = fast.bulk else return false
+  exceeds(@level, fast.level, percent) and exceeds(slow_bulk.low, fast_bulk.high, percent)
+}
+
+pub fn is_step(before: Stretch, after: Stretch, percent: Percent) -> Bool {
+  after.is_slower_than(before, percent) or before.is_slower_than(after, percent)
+}
+
+pub spec fn count_outside(timings: [Nanos], low: Nanos, high: Nanos) -> Int {
+  timings.count(timing => timing < low or timing > high)
+}
+
+// Take any band that's narrower than a step. At least two of a step's timings lie outside it.
+pub proof fn a_step_takes_two_timings(
+  before: Stretch,
+  after: Stretch,
+  percent: Percent,
+  low: Nanos,
+  high: Nanos,
+) {
+  require is_step(before, after, percent)
+  require (high - low) * 100 < low * percent
+  claim count_outside(before.timings, low, high) + count_outside(after.timings, low, high) >= 2
+}
