@@ -15,3 +15,11 @@ pub fn timed(build: Build, timings: [F64], card: Str = "Aurora", scene: Str = "F
 pub fn history_of(runs: [Run]) -> History {
   History(Subject { scene: "Fog", card: "Aurora" }, runs)
 }
+
+// A run of three timings that agree.
+pub fn steady(build: Build, level: F64) -> Run { timed(build, [level, level - 0.01, level + 0.01]) }
+
+// A steady run at each level, for builds 10, 20, 30 and so on.
+pub fn series(levels: [F64]) -> List<Run> {
+  List.filled_by(levels.size, i => steady(10 * (i + 1), levels[i]))
+}

@@ -1,0 +1,71 @@
+// Divides a history into level stretches.
+import ./cuts { propose_cuts }
+import ./history { History }
+import ./noise { tolerance }
+import ./run { Build }
+import ./stretch { Percent, Stretch, is_step }
+
+// The stretches hold each of the history's runs once, in order, and no two share a build.
+pub spec fn divides(stretches: [Stretch], history: History) -> Bool {
+  identical(stretches.flat_map(stretch => stretch.runs), history.runs) and are_apart(stretches)
+}
+
+spec fn are_apart(stretches: [Stretch]) -> Bool {
+  every i in 1..stretches.size { stretches[i - 1].last_build() < stretches[i].first_build() }
+}
+
+fn cut_at(history: History, cuts: [Build]) -> List<Stretch> {
+  claim divides(result, history)
+
+  runs = history.runs
+  var stretches = List<Stretch>(), start = 0
+  for end in 1..=runs.size {
+    invariant 0 <= start < end and (end <= runs.size or start == runs.size)
+    invariant identical(stretches.flat_map(stretch => stretch.runs)[..], runs[..start])
+    invariant are_apart(stretches)
+    invariant if start < runs.size and stretches.last() is some(last) {
+      last.last_build() < runs[start].build
+    }
+
+    if end == runs.size or (runs[end].build != runs[end - 1].build and cuts.has(runs[end].build)) {
+      stretches.push(Stretch(runs[start..end]))
+      start = end
+    }
+  }
+
+  stretches
+}
+
+// A lone run that's above both of its neighbors, or below both, isn't a change that lasted.
+fn is_blip(before: Stretch, stretch: Stretch, after: Stretch) -> Bool {
+  stretch.runs.size == 1 and (stretch.level > before.level) == (stretch.level > after.level)
+}
+
+fn unfounded_cut(stretches: [Stretch], percent: Percent) -> Build? {
+  claim if result is none {
+    every i in 1..stretches.size { is_step(stretches[i - 1], stretches[i], percent) }
+  }
+
+  for i in 1..stretches.size {
+    if not is_step(stretches[i - 1], stretches[i], percent) { return stretches[i].first_build() }
+  }
+
+  for i in 2..stretches.size {
+    middle = stretches[i - 1]
+    if is_blip(stretches[i - 2], middle, stretches[i]) { return middle.first_build() }
+  }
+
+  none
+}
+
+pub fn divide(history: History, percent: Percent) -> List<Stretch> {
+  claim divides(result, history)
+  claim every i in 1..result.size { is_step(result[i - 1], result[i], percent) }
+
+  var cuts = propose_cuts(history.runs, tolerance(history.runs, percent))
+  loop {
+    stretches = cut_at(history, cuts)
+    unfounded = unfounded_cut(stretches, percent) else return stretches
+    cuts.retain(cut => cut != unfounded)
+  }
+}

@@ -1,0 +1,83 @@
+import random
+import ./helpers { history_of, series, steady, timed }
+import ./run { Nanos, Run }
+
+fn starts(runs: [Run], percent: Percent = 5) -> List<Build> {
+  divide(history_of(runs), percent).map(stretch => stretch.first_build())
+}
+
+test "lasting changes begin new stretches" {
+  expect starts([]) == []
+  expect starts(series([4.0])) == [10]
+  expect starts(series([4.0, 6.0])) == [10, 20]
+  expect starts(series([4.0, 6.0, 8.0])) == [10, 20, 30]
+  expect starts(series([4.0, 4.05, 3.95, 6.0, 6.1, 4.0, 4.0])) == [10, 40, 60]
+}
+
+test "a change has to be as large as the smallest step" {
+  runs = series([4.0, 4.0, 4.0, 4.16, 4.16, 4.16])
+  expect starts(runs) == [10]
+  expect starts(runs, percent: 3) == [10, 40]
+}
+
+test "a blip is no stretch until a second run repeats it" {
+  runs = series([4.0, 4.0, each(2.0, 9.0), 4.0, 4.0])
+  expect starts(runs) == [10]
+  expect starts(runs + [runs[2]]) == [10, 30, 40]
+}
+
+test "a blip beside a real step adds no step" {
+  expect starts(series([4.0, 4.0, each(2.0, 9.0), 6.0, 6.0])) == [10, 40]
+}
+
+test "when either of two runs could be the stray, it's the slow one" {
+  expect starts(series([4.0, 4.0, 4.0, 6.0, 4.0, 6.0, 6.0, 6.0])) == [10, 60]
+  expect starts(series([6.0, 6.0, 6.0, 4.0, 6.0, 4.0, 4.0, 4.0])) == [10, 40]
+}
+
+type NearBuild = Int where 0 <= it <= 12
+type LevelTiming = Int where 4_000_000 <= it < 4_200_000
+
+test "one stray timing makes no step, wherever it falls" (
+  level: List<(NearBuild, LevelTiming)>,
+  build: NearBuild,
+  stray: Nanos,
+) {
+  runs = level.map(((at, timing)) => Run { ..steady(at, 4.0), timings: [timing] })
+  timings: List<Nanos> = if each(true, false) { [stray] } else { [stray, 4_100_000] }
+  expect starts(runs + [Run { ..steady(build, 4.0), timings }]).size == 1
+}
+
+test "the order of entry makes no difference" (entries: List<(NearBuild, NearBuild)>, seed: u32) {
+  var runs = entries.map(((build, level)) => steady(build, F64(level + 1)))
+  before = divide(history_of(runs), 5)
+  var rng = random.new(seed)
+  rng.shuffle(edit runs)
+  expect divide(history_of(runs), 5) == before
+}
+
+// Forty builds, which slow down by `ratio` at build 20. One timing in thirty is a hitch.
+fn noisy_runs(seed: Int, ratio: F64, scatter: F64) -> List<Run> {
+  var rng = random.new(seed), runs = List<Run>()
+  for build in 0..40 {
+    level = (if build < 20 { 4.0 } else { 4.0 * ratio }) * (1.0 + scatter * rng.normal())
+    timings = List.filled_by(3, _ => {
+      if rng.below(30) == 0 { level * 2.0 } else { level * (1.0 + 0.01 * rng.normal()) }
+    })
+
+    runs.push(timed(build, timings))
+  }
+
+  runs
+}
+
+test "noise is seldom taken for a step, and a real step is seldom missed" {
+  (scatter, ratio) = each((0.01, 1.08), (0.02, 1.15), (0.05, 1.4))
+  var false_alarms = 0, exact = 0
+  for seed in 0..100 {
+    if starts(noisy_runs(seed, 1.0, scatter)) != [0] { false_alarms += 1 }
+    if starts(noisy_runs(seed, ratio, scatter)) == [0, 20] { exact += 1 }
+  }
+
+  expect false_alarms <= 5 and exact >= 95
+}

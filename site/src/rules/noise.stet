@@ -1,0 +1,41 @@
+// Measures how much a history's runs scatter. Noise grows with the time measured, so distances here
+// are between logarithms, where 0.01 is about one percent.
+import ./run { Nanos, Run }
+import ./stretch { Percent }
+
+// A run is off its level when it's this many times further from it than is usual.
+const deviations_to_be_off = 4.0
+
+// How many jumps between runs the scatter inside runs is worth as evidence.
+const weight_of_inner_scatter = 4
+
+pub fn distance(a: Nanos, b: Nanos) -> F64 { (F64(a) / F64(b)).ln().abs() }
+
+fn middle(take values: List<F64>) -> F64 {
+  if values.is_empty() { return 0.0 }
+  values.sort_with((a, b) => a < b)
+  values[(values.size - 1) / 2]
+}
+
+fn inner_scatter(run: Run) -> F64? {
+  if run.timings.size < 2 { return none }
+  distance(try run.timings.min(), run.median())
+}
+
+// The usual jump from one run to the next. In a short history most jumps may be real steps, so
+// there the scatter inside each run decides instead.
+pub fn noise(runs: [Run]) -> F64 {
+  var jumps = List.filled(weight_of_inner_scatter, middle(runs.filter_map(inner_scatter)))
+  for i in 1..runs.size { jumps.push(distance(runs[i - 1].median(), runs[i].median())) }
+
+  // The median sets aside the steps and the strays, but by itself it's often low enough to raise
+  // false alarms. The mean of what's left is steadier.
+  limit = deviations_to_be_off * middle(jumps)
+  ordinary = jumps.filter(jump => jump <= limit)
+  ordinary.sum() / F64(ordinary.size)
+}
+
+// How far a run may be from a level and still belong to it.
+pub fn tolerance(runs: [Run], percent: Percent) -> F64 {
+  max(distance(100 + percent, 100), deviations_to_be_off * noise(runs))
+}
