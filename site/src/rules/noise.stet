@@ -1,7 +1,7 @@
 // Measures how much a history's runs scatter. Noise grows with the time measured, so distances here
 // are between logarithms, where 0.01 is about one percent.
 import ./run { Nanos, Run }
-import ./stretch { Percent }
+import ./stretch { Percent, Stretch }
 
 // A run is off its level when it's this many times further from it than is usual.
 const deviations_to_be_off = 4.0
@@ -38,4 +38,17 @@ pub fn noise(runs: [Run]) -> F64 {
 // How far a run may be from a level and still belong to it.
 pub fn tolerance(runs: [Run], percent: Percent) -> F64 {
   max(distance(100 + percent, 100), deviations_to_be_off * noise(runs))
+}
+
+pub fn is_stray(run: Run, level: Nanos, tolerance: F64) -> Bool {
+  distance(run.median(), level) > tolerance
+}
+
+// The runs that clearly belong to a stretch and not to its neighbor. The run that set the level is
+// always among them.
+pub fn witnesses(stretch: Stretch, neighbor: Stretch, tolerance: F64) -> List<Run> {
+  stretch.runs.filter(run => {
+    is_clear = 2.0 * distance(run.median(), stretch.level) <= distance(run.median(), neighbor.level)
+    is_clear and not is_stray(run, stretch.level, tolerance)
+  })
 }

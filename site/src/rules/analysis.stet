@@ -1,0 +1,93 @@
+// All that the page says about one history.
+import ./division { divide, divides }
+import ./history { History }
+import ./noise { is_stray, witnesses }
+import ./recovery { find_recovery }
+import ./run { Build, Nanos, Run }
+import ./slowdown { Slowdown, find_doubt }
+import ./stretch { Percent, Stretch, is_step }
+import ./suspects { Suspects }
+
+// The suggested build is inside the range, untested and not skipped. There's no suggestion only if
+// there's no such build.
+spec fn is_well_advised(slowdown: Slowdown, history: History, skipped: [Build]) -> Bool {
+  range = slowdown.suspects
+  match slowdown.next {
+    some(next) => range.last_fast < next < range.first_slow
+      and not skipped.has(next)
+      and every run in history.runs { run.build != next }
+    none => every build in range.last_fast + 1..range.first_slow {
+      skipped.has(build) or history.runs.any(run => run.build == build)
+    }
+  }
+}
+
+pub type Analysis {
+  pub readonly history: History,
+  pub readonly percent: Percent,
+  pub readonly skipped: List<Build>,
+  pub readonly tolerance: F64,
+  pub readonly stretches: List<Stretch>,
+  pub readonly slowdowns: List<Slowdown>,
+}
+  claim divides(@stretches, @history)
+  claim every i in 1..@stretches.size { is_step(@stretches[i - 1], @stretches[i], @percent) }
+  claim every slowdown in @slowdowns { is_well_advised(slowdown, @history, @skipped) }
+
+// `skipped` has the builds that can't be timed, because they're broken or were never made.
+pub fn Analysis.new(history: History, percent: Percent, skipped: [Build]) -> Analysis {
+  claim identical(result.history, history)
+  claim result.percent == percent and result.skipped == skipped
+
+  stretches = divide(history, percent)
+  tolerance = noise.tolerance(history.runs, percent)
+  ruled_out = history.builds() + skipped
+  var slowdowns = List<Slowdown>()
+  for at in 1..stretches.size {
+    if stretches[at].level > stretches[at - 1].level {
+      slowdowns.push(slowdown_at(stretches, at, percent, tolerance, ruled_out))
+    }
+  }
+
+  Analysis { history, percent, skipped, tolerance, stretches, slowdowns }
+}
+
+// Only a run that's clearly fast or clearly slow narrows the range, so a build whose run is a stray
+// stays under suspicion.
+fn slowdown_at(
+  stretches: [Stretch],
+  at: Int,
+  percent: Percent,
+  tolerance: F64,
+  ruled_out: [Build],
+) -> Slowdown {
+  before = stretches[at - 1]
+  after = stretches[at]
+  fast = witnesses(before, after, tolerance)
+  slow = witnesses(after, before, tolerance)
+  suspects = Suspects { last_fast: fast[fast.size - 1].build, first_slow: slow[0].build }
+  Slowdown {
+    before: before.level,
+    after: after.level,
+    suspects,
+    next: suspects.suggest(ruled_out),
+    doubt: find_doubt(fast, slow, suspects),
+    recovery: find_recovery(stretches, at, percent, tolerance),
+  }
+}
+
+// A run that's far from the level of its stretch.
+pub data Stray { run: Run, level: Nanos }
+
+pub fn Analysis.strays(self) -> List<Stray> {
+  var strays = List<Stray>()
+  for stretch in @stretches {
+    for run in stretch.runs {
+      if is_stray(run, stretch.level, @tolerance) {
+        strays.push(Stray { run, level: stretch.level })
+      }
+    }
+  }
+
+  strays
+}

@@ -1,0 +1,79 @@
+import ./helpers { history_of, ms, series, steady, timed }
+import ./recovery { Recovery }
+
+fn found(runs: [Run], skipped: [Build] = []) -> List<Slowdown> {
+  Analysis(history_of(runs), 5, skipped).slowdowns
+}
+
+test "a slowdown has a range, and a build to time next" {
+  suspects = Suspects { last_fast: 20, first_slow: 30 }
+  expect found(series([4.0, 4.0, 6.0, 6.0])) == [
+    Slowdown { before: ms(4.0), after: ms(6.0), suspects, next: 25, doubt: none, recovery: none },
+  ]
+}
+
+expect found(series([6.0, 6.0, 4.0, 4.0])).is_empty()
+
+test "a skipped build isn't suggested, but one that only another card has timed is" {
+  runs = series([4.0, 4.0, 6.0, 6.0])
+  expect found(runs, skipped: [25, 24])[0].next == 26
+  expect found(runs + [timed(25, [6.0, 6.0], card: "Basalt")]) == found(runs)
+}
+
+test "a stray at the step stays a suspect, and isn't suggested" {
+  analysis = Analysis(history_of(series([4.0, 4.0, each(2.0, 9.0), 6.0, 6.0])), 5, [])
+  expect analysis.slowdowns.map(it => (it.suspects.first(), it.suspects.first_slow)) == [(21, 40)]
+  expect analysis.slowdowns[0].next == 29
+  expect analysis.strays().map(stray => stray.run.build) == [30]
+}
+
+test "a run that's halfway between two close levels doesn't narrow the range" {
+  runs = series([4.0, 4.0, 4.0, 4.12, 4.25, 4.25, 4.25])
+  expect found(runs).map(it => it.suspects) == [Suspects { last_fast: 30, first_slow: 50 }]
+}
+
+test "a side with one run leaves a slowdown unconfirmed until a second agrees" {
+  runs = series([4.0, 4.0, 6.0])
+  expect found(runs)[0].doubt == :lone_run(30) and found(runs)[0].status() == :unconfirmed
+  expect found(series([4.0, 6.0, 6.0]))[0].doubt == :lone_run(10)
+  expect found(runs + [steady(30, 6.0)])[0].status() == :open
+  expect found(runs + [steady(30, 4.0)]).is_empty()
+}
+
+test "an end that rests on one timing is doubted" {
+  runs = series([4.0, 4.0, 6.0, 6.0]) + [timed(25, [each(4.0, 6.0)])]
+  expect found(runs)[0].doubt == :lone_timing(25) and found(runs)[0].status() == :open
+}
+
+test "the speed may come back in full, in part, or on the word of one run" {
+  full = found(series([4.0, 4.0, 6.0, 6.0, 4.1, 4.1]))[0]
+  expect full.recovery == Recovery { is_full: true, build: 50, level: ms(4.1), is_confirmed: true }
+  part = found(series([4.0, 4.0, 6.0, 6.0, 5.0, 5.0]))[0]
+  expect part.recovery == Recovery { is_full: false, build: 50, level: ms(5.0), is_confirmed: true }
+  lone = found(series([4.0, 4.0, 6.0, 6.0, 4.0]))[0]
+  expect lone.recovery == Recovery { is_full: true, build: 50, level: ms(4.0), is_confirmed: false }
+  expect [full.status(), part.status(), lone.status()] == [:recovered, :open, :open]
+}
+
+test "one fast timing is no recovery" {
+  expect found(series([4.0, 4.0, 6.0, 6.0]) + [timed(50, [4.0])])[0].recovery is none
+}
+
+test "each slowdown is measured against its own old level" {
+  stacked = found(series([4.0, 4.0, 6.0, 6.0, 8.0, 8.0, 6.0, 6.0]))
+  expect stacked.map(it => it.status()) == [:open, :recovered]
+  relapsed = found(series([4.0, 4.0, 6.0, 6.0, 4.0, 4.0, 6.0, 6.0]))
+  expect relapsed.map(it => it.status()) == [:recovered, :open]
+}
+
+test "following the suggestions finds any one of 64 builds in six runs" {
+  culprit = each(1..=64)
+  var runs: List<Run> = [steady(0, 4.0), steady(64, 5.0)]
+  while found(runs)[0].next is some(next) {
+    runs.push(steady(next, if next < culprit { 4.0 } else { 5.0 }))
+  }
+
+  expect runs.size == 2 + 6
+  expect found(runs).map(it => it.suspects)
+    == [Suspects { last_fast: culprit - 1, first_slow: culprit }]
+}
