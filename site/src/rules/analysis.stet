@@ -5,7 +5,7 @@ import ./noise { is_stray, witnesses }
 import ./recovery { find_recovery }
 import ./run { Build, Nanos, Run }
 import ./slowdown { Slowdown, find_doubt }
-import ./stretch { Percent, Stretch, is_step }
+import ./stretch { Percent, Stretch, a_step_takes_two_timings, count_outside, is_step }
 import ./suspects { Suspects }
 
 // The suggested build is inside the range, untested and not skipped. There's no suggestion only if
@@ -22,6 +22,12 @@ spec fn is_well_advised(slowdown: Slowdown, history: History, skipped: [Build]) 
   }
 }
 
+spec fn is_a_step_up(slowdown: Slowdown, stretches: [Stretch]) -> Bool {
+  slowdown.before < slowdown.after and any at in 1..stretches.size {
+    stretches[at - 1].level == slowdown.before and stretches[at].level == slowdown.after
+  }
+}
+
 pub type Analysis {
   pub readonly history: History,
   pub readonly percent: Percent,
@@ -33,6 +39,7 @@ pub type Analysis {
   claim divides(@stretches, @history)
   claim every i in 1..@stretches.size { is_step(@stretches[i - 1], @stretches[i], @percent) }
   claim every slowdown in @slowdowns { is_well_advised(slowdown, @history, @skipped) }
+  claim every slowdown in @slowdowns { is_a_step_up(slowdown, @stretches) }
 
 // `skipped` has the builds that can't be timed, because they're broken or were never made.
 pub fn Analysis.new(history: History, percent: Percent, skipped: [Build]) -> Analysis {
@@ -90,4 +97,21 @@ pub fn Analysis.strays(self) -> List<Stray> {
   }
 
   strays
+}
+
+// If all of a history's timings but one are within a step of each other, then it's one stretch and
+// has no slowdown, whatever that one timing is and wherever it falls.
+pub proof fn one_stray_makes_no_step(analysis: Analysis, low: Nanos, high: Nanos) {
+  require (high - low) * 100 < low * analysis.percent
+  require count_outside(analysis.history.runs.flat_map(run => run.timings), low, high) <= 1
+  claim analysis.stretches.size <= 1 and analysis.slowdowns.is_empty()
+
+  stretches = analysis.stretches
+  if stretches.size >= 2 {
+    a_step_takes_two_timings(stretches[0], stretches[1], analysis.percent, low, high)
+    prove identical(stretches[..], [stretches[0]] + [stretches[1]] + stretches[2..])
+    flat_map_join(stretches[..2], stretches[2..], stretch => stretch.runs)
+    rest = stretches[2..].flat_map(stretch => stretch.runs)
+    prove identical(analysis.history.runs[..], stretches[0].runs + stretches[1].runs + rest)
+  }
 }
