@@ -83,6 +83,8 @@ fn slowdown_at(
   }
 }
 
+pub fn Analysis.most_pressing(self) -> Slowdown? { @slowdowns.min_by(slowdown => slowdown.rank()) }
+
 // A run that's far from the level of its stretch.
 pub data Stray { run: Run, level: Nanos }
 

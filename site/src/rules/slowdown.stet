@@ -46,3 +46,6 @@ pub fn Slowdown.status(self) -> Status {
   if @doubt is some(:lone_run(_)) { return :unconfirmed }
   if @suspects.count() == 1 { :pinned } else { :open }
 }
+
+// A key that sorts slowdowns by status, and then from the largest down.
+pub fn Slowdown.rank(self) -> (Int, Int) { (Int(@status()), -(@after * 1000 / @before)) }

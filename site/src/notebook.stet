@@ -1,0 +1,49 @@
+// The notebook as this browser keeps it. Only the runs and the settings are saved, and every
+// finding is worked out from them.
+import json { Json }
+import locale
+import storage
+import time
+import ./rules/analysis { Analysis }
+import ./rules/entry { names_in }
+import ./rules/example
+import ./rules/history { histories }
+import ./rules/run { Build, Run }
+import ./rules/stretch { Percent }
+
+data Settings { smallest_step: Percent = 5, skipped: List<Build> = [], has_visited: Bool = false }
+Settings is Json
+
+// The example's runs are known by their ids, so that removing it never takes a real run.
+const example_prefix = "example-"
+
+live stored = storage.records<Run>("runs")
+live settings = storage.slot("settings", Settings {})
+
+pub live is_loading = @stored.is_loading
+pub live runs = @stored.all.values()
+pub live names = names_in(@runs)
+pub live smallest_step = @settings.value.smallest_step
+pub live skipped = @settings.value.skipped
+pub live analyses = histories(@runs).map(history => Analysis(history, @smallest_step, @skipped))
+pub live has_example = @stored.all.any((id, _) => id.starts_with(example_prefix))
+
+task greet_first_visit {
+  run while not @is_loading
+
+  if @settings.value.has_visited { return }
+  @settings.change(it => it.has_visited = true)
+  if @runs.is_empty() { load_example() }
+}
+
+pub fn today() -> time.Date { locale.local_date(Clock.now()) else time.date(Clock.now()) }
+
+pub fn load_example() {
+  for i, run in example.runs(today()) { @stored.set("{example_prefix}{i}", run) }
+}
+
+pub fn remove_example() {
+  for id in @stored.all.keys() {
+    if id.starts_with(example_prefix) { @stored.remove(id) }
+  }
+}

@@ -1,0 +1,22 @@
+// What every screen has around it.
+import icons { Icon }
+import ../notebook
+
+pub view Frame(children: view()) {
+  <div class="shell">
+    <header>
+      <a class="brand" href="/"><Icon name={icons.timer}/>"Shader Timing Notebook"</a>
+    </header>
+    <main class="flow" aria-busy={notebook.is_loading}>
+      if notebook.has_example { <ExampleNotice/> }
+      if not notebook.is_loading { children() }
+    </main>
+  </div>
+}
+
+view ExampleNotice() {
+  <aside class="example-notice">
+    <p>"The notebook has a made-up example in it, for you to try things on."</p>
+    <button class="small" on.click={notebook.remove_example()}>"Remove the example"</button>
+  </aside>
+}
