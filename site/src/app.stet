@@ -1,8 +1,25 @@
 // The page's screens are in views/, its saved state is in notebook.stet, and its rules are in
 // rules/.
 import calls { CallError }
+import ./rules/history { Subject }
 import ./views/frame { Frame }
-import ./views/overview
+import ./views/history_screen { HistoryScreen }
+import ./views/overview { Overview }
+
+// A history is named in the query and not the path, so that any host of plain files can serve it.
+view Home(scene: Text = "", card: Text = "") at "/" in Frame {
+  task start_at_the_top {
+    restart on scene, card
+
+    Window.scroll_into_view("top")
+  }
+
+  if scene == "" or card == "" {
+    <Overview/>
+  } else {
+    <HistoryScreen key={(scene, card)} subject={Subject { scene, card }}/>
+  }
+}
 
 view NotFound(error: CallError) at else in Frame {
   <title>"Shader Timing Notebook"</title>

@@ -106,7 +106,7 @@ pub fn Entry.read(self, names: Names, entered: time.Date) -> Run {
 }
 
 // A timing in milliseconds, with every digit that was entered.
-pub fn exact_ms(timing: Nanos) -> Text {
+pub fn exact_ms(timing: Int) -> Text {
   var fraction = (timing % nanos_per_ms).zero_pad(6)
   while fraction.size > 2 and fraction.ends_with("0") { fraction.truncate(fraction.size - 1) }
   "{timing / nanos_per_ms}.{fraction}"

@@ -1,8 +1,10 @@
 // What every screen has around it.
 import icons { Icon }
+import widgets/tooltips
 import ../notebook
 
 pub view Frame(children: view()) {
+  <div id="top"></div>
   <div class="shell">
     <header>
       <a class="brand" href="/"><Icon name={icons.timer}/>"Shader Timing Notebook"</a>
@@ -12,6 +14,7 @@ pub view Frame(children: view()) {
       if not notebook.is_loading { children() }
     </main>
   </div>
+  <tooltips.Tooltips delay={100ms}/>
 }
 
 view ExampleNotice() {

@@ -2,10 +2,11 @@
 import ../notebook
 import ../rules/analysis { Analysis }
 import ../rules/words
-import ./frame { Frame }
+import ./chart { Sparkline }
+import ./links { HistoryLink }
 import ./status { StatusBadge }
 
-view Overview() at "/" in Frame {
+pub view Overview() {
   <title>"Shader Timing Notebook"</title>
   if notebook.runs.is_empty() {
     <Welcome/>
@@ -29,13 +30,14 @@ view Overview() at "/" in Frame {
 view Tile(analysis: Analysis) {
   subject = analysis.history.subject
 
-  <div class="tile">
+  <HistoryLink class="panel tile" subject={subject}>
     <header>
       <h3>{subject.card}</h3>
       if analysis.most_pressing() is some(slowdown) { <StatusBadge status={slowdown.status()}/> }
     </header>
+    <Sparkline analysis={analysis}/>
     <p>{words.summary(analysis)}</p>
-  </div>
+  </HistoryLink>
 }
 
 view Welcome() {

@@ -1,0 +1,25 @@
+import ./helpers { history_of, ms, timed }
+
+fn uneven() -> Analysis {
+  runs = [timed(100, [4.0, 4.0]), timed(125, [4.0, 4.0, 400.0]), timed(200, [10.0, 10.0])]
+  Analysis(history_of(runs), 5, [])
+}
+
+test "builds are placed to scale, or evenly" {
+  builds: List<Build> = [100, 125, 150, 200]
+  expect builds.map(build => plot_of(uneven()).x(build)) == [2.0, 26.0, 50.0, 98.0]
+  expect builds.map(build => plot_of(uneven(), spacing: :even).x(build)) == [2.0, 50.0, 66.0, 98.0]
+  expect plot_of(uneven(), spacing: :even).build_ticks() == [100, 125, 200]
+}
+
+test "a wild timing is put on the edge, and doesn't stretch the chart" {
+  plot = plot_of(uneven())
+  expect (plot.low, plot.high) == (3_000_000, 11_000_000)
+  expect [plot.y(ms(4.0)), plot.y(ms(10.0)), plot.y(ms(400.0))] == [87.5, 12.5, 0.0]
+  expect plot.timing_ticks() == [4_000_000, 6_000_000, 8_000_000, 10_000_000]
+}
+
+test "a single timing is in the middle" {
+  plot = plot_of(Analysis(history_of([timed(7, [4.0])]), 5, []))
+  expect (plot.x(7), plot.y(ms(4.0))) == (50.0, 50.0) and plot.build_ticks() == [7]
+}

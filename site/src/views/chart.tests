@@ -1,0 +1,47 @@
+import test_tabs { BrowserTab, css }
+import ../rules/helpers { series, timed }
+import ./pages { open_with }
+
+with test_tabs
+
+// The chart runs from 3 ms up to 11 ms, and from build 100 at 2% to build 200 at 98%.
+fn open_step() -> BrowserTab {
+  open_with([
+    timed(200, [10.0, 10.0]),
+    timed(100, [4.0, 4.0]),
+    timed(150, [10.0, 10.0]),
+    timed(125, [4.0, 400.0, 4.0]),
+    timed(140, [7.0, 7.0], card: "Basalt"),
+  ])
+}
+
+fn place(tab: BrowserTab, selector: Str, attributes: [Str]) -> Text {
+  attributes.map(name => tab.attribute(css(selector), name) else "missing").join(" ")
+}
+
+test "the levels, the step and the suspects are drawn where they belong" {
+  tab = open_step()
+  expect tab.is_visible("4 runs of 4 builds, in 2 level stretches")
+  expect place(tab, ".riser + .level", ["x1", "x2", "y1", "y2"]) == "2.00% 26.00% 87.50% 87.50%"
+  expect place(tab, ".level + .level", ["x1", "x2", "y1", "y2"]) == "50.00% 98.00% 12.50% 12.50%"
+  expect place(tab, ".riser.up", ["x1", "x2", "y1", "y2"]) == "26.00% 50.00% 87.50% 12.50%"
+  expect place(tab, ".band.is-open", ["x", "width"]) == "26.00% 24.00%"
+  expect tab.texts(css(".step-label")) == ["+150%"]
+  expect tab.texts(css(".timing-axis text")) == ["4.00 ms", "6.00 ms", "8.00 ms", "10.00 ms"]
+}
+
+test "each timing is marked, and the builds can be spaced evenly" {
+  tab = open_step()
+  median = `[data-tip="Build 125: 4.00, 400.00, 4.00 ms"] .median`
+  expect tab.count(css(".timing")) == 8 and tab.texts(css(".off-chart")) == ["▲"]
+  expect place(tab, median, ["cx", "cy"]) == "26.00% 87.50%"
+  tab.click("Evenly spaced")
+  expect place(tab, median, ["cx", "cy"]) == "34.00% 87.50%"
+  expect tab.texts(css(".build-axis text")) == ["100", "125", "150", "200"]
+}
+
+test "a stray run is ringed, and makes no step" {
+  tab = open_with(series([4.0, 4.0, 5.0, 4.0]))
+  expect tab.attribute(css(".run.stray"), "data-tip") == "Build 30: 5.00, 4.99, 5.01 ms"
+  expect tab.count(css(".level")) == 1 and tab.count(css(".band")) == 0
+}

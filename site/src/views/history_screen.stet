@@ -1,0 +1,48 @@
+// One card's history in one scene.
+import icons { Icon }
+import ../notebook
+import ../rules/analysis { Analysis }
+import ../rules/history { Subject }
+import ./chart { Chart }
+import ./links { HistoryLink }
+
+pub view HistoryScreen(subject: Subject) {
+  live found = notebook.analyses.first_where(it => it.history.subject == subject)
+
+  <title>"{subject.scene} on {subject.card} · Shader Timing Notebook"</title>
+  <header>
+    <hgroup>
+      <a class="back" href="/"><Icon name={icons.arrow_left}/>"All histories"</a>
+      <h1>"{subject.scene} " <span class="muted">"on {subject.card}"</span></h1>
+      <p>
+        if @found is some(analysis) { {extent(analysis)} } else { "This history has no runs." }
+      </p>
+    </hgroup>
+    <OtherCards subject={subject}/>
+  </header>
+  if @found is some(analysis) {
+    <Chart analysis={analysis}/>
+  }
+}
+
+fn extent(analysis: Analysis) -> Text {
+  runs = analysis.history.runs.size.with_noun("run", "runs")
+  builds = analysis.history.builds().size.with_noun("build", "builds")
+  stretches = analysis.stretches.size.with_noun("level stretch", "level stretches")
+  "{runs} of {builds}, in {stretches}"
+}
+
+view OtherCards(subject: Subject) {
+  live siblings =
+    notebook.analyses.map(it => it.history.subject).filter(it => it.scene == subject.scene)
+
+  if @siblings.size > 1 {
+    <nav class="cards" aria-label="Cards">
+      for other in @siblings key other.card {
+        <HistoryLink subject={other} aria-current={if other == subject { "page" }}>
+          {other.card}
+        </HistoryLink>
+      }
+    </nav>
+  }
+}

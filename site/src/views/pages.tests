@@ -1,0 +1,15 @@
+import json
+import test_tabs { BrowserTab, open_blank_tab }
+import ../rules/run { Run }
+
+pub const fog_on_aurora = "/?scene=Fog&card=Aurora"
+
+// Opens the page in a browser that has already saved these runs.
+pub fn open_with(runs: [Run], address: Str = fog_on_aurora) -> BrowserTab {
+  tab = open_blank_tab()
+  tab.store(:local, "settings", `{"has_visited":true}`)
+  tab.visit(address)
+  for i, run in runs { tab.store_file("runs/{i}", json.encode(run).bytes) }
+  tab.reload()
+  tab
+}
