@@ -2,12 +2,13 @@
 // finding is worked out from them.
 import json { Json }
 import locale
+import page
 import storage
 import time
 import ./rules/analysis { Analysis }
 import ./rules/entry { names_in }
 import ./rules/example
-import ./rules/history { histories }
+import ./rules/history { Subject, histories }
 import ./rules/run { Build, Run }
 import ./rules/stretch { Percent }
 
@@ -37,6 +38,17 @@ task greet_first_visit {
 }
 
 pub fn today() -> time.Date { locale.local_date(Clock.now()) else time.date(Clock.now()) }
+
+pub fn analysis_of(subject: Subject) -> Analysis? {
+  @analyses.first_where(analysis => analysis.history.subject == subject)
+}
+
+// Returns the new run's id.
+pub fn add(run: Run) -> ignorable Text {
+  id: Text = page.uuid()
+  @stored.set(id, run)
+  id
+}
 
 pub fn load_example() {
   for i, run in example.runs(today()) { @stored.set("{example_prefix}{i}", run) }

@@ -1,19 +1,28 @@
 // What every screen has around it.
 import icons { Icon }
+import widgets/toasts
 import widgets/tooltips
 import ../notebook
+import ./run_form { RunDialog }
 
 pub view Frame(children: view()) {
   <div id="top"></div>
   <div class="shell">
     <header>
       <a class="brand" href="/"><Icon name={icons.timer}/>"Shader Timing Notebook"</a>
+      <div class="row">
+        <button class="primary" on.click={run_form.begin()}>
+          <Icon name={icons.plus}/>"Add a run"
+        </button>
+      </div>
     </header>
     <main class="flow" aria-busy={notebook.is_loading}>
       if notebook.has_example { <ExampleNotice/> }
       if not notebook.is_loading { children() }
     </main>
   </div>
+  <RunDialog/>
+  <toasts.ToastList/>
   <tooltips.Tooltips delay={100ms}/>
 }
 

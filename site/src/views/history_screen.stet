@@ -7,7 +7,7 @@ import ./chart { Chart }
 import ./links { HistoryLink }
 
 pub view HistoryScreen(subject: Subject) {
-  live found = notebook.analyses.first_where(it => it.history.subject == subject)
+  live found = notebook.analysis_of(subject)
 
   <title>"{subject.scene} on {subject.card} · Shader Timing Notebook"</title>
   <header>

@@ -4,6 +4,7 @@ import ../rules/analysis { Analysis }
 import ../rules/words
 import ./chart { Sparkline }
 import ./links { HistoryLink }
+import ./run_form
 import ./status { StatusBadge }
 
 pub view Overview() {
@@ -48,6 +49,7 @@ view Welcome() {
       "If the new one is slower, the notebook will tell you which build to time next."
     </p>
     <div class="row">
+      <button class="primary" on.click={run_form.begin()}>"Add the first run"</button>
       <button on.click={notebook.load_example()}>"Show the example"</button>
     </div>
   </div>

@@ -13,3 +13,11 @@ pub fn open_with(runs: [Run], address: Str = fog_on_aurora) -> BrowserTab {
   tab.reload()
   tab
 }
+
+// Adds a run to the history that's on the screen.
+pub fn add_run(tab: BrowserTab, build: Str, timings: Str) {
+  tab.click("Add a run")
+  tab.type("Build number", build)
+  tab.type("Timings in milliseconds", timings)
+  tab.click("Save")
+}

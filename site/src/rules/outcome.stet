@@ -1,0 +1,33 @@
+// What a run that has just been saved tells us.
+import ./analysis { Analysis }
+import ./run { Run }
+import ./slowdown { Slowdown }
+import ./words
+
+// `analysis` is of the run's history, with the run in it.
+pub fn outcome(run: Run, analysis: Analysis) -> Text {
+  if analysis.strays().first_where(stray => stray.run == run) is some(stray) {
+    return "At {words.change(stray.level, run.median())}, it's a stray until another run agrees."
+  }
+
+  for slowdown in analysis.slowdowns {
+    if run.build == slowdown.suspects.first_slow { return "It's slow. {progress(slowdown)}" }
+    if run.build == slowdown.suspects.last_fast { return "It's fast. {progress(slowdown)}" }
+  }
+
+  if analysis.history.runs.size == 1 { return "It begins a new history." }
+  stretch = analysis.stretches.first_where(it => run.build <= it.last_build())
+    else panic("every run is in a stretch")
+  if stretch.runs.size == 1 {
+    return "It may begin a new level, at {words.ms(stretch.level)}."
+  }
+
+  "It fits the level of {words.ms(stretch.level)}."
+}
+
+fn progress(slowdown: Slowdown) -> Text {
+  range = words.range(slowdown.suspects)
+  if slowdown.doubt is some(:lone_run(_)) { return "A slowdown may have begun in {range}." }
+  if slowdown.suspects.count() == 1 { return "That pins the slowdown to {range}." }
+  "That leaves {range} under suspicion."
+}

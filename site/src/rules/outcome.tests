@@ -1,0 +1,15 @@
+import ./helpers { history_of, series, steady }
+
+fn after(levels: [F64], run: Run) -> Text {
+  outcome(run, Analysis(history_of(series(levels) + [run]), 5, []))
+}
+
+const step: List<F64> = [4.0, 4.0, 6.0, 6.0]
+
+expect after([], steady(5, 4.0)) == "It begins a new history."
+expect after(step, steady(35, 6.0)) == "It fits the level of 6.00 ms."
+expect after(step, steady(35, 9.0)) == "At +50%, it's a stray until another run agrees."
+expect after(step, steady(25, 4.0)) == "It's fast. That leaves builds 26–30 under suspicion."
+expect after(step, steady(21, 6.0)) == "It's slow. That pins the slowdown to build 21."
+expect after(step, steady(50, 9.0)) == "It's slow. A slowdown may have begun in builds 41–50."
+expect after(step, steady(50, 3.0)) == "It may begin a new level, at 3.00 ms."

@@ -1,0 +1,6 @@
+.pair { display: grid; grid-template-columns: repeat(auto-fit, minmax(11rem, 1fr)); gap: 1rem }
+.labeled { display: grid; gap: 0.35rem; align-content: start }
+.labeled :global(input) { width: 100% }
+.labeled small { color: var(--muted-foreground) }
+.labeled .mistake { color: var(--slow); overflow-wrap: anywhere }
+#build, #timings { font-family: var(--figures) }

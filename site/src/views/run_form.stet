@@ -1,0 +1,116 @@
+// The dialog in which a run is entered.
+import text_search
+import widgets/combobox
+import widgets/dialog
+import widgets/toasts
+import ../notebook
+import ../rules/entry { Entry, Field, Mistake }
+import ../rules/history { Subject, subject_of }
+import ../rules/outcome { outcome }
+import ../rules/run { Run }
+import ./links
+
+var is_open = false
+var draft = Entry {}
+var mistake: Mistake? = none
+var last_subject = Subject { scene: "", card: "" }
+
+fn open(entry: Entry) {
+  @draft = entry
+  @mistake = none
+  @is_open = true
+  Window.focus(if entry.build == "" { "build" } else { "timings" })
+}
+
+// Someone at a test machine is likely to stay with one card and scene.
+pub fn begin() {
+  subject = links.shown_subject() else @last_subject
+  open(Entry { card: subject.card, scene: subject.scene })
+}
+
+fn announce(run: Run) {
+  analysis = notebook.analysis_of(subject_of(run)) else return
+  toasts.show("Saved build {run.build}. {outcome(run, analysis)}", duration: 8s)
+}
+
+fn save(adds_another: Bool = false) {
+  run = @draft.read(notebook.names, notebook.today()) catch found {
+    Window.focus(found.field.name)
+    @mistake = found
+    return
+  }
+
+  notebook.add(run)
+  announce(run)
+  @last_subject = subject_of(run)
+  if adds_another { return open(Entry { card: run.card, scene: run.scene }) }
+  @is_open = false
+  links.show_history(subject_of(run))
+}
+
+// A click outside an AlertDialog does nothing, so a slip of the mouse can't lose what was typed.
+pub view RunDialog() {
+  if @is_open {
+    <dialog.AlertDialog aria-labelledby="run-title" on.close={@is_open = false}>
+      <h2 id="run-title">"New run"</h2>
+      <form autocomplete="off" on.submit={save()} on.input={@mistake = none}>
+        <Fields/>
+        <footer>
+          <button type="button" class="ghost" on.click={@is_open = false}>"Cancel"</button>
+          <button type="button" on.click={save(adds_another: true)}>"Save and add another"</button>
+          <button class="primary">"Save"</button>
+        </footer>
+      </form>
+    </dialog.AlertDialog>
+  }
+}
+
+fn is_wrong(field: Field) -> Bool { @mistake?.field == field }
+
+view Fields() {
+  <div class="pair">
+    <Labeled field={:card} label="Card">
+      <NameInput field={:card} known={notebook.names.cards} text={edit @draft.card}/>
+    </Labeled>
+    <Labeled field={:scene} label="Scene">
+      <NameInput field={:scene} known={notebook.names.scenes} text={edit @draft.scene}/>
+    </Labeled>
+  </div>
+  <Labeled field={:build} label="Build number">
+    <input
+      id="build"
+      inputmode="numeric"
+      aria-invalid={is_wrong(:build)}
+      value={edit @draft.build}
+    />
+  </Labeled>
+  <Labeled field={:timings} label="Timings in milliseconds">
+    <input id="timings" aria-invalid={is_wrong(:timings)} value={edit @draft.timings}/>
+    <small>"Three or more are best, with spaces between them: 4.21 4.18 4.25"</small>
+  </Labeled>
+  <label>"Note (optional)" <input value={edit @draft.note}/></label>
+}
+
+view Labeled(field: Field, label: Str, children: view()) {
+  <div class="labeled">
+    <label for={field.name}>{label}</label>
+    children()
+    if @mistake is some(mistake) and mistake.field == field {
+      <small class="mistake" role="alert">{mistake.message}</small>
+    }
+  </div>
+}
+
+view NameInput(field: Field, known: [Text], edit text: Text) {
+  <combobox.Combobox
+    id={field.name}
+    aria-invalid={is_wrong(field)}
+    text={@text}
+    options={known.filter(name => known.has(@text) or text_search.contains(name, @text))}
+    no_options=""
+    on.input={@text = value}
+    on.pick={@text = value}
+  >
+    view row(name) { {name} }
+  </combobox.Combobox>
+}
