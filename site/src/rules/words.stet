@@ -1,7 +1,7 @@
 // How the page writes figures and findings.
 import ./analysis { Analysis }
 import ./run { Nanos, nanos_per_ms }
-import ./slowdown { Slowdown }
+import ./slowdown { Doubt, Slowdown }
 import ./suspects { Suspects }
 
 // Shows at least three digits, however cheap the shader.
@@ -37,4 +37,34 @@ pub fn summary(analysis: Analysis) -> Text {
   if analysis.stretches.size > 1 { return "Down from {ms(first.level)} to {ms(latest.level)}" }
   if first.first_build() == first.last_build() { return "One build, at {ms(first.level)}" }
   "Level at {ms(first.level)}"
+}
+
+pub fn recovery(slowdown: Slowdown) -> Text {
+  found = slowdown.recovery else return "The speed hasn't come back."
+  subject = if found.is_full { "The speed" } else { "Some of the speed" }
+  verb = if found.is_confirmed { "came back" } else { "may have come back" }
+  rest = if found.is_full { "" } else { ", which is still {change(slowdown.before, found.level)}" }
+  caution = if found.is_confirmed { "" } else { " Only one run says so." }
+  "{subject} {verb} by build {found.build}, to {ms(found.level)}{rest}.{caution}"
+}
+
+pub fn doubt(reason: Doubt) -> Text {
+  match reason {
+    :lone_run(build) => "One side of this step rests on a single run, of build {build}."
+    :lone_timing(build) => "One end of this range rests on a single timing, of build {build}."
+  }
+}
+
+pub fn effort(suspects: Suspects) -> Text {
+  var runs = 0, left = suspects.count()
+  while left > 1 {
+    left = left.ceil_div(2)
+    runs += 1
+  }
+
+  if runs == 1 {
+    "One more run should pin it down."
+  } else {
+    "About {runs} more runs should pin it down."
+  }
 }

@@ -30,6 +30,7 @@ text { font: 0.72rem var(--figures); fill: var(--muted-foreground); text-anchor:
 .dot, .timing { fill: var(--ink); fill-opacity: 0.4 }
 .median { fill: var(--ink); stroke: var(--sheet) }
 .stray .median { fill: var(--sheet); stroke: var(--doubt); stroke-width: 2 }
+.suggestion { font-size: 1.1rem; fill: var(--primary-text); cursor: default }
 .off-chart { fill: var(--doubt) }
 .reach { fill: var(--ink); fill-opacity: 0 }
 .run:hover .reach { fill-opacity: 0.12 }
@@ -44,6 +45,7 @@ figcaption { justify-content: space-between }
 .legend .key-stray::before { border: 2px solid var(--doubt) }
 .legend .key-level::before { background: var(--primary-text); width: 18px; height: 3px }
 .legend .key-band::before { background: var(--slow); opacity: 0.25; height: 14px; border-radius: 0 }
+.legend .key-next::before { background: var(--primary-text); border-radius: 0; rotate: 45deg }
 
 @media (max-width: 40rem) {
   .plot { padding-inline: 3.5rem 0 }

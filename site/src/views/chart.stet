@@ -36,6 +36,7 @@ pub view Chart(analysis: Analysis) {
       <svg role="img" aria-label="Timings by build. {words.summary(analysis)}.">
         <Axes plot={@plot}/>
         <Bands analysis={analysis} plot={@plot}/>
+        <Suggestions analysis={analysis} plot={@plot}/>
         <Levels stretches={analysis.stretches} plot={@plot}/>
         for i, stretch in analysis.stretches key i {
           for j, run in stretch.runs key j {
@@ -56,6 +57,7 @@ pub view Chart(analysis: Analysis) {
         <li class="key-stray">"Stray run"</li>
         <li class="key-level">"Level stretch"</li>
         <li class="key-band">"Suspect builds"</li>
+        <li class="key-next">"Time next"</li>
       </ul>
       <div class="segmented" role="group" aria-label="Spacing of builds">
         <button class="small" aria-pressed={@spacing == :to_scale} on.click={@spacing = :to_scale}>
@@ -96,6 +98,14 @@ view Bands(analysis: Analysis, plot: Plot) {
       width={percent(width)}
       height="100%"
     />
+  }
+}
+
+view Suggestions(analysis: Analysis, plot: Plot) {
+  for next in analysis.slowdowns.filter_map(slowdown => slowdown.next) {
+    <text class="suggestion" x={percent(plot.x(next))} y="-3" data-tip="Time build {next} next">
+      "◆"
+    </text>
   }
 }
 

@@ -26,6 +26,7 @@ test "the levels, the step and the suspects are drawn where they belong" {
   expect place(tab, ".level + .level", ["x1", "x2", "y1", "y2"]) == "50.00% 98.00% 12.50% 12.50%"
   expect place(tab, ".riser.up", ["x1", "x2", "y1", "y2"]) == "26.00% 50.00% 87.50% 12.50%"
   expect place(tab, ".band.is-open", ["x", "width"]) == "26.00% 24.00%"
+  expect place(tab, ".suggestion", ["x", "data-tip"]) == "37.52% Time build 137 next"
   expect tab.texts(css(".step-label")) == ["+150%"]
   expect tab.texts(css(".timing-axis text")) == ["4.00 ms", "6.00 ms", "8.00 ms", "10.00 ms"]
 }

@@ -5,6 +5,7 @@ import ../rules/analysis { Analysis }
 import ../rules/history { Subject }
 import ./chart { Chart }
 import ./links { HistoryLink }
+import ./slowdown_card { SlowdownCard }
 
 pub view HistoryScreen(subject: Subject) {
   live found = notebook.analysis_of(subject)
@@ -22,7 +23,24 @@ pub view HistoryScreen(subject: Subject) {
   </header>
   if @found is some(analysis) {
     <Chart analysis={analysis}/>
+    <Slowdowns analysis={analysis}/>
   }
+}
+
+view Slowdowns(analysis: Analysis) {
+  <section>
+    <h2>"Slowdowns"</h2>
+    for i, slowdown in analysis.slowdowns.reversed() key i {
+      <SlowdownCard slowdown={slowdown} analysis={analysis}/>
+    }
+    if analysis.history.builds().size == 1 {
+      <p class="muted">"Time a second build, to have something to compare."</p>
+    } else if analysis.slowdowns.is_empty() {
+      <p class="muted">
+        "No lasting slowdown of {analysis.percent}% or more stands out from the noise."
+      </p>
+    }
+  </section>
 }
 
 fn extent(analysis: Analysis) -> Text {

@@ -7,7 +7,7 @@ import ../notebook
 import ../rules/entry { Entry, Field, Mistake }
 import ../rules/history { Subject, subject_of }
 import ../rules/outcome { outcome }
-import ../rules/run { Run }
+import ../rules/run { Build, Run }
 import ./links
 
 var is_open = false
@@ -26,6 +26,10 @@ fn open(entry: Entry) {
 pub fn begin() {
   subject = links.shown_subject() else @last_subject
   open(Entry { card: subject.card, scene: subject.scene })
+}
+
+pub fn begin_at(subject: Subject, build: Build) {
+  open(Entry { build: "{build}", card: subject.card, scene: subject.scene })
 }
 
 fn announce(run: Run) {

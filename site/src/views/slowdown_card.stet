@@ -1,0 +1,106 @@
+// One slowdown: where it could have begun, what to time next, and whether the speed came back.
+import icons { Icon }
+import ../rules/analysis { Analysis }
+import ../rules/lineup { Span, lineup, listing }
+import ../rules/slowdown { Slowdown }
+import ../rules/words
+import ./run_form
+import ./status { StatusBadge }
+
+// A longer range is drawn as bars, and not a box for each build.
+const most_boxes = 64
+
+pub view SlowdownCard(slowdown: Slowdown, analysis: Analysis) {
+  live spans = lineup(slowdown, analysis)
+
+  suspects = slowdown.suspects
+
+  <article class="panel slowdown is-{slowdown.status().name}">
+    <div class="evidence">
+      <header>
+        <h3>{words.headline(slowdown)}</h3>
+        <StatusBadge status={slowdown.status()}/>
+        <span class="levels">"{words.ms(slowdown.before)} → {words.ms(slowdown.after)}"</span>
+      </header>
+      <Strip spans={@spans} has_boxes={suspects.count() <= most_boxes}/>
+      <p class="ends">
+        <span>"{suspects.last_fast} is fast"</span>
+        <span>{suspects.count().with_noun("suspect", "suspects")}</span>
+        <span>"{suspects.first_slow} is slow"</span>
+      </p>
+      <Facts slowdown={slowdown} analysis={analysis} spans={@spans}/>
+    </div>
+    <Advice slowdown={slowdown} analysis={analysis}/>
+  </article>
+}
+
+view Strip(spans: [Span], has_boxes: Bool) {
+  <div class="strip" aria-hidden="true">
+    for span in spans {
+      if has_boxes {
+        for build in span.first..=span.last {
+          <span class="mark-{span.mark.name}" data-tip="{build}: {span.mark.name}"></span>
+        }
+      } else {
+        <span
+          class="mark-{span.mark.name} bar"
+          style.flex-grow="{span.size()}"
+          data-tip="{span.label()}: {span.mark.name}"
+        ></span>
+      }
+    }
+  </div>
+}
+
+view Facts(slowdown: Slowdown, analysis: Analysis, spans: [Span]) {
+  <ul class="facts">
+    if listing(spans, [:untested, :next, :skipped]) is some(builds) {
+      <li><Icon name={icons.circle_dashed}/><span>"Untested: {builds}."</span></li>
+    }
+    if listing(spans, [:unclear]) is some(builds) {
+      <li>
+        <Icon name={icons.scale}/><span>"Timed, but not clearly at either level: {builds}."</span>
+      </li>
+    }
+    <li><Icon name={icons.activity}/><span>{words.recovery(slowdown)}</span></li>
+    if slowdown.doubt is some(doubt) {
+      <li class="doubt">
+        <Icon name={icons.triangle_alert}/>
+        <span>{words.doubt(doubt)}</span>
+        <button class="link" on.click={run_form.begin_at(analysis.history.subject, doubt.build())}>
+          "Check it"
+        </button>
+      </li>
+    }
+  </ul>
+}
+
+view Advice(slowdown: Slowdown, analysis: Analysis) {
+  subject = analysis.history.subject
+
+  <div class="advice" tabindex="-1">
+    if slowdown.next is some(next) {
+      <h4>"Time next"</h4>
+      <strong class="next">"{next}"</strong>
+      <p>{words.effort(slowdown.suspects)}</p>
+      <div class="choices">
+        <button
+          class.primary={slowdown.status() != :recovered}
+          aria-label="Enter timings for build {next}"
+          on.click={run_form.begin_at(subject, next)}
+        >
+          "Enter timings"
+        </button>
+      </div>
+    } else if slowdown.suspects.count() == 1 {
+      <h4>
+        if slowdown.doubt is none { "It began in" } else { "It seems to begin in" }
+      </h4>
+      <strong>"{slowdown.suspects.first_slow}"</strong>
+      <p>"The build just before it is fast."</p>
+    } else {
+      <h4>"Nothing left to suggest"</h4>
+      <p>"Every build in the range has been timed or skipped."</p>
+    }
+  </div>
+}

@@ -1,0 +1,64 @@
+import test_tabs { BrowserTab, css }
+import ../rules/helpers { series, steady, timed }
+import ./pages { open_with }
+
+with test_tabs
+
+fn heading(tab: BrowserTab) -> List<Text> { tab.texts(css(".slowdown header > *")) }
+fn facts(tab: BrowserTab) -> List<Text> { tab.texts(css(".facts li > span")) }
+fn advice(tab: BrowserTab) -> List<Text> { tab.texts(css(".advice > :not(div)")) }
+
+test "a slowdown is hunted down by following the suggestions" {
+  tab = open_with(series([4.0, 4.0, 6.0, 6.0]))
+  expect heading(tab) == ["+50% in builds 21–30", "Open", "4.00 ms → 6.00 ms"]
+  expect tab.texts(css(".ends span")) == ["20 is fast", "10 suspects", "30 is slow"]
+  expect facts(tab) == ["Untested: 21–29.", "The speed hasn't come back."]
+  expect advice(tab) == ["Time next", "25", "About 4 more runs should pin it down."]
+  expect tab.count(css(".strip span")) == 11
+  expect tab.attribute(css(".strip :nth-child(6)"), "data-tip") == "25: next"
+
+  for build in [25, 22, 23, 24] {
+    tab.click("Enter timings for build {build}")
+    expect tab.is_focused("Timings in milliseconds")
+    tab.type("Timings in milliseconds", if build < 24 { "4 4 4" } else { "6 6 6" })
+    tab.press("enter")
+  }
+
+  expect heading(tab) == ["+50% in build 24", "Pinned", "4.00 ms → 6.00 ms"]
+  expect advice(tab) == ["It began in", "24", "The build just before it is fast."]
+}
+
+test "one slow timing is no slowdown, and one slow run is unconfirmed until it's checked" {
+  tab = open_with(series([4.0, 4.0]) + [timed(30, [6.0]), steady(20, 4.0)])
+  expect tab.is_visible("No lasting slowdown of 5% or more stands out from the noise.")
+
+  other = open_with(series([4.0, 4.0, 4.0, 6.0]))
+  expect heading(other)[1] == "Unconfirmed"
+  expect facts(other)[2] == "One side of this step rests on a single run, of build 40."
+  other.click("Check it")
+  expect other.value("Build number") == "40"
+  other.type("Timings in milliseconds", "6 6.1")
+  other.click("Save")
+  expect heading(other)[1] == "Open" and facts(other).size == 2
+}
+
+test "a stray inside the range is named, and isn't suggested" {
+  tab = open_with(series([4.0, 4.0, 9.0, 6.0, 6.0]))
+  expect facts(tab)[..2]
+    == ["Untested: 21–29, 31–39.", "Timed, but not clearly at either level: 30."]
+  expect advice(tab)[1] == "29"
+}
+
+test "the card says whether the speed came back" {
+  (later, sentence) = each(
+    ([4.1, 4.1], "The speed came back by build 50, to 4.10 ms."),
+    ([5.0, 5.0], "Some of the speed came back by build 50, to 5.00 ms, which is still +25%."),
+    ([6.0, 4.0], "The speed may have come back by build 60, to 4.00 ms. Only one run says so."),
+  )
+  expect facts(open_with(series([4.0, 4.0, 6.0, 6.0, later[0], later[1]])))[1] == sentence
+}
+
+test "a vast range is drawn as a few bars" {
+  tab = open_with([steady(0, 4.0), steady(999_999_999_999_999, 6.0)])
+  expect tab.count(css(".strip span")) == 5 and advice(tab)[1] == "499999999999999"
+}
