@@ -31,3 +31,6 @@ h1, h2, h3 { overflow-wrap: anywhere }
 }
 
 .panel { background: var(--sheet); border: 1px solid var(--border); border-radius: 12px; padding: 1rem }
+
+.inline-field { display: flex; align-items: center; gap: 0.5rem; font-weight: 400; white-space: nowrap }
+.inline-field select { width: auto; min-width: 0 }

@@ -50,6 +50,17 @@ pub fn add(run: Run) -> ignorable Text {
   id
 }
 
+pub fn set_smallest_step(percent: Percent) { @settings.change(it => it.smallest_step = percent) }
+
+// A build that's broken or was never made is skipped for every card and scene.
+pub fn skip(build: Build) {
+  @settings.change(it => if not it.skipped.has(build) { it.skipped.push(build) })
+}
+
+pub fn unskip(build: Build) {
+  @settings.change(it => it.skipped.retain(other => other != build))
+}
+
 pub fn load_example() {
   for i, run in example.runs(today()) { @stored.set("{example_prefix}{i}", run) }
 }

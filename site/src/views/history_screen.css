@@ -6,3 +6,4 @@
 
 section { display: grid; grid-template-columns: minmax(0, 1fr); gap: 0.75rem; border: 0; padding: 0 }
 section > :global(*) { margin: 0 }
+section > header { display: flex; justify-content: space-between; align-items: center; gap: 1rem }

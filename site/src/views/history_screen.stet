@@ -6,6 +6,7 @@ import ../rules/history { Subject }
 import ./chart { Chart }
 import ./links { HistoryLink }
 import ./slowdown_card { SlowdownCard }
+import ./smallest_step { SmallestStep }
 
 pub view HistoryScreen(subject: Subject) {
   live found = notebook.analysis_of(subject)
@@ -29,7 +30,7 @@ pub view HistoryScreen(subject: Subject) {
 
 view Slowdowns(analysis: Analysis) {
   <section>
-    <h2>"Slowdowns"</h2>
+    <header><h2>"Slowdowns"</h2><SmallestStep/></header>
     for i, slowdown in analysis.slowdowns.reversed() key i {
       <SlowdownCard slowdown={slowdown} analysis={analysis}/>
     }

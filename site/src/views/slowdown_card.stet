@@ -1,5 +1,6 @@
 // One slowdown: where it could have begun, what to time next, and whether the speed came back.
 import icons { Icon }
+import ../notebook
 import ../rules/analysis { Analysis }
 import ../rules/lineup { Span, lineup, listing }
 import ../rules/slowdown { Slowdown }
@@ -62,6 +63,19 @@ view Facts(slowdown: Slowdown, analysis: Analysis, spans: [Span]) {
         <Icon name={icons.scale}/><span>"Timed, but not clearly at either level: {builds}."</span>
       </li>
     }
+    for span in spans if span.mark == :skipped {
+      <li>
+        <Icon name={icons.ban}/>
+        <span>"Build {span.first} is skipped, but is still a suspect."</span>
+        <button
+          class="link"
+          aria-label="Unskip build {span.first}"
+          on.click={notebook.unskip(span.first)}
+        >
+          "Unskip"
+        </button>
+      </li>
+    }
     <li><Icon name={icons.activity}/><span>{words.recovery(slowdown)}</span></li>
     if slowdown.doubt is some(doubt) {
       <li class="doubt">
@@ -90,6 +104,14 @@ view Advice(slowdown: Slowdown, analysis: Analysis) {
           on.click={run_form.begin_at(subject, next)}
         >
           "Enter timings"
+        </button>
+        <button
+          class="ghost"
+          aria-label="Skip build {next}"
+          data-tip="For a build that's broken, or was never made"
+          on.click={notebook.skip(next)}
+        >
+          "Skip"
         </button>
       </div>
     } else if slowdown.suspects.count() == 1 {

@@ -28,18 +28,20 @@ test "a slowdown is hunted down by following the suggestions" {
   expect advice(tab) == ["It began in", "24", "The build just before it is fast."]
 }
 
-test "one slow timing is no slowdown, and one slow run is unconfirmed until it's checked" {
-  tab = open_with(series([4.0, 4.0]) + [timed(30, [6.0]), steady(20, 4.0)])
+test "one slow timing is no slowdown" {
+  tab = open_with(series([4.0, 4.0]) + [timed(30, [6.0])])
   expect tab.is_visible("No lasting slowdown of 5% or more stands out from the noise.")
+}
 
-  other = open_with(series([4.0, 4.0, 4.0, 6.0]))
-  expect heading(other)[1] == "Unconfirmed"
-  expect facts(other)[2] == "One side of this step rests on a single run, of build 40."
-  other.click("Check it")
-  expect other.value("Build number") == "40"
-  other.type("Timings in milliseconds", "6 6.1")
-  other.click("Save")
-  expect heading(other)[1] == "Open" and facts(other).size == 2
+test "one slow run is unconfirmed until it's checked" {
+  tab = open_with(series([4.0, 4.0, 4.0, 6.0]))
+  expect heading(tab)[1] == "Unconfirmed"
+  expect facts(tab)[2] == "One side of this step rests on a single run, of build 40."
+  tab.click("Check it")
+  expect tab.value("Build number") == "40"
+  tab.type("Timings in milliseconds", "6 6.1")
+  tab.click("Save")
+  expect heading(tab)[1] == "Open" and facts(tab).size == 2
 }
 
 test "a stray inside the range is named, and isn't suggested" {
@@ -61,4 +63,24 @@ test "the card says whether the speed came back" {
 test "a vast range is drawn as a few bars" {
   tab = open_with([steady(0, 4.0), steady(999_999_999_999_999, 6.0)])
   expect tab.count(css(".strip span")) == 5 and advice(tab)[1] == "499999999999999"
+}
+
+test "skipping moves the suggestion, and never narrows the range" {
+  tab = open_with(series([4.0, 4.0, 6.0]) + [steady(23, 6.0)])
+  tab.click("Skip build 21")
+  tab.click("Skip build 22")
+  tab.reload()
+  expect advice(tab)[0] == "Nothing left to suggest"
+  expect heading(tab)[..2] == ["+50% in builds 21–23", "Open"]
+    and facts(tab)[0] == "Untested: 21–22."
+  tab.click("Unskip build 22")
+  expect advice(tab)[1] == "22"
+}
+
+test "a small step shows once the smallest step is lowered" {
+  tab = open_with(series([4.0, 4.0, 4.16, 4.16]))
+  expect heading(tab).is_empty()
+  tab.type("Smallest step", "3%")
+  tab.reload()
+  expect heading(tab)[0] == "+4.0% in builds 21–30"
 }
