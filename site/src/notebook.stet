@@ -22,6 +22,7 @@ live stored = storage.records<Run>("runs")
 live settings = storage.slot("settings", Settings {})
 
 pub live is_loading = @stored.is_loading
+pub live runs_by_id = @stored.all
 pub live runs = @stored.all.values()
 pub live names = names_in(@runs)
 pub live smallest_step = @settings.value.smallest_step
@@ -49,6 +50,16 @@ pub fn add(run: Run) -> ignorable Text {
   @stored.set(id, run)
   id
 }
+
+// An example's run becomes the person's own once they've edited it.
+pub fn revise(id: Str, run: Run) {
+  if not id.starts_with(example_prefix) { return @stored.set(id, run) }
+  @stored.remove(id)
+  add(run)
+}
+
+pub fn remove(id: Str) { @stored.remove(id) }
+pub fn restore(id: Str, run: Run) { @stored.set(id, run) }
 
 pub fn set_smallest_step(percent: Percent) { @settings.change(it => it.smallest_step = percent) }
 

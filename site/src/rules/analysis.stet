@@ -85,20 +85,13 @@ fn slowdown_at(
 
 pub fn Analysis.most_pressing(self) -> Slowdown? { @slowdowns.min_by(slowdown => slowdown.rank()) }
 
-// A run that's far from the level of its stretch.
-pub data Stray { run: Run, level: Nanos }
+// The stretch that has a build which has been timed.
+pub fn Analysis.stretch_of(self, build: Build) -> read Stretch {
+  @stretches[@stretches.partition_point(stretch => stretch.last_build() < build)]
+}
 
-pub fn Analysis.strays(self) -> List<Stray> {
-  var strays = List<Stray>()
-  for stretch in @stretches {
-    for run in stretch.runs {
-      if is_stray(run, stretch.level, @tolerance) {
-        strays.push(Stray { run, level: stretch.level })
-      }
-    }
-  }
-
-  strays
+pub fn Analysis.is_stray(self, run: Run) -> Bool {
+  is_stray(run, @stretch_of(run.build).level, @tolerance)
 }
 
 // If all of a history's timings but one are within a step of each other, then it's one stretch and

@@ -6,8 +6,9 @@ import ./words
 
 // `analysis` is of the run's history, with the run in it.
 pub fn outcome(run: Run, analysis: Analysis) -> Text {
-  if analysis.strays().first_where(stray => stray.run == run) is some(stray) {
-    return "At {words.change(stray.level, run.median())}, it's a stray until another run agrees."
+  stretch = analysis.stretch_of(run.build)
+  if analysis.is_stray(run) {
+    return "At {words.change(stretch.level, run.median())}, it's a stray until another run agrees."
   }
 
   for slowdown in analysis.slowdowns {
@@ -16,8 +17,6 @@ pub fn outcome(run: Run, analysis: Analysis) -> Text {
   }
 
   if analysis.history.runs.size == 1 { return "It begins a new history." }
-  stretch = analysis.stretches.first_where(it => run.build <= it.last_build())
-    else panic("every run is in a stretch")
   if stretch.runs.size == 1 {
     return "It may begin a new level, at {words.ms(stretch.level)}."
   }

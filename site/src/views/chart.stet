@@ -2,7 +2,6 @@
 // size.
 import ../rules/analysis { Analysis }
 import ../rules/entry { exact_ms }
-import ../rules/noise { is_stray }
 import ../rules/plot { Plot, Spacing, plot_of }
 import ../rules/run { Run }
 import ../rules/stretch { Stretch }
@@ -38,14 +37,8 @@ pub view Chart(analysis: Analysis) {
         <Bands analysis={analysis} plot={@plot}/>
         <Suggestions analysis={analysis} plot={@plot}/>
         <Levels stretches={analysis.stretches} plot={@plot}/>
-        for i, stretch in analysis.stretches key i {
-          for j, run in stretch.runs key j {
-            <RunMarks
-              run={run}
-              plot={@plot}
-              is_off={is_stray(run, stretch.level, analysis.tolerance)}
-            />
-          }
+        for i, run in analysis.history.runs key i {
+          <RunMarks run={run} plot={@plot} is_stray={analysis.is_stray(run)}/>
         }
         <StepLabels stretches={analysis.stretches} plot={@plot}/>
       </svg>
@@ -138,12 +131,12 @@ view StepLabels(stretches: [Stretch], plot: Plot) {
   }
 }
 
-view RunMarks(run: Run, plot: Plot, is_off: Bool) {
+view RunMarks(run: Run, plot: Plot, is_stray: Bool) {
   x = percent(plot.x(run.build))
   y = percent(plot.y(run.median()))
   timings = run.timings.map(exact_ms).join(", ")
 
-  <g class="run" class.stray={is_off} data-tip="Build {run.build}: {timings} ms">
+  <g class="run" class.stray={is_stray} data-tip="Build {run.build}: {timings} ms">
     for i, timing in run.timings key i {
       if plot.shows(timing) {
         <circle class="timing" cx={x} cy={percent(plot.y(timing))} r="1.75"/>

@@ -5,6 +5,7 @@ import ../rules/analysis { Analysis }
 import ../rules/history { Subject }
 import ./chart { Chart }
 import ./links { HistoryLink }
+import ./run_table { RunTable }
 import ./slowdown_card { SlowdownCard }
 import ./smallest_step { SmallestStep }
 
@@ -25,6 +26,7 @@ pub view HistoryScreen(subject: Subject) {
   if @found is some(analysis) {
     <Chart analysis={analysis}/>
     <Slowdowns analysis={analysis}/>
+    <section><h2>"Runs"</h2><RunTable analysis={analysis}/></section>
   }
 }
 

@@ -1,10 +1,11 @@
-// The dialog in which a run is entered.
+// The dialog in which a run is entered or edited.
 import text_search
+import time
 import widgets/combobox
 import widgets/dialog
 import widgets/toasts
 import ../notebook
-import ../rules/entry { Entry, Field, Mistake }
+import ../rules/entry { Entry, Field, Mistake, entry_of, names_in }
 import ../rules/history { Subject, subject_of }
 import ../rules/outcome { outcome }
 import ../rules/run { Build, Run }
@@ -12,10 +13,15 @@ import ./links
 
 var is_open = false
 var draft = Entry {}
+var editing_id: Text? = none
 var mistake: Mistake? = none
 var last_subject = Subject { scene: "", card: "" }
 
-fn open(entry: Entry) {
+// The run that's being edited is left out, so that the spelling of its names can be corrected.
+live names = names_in(notebook.runs_by_id.filter((id, _) => @editing_id != id).values())
+
+fn open(entry: Entry, id: Text? = none) {
+  @editing_id = id
   @draft = entry
   @mistake = none
   @is_open = true
@@ -32,19 +38,25 @@ pub fn begin_at(subject: Subject, build: Build) {
   open(Entry { build: "{build}", card: subject.card, scene: subject.scene })
 }
 
+pub fn begin_editing(id: Str) {
+  open(entry_of(notebook.runs_by_id.get(id) else return), id: id)
+}
+
 fn announce(run: Run) {
   analysis = notebook.analysis_of(subject_of(run)) else return
   toasts.show("Saved build {run.build}. {outcome(run, analysis)}", duration: 8s)
 }
 
+fn first_entered() -> time.Date? { notebook.runs_by_id.get(try @editing_id)?.entered }
+
 fn save(adds_another: Bool = false) {
-  run = @draft.read(notebook.names, notebook.today()) catch found {
+  run = @draft.read(@names, first_entered() else notebook.today()) catch found {
     Window.focus(found.field.name)
     @mistake = found
     return
   }
 
-  notebook.add(run)
+  if @editing_id is some(id) { notebook.revise(id, run) } else { notebook.add(run) }
   announce(run)
   @last_subject = subject_of(run)
   if adds_another { return open(Entry { card: run.card, scene: run.scene }) }
@@ -56,12 +68,18 @@ fn save(adds_another: Bool = false) {
 pub view RunDialog() {
   if @is_open {
     <dialog.AlertDialog aria-labelledby="run-title" on.close={@is_open = false}>
-      <h2 id="run-title">"New run"</h2>
+      <h2 id="run-title">
+        if @editing_id is none { "New run" } else { "Edit run" }
+      </h2>
       <form autocomplete="off" on.submit={save()} on.input={@mistake = none}>
         <Fields/>
         <footer>
           <button type="button" class="ghost" on.click={@is_open = false}>"Cancel"</button>
-          <button type="button" on.click={save(adds_another: true)}>"Save and add another"</button>
+          if @editing_id is none {
+            <button type="button" on.click={save(adds_another: true)}>
+              "Save and add another"
+            </button>
+          }
           <button class="primary">"Save"</button>
         </footer>
       </form>

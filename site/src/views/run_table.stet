@@ -1,0 +1,101 @@
+// A history's runs, to look through, correct or delete.
+import fields
+import icons { Icon }
+import locale
+import time
+import extra/data_table
+import widgets/toasts
+import ../notebook
+import ../rules/analysis { Analysis }
+import ../rules/entry { entry_of }
+import ../rules/history { subject_of }
+import ../rules/run { Build, Nanos, Run }
+import ../rules/words
+import ./run_form
+
+pub data Row {
+  id: Text,
+  build: Build,
+  median: Nanos,
+  level: Nanos,
+  is_stray: Bool,
+  timings: Text,
+  entered: time.Date,
+  note: Text,
+}
+
+pub Row is fields.Fields
+
+fn row_of(id: Str, run: Run, analysis: Analysis) -> Row {
+  Row {
+    id,
+    build: run.build,
+    median: run.median(),
+    level: analysis.stretch_of(run.build).level,
+    is_stray: analysis.is_stray(run),
+    timings: entry_of(run).timings,
+    entered: run.entered,
+    note: run.note,
+  }
+}
+
+action delete(id: Text) {
+  overlap if running
+
+  run = copy (notebook.runs_by_id.get(id) else return)
+  notebook.remove(id)
+  if await toasts.show_with_button("Deleted a run of build {run.build}.", "Undo") {
+    notebook.restore(id, run)
+  }
+}
+
+pub view RunTable(analysis: Analysis) {
+  live runs = notebook.runs_by_id.filter((_, run) => subject_of(run) == analysis.history.subject)
+  live rows = @runs.map((id, run) => row_of(id, run, analysis))
+  live columns = [
+    data_table.column("build", "Build"),
+    data_table.column("median", "Median"),
+    data_table.column("level", "Its stretch"),
+    data_table.column("timings", "Timings (ms)", sortable: false, cell_class: "wrap"),
+    data_table.column("entered", "Entered"),
+    data_table.column("note", "Note", cell_class: "wrap"),
+    data_table.actions_column("Actions", width: 96),
+  ]
+  live table = data_table.table(@rows, row => row.id, @columns, default_sort: "-build")
+
+  <div class="panel stack">
+    <data_table.Table table={@table} label="Runs">
+      view cell(row, field) {
+        match field {
+          "build" => "{row.build}"
+          "median" => <Median row={row}/>
+          "level" => "{words.ms(row.level)}"
+          "entered" => "{locale.date(row.entered)}"
+          "actions" => <Actions row={row}/>
+          else => "{@table.cell_text(row, field)}"
+        }
+      }
+    </data_table.Table>
+    <data_table.Footer table={@table}/>
+  </div>
+}
+
+view Median(row: Row) {
+  if row.is_stray {
+    <span class="badge finding is-unconfirmed">"Stray"</span> " "
+  }
+  "{words.ms(row.median)}"
+}
+
+view Actions(row: Row) {
+  <button
+    class="ghost icon small"
+    aria-label="Edit build {row.build}"
+    on.click={run_form.begin_editing(row.id)}
+  >
+    <Icon name={icons.pencil}/>
+  </button>
+  <button class="ghost icon small" aria-label="Delete build {row.build}" on.click={delete(row.id)}>
+    <Icon name={icons.trash_2}/>
+  </button>
+}
