@@ -9,6 +9,7 @@ import ./rules/analysis { Analysis }
 import ./rules/entry { names_in }
 import ./rules/example
 import ./rules/history { Subject, histories }
+import ./rules/leads { leads_in }
 import ./rules/run { Build, Run }
 import ./rules/stretch { Percent }
 
@@ -28,6 +29,7 @@ pub live names = names_in(@runs)
 pub live smallest_step = @settings.value.smallest_step
 pub live skipped = @settings.value.skipped
 pub live analyses = histories(@runs).map(history => Analysis(history, @smallest_step, @skipped))
+pub live leads = leads_in(@analyses)
 pub live has_example = @stored.all.any((id, _) => id.starts_with(example_prefix))
 
 task greet_first_visit {

@@ -1,31 +1,62 @@
 // The first screen, which shows the whole notebook at a glance.
 import ../notebook
 import ../rules/analysis { Analysis }
+import ../rules/slowdown { Status }
 import ../rules/words
 import ./chart { Sparkline }
 import ./links { HistoryLink }
+import ./queue { Queue }
 import ./run_form
-import ./status { StatusBadge }
+import ./smallest_step { SmallestStep }
+import ./status { StatusBadge, status_label, status_meaning }
 
 pub view Overview() {
   <title>"Shader Timing Notebook"</title>
   if notebook.runs.is_empty() {
     <Welcome/>
   } else {
-    <header><h1>"Where did it slow down?"</h1></header>
-    for scene in notebook.names.scenes {
-      <section class="scene">
-        <h2>{scene}</h2>
-        <div class="tiles">
-          for analysis in notebook.analyses
-              if analysis.history.subject.scene == scene
-              key analysis.history.subject.card {
-            <Tile analysis={analysis}/>
-          }
-        </div>
-      </section>
-    }
+    <header>
+      <hgroup><h1>"Where did it slow down?"</h1><p>{extent()}</p></hgroup>
+      <SmallestStep/>
+    </header>
+    <Tally/>
+    <div class="board">
+      <div class="scenes">
+        for scene in notebook.names.scenes { <Scene scene={scene}/> }
+      </div>
+      <Queue/>
+    </div>
   }
+}
+
+fn extent() -> Text {
+  runs = notebook.runs.size.with_noun("run", "runs")
+  scenes = notebook.names.scenes.size.with_noun("scene", "scenes")
+  cards = notebook.names.cards.size.with_noun("card", "cards")
+  "{runs} of {scenes}, on {cards}"
+}
+
+view Tally() {
+  <dl class="tally">
+    for status in Status.all {
+      count = notebook.leads.count(lead => lead.slowdown.status() == status)
+      <div class="is-{status.name}" class.nothing={count == 0}>
+        <dt><b>"{count}"</b> " {status_label(status)}"</dt>
+        <dd>{status_meaning(status)}</dd>
+      </div>
+    }
+  </dl>
+}
+
+view Scene(scene: Str) {
+  live shown = notebook.analyses.filter(analysis => analysis.history.subject.scene == scene)
+
+  <section class="scene">
+    <h2>{scene}</h2>
+    <div class="tiles">
+      for analysis in @shown key analysis.history.subject.card { <Tile analysis={analysis}/> }
+    </div>
+  </section>
 }
 
 view Tile(analysis: Analysis) {

@@ -1,5 +1,6 @@
-import test_tabs { css, open_tab }
-import ../rules/helpers { timed }
+import test_tabs { BrowserTab, css, open_tab }
+import ../rules/helpers { series, timed }
+import ../rules/run { Run }
 import ./pages { open_with }
 
 with test_tabs
@@ -23,4 +24,52 @@ test "a tile leads to its history, whatever is in its names" {
   expect tab.is_visible("1 run of 1 build, in 1 level stretch")
   tab.click("All histories")
   expect tab.texts(css(".tile p")) == ["One build, at 4.00 ms"]
+}
+
+fn on(card: Str, scene: Str, levels: [F64]) -> List<Run> {
+  series(levels).map(run => Run { ..run, card, scene })
+}
+
+fn open_mixture() -> BrowserTab {
+  runs = on("Aurora", "Fog", [4.0, 4.0, 5.0, 5.0])
+    + on("Basalt", "Fog", [8.0, 8.0, 12.0, 12.0])
+    + on("Cinder", "Fog", [1.0, 1.0, 1.0, 3.0])
+    + on("Dune", "Rain", [2.0, 2.0, 4.0, 4.0, 2.0, 2.0])
+  open_with(runs, address: "/")
+}
+
+test "the overview counts the slowdowns, and sums up each history" {
+  tab = open_mixture()
+  expect tab.is_visible("18 runs of 2 scenes, on 4 cards")
+  expect tab.texts(css(".tally dt")) == ["2 Open", "0 Pinned", "1 Unconfirmed", "1 Recovered"]
+  expect tab.texts(css(".tile .badge")) == ["Open", "Open", "Unconfirmed", "Recovered"]
+  expect tab.texts(css(".tile p")) == [
+    "+25% in builds 21–30",
+    "+50% in builds 21–30",
+    "+200% in builds 31–40",
+    "+100% in builds 21–30",
+  ]
+  expect tab.count(css(".sparkline .dot")) == 18
+  expect tab.attribute(css(".sparkline .band.is-unconfirmed"), "x") == "66.00%"
+}
+
+test "the queue puts large confirmed slowdowns first, and leaves out the recovered" {
+  tab = open_mixture()
+  expect tab.texts(css(".errand small")) == [
+    "Basalt", "+50%, 10 suspects", "Aurora", "+25%, 10 suspects", "Cinder", "+200%, unconfirmed",
+  ]
+  tab.type("Spare machine", "Dune")
+  expect tab.count(css(".errand")) == 0
+  tab.type("Spare machine", "Cinder")
+  expect tab.texts(css(".errand button")) == ["Time 35"]
+  tab.click("Time build 35 of Fog on Cinder")
+  expect ["Card", "Scene", "Build number"].map(field => tab.value(field)) == ["Cinder", "Fog", "35"]
+}
+
+test "a slowdown names the cards whose ranges overlap its own, in the same scene" {
+  tab = open_mixture()
+  tab.visit("/?scene=Fog&card=Aurora")
+  expect tab.texts(css(".facts li > span"))[2..] == ["Basalt slowed too: +50% in builds 21–30."]
+  tab.click(css(".facts a"))
+  expect tab.texts(css("h1")) == ["Fog on Basalt"]
 }

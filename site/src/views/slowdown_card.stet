@@ -2,9 +2,11 @@
 import icons { Icon }
 import ../notebook
 import ../rules/analysis { Analysis }
+import ../rules/leads { Lead }
 import ../rules/lineup { Span, lineup, listing }
 import ../rules/slowdown { Slowdown }
 import ../rules/words
+import ./links { HistoryLink }
 import ./run_form
 import ./status { StatusBadge }
 
@@ -77,6 +79,7 @@ view Facts(slowdown: Slowdown, analysis: Analysis, spans: [Span]) {
       </li>
     }
     <li><Icon name={icons.activity}/><span>{words.recovery(slowdown)}</span></li>
+    <Elsewhere lead={Lead { subject: analysis.history.subject, slowdown }}/>
     if slowdown.doubt is some(doubt) {
       <li class="doubt">
         <Icon name={icons.triangle_alert}/>
@@ -87,6 +90,19 @@ view Facts(slowdown: Slowdown, analysis: Analysis, spans: [Span]) {
       </li>
     }
   </ul>
+}
+
+view Elsewhere(lead: Lead) {
+  for i, other in notebook.leads if lead.may_share_cause(other) key i {
+    verb = if other.slowdown.doubt is some(:lone_run(_)) { "may have slowed" } else { "slowed" }
+    <li>
+      <Icon name={icons.layers}/>
+      <span>
+        <HistoryLink subject={other.subject}>{other.subject.card}</HistoryLink>
+        " {verb} too: {words.headline(other.slowdown)}."
+      </span>
+    </li>
+  }
 }
 
 view Advice(slowdown: Slowdown, analysis: Analysis) {
