@@ -83,3 +83,10 @@ pub fn remove_example() {
     if id.starts_with(example_prefix) { @stored.remove(id) }
   }
 }
+
+// Adds a made-up run to one of the example's histories. It goes when the example does.
+pub fn simulate(subject: Subject, build: Build) -> Run? {
+  run = try example.pretend_run(subject, build, today(), Random.below(1_000_000))
+  @stored.set("{example_prefix}{page.uuid()}", run)
+  run
+}

@@ -28,7 +28,9 @@ pub view Frame(children: view()) {
 
 view ExampleNotice() {
   <aside class="example-notice">
-    <p>"The notebook has a made-up example in it, for you to try things on."</p>
+    <p>
+      "The notebook holds a made-up example. Open a slowdown and press Simulate to hunt it down."
+    </p>
     <button class="small" on.click={notebook.remove_example()}>"Remove the example"</button>
   </aside>
 }

@@ -1,7 +1,7 @@
-import test_tabs { BrowserTab, css, open_tab }
+import test_tabs { BrowserTab, css, open_tab, wait }
 import ../rules/helpers { series, timed }
 import ../rules/run { Run }
-import ./pages { open_with }
+import ./pages { add_run, open_with }
 
 with test_tabs
 
@@ -72,4 +72,19 @@ test "a slowdown names the cards whose ranges overlap its own, in the same scene
   expect tab.texts(css(".facts li > span"))[2..] == ["Basalt slowed too: +50% in builds 21–30."]
   tab.click(css(".facts a"))
   expect tab.texts(css("h1")) == ["Fog on Basalt"]
+}
+
+test "a slowdown in the example is hunted down, and only typed runs outlast the example" {
+  tab = open_tab("/?scene=Volumetric fog&card=Basalt X2")
+  for _ in 0..8 {
+    if tab.is_visible(css("button", text: "Simulate")) { tab.click("Simulate") }
+    wait(10s)
+  }
+
+  expect tab.texts(css(".advice > :not(p)")) == ["It began in", "1243"]
+  add_run(tab, "1600", "7 7 7")
+  tab.click("Edit build 1500")
+  tab.click("Save")
+  tab.click("Remove the example")
+  expect tab.texts(css("tbody tr > :first-child")) == ["1600", "1500"]
 }

@@ -42,7 +42,7 @@ pub fn begin_editing(id: Str) {
   open(entry_of(notebook.runs_by_id.get(id) else return), id: id)
 }
 
-fn announce(run: Run) {
+pub fn announce(run: Run) {
   analysis = notebook.analysis_of(subject_of(run)) else return
   toasts.show("Saved build {run.build}. {outcome(run, analysis)}", duration: 8s)
 }

@@ -2,6 +2,7 @@
 import icons { Icon }
 import ../notebook
 import ../rules/analysis { Analysis }
+import ../rules/example
 import ../rules/leads { Lead }
 import ../rules/lineup { Span, lineup, listing }
 import ../rules/slowdown { Slowdown }
@@ -121,6 +122,14 @@ view Advice(slowdown: Slowdown, analysis: Analysis) {
         >
           "Enter timings"
         </button>
+        if notebook.has_example and example.can_pretend(subject) {
+          <button
+            data-tip="Make up timings for this build of the example"
+            on.click={run_form.announce(notebook.simulate(subject, next) else return)}
+          >
+            "Simulate"
+          </button>
+        }
         <button
           class="ghost"
           aria-label="Skip build {next}"
