@@ -30,7 +30,8 @@ pub live smallest_step = @settings.value.smallest_step
 pub live skipped = @settings.value.skipped
 pub live analyses = histories(@runs).map(history => Analysis(history, @smallest_step, @skipped))
 pub live leads = leads_in(@analyses)
-pub live has_example = @stored.all.any((id, _) => id.starts_with(example_prefix))
+pub live own_runs = @stored.all.filter((id, _) => not id.starts_with(example_prefix)).values()
+pub live has_example = @own_runs.size < @runs.size
 
 task greet_first_visit {
   run while not @is_loading

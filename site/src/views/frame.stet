@@ -4,6 +4,7 @@ import widgets/toasts
 import widgets/tooltips
 import ../notebook
 import ./run_form { RunDialog }
+import ./transfer { TransferButtons }
 
 pub view Frame(children: view()) {
   <div id="top"></div>
@@ -11,6 +12,7 @@ pub view Frame(children: view()) {
     <header>
       <a class="brand" href="/"><Icon name={icons.timer}/>"Shader Timing Notebook"</a>
       <div class="row">
+        <TransferButtons/>
         <button class="primary" on.click={run_form.begin()}>
           <Icon name={icons.plus}/>"Add a run"
         </button>

@@ -101,13 +101,19 @@ view Fields() {
   <Labeled field={:build} label="Build number">
     <input
       id="build"
+      aria-labelledby="label-build"
       inputmode="numeric"
       aria-invalid={is_wrong(:build)}
       value={edit @draft.build}
     />
   </Labeled>
   <Labeled field={:timings} label="Timings in milliseconds">
-    <input id="timings" aria-invalid={is_wrong(:timings)} value={edit @draft.timings}/>
+    <input
+      id="timings"
+      aria-labelledby="label-timings"
+      aria-invalid={is_wrong(:timings)}
+      value={edit @draft.timings}
+    />
     <small>"Three or more are best, with spaces between them: 4.21 4.18 4.25"</small>
   </Labeled>
   <label>"Note (optional)" <input value={edit @draft.note}/></label>
@@ -115,7 +121,7 @@ view Fields() {
 
 view Labeled(field: Field, label: Str, children: view()) {
   <div class="labeled">
-    <label for={field.name}>{label}</label>
+    <label id="label-{field.name}" for={field.name}>{label}</label>
     children()
     if @mistake is some(mistake) and mistake.field == field {
       <small class="mistake" role="alert">{mistake.message}</small>
