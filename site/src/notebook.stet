@@ -23,6 +23,8 @@ live stored = storage.records<Run>("runs")
 live settings = storage.slot("settings", Settings {})
 
 pub live is_loading = @stored.is_loading
+pub live is_unsaved = @stored.is_unavailable or @stored.has_failed
+pub live unreadable_count = @stored.unreadable.size
 pub live runs_by_id = @stored.all
 pub live runs = @stored.all.values()
 pub live names = names_in(@runs)

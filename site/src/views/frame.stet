@@ -3,6 +3,7 @@ import icons { Icon }
 import widgets/toasts
 import widgets/tooltips
 import ../notebook
+import ./help { HelpButton }
 import ./run_form { RunDialog }
 import ./transfer { TransferButtons }
 
@@ -12,6 +13,7 @@ pub view Frame(children: view()) {
     <header>
       <a class="brand" href="/"><Icon name={icons.timer}/>"Shader Timing Notebook"</a>
       <div class="row">
+        <HelpButton/>
         <TransferButtons/>
         <button class="primary" on.click={run_form.begin()}>
           <Icon name={icons.plus}/>"Add a run"
@@ -19,6 +21,7 @@ pub view Frame(children: view()) {
       </div>
     </header>
     <main class="flow" aria-busy={notebook.is_loading}>
+      <StorageWarnings/>
       if notebook.has_example { <ExampleNotice/> }
       if not notebook.is_loading { children() }
     </main>
@@ -26,6 +29,18 @@ pub view Frame(children: view()) {
   <RunDialog/>
   <toasts.ToastList/>
   <tooltips.Tooltips delay={100ms}/>
+}
+
+view StorageWarnings() {
+  if notebook.is_unsaved {
+    <p class="alert danger">
+      "This browser isn't saving the notebook. Export it before you leave."
+    </p>
+  }
+  if notebook.unreadable_count > 0 {
+    runs = notebook.unreadable_count.with_noun("saved run", "saved runs")
+    <p class="alert warning">"The findings leave out {runs} that couldn't be read."</p>
+  }
 }
 
 view ExampleNotice() {

@@ -1,0 +1,49 @@
+import icons { Icon }
+import widgets/dialog
+
+pub view HelpButton() {
+  var is_open = false
+
+  <button class="ghost" aria-label="How it works" on.click={@is_open = true}>
+    <Icon name={icons.book_open}/>
+    <span class="wide-only">"How it works"</span>
+  </button>
+  if @is_open {
+    <dialog.Sheet side={:right} aria-labelledby="help-title" on.close={@is_open = false}>
+      <header class="row">
+        <h2 id="help-title">"Reading the notebook"</h2>
+        <button class="end" on.click={@is_open = false}>"Close"</button>
+      </header>
+      <Topics/>
+    </dialog.Sheet>
+  }
+}
+
+view Topic(title: Str, children: view()) {
+  <div class="topic"><h3>{title}</h3><p>children()</p></div>
+}
+
+view Topics() {
+  <Topic title="Runs and histories">
+    "A run is a few timings of one build, and its median stands for it. Each card and scene has "
+    "a history of its own, in order of build number."
+  </Topic>
+  <Topic title="Stretches and steps">
+    "A stretch's level is that of its middle run. A step between two stretches has to stand out "
+    "from the noise and reach the smallest step that you chose. One timing never makes a step, "
+    "and a slowdown is unconfirmed until two runs agree on each side."
+  </Topic>
+  <Topic title="Strays">
+    "A run that's far from its stretch is ringed on the chart, and narrows no range. If you think "
+    "that it's real, time that build again."
+  </Topic>
+  <Topic title="Suspects">
+    "A slowdown began after the last build that's clearly fast, and no later than the first that's "
+    "clearly slow. The notebook suggests the untested build nearest the middle. Skip one that's "
+    "broken or was never made, and it won't be suggested for any card or scene."
+  </Topic>
+  <Topic title="Keeping and sharing">
+    "The notebook is kept only in this browser, so export it now and then. An import adds the runs "
+    "that you don't have yet, from a CSV file with the columns build, card, scene and timings_ms."
+  </Topic>
+}
