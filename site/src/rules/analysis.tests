@@ -40,6 +40,12 @@ test "a side with one run leaves a slowdown unconfirmed until a second agrees" {
   expect found(runs + [steady(30, 4.0)]).is_empty()
 }
 
+test "a hitch in a run of two neither confirms a slowdown nor narrows its range" {
+  slowdown = found(series([4.0, 4.0, 6.0]) + [timed(25, [4.0, 8.0])])[0]
+  expect slowdown.status() == :unconfirmed
+  expect slowdown.suspects == Suspects { last_fast: 20, first_slow: 30 }
+}
+
 test "an end that rests on one timing is doubted" {
   runs = series([4.0, 4.0, 6.0, 6.0]) + [timed(25, [each(4.0, 6.0)])]
   expect found(runs)[0].doubt == :lone_timing(25) and found(runs)[0].status() == :open

@@ -44,11 +44,21 @@ pub fn is_stray(run: Run, level: Nanos, tolerance: F64) -> Bool {
   distance(run.median(), level) > tolerance
 }
 
-// The runs that clearly belong to a stretch and not to its neighbor. The run that set the level is
-// always among them.
+// Most of the run's timings have to side with the level too. Otherwise one hitch in a run of two
+// could pull its median across.
+fn is_clearly_at(run: Run, level: Nanos, other: Nanos) -> Bool {
+  nearer = run.timings.count(timing => distance(timing, level) < distance(timing, other))
+  2 * nearer > run.timings.size
+    and 2.0 * distance(run.median(), level) <= distance(run.median(), other)
+}
+
+// The runs that clearly belong to a stretch and not to its neighbor. If none does, the run that set
+// the level stands alone.
 pub fn witnesses(stretch: Stretch, neighbor: Stretch, tolerance: F64) -> List<Run> {
-  stretch.runs.filter(run => {
-    is_clear = 2.0 * distance(run.median(), stretch.level) <= distance(run.median(), neighbor.level)
-    is_clear and not is_stray(run, stretch.level, tolerance)
-  })
+  level = stretch.level
+  clear = stretch.runs.filter(
+    run => is_clearly_at(run, level, neighbor.level) and not is_stray(run, level, tolerance)
+  )
+  if not clear.is_empty() { return clear }
+  [stretch.runs.first_where(run => run.median() == level) else panic("a level is a run's median")]
 }

@@ -12,6 +12,10 @@ pub fn outcome(run: Run, analysis: Analysis) -> Text {
   }
 
   for slowdown in analysis.slowdowns {
+    if slowdown.suspects.surrounds(run.build) {
+      return "It isn't clearly fast or slow, so it narrows nothing."
+    }
+
     if run.build == slowdown.suspects.first_slow { return "It's slow. {progress(slowdown)}" }
     if run.build == slowdown.suspects.last_fast { return "It's fast. {progress(slowdown)}" }
   }

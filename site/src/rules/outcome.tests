@@ -1,4 +1,4 @@
-import ./helpers { history_of, series, steady }
+import ./helpers { history_of, series, steady, timed }
 
 fn after(levels: [F64], run: Run) -> Text {
   outcome(run, Analysis(history_of(series(levels) + [run]), 5, []))
@@ -13,3 +13,4 @@ expect after(step, steady(25, 4.0)) == "It's fast. That leaves builds 26–30 un
 expect after(step, steady(21, 6.0)) == "It's slow. That pins the slowdown to build 21."
 expect after(step, steady(50, 9.0)) == "It's slow. A slowdown may have begun in builds 41–50."
 expect after(step, steady(50, 3.0)) == "It may begin a new level, at 3.00 ms."
+expect after(step, timed(25, [4.0, 8.0])) == "It isn't clearly fast or slow, so it narrows nothing."
