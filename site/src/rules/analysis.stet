@@ -94,6 +94,8 @@ pub fn Analysis.is_stray(self, run: Run) -> Bool {
   is_stray(run, @stretch_of(run.build).level, @tolerance)
 }
 
+pub fn Analysis.strays(self) -> List<Run> { @history.runs.filter(run => @is_stray(run)) }
+
 // If all of a history's timings but one are within a step of each other, then it's one stretch and
 // has no slowdown, whatever that one timing is and wherever it falls.
 pub proof fn one_stray_makes_no_step(analysis: Analysis, low: Nanos, high: Nanos) {

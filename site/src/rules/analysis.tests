@@ -24,7 +24,7 @@ test "a stray at the step stays a suspect, and isn't suggested" {
   analysis = Analysis(history_of(series([4.0, 4.0, each(2.0, 9.0), 6.0, 6.0])), 5, [])
   expect analysis.slowdowns.map(it => (it.suspects.first(), it.suspects.first_slow)) == [(21, 40)]
   expect analysis.slowdowns[0].next == 29
-  expect analysis.history.runs.filter(run => analysis.is_stray(run)).map(run => run.build) == [30]
+  expect analysis.strays().map(run => run.build) == [30]
 }
 
 test "a run that's halfway between two close levels doesn't narrow the range" {

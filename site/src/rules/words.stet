@@ -36,7 +36,9 @@ pub fn summary(analysis: Analysis) -> Text {
   latest = analysis.stretches[analysis.stretches.size - 1]
   if analysis.stretches.size > 1 { return "Down from {ms(first.level)} to {ms(latest.level)}" }
   if first.first_build() == first.last_build() { return "One build, at {ms(first.level)}" }
-  "Level at {ms(first.level)}"
+  strays = analysis.strays().size
+  if strays == 0 { return "Level at {ms(first.level)}" }
+  "Level at {ms(first.level)}, with {strays.with_noun("stray", "strays")}"
 }
 
 pub fn recovery(slowdown: Slowdown) -> Text {

@@ -10,3 +10,4 @@ expect summary_of([4.0]) == "One build, at 4.00 ms"
 expect summary_of([4.0, 4.1, 4.05]) == "Level at 4.05 ms"
 expect summary_of([6.0, 6.0, 4.0, 4.0]) == "Down from 6.00 ms to 4.00 ms"
 expect summary_of([4.0, 4.0, 8.0, 8.0, 4.0, 4.0, 5.0, 5.0]) == "+25% in builds 61–70, and 1 more"
+expect summary_of([4.0, 9.0, 4.0]) == "Level at 4.00 ms, with 1 stray"

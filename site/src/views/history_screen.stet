@@ -8,6 +8,7 @@ import ./links { HistoryLink }
 import ./run_table { RunTable }
 import ./slowdown_card { SlowdownCard }
 import ./smallest_step { SmallestStep }
+import ./strays { Strays }
 
 pub view HistoryScreen(subject: Subject) {
   live found = notebook.analysis_of(subject)
@@ -26,6 +27,7 @@ pub view HistoryScreen(subject: Subject) {
   if @found is some(analysis) {
     <Chart analysis={analysis}/>
     <Slowdowns analysis={analysis}/>
+    <Strays analysis={analysis}/>
     <section><h2>"Runs"</h2><RunTable analysis={analysis}/></section>
   }
 }
