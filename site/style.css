@@ -34,3 +34,6 @@ h1, h2, h3 { overflow-wrap: anywhere }
 
 .inline-field { display: flex; align-items: center; gap: 0.5rem; font-weight: 400; white-space: nowrap }
 .inline-field select { width: auto; min-width: 0 }
+
+/* On the right, a toast would cover the buttons that a hunt presses again and again. */
+.toasts { --toasts-inset: auto auto 1rem 1rem }

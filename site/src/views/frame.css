@@ -1,3 +1,6 @@
+.shell > header { padding-inline: max(1rem, min(2.5rem, 4vw), (100% - 77rem) / 2); flex-wrap: nowrap }
+.shell > header .row { flex: none; gap: 0.25rem }
+
 .example-notice {
   display: flex;
   flex-wrap: wrap;
@@ -8,4 +11,9 @@
   border-radius: 12px;
   background: color-mix(in srgb, var(--primary) 9%, transparent);
 }
-.example-notice p { margin: 0 }
+.example-notice p { margin: 0; max-width: none }
+.example-notice button { background: var(--sheet) }
+
+@media (max-width: 40rem) {
+  .brand { font-size: 0.8rem; line-height: 1.15; white-space: normal }
+}

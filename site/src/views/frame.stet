@@ -15,8 +15,8 @@ pub view Frame(children: view()) {
       <div class="row">
         <HelpButton/>
         <TransferButtons/>
-        <button class="primary" on.click={run_form.begin()}>
-          <Icon name={icons.plus}/>"Add a run"
+        <button class="primary" aria-label="Add a run" on.click={run_form.begin()}>
+          <Icon name={icons.plus}/><span class="wide-only">"Add a run"</span>
         </button>
       </div>
     </header>

@@ -5,7 +5,7 @@
 .tally b { font-size: 1.5rem; line-height: 1.1; color: var(--tone) }
 .tally dd { margin: 0; font-size: 0.8rem; color: var(--muted-foreground) }
 
-.board { display: grid; grid-template-columns: minmax(0, 1fr) 19rem; gap: 1.5rem }
+.board { margin-top: 2rem; display: grid; grid-template-columns: minmax(0, 1fr) 19rem; gap: 1.5rem }
 .scenes { display: grid; gap: 1.5rem; align-content: start }
 .scene { display: grid; gap: 0.6rem; border: 0; padding: 0 }
 .scene h2 { margin: 0 }

@@ -114,7 +114,7 @@ view Fields() {
       aria-invalid={is_wrong(:timings)}
       value={edit @draft.timings}
     />
-    <small>"Three or more are best, with spaces between them: 4.21 4.18 4.25"</small>
+    <small>"Three or more are best, as in 4.21 4.18 4.25"</small>
   </Labeled>
   <label>"Note (optional)" <input value={edit @draft.note}/></label>
 }

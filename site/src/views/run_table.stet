@@ -63,13 +63,14 @@ pub view RunTable(analysis: Analysis) {
   ]
   live table = data_table.table(@rows, row => row.id, @columns, default_sort: "-build")
 
-  <div class="panel stack">
+  <div class="stack">
     <data_table.Table table={@table} label="Runs">
       view cell(row, field) {
         match field {
           "build" => "{row.build}"
           "median" => <Median row={row}/>
           "level" => "{words.ms(row.level)}"
+          "timings" => <span class="timings">{row.timings}</span>
           "entered" => "{locale.date(row.entered)}"
           "actions" => <Actions row={row}/>
           else => "{@table.cell_text(row, field)}"
@@ -88,14 +89,20 @@ view Median(row: Row) {
 }
 
 view Actions(row: Row) {
-  <button
-    class="ghost icon small"
-    aria-label="Edit build {row.build}"
-    on.click={run_form.begin_editing(row.id)}
-  >
-    <Icon name={icons.pencil}/>
-  </button>
-  <button class="ghost icon small" aria-label="Delete build {row.build}" on.click={delete(row.id)}>
-    <Icon name={icons.trash_2}/>
-  </button>
+  <div class="row-buttons">
+    <button
+      class="ghost icon small"
+      aria-label="Edit build {row.build}"
+      on.click={run_form.begin_editing(row.id)}
+    >
+      <Icon name={icons.pencil}/>
+    </button>
+    <button
+      class="ghost icon small"
+      aria-label="Delete build {row.build}"
+      on.click={delete(row.id)}
+    >
+      <Icon name={icons.trash_2}/>
+    </button>
+  </div>
 }

@@ -15,7 +15,7 @@ p { margin: 0 }
 .mark-untested { background: color-mix(in srgb, var(--foreground) 11%, transparent) }
 .mark-skipped { background: repeating-linear-gradient(135deg, var(--muted-foreground) 0 1px, transparent 1px 5px) }
 
-.ends { display: flex; justify-content: space-between; gap: 1rem; font: 0.78rem var(--figures); color: var(--muted-foreground) }
+.ends { max-width: none; display: flex; justify-content: space-between; gap: 1rem; font: 0.78rem var(--figures); color: var(--muted-foreground) }
 .ends :first-child { color: var(--fast) }
 .ends :last-child { color: var(--slow); text-align: end }
 
