@@ -1,7 +1,7 @@
 // Divides a history into level stretches.
 import ./cuts { propose_cuts }
 import ./history { History }
-import ./noise { tolerance }
+import ./noise { is_stray, without_lone_strays }
 import ./run { Build }
 import ./stretch { Percent, Stretch, is_step }
 
@@ -37,11 +37,13 @@ fn cut_at(history: History, cuts: [Build]) -> List<Stretch> {
 }
 
 // A lone run that's above both of its neighbors, or below both, isn't a change that lasted.
-fn is_blip(before: Stretch, stretch: Stretch, after: Stretch) -> Bool {
-  stretch.runs.size == 1 and (stretch.level > before.level) == (stretch.level > after.level)
+// Strays beside it don't count as company.
+fn is_blip(before: Stretch, stretch: Stretch, after: Stretch, tolerance: F64) -> Bool {
+  is_lone = stretch.runs.count(run => not is_stray(run, stretch.level, tolerance)) == 1
+  is_lone and (stretch.level > before.level) == (stretch.level > after.level)
 }
 
-fn unfounded_cut(stretches: [Stretch], percent: Percent) -> Build? {
+fn unfounded_cut(stretches: [Stretch], percent: Percent, tolerance: F64) -> Build? {
   claim if result is none {
     every i in 1..stretches.size { is_step(stretches[i - 1], stretches[i], percent) }
   }
@@ -52,7 +54,7 @@ fn unfounded_cut(stretches: [Stretch], percent: Percent) -> Build? {
 
   for i in 2..stretches.size {
     middle = stretches[i - 1]
-    if is_blip(stretches[i - 2], middle, stretches[i]) { return middle.first_build() }
+    if is_blip(stretches[i - 2], middle, stretches[i], tolerance) { return middle.first_build() }
   }
 
   none
@@ -62,10 +64,11 @@ pub fn divide(history: History, percent: Percent) -> List<Stretch> {
   claim divides(result, history)
   claim every i in 1..result.size { is_step(result[i - 1], result[i], percent) }
 
-  var cuts = propose_cuts(history.runs, tolerance(history.runs, percent))
+  tolerance = noise.tolerance(history.runs, percent)
+  var cuts = propose_cuts(without_lone_strays(history.runs, tolerance), tolerance)
   loop {
     stretches = cut_at(history, cuts)
-    unfounded = unfounded_cut(stretches, percent) else return stretches
+    unfounded = unfounded_cut(stretches, percent, tolerance) else return stretches
     cuts.retain(cut => cut != unfounded)
   }
 }

@@ -35,6 +35,22 @@ test "when either of two runs could be the stray, it's the slow one" {
   expect starts(series([6.0, 6.0, 6.0, 4.0, 6.0, 4.0, 4.0, 4.0])) == [10, 40]
 }
 
+test "a wild timing beside a blip doesn't make it last" {
+  expect starts(series([4.0, 4.0, 4.0, 9.0, 6.0, 6.0, 6.0]) + [timed(45, [20.0])]) == [10, 50]
+}
+
+test "a wild timing adds no step to a history that has steps and blips" {
+  runs = series([
+    4.0, 4.0, 4.0, each(4.0, 6.0, 9.0), each(4.0, 6.0, 9.0), each(4.0, 6.0, 9.0),
+    each(4.0, 6.0, 9.0),
+  ])
+  for build in 5..=75 by 5 {
+    for wild in [0.5, 30.0] {
+      expect starts(runs + [timed(build, [wild])]).size <= starts(runs).size
+    }
+  }
+}
+
 type NearBuild = Int where 0 <= it <= 12
 type LevelTiming = Int where 4_000_000 <= it < 4_200_000
 

@@ -44,6 +44,18 @@ pub fn is_stray(run: Run, level: Nanos, tolerance: F64) -> Bool {
   distance(run.median(), level) > tolerance
 }
 
+// Leaves out each run of one timing that neither run beside it agrees with.
+pub fn without_lone_strays(runs: [Run], tolerance: F64) -> List<Run> {
+  var kept = List<Run>()
+  for i, run in runs {
+    nearby = runs[max(i - 1, 0)..min(i + 2, runs.size)]
+    agreeing = nearby.count(other => not is_stray(run, other.median(), tolerance))
+    if run.timings.size > 1 or agreeing > 1 { kept.push(run) }
+  }
+
+  kept
+}
+
 // Most of the run's timings have to side with the level too. Otherwise one hitch in a run of two
 // could pull its median across.
 fn is_clearly_at(run: Run, level: Nanos, other: Nanos) -> Bool {
