@@ -28,7 +28,7 @@ text { font: 0.72rem var(--figures); fill: var(--muted-foreground); text-anchor:
 .step-label.up { fill: var(--slow) }
 
 .dot, .timing { fill: var(--ink); fill-opacity: 0.4 }
-.median { fill: var(--ink); stroke: var(--sheet) }
+.median { fill: var(--ink) }
 .stray .median { fill: var(--sheet); stroke: var(--doubt); stroke-width: 2 }
 .suggestion { font-size: 1.1rem; fill: var(--primary-text); cursor: default }
 .off-chart { fill: var(--doubt) }
