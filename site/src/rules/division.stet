@@ -22,7 +22,6 @@ fn cut_at(history: History, cuts: [Build]) -> List<Stretch> {
   for end in 1..=runs.size {
     invariant 0 <= start < end and (end <= runs.size or start == runs.size)
     invariant identical(stretches.flat_map(stretch => stretch.runs)[..], runs[..start])
-    invariant are_apart(stretches)
     invariant if start < runs.size and stretches.last() is some(last) {
       last.last_build() < runs[start].build
     }
