@@ -14,7 +14,7 @@ A notebook of hand-entered graphics timings. It divides each history into level 
 - **With a spare machine,** pick its card under "Time next" on the first screen.
 - **Export** the runs as CSV, since only this browser has them. **Import** adds those that you lack, from a file with the columns `build`, `card`, `scene` and `timings_ms`, and optionally `entered` and `note`.
 
-A first visit shows a made-up example, where **Simulate** invents timings for the suggested build. Removing the example keeps any run that you typed or edited.
+A first visit shows a made-up example, where **Simulate** invents timings for the suggested build. Removing the example keeps any run that you typed or edited, and any skipped build in one of your own ranges.
 
 ## The rules, and what's proved
 

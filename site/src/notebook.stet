@@ -85,6 +85,11 @@ pub fn remove_example() {
   for id in @stored.all.keys() {
     if id.starts_with(example_prefix) { @stored.remove(id) }
   }
+
+  // A build that was skipped only to try the example shouldn't be passed over in a real hunt.
+  for build in copy @skipped {
+    if not @leads.any(lead => lead.slowdown.suspects.surrounds(build)) { unskip(build) }
+  }
 }
 
 // Adds a made-up run to one of the example's histories. It goes when the example does.

@@ -88,3 +88,12 @@ test "a slowdown in the example is hunted down, and only typed runs outlast the 
   tab.click("Remove the example")
   expect tab.texts(css("tbody tr > :first-child")) == ["1600", "1500"]
 }
+
+test "a build that was skipped in the example is forgotten with it" {
+  tab = open_tab("/?scene=Volumetric fog&card=Aurora 780")
+  tab.click("Skip build 1258")
+  tab.click("Remove the example")
+  add_run(tab, "1257", "4 4 4")
+  add_run(tab, "1259", "6 6 6")
+  expect tab.texts(css(".advice strong")) == ["1258"]
+}
