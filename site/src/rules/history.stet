@@ -39,6 +39,9 @@ pub fn History.builds(self) -> List<Build> {
 
 pub fn histories(notebook: [Run]) -> List<History> {
   claim every run in notebook { result.any(history => history.subject == subject_of(run)) }
+  claim every history in result {
+    is_permutation(history.runs, notebook.filter(run => subject_of(run) == history.subject))
+  }
 
   var subjects = List<Subject>()
   for at, run in notebook {

@@ -69,6 +69,10 @@ pub fn Stretch.last_build(self) -> Build { @runs[@runs.size - 1].build }
 
 // The levels have to differ by `percent`, and so does the bulk of the timings.
 pub fn Stretch.is_slower_than(self, fast: Stretch, percent: Percent) -> Bool {
+  claim if result {
+    @bulk is some(above) and fast.bulk is some(below) and exceeds(above.low, below.high, percent)
+  }
+
   slow_bulk = @bulk else return false
   fast_bulk = fast.bulk else return false
   exceeds(@level, fast.level, percent) and exceeds(slow_bulk.low, fast_bulk.high, percent)
