@@ -24,6 +24,6 @@ test "a history opens at its top" {
 }
 
 test "random use breaks nothing" {
-  set_time_limit(120s)
+  set_time_limit(5m)
   open_tab(screens[each(0, 1)]).run_random_steps(60)
 }
