@@ -46,3 +46,13 @@ test "a stray run is ringed, and makes no step" {
   expect tab.attribute(css(".run.stray"), "data-tip") == "Build 30: 5.00, 4.99, 5.01 ms"
   expect tab.count(css(".level")) == 1 and tab.count(css(".band")) == 0
 }
+
+// This chart runs from 6 ms up to 14 ms.
+test "a run is drawn at its median, and each timing at its own height on the axis" {
+  tab = open_with([timed(1, [13.0, 7.0, 10.0])])
+  expect place(tab, ".median", ["cy"]) == "50.00%"
+  expect [1, 2].map(n => place(tab, ".timing:nth-child({n})", ["cy"])) == ["12.50%", "87.50%"]
+  expect tab.attribute(css(".timing-axis text", text: "8.00 ms"), "y") == "75.00%"
+  tab.click("All histories")
+  expect place(tab, ".sparkline .dot", ["cy"]) == "50.00%"
+}
