@@ -39,6 +39,13 @@ pub fn History.builds(self) -> List<Build> {
 
 pub fn histories(notebook: [Run]) -> List<History> {
   claim every run in notebook { result.any(history => history.subject == subject_of(run)) }
+
+  // A card and scene have only one history, and have none until they have a run.
+  claim every later in 0..result.size {
+    every earlier in 0..later { result[earlier].subject != result[later].subject }
+  }
+
+  claim every history in result { not history.runs.is_empty() }
   claim every history in result {
     is_permutation(history.runs, notebook.filter(run => subject_of(run) == history.subject))
   }
@@ -46,6 +53,8 @@ pub fn histories(notebook: [Run]) -> List<History> {
   var subjects = List<Subject>()
   for at, run in notebook {
     invariant every seen in notebook[..at] { subjects.has(subject_of(seen)) }
+    invariant subjects.all_distinct(subject => subject)
+    invariant every subject in subjects { notebook.any(seen => subject_of(seen) == subject) }
 
     if not subjects.has(subject_of(run)) { subjects.push(subject_of(run)) }
   }
