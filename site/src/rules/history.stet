@@ -1,27 +1,45 @@
 // Sorts the notebook's runs into histories, one for each card and scene.
-import ./run { Build, Run }
+import time
+import ./run { Build, Nanos, Run }
 
 // What a history is about.
 pub data Subject { scene: Text, card: Text }
 
 pub fn subject_of(run: Run) -> Subject { Subject { scene: run.scene, card: run.card } }
 
+// The rest of a run settles a tie between builds, so that the order of entry can't.
+fn place_of(run: Run) -> (Build, [Nanos], time.Date, Str) {
+  (run.build, run.timings[..], run.entered, run.note[..])
+}
+
+fn in_order(take runs: List<Run>) -> List<Run> {
+  claim is_permutation(result, old runs)
+  claim every i in 1..result.size { not (place_of(result[i]) < place_of(result[i - 1])) }
+
+  runs.sort_by(run => place_of(run))
+  runs
+}
+
 pub type History { pub readonly subject: Subject, pub readonly runs: List<Run> }
   // Timings from different cards are never pooled, and nor are those from different scenes.
   claim every run in @runs { run.card == @subject.card and run.scene == @subject.scene }
   // A history is ordered by build number, whatever the day of entry.
   claim every i in 1..@runs.size { @runs[i - 1].build <= @runs[i].build }
+  claim every i in 1..@runs.size { place_of(@runs[i - 1]) <= place_of(@runs[i]) }
 
 pub fn History.new(subject: Subject, notebook: [Run]) -> History {
   claim result.subject == subject
   claim is_permutation(result.runs, notebook.filter(run => subject_of(run) == subject))
 
-  var runs = notebook.filter(run => subject_of(run) == subject)
+  History { subject, runs: in_order(notebook.filter(run => subject_of(run) == subject)) }
+}
 
-  // The timings settle a tie, so that the order of entry can't affect any finding.
-  runs.sort_by(run => run.timings[..])
-  runs.sort_by(run => run.build)
-  History { subject, runs }
+// The same runs make the same history, and so the same findings, in whatever order they came.
+pub proof fn order_of_entry_is_ignored(one: History, other: History) {
+  require one.subject == other.subject and is_permutation(one.runs, other.runs)
+  claim identical(one, other)
+
+  permutation_sorted(one.runs, other.runs, (a, b) => place_of(a) < place_of(b))
 }
 
 // The builds that have been timed, in order and without repeats.

@@ -20,3 +20,10 @@ test "each card and scene has a history of its own" {
 }
 
 expect histories([]).is_empty()
+
+test "runs of one build fall in the same order, whichever was entered first" {
+  one = timed(5, [4.0])
+  other = each(timed(5, [4.1]), Run { ..one, entered: day(2) }, Run { ..one, note: "Again" })
+  expect history_of([other, one]).runs == [one, other]
+  expect history_of([one, other]).runs == [one, other]
+}
