@@ -47,7 +47,7 @@ pub fn Analysis.new(history: History, percent: Percent, skipped: [Build]) -> Ana
   claim result.percent == percent and result.skipped == skipped
 
   stretches = divide(history, percent)
-  tolerance = noise.tolerance(history.runs, percent)
+  tolerance = noise.tolerance(stretches.flat_map(stretch => stretch.evidence), percent)
   ruled_out = history.builds() + skipped
   var slowdowns = List<Slowdown>()
   for at in 1..stretches.size {
@@ -90,8 +90,12 @@ pub fn Analysis.stretch_of(self, build: Build) -> read Stretch {
   @stretches[@stretches.partition_point(stretch => stretch.last_build() < build)]
 }
 
+// A run inside a suspect range could belong to either side, so it has to be far from both.
 pub fn Analysis.is_stray(self, run: Run) -> Bool {
   is_stray(run, @stretch_of(run.build).level, @tolerance)
+    and @slowdowns.all(
+      it => not it.suspects.surrounds(run.build) or is_stray(run, it.after, @tolerance)
+    )
 }
 
 pub fn Analysis.strays(self) -> List<Run> { @history.runs.filter(run => @is_stray(run)) }

@@ -3,6 +3,7 @@ import ./cuts { propose_cuts }
 import ./history { History }
 import ./noise { is_stray, without_lone_strays }
 import ./run { Build }
+import ./strays { without_strays }
 import ./stretch { Percent, Stretch, is_step }
 
 // The stretches hold each of the history's runs once, in order, and no two share a build.
@@ -59,15 +60,42 @@ fn unfounded_cut(stretches: [Stretch], percent: Percent, tolerance: F64) -> Buil
   none
 }
 
-pub fn divide(history: History, percent: Percent) -> List<Stretch> {
+fn search(history: History, percent: Percent, tolerance: F64) -> List<Stretch> {
   claim divides(result, history)
   claim every i in 1..result.size { is_step(result[i - 1], result[i], percent) }
 
-  tolerance = noise.tolerance(history.runs, percent)
   var cuts = propose_cuts(without_lone_strays(history.runs, tolerance), tolerance)
   loop {
     stretches = cut_at(history, cuts)
     unfounded = unfounded_cut(stretches, percent, tolerance) else return stretches
     cuts.retain(cut => cut != unfounded)
   }
+}
+
+// Gives each of the history's runs to the last of the stretches that begins at or before it.
+fn cover(history: History, found: [Stretch]) -> List<Stretch> {
+  runs = history.runs
+  var stretches = List<Stretch>(), start = 0
+  for i, stretch in found {
+    end = match found.get(i + 1) {
+      some(next) => runs.partition_point(run => run.build < next.first_build())
+      none => runs.size
+    }
+
+    stretches.push(stretch.covering(runs[start..end]))
+    start = end
+  }
+
+  stretches
+}
+
+pub fn divide(history: History, percent: Percent) -> List<Stretch> {
+  claim divides(result, history)
+  claim every i in 1..result.size { is_step(result[i - 1], result[i], percent) }
+
+  evidence = without_strays(history, percent)
+
+  // With no evidence there's no step, and the strays are all that there is to draw a level from.
+  if evidence.runs.is_empty() { return cut_at(history, []) }
+  cover(history, search(evidence, percent, noise.tolerance(evidence.runs, percent)))
 }

@@ -23,3 +23,13 @@ pub fn steady(build: Build, level: F64) -> Run { timed(build, [level, level - 0.
 pub fn series(levels: [F64]) -> List<Run> {
   List.filled_by(levels.size, i => steady(10 * (i + 1), levels[i]))
 }
+
+// A level history whose two halves are just short of a step apart.
+pub fn on_the_brink() -> List<Run> {
+  [
+    timed(10, [3.87, 3.89, 3.90]),
+    timed(20, [4.00, 3.87, 3.94]),
+    timed(30, [4.12, 4.16, 4.13]),
+    timed(40, [4.04, 4.11, 4.08]),
+  ]
+}

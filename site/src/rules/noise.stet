@@ -64,13 +64,23 @@ fn is_clearly_at(run: Run, level: Nanos, other: Nanos) -> Bool {
     and 2.0 * distance(run.median(), level) <= distance(run.median(), other)
 }
 
-// The runs that clearly belong to a stretch and not to its neighbor. If none does, the run that set
-// the level stands alone.
+fn vouches(run: Run, stretch: Stretch, neighbor: Stretch, tolerance: F64) -> Bool {
+  is_clearly_at(run, stretch.level, neighbor.level) and not is_stray(run, stretch.level, tolerance)
+}
+
+// The evidence that clearly belongs to a stretch and not to its neighbor. Its build needs a run
+// that's clear with its strays left in too. If there's none, the run that set the level stands
+// alone.
 pub fn witnesses(stretch: Stretch, neighbor: Stretch, tolerance: F64) -> List<Run> {
-  level = stretch.level
-  clear = stretch.runs.filter(
-    run => is_clearly_at(run, level, neighbor.level) and not is_stray(run, level, tolerance)
+  clear_builds = Set.of(
+    stretch.runs.filter(run => vouches(run, stretch, neighbor, tolerance)).map(run => run.build)
+  )
+  clear = stretch.evidence.filter(
+    run => clear_builds.has(run.build) and vouches(run, stretch, neighbor, tolerance)
   )
   if not clear.is_empty() { return clear }
-  [stretch.runs.first_where(run => run.median() == level) else panic("a level is a run's median")]
+  [
+    stretch.evidence.first_where(run => run.median() == stretch.level)
+      else panic("a level is a run's median"),
+  ]
 }

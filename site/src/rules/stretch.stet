@@ -46,14 +46,17 @@ fn level_of(runs: [Run]) -> Nanos {
   votes[(votes.size - 1) / 2]
 }
 
+// `runs` are as they were entered, and `evidence` is what's left of them once stray timings have
+// been set aside. The rest is worked out from the evidence alone.
 pub type Stretch {
   pub readonly runs: List<Run>,
+  pub readonly evidence: List<Run>,
   pub readonly timings: List<Nanos>,
   pub readonly level: Nanos,
   pub readonly bulk: Bulk?,
 }
   claim not @runs.is_empty()
-  claim @timings == @runs.flat_map(run => run.timings)
+  claim @timings == @evidence.flat_map(run => run.timings)
   claim if @bulk is some(bulk) { is_bulk_of(bulk, @timings) }
 
 pub fn Stretch.new(runs: [Run]) -> Stretch {
@@ -61,7 +64,14 @@ pub fn Stretch.new(runs: [Run]) -> Stretch {
   claim identical(result.runs[..], runs)
 
   timings = runs.flat_map(run => run.timings)
-  Stretch { runs, level: level_of(runs), bulk: bulk_of(timings), timings }
+  Stretch { runs, evidence: runs, level: level_of(runs), bulk: bulk_of(timings), timings }
+}
+
+// The same findings, for the runs that the evidence was drawn from.
+pub fn Stretch.covering(self, runs: [Run]) -> Stretch {
+  require not runs.is_empty()
+
+  Stretch { ..self, runs }
 }
 
 pub fn Stretch.first_build(self) -> Build { @runs[0].build }

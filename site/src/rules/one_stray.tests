@@ -1,0 +1,76 @@
+// "One stray timing never establishes a step", tried on the whole analysis.
+import random
+import ./analysis { Analysis }
+import ./helpers { history_of, ms, on_the_brink, series, timed }
+import ./run { Build, Nanos, Run }
+
+// Each step's first build, and the levels on its two sides.
+fn steps(runs: [Run]) -> List<(Build, Nanos, Nanos)> {
+  stretches = Analysis(history_of(runs), 5, []).stretches
+  List.filled_by(
+    stretches.size - 1,
+    i => (stretches[i + 1].first_build(), stretches[i].level, stretches[i + 1].level),
+  )
+}
+
+fn with_hitch(take runs: List<Run>, at: Int, hitch: F64) -> List<Run> {
+  runs[at].timings.push(ms(hitch))
+  runs
+}
+
+test "a stray in a run of its own doesn't tip other builds into a step" {
+  expect steps(on_the_brink()).is_empty()
+  expect steps(on_the_brink() + [timed(49, [5.0])]).is_empty()
+}
+
+test "a hitch doesn't tip its run into a step" {
+  runs = [
+    timed(10, [3.77, 3.77, 3.82]),
+    timed(20, [3.84, 3.86, 3.78]),
+    timed(30, [4.09, 4.20, 3.99]),
+    timed(40, [3.93, 4.04, 3.94]),
+    timed(50, [4.02, 4.05, 3.95]),
+    timed(60, [4.12, 4.08, 4.11]),
+  ]
+  expect steps(runs).is_empty() and steps(with_hitch(runs, 2, 9.0)).is_empty()
+}
+
+test "a hitch beside a lone timing makes no level between the two" {
+  runs = series([4.0, 4.0, 4.0]) + [timed(40, [4.25])]
+  expect steps(runs).is_empty() and steps(with_hitch(runs, 3, 9.0)).is_empty()
+}
+
+test "a hitch in a side's only run doesn't hide a step" {
+  expect steps([timed(10, [4.0, 4.0]), timed(20, [6.0, 1.0, 6.0])]) == [(20, ms(4.0), ms(6.0))]
+}
+
+test "a history of nothing but strays is one stretch" {
+  expect steps([timed(10, [1.0, 2.0]), timed(20, [4.0, 8.0])]).is_empty()
+}
+
+// A few builds with 3% of noise, whose second half is slower by `ratio`.
+fn noisy_runs(ratio: F64, edit rng: random.Rng) -> List<Run> {
+  size = rng.between(4, 12)
+  List.filled_by(size, i => {
+    level = if 2 * i < size { 4.0 } else { 4.0 * ratio }
+    timed(10 * (i + 1), List.filled_by(rng.between(1, 4), _ => level * (1.0 + 0.03 * rng.normal())))
+  })
+}
+
+// A ratio near the smallest step makes the histories that are easiest to tip.
+test "a stray changes no step of a noisy history" {
+  ratio = each(1.0, 1.05, 1.07, 1.15)
+  var with_steps = 0
+  for seed in 0..500 {
+    var rng = random.new(seed)
+    runs = noisy_runs(ratio, edit rng)
+    stray = [0.5, 3.0, 6.0, 9.0][rng.below(4)]
+    expected = steps(runs)
+    expect steps(runs + [timed(5 * rng.below(2 * runs.size + 2), [stray])]) == expected
+    expect steps(with_hitch(runs, rng.below(runs.size), stray)) == expected
+    if not expected.is_empty() { with_steps += 1 }
+  }
+
+  if ratio == 1.0 { expect with_steps <= 10 }
+  if ratio == 1.15 { expect with_steps >= 450 }
+}
