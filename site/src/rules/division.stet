@@ -2,7 +2,7 @@
 import ./cuts { propose_cuts }
 import ./history { History }
 import ./noise { is_stray, without_lone_strays }
-import ./run { Build }
+import ./run { Build, Run }
 import ./strays { without_strays }
 import ./stretch { Percent, Stretch, is_step }
 
@@ -72,6 +72,22 @@ fn search(history: History, percent: Percent, tolerance: F64) -> List<Stretch> {
   }
 }
 
+fn is_lone_stray(run: Run, stretch: Stretch, tolerance: F64) -> Bool {
+  run.timings.size == 1 and is_stray(run, stretch.level, tolerance)
+}
+
+// A lone timing may be borne out by a neighbor, and yet turn out to be far from its level. The page
+// would call it a stray, so the search begins again without it.
+fn find_stretches(take evidence: History, percent: Percent) -> List<Stretch> {
+  loop {
+    tolerance = noise.tolerance(evidence.runs, percent)
+    stretches = search(evidence, percent, tolerance)
+    kept = stretches.flat_map(it => it.runs.filter(run => not is_lone_stray(run, it, tolerance)))
+    if kept.size == evidence.runs.size { return stretches }
+    evidence = History(evidence.subject, kept)
+  }
+}
+
 // Gives each of the history's runs to the last of the stretches that begins at or before it.
 fn cover(history: History, found: [Stretch]) -> List<Stretch> {
   runs = history.runs
@@ -97,5 +113,5 @@ pub fn divide(history: History, percent: Percent) -> List<Stretch> {
 
   // With no evidence there's no step, and the strays are all that there is to draw a level from.
   if evidence.runs.is_empty() { return cut_at(history, []) }
-  cover(history, search(evidence, percent, noise.tolerance(evidence.runs, percent)))
+  cover(history, find_stretches(evidence, percent))
 }

@@ -74,3 +74,24 @@ test "a stray changes no step of a noisy history" {
   if ratio == 1.0 { expect with_steps <= 10 }
   if ratio == 1.15 { expect with_steps >= 450 }
 }
+
+// 4.35 is less than a step from build 30's 4.16, and more than a step from the level.
+test "a timing that only an extreme neighbor bears out is still a stray" {
+  expect steps(on_the_brink() + [timed(35, [4.35])]).is_empty()
+}
+
+test "no lone timing is both called a stray and the cause of a step" {
+  var called_stray = 0
+  for build in 5..=45 by 5 {
+    for hundredths in 300..=500 {
+      lone = timed(build, [F64(hundredths) / 100.0])
+      analysis = Analysis(history_of(on_the_brink() + [lone]), 5, [])
+      if analysis.is_stray(lone) {
+        called_stray += 1
+        expect analysis.stretches.size == 1
+      }
+    }
+  }
+
+  expect called_stray > 1000
+}
