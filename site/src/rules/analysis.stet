@@ -5,7 +5,10 @@ import ./noise { is_stray, witnesses }
 import ./recovery { find_recovery }
 import ./run { Build, Nanos, Run }
 import ./slowdown { Slowdown, find_doubt }
-import ./stretch { Percent, Stretch, a_step_takes_two_timings, count_outside, is_step }
+import ./stretch {
+  Percent, Stretch, a_step_takes_two_timings, count_outside, counted_by_run, is_drawn_from, is_step,
+  outside_in,
+}
 import ./suspects { Suspects }
 
 // The suggested build is inside the range, untested and not skipped. There's no suggestion only if
@@ -37,6 +40,7 @@ pub type Analysis {
   pub readonly slowdowns: List<Slowdown>,
 }
   claim divides(@stretches, @history)
+  claim is_drawn_from(@stretches.flat_map(stretch => stretch.evidence), @history.runs)
   claim every i in 1..@stretches.size { is_step(@stretches[i - 1], @stretches[i], @percent) }
   claim every slowdown in @slowdowns { is_well_advised(slowdown, @history, @skipped) }
   claim every slowdown in @slowdowns { is_a_step_up(slowdown, @stretches) }
@@ -111,8 +115,13 @@ pub proof fn one_stray_makes_no_step(analysis: Analysis, low: Nanos, high: Nanos
   if stretches.size >= 2 {
     a_step_takes_two_timings(stretches[0], stretches[1], analysis.percent, low, high)
     prove identical(stretches[..], [stretches[0]] + [stretches[1]] + stretches[2..])
-    flat_map_join(stretches[..2], stretches[2..], stretch => stretch.runs)
-    rest = stretches[2..].flat_map(stretch => stretch.runs)
-    prove identical(analysis.history.runs[..], stretches[0].runs + stretches[1].runs + rest)
+    flat_map_join(stretches[..2], stretches[2..], stretch => stretch.evidence)
+    evidence = stretches.flat_map(stretch => stretch.evidence)
+    rest = stretches[2..].flat_map(stretch => stretch.evidence)
+    prove identical(evidence, stretches[0].evidence + stretches[1].evidence + rest)
+    counted_by_run(stretches[0].evidence, low, high)
+    counted_by_run(stretches[1].evidence, low, high)
+    counted_by_run(analysis.history.runs, low, high)
+    prove outside_in(evidence, low, high) >= 2
   }
 }

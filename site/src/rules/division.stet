@@ -4,7 +4,7 @@ import ./history { History }
 import ./noise { is_stray, without_lone_strays }
 import ./run { Build, Run }
 import ./strays { without_strays }
-import ./stretch { Percent, Stretch, is_step }
+import ./stretch { Percent, Stretch, has_builds_of, is_drawn_from, is_step }
 
 // The stretches hold each of the history's runs once, in order, and no two share a build.
 pub spec fn divides(stretches: [Stretch], history: History) -> Bool {
@@ -15,14 +15,21 @@ spec fn are_apart(stretches: [Stretch]) -> Bool {
   every i in 1..stretches.size { stretches[i - 1].last_build() < stretches[i].first_build() }
 }
 
+spec fn set_nothing_aside(stretches: [Stretch]) -> Bool {
+  every stretch in stretches { identical(stretch.evidence, stretch.runs) }
+}
+
 fn cut_at(history: History, cuts: [Build]) -> List<Stretch> {
-  claim divides(result, history)
+  claim divides(result, history) and set_nothing_aside(result)
+  claim if cuts.is_empty() { result.size <= 1 }
 
   runs = history.runs
   var stretches = List<Stretch>(), start = 0
   for end in 1..=runs.size {
     invariant 0 <= start < end and (end <= runs.size or start == runs.size)
     invariant identical(stretches.flat_map(stretch => stretch.runs)[..], runs[..start])
+    invariant set_nothing_aside(stretches)
+    invariant if cuts.is_empty() { stretches.size <= Int(end > runs.size) }
     invariant if start < runs.size and stretches.last() is some(last) {
       last.last_build() < runs[start].build
     }
@@ -61,7 +68,7 @@ fn unfounded_cut(stretches: [Stretch], percent: Percent, tolerance: F64) -> Buil
 }
 
 fn search(history: History, percent: Percent, tolerance: F64) -> List<Stretch> {
-  claim divides(result, history)
+  claim divides(result, history) and set_nothing_aside(result)
   claim every i in 1..result.size { is_step(result[i - 1], result[i], percent) }
 
   var cuts = propose_cuts(without_lone_strays(history.runs, tolerance), tolerance)
@@ -78,24 +85,54 @@ fn is_lone_stray(run: Run, stretch: Stretch, tolerance: F64) -> Bool {
 
 // A lone timing may be borne out by a neighbor, and yet turn out to be far from its level. The page
 // would call it a stray, so the search begins again without it.
-fn find_stretches(take evidence: History, percent: Percent) -> List<Stretch> {
+fn find_stretches(history: History, percent: Percent) -> List<Stretch> {
+  claim are_apart(result) and set_nothing_aside(result)
+  claim is_drawn_from(result.flat_map(stretch => stretch.runs), history.runs)
+  claim every i in 1..result.size { is_step(result[i - 1], result[i], percent) }
+
+  var evidence = history
   loop {
+    invariant is_drawn_from(evidence.runs, history.runs)
+
     tolerance = noise.tolerance(evidence.runs, percent)
     stretches = search(evidence, percent, tolerance)
-    kept = stretches.flat_map(it => it.runs.filter(run => not is_lone_stray(run, it, tolerance)))
-    if kept.size == evidence.runs.size { return stretches }
-    evidence = History(evidence.subject, kept)
+    strays = stretches.flat_map(it => it.runs.filter(run => is_lone_stray(run, it, tolerance)))
+    if strays.is_empty() { return stretches }
+    evidence = evidence.without(strays)
   }
 }
 
-// Gives each of the history's runs to the last of the stretches that begins at or before it.
+// Gives each of the history's runs to the last of the stretches that begins at or before it, or
+// else to the first.
 fn cover(history: History, found: [Stretch]) -> List<Stretch> {
+  proved require not found.is_empty()
+    and every stretch in found { has_builds_of(history.runs, stretch.runs) }
+  claim divides(result, history) and result.size == found.size
+  claim every i, stretch in result { stretch.has_findings_of(found[i]) }
+  claim every i in 1..result.size { result[i].first_build() == found[i].first_build() }
+
   runs = history.runs
+  prove every j in 0..runs.size {
+    every i in 0..j { runs[i].build <= runs[j].build }
+  }
+
   var stretches = List<Stretch>(), start = 0
   for i, stretch in found {
-    end = match found.get(i + 1) {
-      some(next) => runs.partition_point(run => run.build < next.first_build())
-      none => runs.size
+    invariant stretches.size == i and 0 <= start <= runs.size and are_apart(stretches)
+    invariant identical(stretches.flat_map(it => it.runs)[..], runs[..start])
+    invariant every j, done in stretches { done.has_findings_of(found[j]) }
+    invariant every j in 1..i { stretches[j].first_build() == found[j].first_build() }
+    invariant if i == found.size { start == runs.size }
+    invariant if 0 < i < found.size {
+      start < runs.size
+        and runs[start].build == found[i].first_build()
+        and stretches[i - 1].last_build() < runs[start].build
+    }
+
+    end = if found.get(i + 1) is some(next) {
+      history.position_of(next.first_build())
+    } else {
+      runs.size
     }
 
     stretches.push(stretch.covering(runs[start..end]))
@@ -108,10 +145,32 @@ fn cover(history: History, found: [Stretch]) -> List<Stretch> {
 pub fn divide(history: History, percent: Percent) -> List<Stretch> {
   claim divides(result, history)
   claim every i in 1..result.size { is_step(result[i - 1], result[i], percent) }
+  claim is_drawn_from(result.flat_map(stretch => stretch.evidence), history.runs)
 
-  evidence = without_strays(history, percent)
+  found = find_stretches(without_strays(history, percent), percent)
 
   // With no evidence there's no step, and the strays are all that there is to draw a level from.
-  if evidence.runs.is_empty() { return cut_at(history, []) }
-  cover(history, find_stretches(evidence, percent))
+  if found.is_empty() {
+    whole = cut_at(history, [])
+    proof same_evidence(whole, whole)
+    return whole
+  }
+
+  prove is_drawn_from(found.flat_map(stretch => stretch.runs), history.runs)
+  stretches = cover(history, found)
+  proof same_evidence(stretches, found)
+  stretches
+}
+
+proof fn same_evidence(stretches: [Stretch], found: [Stretch]) {
+  require stretches.size == found.size
+  require every i, stretch in stretches { identical(stretch.evidence, found[i].runs) }
+  claim identical(
+    stretches.flat_map(stretch => stretch.evidence),
+    found.flat_map(stretch => stretch.runs),
+  )
+
+  if not found.is_empty() {
+    same_evidence(stretches[..found.size - 1], found[..found.size - 1])
+  }
 }

@@ -1,6 +1,7 @@
 // Sorts the notebook's runs into histories, one for each card and scene.
 import time
 import ./run { Build, Nanos, Run }
+import ./stretch { is_drawn_from }
 
 // What a history is about.
 pub data Subject { scene: Text, card: Text }
@@ -53,6 +54,20 @@ pub fn History.builds(self) -> List<Build> {
   }
 
   builds
+}
+
+// Where a build's runs begin.
+pub fn History.position_of(self, build: Build) -> Int {
+  claim 0 <= result < @runs.size and @runs[result].build == build
+  claim result == 0 or @runs[result - 1].build < build
+
+  @runs.find_where(run => run.build == build) else panic("the build hasn't been timed")
+}
+
+pub fn History.without(self, unwanted: [Run]) -> History {
+  claim is_drawn_from(result.runs, @runs)
+
+  History(@subject, @runs.filter(run => not unwanted.has(run)))
 }
 
 pub fn histories(notebook: [Run]) -> List<History> {

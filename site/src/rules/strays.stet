@@ -4,7 +4,7 @@
 // Bearing out is mutual, so a stray vouches for no other timing, and nothing depends on it.
 import ./history { History, subject_of }
 import ./run { Build, Nanos, Run }
-import ./stretch { Percent, exceeds }
+import ./stretch { Percent, exceeds, has_builds_of, is_drawn_from, outside_in }
 
 part proofs/strays
 
@@ -123,6 +123,9 @@ pub fn without_strays(history: History, percent: Percent) -> History {
     result.runs,
     history.runs.flat_map(run => sifted(run, history.runs, percent)),
   )
+  claim is_drawn_from(result.runs, history.runs) by {
+    sifting_adds_nothing(result.runs, history.runs, percent)
+  }
 
   steady = history.runs.filter(is_steady).map(run => run.build)
   var kept = List<Run>()

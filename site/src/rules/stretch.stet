@@ -67,6 +67,10 @@ pub fn Stretch.new(runs: [Run]) -> Stretch {
   Stretch { runs, evidence: runs, level: level_of(runs), bulk: bulk_of(timings), timings }
 }
 
+pub spec fn Stretch.has_findings_of(self, other: Stretch) -> Bool {
+  identical(@evidence, other.evidence) and @level == other.level and @bulk == other.bulk
+}
+
 // The same findings, for the runs that the evidence was drawn from.
 pub fn Stretch.covering(self, runs: [Run]) -> Stretch {
   require not runs.is_empty()
@@ -94,6 +98,29 @@ pub fn is_step(before: Stretch, after: Stretch, percent: Percent) -> Bool {
 
 pub spec fn count_outside(timings: [Nanos], low: Nanos, high: Nanos) -> Int {
   timings.count(timing => timing < low or timing > high)
+}
+
+// `part` has no build that `whole` lacks, and no more timings outside any band.
+pub spec fn is_drawn_from(part: [Run], whole: [Run]) -> Bool {
+  has_builds_of(whole, part) and every low: Nanos {
+    every high: Nanos { outside_in(part, low, high) <= outside_in(whole, low, high) }
+  }
+}
+
+pub spec fn has_builds_of(whole: [Run], part: [Run]) -> Bool {
+  every run in part {
+    any other in whole { other.build == run.build }
+  }
+}
+
+pub spec fn outside_in(runs: [Run], low: Nanos, high: Nanos) -> Int {
+  runs.sum(run => count_outside(run.timings, low, high))
+}
+
+pub proof fn counted_by_run(runs: [Run], low: Nanos, high: Nanos) {
+  claim outside_in(runs, low, high) == count_outside(runs.flat_map(run => run.timings), low, high)
+
+  if not runs.is_empty() { counted_by_run(runs[..runs.size - 1], low, high) }
 }
 
 // Take any band that's narrower than a step. At least two of a step's timings lie outside it.
