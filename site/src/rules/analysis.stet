@@ -1,10 +1,11 @@
 // All that the page says about one history.
-import ./division { divide, divides }
+import ./division { divide, divides, find_stretches, have_same_steps }
 import ./history { History }
 import ./noise { is_stray, witnesses }
 import ./recovery { find_recovery }
 import ./run { Build, Nanos, Run }
 import ./slowdown { Slowdown, find_doubt }
+import ./strays { without_strays }
 import ./stretch {
   Percent, Stretch, a_step_takes_two_timings, count_outside, counted_by_run, is_drawn_from, is_step,
   outside_in,
@@ -49,6 +50,7 @@ pub type Analysis {
 pub fn Analysis.new(history: History, percent: Percent, skipped: [Build]) -> Analysis {
   claim identical(result.history, history)
   claim result.percent == percent and result.skipped == skipped
+  claim have_same_steps(result.stretches, find_stretches(without_strays(history, percent), percent))
 
   stretches = divide(history, percent)
   tolerance = noise.tolerance(stretches.flat_map(stretch => stretch.evidence), percent)

@@ -85,7 +85,7 @@ fn is_lone_stray(run: Run, stretch: Stretch, tolerance: F64) -> Bool {
 
 // A lone timing may be borne out by a neighbor, and yet turn out to be far from its level. The page
 // would call it a stray, so the search begins again without it.
-fn find_stretches(history: History, percent: Percent) -> List<Stretch> {
+pub fn find_stretches(history: History, percent: Percent) -> List<Stretch> {
   claim are_apart(result) and set_nothing_aside(result)
   claim is_drawn_from(result.flat_map(stretch => stretch.runs), history.runs)
   claim every i in 1..result.size { is_step(result[i - 1], result[i], percent) }
@@ -142,7 +142,17 @@ fn cover(history: History, found: [Stretch]) -> List<Stretch> {
   stretches
 }
 
+// They have as many steps, at the same builds and between the same levels.
+pub spec fn have_same_steps(a: [Stretch], b: [Stretch]) -> Bool {
+  max(a.size, 1) == max(b.size, 1) and every i in 1..a.size {
+    a[i].first_build() == b[i].first_build()
+      and a[i - 1].level == b[i - 1].level
+      and a[i].level == b[i].level
+  }
+}
+
 pub fn divide(history: History, percent: Percent) -> List<Stretch> {
+  claim have_same_steps(result, find_stretches(without_strays(history, percent), percent))
   claim divides(result, history)
   claim every i in 1..result.size { is_step(result[i - 1], result[i], percent) }
   claim is_drawn_from(result.flat_map(stretch => stretch.evidence), history.runs)

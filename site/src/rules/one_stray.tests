@@ -1,8 +1,6 @@
 // "One stray timing never establishes a step", tried on the whole analysis.
 import random
-import ./analysis { Analysis }
 import ./helpers { history_of, ms, on_the_brink, series, timed }
-import ./run { Build, Nanos, Run }
 
 // Each step's first build, and the levels on its two sides.
 fn steps(runs: [Run]) -> List<(Build, Nanos, Nanos)> {
@@ -94,4 +92,28 @@ test "no lone timing is both called a stray and the cause of a step" {
   }
 
   expect called_stray > 1000
+}
+
+// A proof says little if real histories seldom meet its condition.
+test "the proof covers a stray in every one of these noisy histories" {
+  for seed in 0..200 {
+    var rng = random.new(seed)
+    runs = noisy_runs(1.0, edit rng)
+    (run, others) = if seed % 2 == 0 {
+      (timed(25, [5.0]), runs[..])
+    } else {
+      (with_hitch(runs, 0, 5.0)[0], runs[1..])
+    }
+
+    mishap = Mishap {
+      spoiled: history_of(others + [run]),
+      clean: history_of(runs),
+      stray: ms(5.0),
+      run,
+      others,
+      percent: 5,
+    }
+
+    claim mishap.is_one_stray()
+  }
 }

@@ -10,25 +10,25 @@ part proofs/strays
 
 // Timings of one run that differ by less than this are ordinary scatter. If the smallest step
 // decided that, then choosing a small one would throw whole runs away, and hide large steps.
-const scatter_in_a_run: Percent = 10
+pub const scatter_in_a_run: Percent = 10
 
-fn agree(a: Nanos, b: Nanos, percent: Percent) -> Bool {
+pub fn agree(a: Nanos, b: Nanos, percent: Percent) -> Bool {
   not exceeds(a, b, percent) and not exceeds(b, a, percent)
 }
 
-spec fn count_agreeing(timing: Nanos, run: Run, percent: Percent) -> Int {
+pub spec fn count_agreeing(timing: Nanos, run: Run, percent: Percent) -> Int {
   run.timings.count(other => agree(timing, other, percent))
 }
 
 // A timing agrees with itself, so here and below it takes a count of two to show that another does.
-fn is_repeated(timing: Nanos, run: Run) -> Bool {
+pub fn is_repeated(timing: Nanos, run: Run) -> Bool {
   run.timings.count(other => agree(timing, other, scatter_in_a_run)) >= 2
 }
 
-fn is_steady(run: Run) -> Bool { run.timings.any(timing => is_repeated(timing, run)) }
+pub fn is_steady(run: Run) -> Bool { run.timings.any(timing => is_repeated(timing, run)) }
 
 // Two builds are near unless there's a steady run between them.
-spec fn are_near(a: Build, b: Build, runs: [Run]) -> Bool {
+pub spec fn are_near(a: Build, b: Build, runs: [Run]) -> Bool {
   every run in runs { not (min(a, b) < run.build < max(a, b) and is_steady(run)) }
 }
 
@@ -36,21 +36,21 @@ spec fn near(build: Build, runs: [Run]) -> [Run] {
   runs.filter(run => are_near(build, run.build, runs))
 }
 
-spec fn company(timing: Nanos, build: Build, runs: [Run], percent: Percent) -> Int {
+pub spec fn company(timing: Nanos, build: Build, runs: [Run], percent: Percent) -> Int {
   near(build, runs).sum(run => count_agreeing(timing, run, percent))
 }
 
 // Another timing of its own run, or of a build that's near, agrees with this one.
-spec fn is_borne_out(timing: Nanos, run: Run, runs: [Run], percent: Percent) -> Bool {
+pub spec fn is_borne_out(timing: Nanos, run: Run, runs: [Run], percent: Percent) -> Bool {
   is_repeated(timing, run) or company(timing, run.build, runs, percent) >= 2
 }
 
 // The run with these timings in place of its own. With none, there's no run.
-spec fn left_with(run: Run, timings: [Nanos]) -> [Run] {
+pub spec fn left_with(run: Run, timings: [Nanos]) -> [Run] {
   if timings.is_empty() { [] } else { [Run { ..run, timings }] }
 }
 
-spec fn sifted(run: Run, runs: [Run], percent: Percent) -> [Run] {
+pub spec fn sifted(run: Run, runs: [Run], percent: Percent) -> [Run] {
   left_with(run, run.timings.filter(timing => is_borne_out(timing, run, runs, percent)))
 }
 

@@ -1,0 +1,66 @@
+// "One stray timing never establishes a step", as a claim that compares two whole analyses.
+import ./analysis { Analysis }
+import ./division { have_same_steps }
+import ./history { History, order_of_entry_is_ignored }
+import ./run { Build, Nanos, Run }
+import ./strays {
+  agree, are_near, company, count_agreeing, is_borne_out, is_repeated, is_steady, left_with,
+  scatter_in_a_run, sifted, without_strays,
+}
+import ./stretch { Percent }
+
+part proofs/one_stray
+
+spec fn differ(a: Nanos, b: Nanos, percent: Int) -> Bool {
+  (a - b).abs() * 100 >= min(a, b) * percent
+}
+
+spec fn struck_from(run: Run, stray: Nanos) -> [Run] {
+  left_with(run, run.timings.filter(timing => timing != stray))
+}
+
+// A history with a timing, and the same history without it. `run` is the one that has the timing,
+// perhaps as its only one, and both histories have the `others`.
+pub data Mishap {
+  spoiled: History,
+  clean: History,
+  stray: Nanos,
+  run: Run,
+  others: List<Run>,
+  percent: Percent,
+}
+
+spec fn Mishap.is_one_timing(self) -> Bool {
+  @spoiled.subject == @clean.subject
+    and @run.timings.count(timing => timing == @stray) == 1
+    and is_permutation(@spoiled.runs, @others + [@run])
+    and is_permutation(@clean.runs, @others + struck_from(@run, @stray))
+}
+
+// The timing is at least 10% from the rest of its run, and at least a step from those and from
+// every timing of a build that's near. Nothing is asked of how the other timings lie.
+pub spec fn Mishap.is_one_stray(self) -> Bool {
+  is_alone_in_run = every timing in @run.timings {
+    timing == @stray or differ(@stray, timing, max(10, @percent))
+  }
+
+  is_alone_nearby = every other in @others {
+    if are_near(@run.build, other.build, @others) {
+      every timing in other.timings { differ(@stray, timing, @percent) }
+    }
+  }
+
+  @is_one_timing() and is_alone_in_run and is_alone_nearby
+}
+
+// A stray adds no step, removes none, moves none, and changes the level on neither side of one.
+pub proof fn a_stray_changes_no_step(mishap: Mishap, skipped: List<Build>) {
+  require mishap.is_one_stray()
+  claim if Analysis(mishap.spoiled, mishap.percent, skipped) returns spoiled {
+    if Analysis(mishap.clean, mishap.percent, skipped) returns clean {
+      have_same_steps(spoiled.stretches, clean.stretches)
+    }
+  }
+
+  mishap.stray_changes_no_evidence()
+}
