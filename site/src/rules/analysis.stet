@@ -26,10 +26,17 @@ spec fn is_well_advised(slowdown: Slowdown, history: History, skipped: [Build]) 
   }
 }
 
-spec fn is_a_step_up(slowdown: Slowdown, stretches: [Stretch]) -> Bool {
-  slowdown.before < slowdown.after and any at in 1..stretches.size {
-    stretches[at - 1].level == slowdown.before and stretches[at].level == slowdown.after
-  }
+// The places of the stretches that are slower than the one before, among the first `size`.
+spec fn steps_up(stretches: [Stretch], size: Int) -> [Int] {
+  range_list(1, size)
+    .filter(at => 1 <= at < stretches.size and stretches[at].level > stretches[at - 1].level)
+}
+
+// The slowdown is that of the step into the stretch at `at`.
+spec fn describes(slowdown: Slowdown, stretches: [Stretch], at: Int) -> Bool {
+  1 <= at < stretches.size
+    and slowdown.before == stretches[at - 1].level
+    and slowdown.after == stretches[at].level
 }
 
 pub type Analysis {
@@ -44,7 +51,12 @@ pub type Analysis {
   claim is_drawn_from(@stretches.flat_map(stretch => stretch.evidence), @history.runs)
   claim every i in 1..@stretches.size { is_step(@stretches[i - 1], @stretches[i], @percent) }
   claim every slowdown in @slowdowns { is_well_advised(slowdown, @history, @skipped) }
-  claim every slowdown in @slowdowns { is_a_step_up(slowdown, @stretches) }
+  claim every slowdown in @slowdowns { slowdown.before < slowdown.after }
+  // Each step up has exactly one slowdown, and they're in the same order.
+  claim @slowdowns.size == steps_up(@stretches, @stretches.size).size
+  claim every i, at in steps_up(@stretches, @stretches.size) {
+    describes(@slowdowns[i], @stretches, at)
+  }
 
 // `skipped` has the builds that can't be timed, because they're broken or were never made.
 pub fn Analysis.new(history: History, percent: Percent, skipped: [Build]) -> Analysis {
@@ -54,15 +66,43 @@ pub fn Analysis.new(history: History, percent: Percent, skipped: [Build]) -> Ana
 
   stretches = divide(history, percent)
   tolerance = noise.tolerance(stretches.flat_map(stretch => stretch.evidence), percent)
-  ruled_out = history.builds() + skipped
+  slowdowns = find_slowdowns(stretches, percent, tolerance, tested_or_skipped(history, skipped))
+  Analysis { history, percent, skipped, tolerance, stretches, slowdowns }
+}
+
+fn tested_or_skipped(history: History, skipped: [Build]) -> List<Build> {
+  claim every slowdown: Slowdown {
+    if slowdown.suspects.allows(slowdown.next, result) {
+      is_well_advised(slowdown, history, skipped)
+    }
+  }
+
+  history.builds() + skipped
+}
+
+fn find_slowdowns(
+  stretches: [Stretch],
+  percent: Percent,
+  tolerance: F64,
+  ruled_out: [Build],
+) -> List<Slowdown> {
+  claim result.size == steps_up(stretches, stretches.size).size
+  claim every i, at in steps_up(stretches, stretches.size) { describes(result[i], stretches, at) }
+  claim every found in result {
+    found.before < found.after and found.suspects.allows(found.next, ruled_out)
+  }
+
   var slowdowns = List<Slowdown>()
   for at in 1..stretches.size {
+    invariant slowdowns.size == steps_up(stretches, at).size
+    invariant every i, step in steps_up(stretches, at) { describes(slowdowns[i], stretches, step) }
+
     if stretches[at].level > stretches[at - 1].level {
       slowdowns.push(slowdown_at(stretches, at, percent, tolerance, ruled_out))
     }
   }
 
-  Analysis { history, percent, skipped, tolerance, stretches, slowdowns }
+  slowdowns
 }
 
 // Only a run that's clearly fast or clearly slow narrows the range, so a build whose run is a stray
@@ -74,6 +114,8 @@ fn slowdown_at(
   tolerance: F64,
   ruled_out: [Build],
 ) -> Slowdown {
+  claim describes(result, stretches, at) and result.suspects.allows(result.next, ruled_out)
+
   before = stretches[at - 1]
   after = stretches[at]
   fast = witnesses(before, after, tolerance)

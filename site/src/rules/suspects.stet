@@ -33,6 +33,14 @@ pub fn Suspects.suggest(self, ruled_out: [Build]) -> Build? {
   none
 }
 
+// `next` is inside the range and isn't ruled out, or else it's none and there's no such build.
+pub spec fn Suspects.allows(self, next: Build?, ruled_out: [Build]) -> Bool {
+  match next {
+    some(build) => @last_fast < build < @first_slow and not ruled_out.has(build)
+    none => every build in @last_fast + 1..@first_slow { ruled_out.has(build) }
+  }
+}
+
 // The most suspects that can be left once this build has been found fast or slow.
 pub spec fn Suspects.worst_case(self, build: Int) -> Int {
   max(build - @last_fast, @first_slow - build)
