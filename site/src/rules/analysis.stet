@@ -1,15 +1,12 @@
 // All that the page says about one history.
 import ./division { divide, divides, find_stretches, have_same_steps }
 import ./history { History }
-import ./noise { is_stray, witnesses }
+import ./noise { is_first_witnessed, is_last_witnessed, is_stray, witnesses }
 import ./recovery { find_recovery }
 import ./run { Build, Nanos, Run }
 import ./slowdown { Slowdown, find_doubt }
 import ./strays { without_strays }
-import ./stretch {
-  Percent, Stretch, a_step_takes_two_timings, count_outside, counted_by_run, is_drawn_from, is_step,
-  outside_in,
-}
+import ./stretch { Percent, Stretch, is_drawn_from, is_step }
 import ./suspects { Suspects }
 
 // The suggested build is inside the range, untested and not skipped. There's no suggestion only if
@@ -32,11 +29,17 @@ spec fn steps_up(stretches: [Stretch], size: Int) -> [Int] {
     .filter(at => 1 <= at < stretches.size and stretches[at].level > stretches[at - 1].level)
 }
 
-// The slowdown is that of the step into the stretch at `at`.
-spec fn describes(slowdown: Slowdown, stretches: [Stretch], at: Int) -> Bool {
-  1 <= at < stretches.size
-    and slowdown.before == stretches[at - 1].level
-    and slowdown.after == stretches[at].level
+// The slowdown is that of the step into the stretch at `at`. Its range runs from the last build
+// that's clearly in the stretch before, to the first that's clearly in this one.
+spec fn describes(slowdown: Slowdown, stretches: [Stretch], at: Int, tolerance: F64) -> Bool {
+  opaque
+
+  if not (1 <= at < stretches.size) { return false }
+  (before, after, range) = (stretches[at - 1], stretches[at], slowdown.suspects)
+  slowdown.before == before.level
+    and slowdown.after == after.level
+    and is_last_witnessed(range.last_fast, before, after, tolerance)
+    and is_first_witnessed(range.first_slow, after, before, tolerance)
 }
 
 pub type Analysis {
@@ -55,7 +58,7 @@ pub type Analysis {
   // Each step up has exactly one slowdown, and they're in the same order.
   claim @slowdowns.size == steps_up(@stretches, @stretches.size).size
   claim every i, at in steps_up(@stretches, @stretches.size) {
-    describes(@slowdowns[i], @stretches, at)
+    describes(@slowdowns[i], @stretches, at, @tolerance)
   }
 
 // `skipped` has the builds that can't be timed, because they're broken or were never made.
@@ -87,7 +90,10 @@ fn find_slowdowns(
   ruled_out: [Build],
 ) -> List<Slowdown> {
   claim result.size == steps_up(stretches, stretches.size).size
-  claim every i, at in steps_up(stretches, stretches.size) { describes(result[i], stretches, at) }
+  claim every i, at in steps_up(stretches, stretches.size) {
+    describes(result[i], stretches, at, tolerance)
+  }
+
   claim every found in result {
     found.before < found.after and found.suspects.allows(found.next, ruled_out)
   }
@@ -95,7 +101,9 @@ fn find_slowdowns(
   var slowdowns = List<Slowdown>()
   for at in 1..stretches.size {
     invariant slowdowns.size == steps_up(stretches, at).size
-    invariant every i, step in steps_up(stretches, at) { describes(slowdowns[i], stretches, step) }
+    invariant every i, step in steps_up(stretches, at) {
+      describes(slowdowns[i], stretches, step, tolerance)
+    }
 
     if stretches[at].level > stretches[at - 1].level {
       slowdowns.push(slowdown_at(stretches, at, percent, tolerance, ruled_out))
@@ -114,7 +122,8 @@ fn slowdown_at(
   tolerance: F64,
   ruled_out: [Build],
 ) -> Slowdown {
-  claim describes(result, stretches, at) and result.suspects.allows(result.next, ruled_out)
+  claim describes(result, stretches, at, tolerance)
+    and result.suspects.allows(result.next, ruled_out)
 
   before = stretches[at - 1]
   after = stretches[at]
@@ -147,25 +156,3 @@ pub fn Analysis.is_stray(self, run: Run) -> Bool {
 }
 
 pub fn Analysis.strays(self) -> List<Run> { @history.runs.filter(run => @is_stray(run)) }
-
-// If all of a history's timings but one are within a step of each other, then it's one stretch and
-// has no slowdown, whatever that one timing is and wherever it falls.
-pub proof fn one_stray_makes_no_step(analysis: Analysis, low: Nanos, high: Nanos) {
-  require (high - low) * 100 < low * analysis.percent
-  require count_outside(analysis.history.runs.flat_map(run => run.timings), low, high) <= 1
-  claim analysis.stretches.size <= 1 and analysis.slowdowns.is_empty()
-
-  stretches = analysis.stretches
-  if stretches.size >= 2 {
-    a_step_takes_two_timings(stretches[0], stretches[1], analysis.percent, low, high)
-    prove identical(stretches[..], [stretches[0]] + [stretches[1]] + stretches[2..])
-    flat_map_join(stretches[..2], stretches[2..], stretch => stretch.evidence)
-    evidence = stretches.flat_map(stretch => stretch.evidence)
-    rest = stretches[2..].flat_map(stretch => stretch.evidence)
-    prove identical(evidence, stretches[0].evidence + stretches[1].evidence + rest)
-    counted_by_run(stretches[0].evidence, low, high)
-    counted_by_run(stretches[1].evidence, low, high)
-    counted_by_run(analysis.history.runs, low, high)
-    prove outside_in(evidence, low, high) >= 2
-  }
-}

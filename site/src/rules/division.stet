@@ -2,7 +2,7 @@
 import ./cuts { propose_cuts }
 import ./history { History }
 import ./noise { is_stray, without_lone_strays }
-import ./run { Build, Run }
+import ./run { Build, Run, is_in_order }
 import ./strays { without_strays }
 import ./stretch { Percent, Stretch, has_builds_of, is_drawn_from, is_step }
 
@@ -24,6 +24,7 @@ fn cut_at(history: History, cuts: [Build]) -> List<Stretch> {
   claim if cuts.is_empty() { result.size <= 1 }
 
   runs = history.runs
+  prove is_in_order(runs)
   var stretches = List<Stretch>(), start = 0
   for end in 1..=runs.size {
     invariant 0 <= start < end and (end <= runs.size or start == runs.size)
@@ -107,21 +108,21 @@ pub fn find_stretches(history: History, percent: Percent) -> List<Stretch> {
 fn cover(history: History, found: [Stretch]) -> List<Stretch> {
   proved require not found.is_empty()
     and every stretch in found { has_builds_of(history.runs, stretch.runs) }
+  proved require are_apart(found) and set_nothing_aside(found)
   claim divides(result, history) and result.size == found.size
   claim every i, stretch in result { stretch.has_findings_of(found[i]) }
   claim every i in 1..result.size { result[i].first_build() == found[i].first_build() }
 
   runs = history.runs
-  prove every j in 0..runs.size {
-    every i in 0..j { runs[i].build <= runs[j].build }
-  }
-
+  prove is_in_order(runs)
   var stretches = List<Stretch>(), start = 0
   for i, stretch in found {
     invariant stretches.size == i and 0 <= start <= runs.size and are_apart(stretches)
     invariant identical(stretches.flat_map(it => it.runs)[..], runs[..start])
     invariant every j, done in stretches { done.has_findings_of(found[j]) }
     invariant every j in 1..i { stretches[j].first_build() == found[j].first_build() }
+    invariant if i == 0 { start == 0 }
+    invariant if 0 < start < runs.size { runs[start - 1].build < runs[start].build }
     invariant if i == found.size { start == runs.size }
     invariant if 0 < i < found.size {
       start < runs.size
@@ -135,6 +136,11 @@ fn cover(history: History, found: [Stretch]) -> List<Stretch> {
       runs.size
     }
 
+    prove every run in stretch.evidence {
+      stretch.first_build() <= run.build <= stretch.last_build()
+    }
+
+    proof slice_has_builds(runs, start, end, stretch.evidence)
     stretches.push(stretch.covering(runs[start..end]))
     start = end
   }
@@ -144,6 +150,8 @@ fn cover(history: History, found: [Stretch]) -> List<Stretch> {
 
 // They have as many steps, at the same builds and between the same levels.
 pub spec fn have_same_steps(a: [Stretch], b: [Stretch]) -> Bool {
+  opaque
+
   max(a.size, 1) == max(b.size, 1) and every i in 1..a.size {
     a[i].first_build() == b[i].first_build()
       and a[i - 1].level == b[i - 1].level
@@ -183,4 +191,22 @@ proof fn same_evidence(stretches: [Stretch], found: [Stretch]) {
   if not found.is_empty() {
     same_evidence(stretches[..found.size - 1], found[..found.size - 1])
   }
+}
+
+proof fn slice_has_builds(runs: [Run], start: Int, end: Int, part: [Run]) {
+  require 0 <= start <= runs.size
+    and 0 <= end <= runs.size
+    and is_in_order(runs)
+    and has_builds_of(runs, part)
+  require every run in part {
+    (start == 0 or runs[start - 1].build < run.build)
+      and (end == runs.size or run.build < runs[end].build)
+  }
+
+  claim if start <= end { has_builds_of(runs[start..end], part) }
+}
+
+pub proof fn same_steps_carry_over(a: [Stretch], b: [Stretch], found: [Stretch]) {
+  about have_same_steps(a, found), have_same_steps(b, found)
+  claim if have_same_steps(a, found) and have_same_steps(b, found) { have_same_steps(a, b) }
 }

@@ -1,6 +1,6 @@
 // Measures how much a history's runs scatter. Noise grows with the time measured, so distances here
 // are between logarithms, where 0.01 is about one percent.
-import ./run { Nanos, Run }
+import ./run { Build, Nanos, Run, is_in_order }
 import ./stretch { Percent, Stretch }
 
 // A run is off its level when it's this many times further from it than is usual.
@@ -68,16 +68,106 @@ fn vouches(run: Run, stretch: Stretch, neighbor: Stretch, tolerance: F64) -> Boo
   is_clearly_at(run, stretch.level, neighbor.level) and not is_stray(run, stretch.level, tolerance)
 }
 
-// The evidence that clearly belongs to a stretch and not to its neighbor. Its build needs a run
-// that's clear with its strays left in too. If there's none, the run that set the level stands
-// alone.
+// Its build needs a run that vouches for the level with its strays left in, too.
+pub spec fn is_clear(run: Run, stretch: Stretch, neighbor: Stretch, tolerance: F64) -> Bool {
+  vouches(run, stretch, neighbor, tolerance) and any whole in stretch.runs {
+    whole.build == run.build and vouches(whole, stretch, neighbor, tolerance)
+  }
+}
+
+// One of the stretch's builds, with a clear run. If it has no such build, then one that set its
+// level.
+pub spec fn is_witnessed(
+  build: Build,
+  stretch: Stretch,
+  neighbor: Stretch,
+  tolerance: F64,
+) -> Bool {
+  has_none_clear = every run in stretch.evidence { not is_clear(run, stretch, neighbor, tolerance) }
+  any run in stretch.evidence {
+    run.build == build
+      and (is_clear(run, stretch, neighbor, tolerance)
+        or (has_none_clear and run.median() == stretch.level))
+  }
+}
+
+pub spec fn is_first_witnessed(
+  build: Build,
+  stretch: Stretch,
+  neighbor: Stretch,
+  tolerance: F64,
+) -> Bool {
+  is_witnessed(build, stretch, neighbor, tolerance) and every run in stretch.evidence {
+    if is_clear(run, stretch, neighbor, tolerance) { build <= run.build }
+  }
+}
+
+pub spec fn is_last_witnessed(
+  build: Build,
+  stretch: Stretch,
+  neighbor: Stretch,
+  tolerance: F64,
+) -> Bool {
+  is_witnessed(build, stretch, neighbor, tolerance) and every run in stretch.evidence {
+    if is_clear(run, stretch, neighbor, tolerance) { run.build <= build }
+  }
+}
+
+fn clear_builds(stretch: Stretch, neighbor: Stretch, tolerance: F64) -> Set<Build> {
+  claim every build: Build {
+    result.has(build) == any run in stretch.runs {
+      run.build == build and vouches(run, stretch, neighbor, tolerance)
+    }
+  }
+
+  var builds = Set<Build>()
+  for at, run in stretch.runs {
+    invariant every build: Build {
+      builds.has(build) == any seen in stretch.runs[..at] {
+        seen.build == build and vouches(seen, stretch, neighbor, tolerance)
+      }
+    }
+
+    if vouches(run, stretch, neighbor, tolerance) { builds.add(run.build) }
+  }
+
+  builds
+}
+
+fn clear_runs(stretch: Stretch, neighbor: Stretch, tolerance: F64) -> List<Run> {
+  claim identical(
+    result[..],
+    stretch.evidence.filter(run => is_clear(run, stretch, neighbor, tolerance)),
+  )
+
+  builds = clear_builds(stretch, neighbor, tolerance)
+  var clear = List<Run>()
+  for at, run in stretch.evidence {
+    invariant identical(
+      clear[..],
+      stretch.evidence[..at].filter(it => is_clear(it, stretch, neighbor, tolerance)),
+    )
+
+    if vouches(run, stretch, neighbor, tolerance) and builds.has(run.build) { clear.push(run) }
+  }
+
+  clear
+}
+
+// The evidence that clearly belongs to a stretch and not to its neighbor. If none does, the run
+// that set the level stands alone.
 pub fn witnesses(stretch: Stretch, neighbor: Stretch, tolerance: F64) -> List<Run> {
-  clear_builds = Set.of(
-    stretch.runs.filter(run => vouches(run, stretch, neighbor, tolerance)).map(run => run.build)
-  )
-  clear = stretch.evidence.filter(
-    run => clear_builds.has(run.build) and vouches(run, stretch, neighbor, tolerance)
-  )
+  claim result.size
+    == max(1, stretch.evidence.count(run => is_clear(run, stretch, neighbor, tolerance)))
+  claim is_first_witnessed(result[0].build, stretch, neighbor, tolerance)
+  claim is_last_witnessed(result[result.size - 1].build, stretch, neighbor, tolerance)
+
+  clear = clear_runs(stretch, neighbor, tolerance)
+  prove is_in_order(clear)
+  prove every run in stretch.evidence {
+    if is_clear(run, stretch, neighbor, tolerance) { clear.has(run) }
+  }
+
   if not clear.is_empty() { return clear }
   [
     stretch.evidence.first_where(run => run.median() == stretch.level)

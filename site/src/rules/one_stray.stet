@@ -7,7 +7,9 @@ import ./strays {
   agree, are_near, company, count_agreeing, is_borne_out, is_repeated, is_steady, left_with,
   scatter_in_a_run, sifted, without_strays,
 }
-import ./stretch { Percent }
+import ./stretch {
+  Percent, Stretch, a_step_takes_two_timings, count_outside, counted_by_run, is_step, outside_in,
+}
 
 part proofs/one_stray
 
@@ -63,4 +65,17 @@ pub proof fn a_stray_changes_no_step(mishap: Mishap, skipped: List<Build>) {
   }
 
   mishap.stray_changes_no_evidence()
+}
+
+// If all of a history's timings but one are within a step of each other, then it's one stretch and
+// has no slowdown, whatever that one timing is and wherever it falls.
+pub proof fn one_stray_makes_no_step(analysis: Analysis, low: Nanos, high: Nanos) {
+  require (high - low) * 100 < low * analysis.percent
+  require count_outside(analysis.history.runs.flat_map(run => run.timings), low, high) <= 1
+  claim analysis.stretches.size <= 1 and analysis.slowdowns.is_empty()
+
+  counted_by_run(analysis.history.runs, low, high)
+  if analysis.stretches.size >= 2 {
+    evidence_has_two_outside(analysis.stretches, analysis.percent, low, high)
+  }
 }

@@ -29,3 +29,9 @@ pub fn Run.median(self) -> Nanos {
   sorted = @timings.sorted()
   (sorted[(sorted.size - 1) / 2] + sorted[sorted.size / 2]) / 2
 }
+
+pub spec fn is_in_order(runs: [Run]) -> Bool {
+  every later in 0..runs.size {
+    every earlier in 0..later { runs[earlier].build <= runs[later].build }
+  }
+}

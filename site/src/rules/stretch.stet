@@ -1,6 +1,6 @@
 // A stretch is a series of runs at one level, and a step is what lies between two stretches. This
 // file says how much evidence a step needs.
-import ./run { Build, Nanos, Run }
+import ./run { Build, Nanos, Run, is_in_order }
 
 // The smallest change that counts as a step.
 pub type Percent = Int where 1 <= it <= 100
@@ -56,11 +56,13 @@ pub type Stretch {
   pub readonly bulk: Bulk?,
 }
   claim not @runs.is_empty()
+  claim is_in_order(@evidence) and has_builds_of(@runs, @evidence)
   claim @timings == @evidence.flat_map(run => run.timings)
   claim if @bulk is some(bulk) { is_bulk_of(bulk, @timings) }
 
 pub fn Stretch.new(runs: [Run]) -> Stretch {
   require not runs.is_empty()
+  proved require is_in_order(runs)
   claim identical(result.runs[..], runs)
 
   timings = runs.flat_map(run => run.timings)
@@ -74,6 +76,7 @@ pub spec fn Stretch.has_findings_of(self, other: Stretch) -> Bool {
 // The same findings, for the runs that the evidence was drawn from.
 pub fn Stretch.covering(self, runs: [Run]) -> Stretch {
   require not runs.is_empty()
+  proved require has_builds_of(runs, @evidence)
 
   Stretch { ..self, runs }
 }

@@ -263,3 +263,19 @@ proof fn Mishap.stray_changes_no_evidence(self) {
   @stray_changes_no_sifting()
   order_of_entry_is_ignored(without_strays(@spoiled, @percent), without_strays(@clean, @percent))
 }
+
+proof fn evidence_has_two_outside(stretches: [Stretch], percent: Percent, low: Nanos, high: Nanos) {
+  require stretches.size >= 2 and is_step(stretches[0], stretches[1], percent)
+  require (high - low) * 100 < low * percent
+  claim outside_in(stretches.flat_map(stretch => stretch.evidence), low, high) >= 2
+
+  a_step_takes_two_timings(stretches[0], stretches[1], percent, low, high)
+  prove identical(stretches, [stretches[0]] + [stretches[1]] + stretches[2..])
+  flat_map_join(stretches[..2], stretches[2..], stretch => stretch.evidence)
+  evidence = stretches.flat_map(stretch => stretch.evidence)
+  rest = stretches[2..].flat_map(stretch => stretch.evidence)
+  prove identical(evidence, stretches[0].evidence + stretches[1].evidence + rest)
+  counted_by_run(stretches[0].evidence, low, high)
+  counted_by_run(stretches[1].evidence, low, high)
+  counted_by_run(rest, low, high)
+}
