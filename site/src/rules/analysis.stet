@@ -1,8 +1,8 @@
 // All that the page says about one history.
 import ./division { divide, divides, find_stretches, have_same_steps }
 import ./history { History }
-import ./noise { is_first_witnessed, is_last_witnessed, is_stray, witnesses }
-import ./recovery { find_recovery }
+import ./noise { count_clear, is_first_witnessed, is_last_witnessed, is_stray, witnesses }
+import ./recovery { find_recovery, is_recovery_from }
 import ./run { Build, Nanos, Run }
 import ./slowdown { Slowdown, find_doubt }
 import ./strays { without_strays }
@@ -31,15 +31,24 @@ spec fn steps_up(stretches: [Stretch], size: Int) -> [Int] {
 
 // The slowdown is that of the step into the stretch at `at`. Its range runs from the last build
 // that's clearly in the stretch before, to the first that's clearly in this one.
-spec fn describes(slowdown: Slowdown, stretches: [Stretch], at: Int, tolerance: F64) -> Bool {
+spec fn describes(
+  slowdown: Slowdown,
+  stretches: [Stretch],
+  at: Int,
+  percent: Percent,
+  tolerance: F64,
+) -> Bool {
   opaque
 
   if not (1 <= at < stretches.size) { return false }
   (before, after, range) = (stretches[at - 1], stretches[at], slowdown.suspects)
+  fewest_clear = min(count_clear(before, after, tolerance), count_clear(after, before, tolerance))
   slowdown.before == before.level
     and slowdown.after == after.level
     and is_last_witnessed(range.last_fast, before, after, tolerance)
     and is_first_witnessed(range.first_slow, after, before, tolerance)
+    and (slowdown.doubt is some(:lone_run(_))) == (fewest_clear < 2)
+    and is_recovery_from(slowdown.recovery, stretches, at, percent, tolerance)
 }
 
 pub type Analysis {
@@ -58,7 +67,7 @@ pub type Analysis {
   // Each step up has exactly one slowdown, and they're in the same order.
   claim @slowdowns.size == steps_up(@stretches, @stretches.size).size
   claim every i, at in steps_up(@stretches, @stretches.size) {
-    describes(@slowdowns[i], @stretches, at, @tolerance)
+    describes(@slowdowns[i], @stretches, at, @percent, @tolerance)
   }
 
 // `skipped` has the builds that can't be timed, because they're broken or were never made.
@@ -91,7 +100,7 @@ fn find_slowdowns(
 ) -> List<Slowdown> {
   claim result.size == steps_up(stretches, stretches.size).size
   claim every i, at in steps_up(stretches, stretches.size) {
-    describes(result[i], stretches, at, tolerance)
+    describes(result[i], stretches, at, percent, tolerance)
   }
 
   claim every found in result {
@@ -102,7 +111,7 @@ fn find_slowdowns(
   for at in 1..stretches.size {
     invariant slowdowns.size == steps_up(stretches, at).size
     invariant every i, step in steps_up(stretches, at) {
-      describes(slowdowns[i], stretches, step, tolerance)
+      describes(slowdowns[i], stretches, step, percent, tolerance)
     }
 
     if stretches[at].level > stretches[at - 1].level {
@@ -122,7 +131,7 @@ fn slowdown_at(
   tolerance: F64,
   ruled_out: [Build],
 ) -> Slowdown {
-  claim describes(result, stretches, at, tolerance)
+  claim describes(result, stretches, at, percent, tolerance)
     and result.suspects.allows(result.next, ruled_out)
 
   before = stretches[at - 1]

@@ -83,3 +83,20 @@ test "following the suggestions finds any one of 64 builds in six runs" {
   expect found(runs).map(it => it.suspects)
     == [Suspects { last_fast: culprit - 1, first_slow: culprit }]
 }
+
+test "each of several slowdowns has its own range and its own recovery" {
+  slowdowns = found(series([4.0, 4.0, 6.0, 6.0, 9.0, 9.0, 6.0, 6.0, 4.0, 4.0, 8.0, 8.0, 5.0, 5.0]))
+  expect slowdowns.map(it => (it.suspects.first(), it.suspects.first_slow))
+    == [(21, 30), (41, 50), (101, 110)]
+  expect slowdowns.filter_map(it => it.recovery).map(it => (it.is_full, it.build, it.level))
+    == [(true, 90, ms(4.0)), (true, 70, ms(6.0)), (false, 130, ms(5.0))]
+}
+
+// 4.56 is within this history's noise of the slow level, but more than a step from every timing.
+test "a stray doesn't confirm a slowdown, though it's within the noise" {
+  fast = List.filled_by(6, i => steady(10 * (i + 1), if i % 2 == 0 { 3.0 } else { 3.1 }))
+  runs = fast + [steady(70, 4.3)]
+  expect found(runs)[0].status() == :unconfirmed
+  expect found(runs + [timed(62, [4.56])]) == found(runs)
+  expect found(runs + [timed(62, [4.3])])[0].status() == :open
+}

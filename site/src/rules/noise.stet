@@ -75,6 +75,10 @@ pub spec fn is_clear(run: Run, stretch: Stretch, neighbor: Stretch, tolerance: F
   }
 }
 
+pub spec fn count_clear(stretch: Stretch, neighbor: Stretch, tolerance: F64) -> Int {
+  stretch.evidence.count(run => is_clear(run, stretch, neighbor, tolerance))
+}
+
 // One of the stretch's builds, with a clear run. If it has no such build, then one that set its
 // level.
 pub spec fn is_witnessed(
@@ -157,8 +161,7 @@ fn clear_runs(stretch: Stretch, neighbor: Stretch, tolerance: F64) -> List<Run> 
 // The evidence that clearly belongs to a stretch and not to its neighbor. If none does, the run
 // that set the level stands alone.
 pub fn witnesses(stretch: Stretch, neighbor: Stretch, tolerance: F64) -> List<Run> {
-  claim result.size
-    == max(1, stretch.evidence.count(run => is_clear(run, stretch, neighbor, tolerance)))
+  claim result.size == max(1, count_clear(stretch, neighbor, tolerance))
   claim is_first_witnessed(result[0].build, stretch, neighbor, tolerance)
   claim is_last_witnessed(result[result.size - 1].build, stretch, neighbor, tolerance)
 
