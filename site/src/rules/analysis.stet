@@ -1,5 +1,7 @@
 // All that the page says about one history.
-import ./division { divide, divides, find_stretches, have_same_steps }
+import ./division {
+  Division, divide, divides, find_stretches, have_same_steps, rest_on_no_lone_stray,
+}
 import ./history { History }
 import ./noise { count_clear, is_first_witnessed, is_last_witnessed, is_stray, witnesses }
 import ./recovery { find_recovery, is_recovery_from }
@@ -61,6 +63,7 @@ pub type Analysis {
 }
   claim divides(@stretches, @history)
   claim is_drawn_from(@stretches.flat_map(stretch => stretch.evidence), @history.runs)
+  claim @stretches.size <= 1 or rest_on_no_lone_stray(@stretches, @tolerance)
   claim every i in 1..@stretches.size { is_step(@stretches[i - 1], @stretches[i], @percent) }
   claim every slowdown in @slowdowns { is_well_advised(slowdown, @history, @skipped) }
   claim every slowdown in @slowdowns { slowdown.before < slowdown.after }
@@ -74,10 +77,12 @@ pub type Analysis {
 pub fn Analysis.new(history: History, percent: Percent, skipped: [Build]) -> Analysis {
   claim identical(result.history, history)
   claim result.percent == percent and result.skipped == skipped
-  claim have_same_steps(result.stretches, find_stretches(without_strays(history, percent), percent))
+  claim have_same_steps(
+    result.stretches,
+    find_stretches(without_strays(history, percent), percent).stretches,
+  )
 
-  stretches = divide(history, percent)
-  tolerance = noise.tolerance(stretches.flat_map(stretch => stretch.evidence), percent)
+  Division { stretches, tolerance } = divide(history, percent)
   slowdowns = find_slowdowns(stretches, percent, tolerance, tested_or_skipped(history, skipped))
   Analysis { history, percent, skipped, tolerance, stretches, slowdowns }
 }

@@ -6,6 +6,8 @@ import ./run { Build, Run, is_in_order }
 import ./strays { without_strays }
 import ./stretch { Percent, Stretch, has_builds_of, is_drawn_from, is_step }
 
+part proofs/division
+
 // The stretches hold each of the history's runs once, in order, and no two share a build.
 pub spec fn divides(stretches: [Stretch], history: History) -> Bool {
   identical(stretches.flat_map(stretch => stretch.runs), history.runs) and are_apart(stretches)
@@ -84,12 +86,30 @@ fn is_lone_stray(run: Run, stretch: Stretch, tolerance: F64) -> Bool {
   run.timings.size == 1 and is_stray(run, stretch.level, tolerance)
 }
 
+pub spec fn rest_on_no_lone_stray(stretches: [Stretch], tolerance: F64) -> Bool {
+  every stretch in stretches {
+    every run in stretch.evidence { not is_lone_stray(run, stretch, tolerance) }
+  }
+}
+
+// Some stretches, and the tolerance that they were found with.
+pub data Division { stretches: List<Stretch>, tolerance: F64 }
+
+fn lone_strays(stretches: [Stretch], tolerance: F64) -> List<Run> {
+  claim if result.is_empty() { rest_on_no_lone_stray(stretches, tolerance) }
+
+  stretches.flat_map(it => it.evidence.filter(run => is_lone_stray(run, it, tolerance)))
+}
+
 // A lone timing may be borne out by a neighbor, and yet turn out to be far from its level. The page
 // would call it a stray, so the search begins again without it.
-pub fn find_stretches(history: History, percent: Percent) -> List<Stretch> {
-  claim are_apart(result) and set_nothing_aside(result)
-  claim is_drawn_from(result.flat_map(stretch => stretch.runs), history.runs)
-  claim every i in 1..result.size { is_step(result[i - 1], result[i], percent) }
+pub fn find_stretches(history: History, percent: Percent) -> Division {
+  claim are_apart(result.stretches) and set_nothing_aside(result.stretches)
+  claim rest_on_no_lone_stray(result.stretches, result.tolerance)
+  claim is_drawn_from(result.stretches.flat_map(stretch => stretch.runs), history.runs)
+  claim every i in 1..result.stretches.size {
+    is_step(result.stretches[i - 1], result.stretches[i], percent)
+  }
 
   var evidence = history
   loop {
@@ -97,8 +117,8 @@ pub fn find_stretches(history: History, percent: Percent) -> List<Stretch> {
 
     tolerance = noise.tolerance(evidence.runs, percent)
     stretches = search(evidence, percent, tolerance)
-    strays = stretches.flat_map(it => it.runs.filter(run => is_lone_stray(run, it, tolerance)))
-    if strays.is_empty() { return stretches }
+    strays = lone_strays(stretches, tolerance)
+    if strays.is_empty() { return Division { stretches, tolerance } }
     evidence = evidence.without(strays)
   }
 }
@@ -159,54 +179,31 @@ pub spec fn have_same_steps(a: [Stretch], b: [Stretch]) -> Bool {
   }
 }
 
-pub fn divide(history: History, percent: Percent) -> List<Stretch> {
-  claim have_same_steps(result, find_stretches(without_strays(history, percent), percent))
-  claim divides(result, history)
-  claim every i in 1..result.size { is_step(result[i - 1], result[i], percent) }
-  claim is_drawn_from(result.flat_map(stretch => stretch.evidence), history.runs)
+pub fn divide(history: History, percent: Percent) -> Division {
+  claim have_same_steps(
+    result.stretches,
+    find_stretches(without_strays(history, percent), percent).stretches,
+  )
+  claim divides(result.stretches, history)
+  claim every i in 1..result.stretches.size {
+    is_step(result.stretches[i - 1], result.stretches[i], percent)
+  }
+
+  claim is_drawn_from(result.stretches.flat_map(stretch => stretch.evidence), history.runs)
+  claim result.stretches.size <= 1 or rest_on_no_lone_stray(result.stretches, result.tolerance)
 
   found = find_stretches(without_strays(history, percent), percent)
 
   // With no evidence there's no step, and the strays are all that there is to draw a level from.
-  if found.is_empty() {
+  if found.stretches.is_empty() {
     whole = cut_at(history, [])
     proof same_evidence(whole, whole)
-    return whole
+    return Division { stretches: whole, tolerance: noise.tolerance(history.runs, percent) }
   }
 
-  prove is_drawn_from(found.flat_map(stretch => stretch.runs), history.runs)
-  stretches = cover(history, found)
-  proof same_evidence(stretches, found)
-  stretches
-}
-
-proof fn same_evidence(stretches: [Stretch], found: [Stretch]) {
-  require stretches.size == found.size
-  require every i, stretch in stretches { identical(stretch.evidence, found[i].runs) }
-  claim identical(
-    stretches.flat_map(stretch => stretch.evidence),
-    found.flat_map(stretch => stretch.runs),
-  )
-
-  if not found.is_empty() {
-    same_evidence(stretches[..found.size - 1], found[..found.size - 1])
-  }
-}
-
-proof fn slice_has_builds(runs: [Run], start: Int, end: Int, part: [Run]) {
-  require 0 <= start <= runs.size
-    and 0 <= end <= runs.size
-    and is_in_order(runs)
-    and has_builds_of(runs, part)
-  require every run in part {
-    (start == 0 or runs[start - 1].build < run.build)
-      and (end == runs.size or run.build < runs[end].build)
-  }
-
-  claim if start <= end { has_builds_of(runs[start..end], part) }
-}
-
-pub proof fn same_steps_carry_over(a: [Stretch], b: [Stretch], found: [Stretch]) {
-  about have_same_steps(a, found), have_same_steps(b, found)
-  claim if have_same_steps(a, found) and have_same_steps(b, found) { have_same_steps(a, b) }
+  prove is_drawn_from(found.stretches.flat_map(stretch => stretch.runs), history.runs)
+  proof each_has_builds(history.runs, found.stretches)
+  stretches = cover(history, found.stretches)
+  proof same_evidence(stretches, found.stretches)
+  Division { stretches, tolerance: found.tolerance }
 }

@@ -3,7 +3,7 @@ import ./helpers { history_of, series, steady, timed }
 import ./run { Nanos, Run }
 
 fn starts(runs: [Run], percent: Percent = 5) -> List<Build> {
-  divide(history_of(runs), percent).map(stretch => stretch.first_build())
+  divide(history_of(runs), percent).stretches.map(stretch => stretch.first_build())
 }
 
 test "lasting changes begin new stretches" {
