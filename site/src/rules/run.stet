@@ -26,6 +26,9 @@ pub Run is Json
 
 // The time that stands for the whole run. One hitch among three timings doesn't move it.
 pub fn Run.median(self) -> Nanos {
+  claim 2 * @timings.count(timing => timing <= result) >= @timings.size
+  claim 2 * @timings.count(timing => timing >= result) >= @timings.size
+
   sorted = @timings.sorted()
   (sorted[(sorted.size - 1) / 2] + sorted[sorted.size / 2]) / 2
 }

@@ -13,6 +13,8 @@ part proofs/strays
 pub const scatter_in_a_run: Percent = 10
 
 pub fn agree(a: Nanos, b: Nanos, percent: Percent) -> Bool {
+  claim result == ((a - b).abs() * 100 < min(a, b) * percent)
+
   not exceeds(a, b, percent) and not exceeds(b, a, percent)
 }
 
@@ -25,7 +27,13 @@ pub fn is_repeated(timing: Nanos, run: Run) -> Bool {
   run.timings.count(other => agree(timing, other, scatter_in_a_run)) >= 2
 }
 
-pub fn is_steady(run: Run) -> Bool { run.timings.any(timing => is_repeated(timing, run)) }
+pub fn is_steady(run: Run) -> Bool {
+  claim result == any timing in run.timings {
+    run.timings.count(other => (timing - other).abs() * 10 < min(timing, other)) >= 2
+  }
+
+  run.timings.any(timing => is_repeated(timing, run))
+}
 
 // Two builds are near unless there's a steady run between them.
 pub spec fn are_near(a: Build, b: Build, runs: [Run]) -> Bool {

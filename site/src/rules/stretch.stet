@@ -30,20 +30,45 @@ fn bulk_of(timings: [Nanos]) -> Bulk? {
   Bulk { low: sorted[(sorted.size - 2) / 2], high: sorted[(sorted.size + 1) / 2] }
 }
 
+spec fn votes_of(run: Run) -> Int { min(run.timings.size, 2) }
+
+spec fn votes_below(runs: [Run], level: Int) -> Int {
+  runs.sum(run => if run.median() < level { votes_of(run) } else { 0 })
+}
+
+spec fn is_level_of(level: Nanos, runs: [Run]) -> Bool {
+  opaque
+
+  2 * votes_below(runs, level) < runs.sum(votes_of) <= 2 * votes_below(runs, level + 1)
+}
+
 // The level is the median of the middle run, or of the faster of the two middle ones. A run with
 // only one timing gets half a vote, and no run gets more than one, however long it is.
 fn level_of(runs: [Run]) -> Nanos {
   require not runs.is_empty()
+  claim is_level_of(result, runs)
 
   var votes = List<Nanos>()
-  for run in runs {
+  for at, run in runs {
+    invariant votes.size == runs[..at].sum(votes_of)
+    invariant every level: Nanos {
+      votes.count(vote => vote < level) == votes_below(runs[..at], level)
+        and votes.count(vote => vote <= level) == votes_below(runs[..at], level + 1)
+    }
+
     median = run.median()
     votes.push(median)
     if run.timings.size > 1 { votes.push(median) }
   }
 
-  votes.sort()
-  votes[(votes.size - 1) / 2]
+  middle_vote(votes)
+}
+
+fn middle_vote(votes: [Nanos]) -> Nanos {
+  claim 2 * votes.count(vote => vote < result) < votes.size
+  claim 2 * votes.count(vote => vote <= result) >= votes.size
+
+  votes.sorted()[(votes.size - 1) / 2]
 }
 
 // `runs` are as they were entered, and `evidence` is what's left of them once stray timings have
@@ -58,6 +83,7 @@ pub type Stretch {
   claim not @runs.is_empty()
   claim is_in_order(@evidence) and has_builds_of(@runs, @evidence)
   claim @timings == @evidence.flat_map(run => run.timings)
+  claim is_level_of(@level, @evidence)
   claim if @bulk is some(bulk) { is_bulk_of(bulk, @timings) }
 
 pub fn Stretch.new(runs: [Run]) -> Stretch {
@@ -86,9 +112,11 @@ pub fn Stretch.last_build(self) -> Build { @runs[@runs.size - 1].build }
 
 // The levels have to differ by `percent`, and so does the bulk of the timings.
 pub fn Stretch.is_slower_than(self, fast: Stretch, percent: Percent) -> Bool {
-  claim if result {
-    @bulk is some(above) and fast.bulk is some(below) and exceeds(above.low, below.high, percent)
-  }
+  claim result
+    == (exceeds(@level, fast.level, percent)
+      and @bulk is some(above)
+      and fast.bulk is some(below)
+      and exceeds(above.low, below.high, percent))
 
   slow_bulk = @bulk else return false
   fast_bulk = fast.bulk else return false
