@@ -5,8 +5,14 @@ import ./slowdown { Slowdown }
 
 pub data Lead { subject: Subject, slowdown: Slowdown }
 
+spec fn leads_of(analysis: Analysis) -> [Lead] {
+  analysis.slowdowns.map(slowdown => Lead { subject: analysis.history.subject, slowdown })
+}
+
 // Every slowdown in the notebook, with the most pressing first.
 pub fn leads_in(analyses: [Analysis]) -> List<Lead> {
+  claim is_permutation(result, analyses.flat_map(analysis => leads_of(analysis)))
+
   var leads = List<Lead>()
   for analysis in analyses {
     for slowdown in analysis.slowdowns {
