@@ -100,3 +100,8 @@ test "a stray doesn't confirm a slowdown, though it's within the noise" {
   expect found(runs + [timed(62, [4.56])]) == found(runs)
   expect found(runs + [timed(62, [4.3])])[0].status() == :open
 }
+
+test "a build whose only timing is set aside has still been tested" {
+  slowdown = found(series([4.0, 4.0, 6.0, 6.0]) + [timed(25, [9.0])])[0]
+  expect slowdown.suspects == Suspects { last_fast: 20, first_slow: 30 } and slowdown.next == 24
+}

@@ -6,6 +6,7 @@ import ./lineup { lineup }
 import ./outcome { outcome }
 import ./plot { plot_of }
 import ./run { Build, Nanos, Run }
+import ./strays { without_strays }
 import ./stretch { Percent }
 
 // Runs scatter by 1.5%, and one timing in thirty is a hitch.
@@ -38,6 +39,22 @@ type Digit = Int where 0 <= it <= 9
 
 const extremes: List<Nanos> = [1, 2, 100, 100, 104, 105, 112, 150, 150, 3_600_000_000_000]
 
+fn check_description(runs: [Run], percent: Percent) {
+  analysis = Analysis(history_of(runs), percent, [4, 5, 6])
+  for run in runs {
+    expect analysis.stretch_of(run.build).runs.has(run)
+    expect outcome(run, analysis) != "" and 0.0 <= plot_of(analysis).x(run.build) <= 100.0
+  }
+
+  kept = without_strays(analysis.history, percent).runs
+  for slowdown in analysis.slowdowns {
+    suspects = slowdown.suspects
+    expect lineup(slowdown, analysis).sum(span => span.size()) == suspects.count() + 1
+    expect kept.any(run => run.build == suspects.last_fast and run.median() < slowdown.after)
+    expect kept.any(run => run.build == suspects.first_slow and run.median() > slowdown.before)
+  }
+}
+
 test "any history can be described and drawn" (
   entries: List<(Digit, Digit, List<Digit>)>,
   percent: Percent,
@@ -48,15 +65,28 @@ test "any history can be described and drawn" (
     timings: (others + [usual, usual, usual]).map(digit => extremes[digit]),
   })
 
-  analysis = Analysis(history_of(runs), percent, [4, 5, 6])
-  for run in runs {
-    expect outcome(run, analysis) != "" and 0.0 <= plot_of(analysis).x(run.build) <= 100.0
-  }
+  check_description(runs, percent)
+}
 
-  for slowdown in analysis.slowdowns {
-    suspects = slowdown.suspects
-    expect lineup(slowdown, analysis).sum(span => span.size()) == suspects.count() + 1
-    expect runs.any(run => run.build == suspects.last_fast and run.median() < slowdown.after)
-    expect runs.any(run => run.build == suspects.first_slow and run.median() > slowdown.before)
-  }
+// Here runs may be short and scattered, so any timing, or every one, may be set aside.
+test "a history that's full of strays can be described and drawn" (
+  entries: List<(Digit, Digit, Digit?, Digit?)>,
+  percent: Percent,
+) {
+  if entries.is_empty() { return }
+  runs = entries.map(((build, first, second, third)) => Run {
+    ..steady(build * 3, 4.0),
+    timings: [some(first), second, third].filter_map(digit => extremes[try digit]),
+  })
+
+  check_description(runs, percent)
+}
+
+test "a range may end at a run whose median a stray has dragged to the other side" {
+  split = timed(6, [2.0, 2.0, 1.0, 100.0, 100.0, 100.0, 100.0, 100.0, 2.0, 2.0, 2.0])
+  runs = [timed(0, [2.0, 2.0, 2.0]), timed(3, [100.0, 100.0, 100.0]), split]
+  check_description(runs, 1)
+  expect Analysis(history_of(runs), 1, []).slowdowns
+      .map(it => (it.suspects.first(), it.suspects.first_slow, it.status()))
+    == [(1, 6, :unconfirmed)]
 }
