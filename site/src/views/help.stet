@@ -34,6 +34,7 @@ view Topics() {
     "and a slowdown is unconfirmed until two runs agree on each side."
   </Topic>
   <Topic title="Strays">
+    "A timing that no other agrees with, in its own run or a build nearby, counts toward no step. "
     "A run that's far from its stretch is ringed on the chart, and narrows no range. If you think "
     "that it's real, time that build again."
   </Topic>
