@@ -24,7 +24,7 @@ A **stray timing** is at least 10% from every other timing of its run, and at le
 |-|-|-|
 | History is ordered by build number. | Every history's runs are in order of build, and the same runs make the same history in whatever order they came. Its stretches hold each run once, in that order, and no build is in two. | |
 | Cards are never pooled. | Every run's card and scene have exactly one history, which has all of their runs and no others. | Matching a name that was typed in another case is only tested. |
-| One stray timing never establishes a step. | With or without any one stray timing, a history has the same steps, at the same builds and between the same levels. That holds however noisy it is, and whatever steps and other strays it has. | A timing that another agrees with isn't a stray. Like any timing, it can tip a history that was on the brink of a step. |
+| One stray timing never establishes a step. | With or without any one stray timing, a history has the same steps, at the same builds and between the same levels. That holds however noisy it is, and whatever steps and other strays it has. | A timing that another agrees with isn't a stray. Like any timing, it can tip a history that was on the brink of a step. A stray can also change whether its own run is clear, and so move an end of a range or leave a slowdown unconfirmed. |
 | | A step's evidence never has a run of one timing that's a stray run (see below). | The search checks this on every call, and begins again without it. That such a run then adds no step is only tested, on one history. With noise near the smallest step it still can, a few times in a thousand. |
 | | If all of a history's timings but one differ by less than the smallest step, it has no step. At any step, strike any one timing from the evidence, and most on the slow side are still a step above most on the fast side. | |
 | Each slowdown shows the builds responsible. | Every step up has exactly one slowdown, with that step's levels, and there are no others. Its range runs from the last build with a clear run in the stretch before the step, to the first in the stretch after. A side with no clear run uses a run that set its level. It's marked as resting on one run exactly when a side has fewer than two clear ones. The list behind the tally and the queue has each slowdown once, under its own card. | Which runs are clear is only tested, and so is the status that's shown. |

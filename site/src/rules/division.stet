@@ -139,9 +139,6 @@ fn cover(history: History, found: [Stretch]) -> List<Stretch> {
   for i, stretch in found {
     invariant stretches.size == i and 0 <= start <= runs.size and are_apart(stretches)
     invariant identical(stretches.flat_map(it => it.runs)[..], runs[..start])
-    invariant every j, done in stretches { done.has_findings_of(found[j]) }
-    invariant every j in 1..i { stretches[j].first_build() == found[j].first_build() }
-    invariant if i == 0 { start == 0 }
     invariant if 0 < start < runs.size { runs[start - 1].build < runs[start].build }
     invariant if i == found.size { start == runs.size }
     invariant if 0 < i < found.size {
@@ -154,10 +151,6 @@ fn cover(history: History, found: [Stretch]) -> List<Stretch> {
       history.position_of(next.first_build())
     } else {
       runs.size
-    }
-
-    prove every run in stretch.evidence {
-      stretch.first_build() <= run.build <= stretch.last_build()
     }
 
     proof slice_has_builds(runs, start, end, stretch.evidence)
@@ -197,11 +190,9 @@ pub fn divide(history: History, percent: Percent) -> Division {
   // With no evidence there's no step, and the strays are all that there is to draw a level from.
   if found.stretches.is_empty() {
     whole = cut_at(history, [])
-    proof same_evidence(whole, whole)
     return Division { stretches: whole, tolerance: noise.tolerance(history.runs, percent) }
   }
 
-  prove is_drawn_from(found.stretches.flat_map(stretch => stretch.runs), history.runs)
   proof each_has_builds(history.runs, found.stretches)
   stretches = cover(history, found.stretches)
   proof same_evidence(stretches, found.stretches)

@@ -83,7 +83,6 @@ fn window(history: History, steady: [Build], build: Build) -> (Int, Int) {
 
   low: Int = steady[..steady.partition_point(other => other < build)].last() else 0
   high: Int = steady[steady.partition_point(other => other <= build)..].first() else Int.max_value()
-  prove every other in steady { not (low < other < build) and not (build < other < high) }
   prove every run in runs {
     if is_steady(run) { steady.has(run.build) }
   }

@@ -17,9 +17,6 @@ proof fn striking_keeps_counts(run: Run, stray: Nanos, timing: Nanos, percent: P
   claim every left in struck_from(run, stray) {
     count_agreeing(timing, left, percent) == count_agreeing(timing, run, percent)
   }
-
-  prove run.timings.filter(it => it != stray).count(it => agree(timing, it, percent))
-    == count_agreeing(timing, run, percent)
 }
 
 proof fn Mishap.stray_steadies_no_run(self) {
@@ -51,9 +48,10 @@ proof fn Mishap.stray_parts_no_builds(self, a: Build, b: Build) {
   claim if are_near(a, b, @spoiled.runs) { are_near(a, b, @others) and are_near(b, a, @others) }
 
   @stray_steadies_no_run()
+
+  // In each history, the others count for the same, so only the stray's own run could differ.
   nearness_in_parts(@spoiled.runs, @others, [@run], a, b)
   nearness_in_parts(@clean.runs, @others, struck_from(@run, @stray), a, b)
-  prove are_near(a, b, [@run]) == are_near(a, b, struck_from(@run, @stray))
 }
 
 proof fn nearness_in_parts(runs: [Run], some_runs: [Run], rest: [Run], a: Build, b: Build) {
@@ -79,17 +77,12 @@ proof fn company_in_parts(
     == some_runs.sum(it => share(it, timing, build, runs, percent))
       + rest.sum(it => share(it, timing, build, runs, percent))
 
-  prove company(timing, build, runs, percent)
-    == runs.sum(it => share(it, timing, build, runs, percent))
-
   permutation_sum(runs, some_runs + rest, it => share(it, timing, build, runs, percent))
 }
 
 proof fn none_agrees(stray: Nanos, other: Run, percent: Percent) {
   require every timing in other.timings { differ(stray, timing, percent) }
   claim count_agreeing(stray, other, percent) == 0
-
-  count_range(other.timings, timing => agree(stray, timing, percent))
 }
 
 proof fn Mishap.stray_has_no_company(self) {
@@ -126,18 +119,10 @@ proof fn Mishap.stray_is_no_company(self, timing: Nanos, build: Build) {
     @stray_parts_no_builds(build, other.build)
   }
 
-  sum_same(
-    @others,
-    it => share(it, timing, build, @spoiled.runs, @percent),
-    it => share(it, timing, build, @clean.runs, @percent),
-  )
   @stray_parts_no_builds(build, @run.build)
   if are_near(build, @run.build, @spoiled.runs) {
     striking_keeps_counts(@run, @stray, timing, @percent)
   }
-
-  prove share(@run, timing, build, @spoiled.runs, @percent)
-    == struck_from(@run, @stray).sum(it => share(it, timing, build, @clean.runs, @percent))
 }
 
 proof fn Mishap.other_runs_are_sifted_alike(self, at: Int) {
@@ -243,6 +228,7 @@ proof fn sifting_ignores_order(a: [Run], b: [Run], runs: [Run], percent: Percent
   prove every kept: Run {
     sifted_among(a, runs, percent).count_of(kept) == sifted_among(b, runs, percent).count_of(kept)
   } by {
+    // Each count is a sum over the runs, and a sum ignores their order.
     copies_by_run(a, runs, percent, kept)
     copies_by_run(b, runs, percent, kept)
     permutation_sum(a, b, run => sifted(run, runs, percent).count_of(kept))
@@ -271,10 +257,7 @@ proof fn evidence_has_two_outside(stretches: [Stretch], percent: Percent, low: N
 
   a_step_takes_two_timings(stretches[0], stretches[1], percent, low, high)
   prove identical(stretches, [stretches[0]] + [stretches[1]] + stretches[2..])
-  flat_map_join(stretches[..2], stretches[2..], stretch => stretch.evidence)
-  evidence = stretches.flat_map(stretch => stretch.evidence)
   rest = stretches[2..].flat_map(stretch => stretch.evidence)
-  prove identical(evidence, stretches[0].evidence + stretches[1].evidence + rest)
   counted_by_run(stretches[0].evidence, low, high)
   counted_by_run(stretches[1].evidence, low, high)
   counted_by_run(rest, low, high)

@@ -5,7 +5,6 @@ proof fn filter_is_slice(runs: [Run], from: Int, to: Int, keep: fn(Run) -> Bool)
   require every i, run in runs { keep(run) == (from <= i < to) }
   claim identical(runs.filter(keep), runs[from..to])
 
-  prove identical(runs, runs[..from] + runs[from..to] + runs[to..])
   prove runs[..from].filter(keep).is_empty() and runs[to..].filter(keep).is_empty()
   prove identical(runs[from..to].filter(keep), runs[from..to])
 }
@@ -14,8 +13,6 @@ proof fn sifting_adds_nothing(kept: [Run], runs: [Run], percent: Percent) {
   require is_permutation(kept, runs.flat_map(run => sifted(run, runs, percent)))
   claim is_drawn_from(kept, runs)
 
-  prove has_builds_of(runs, runs.flat_map(run => sifted(run, runs, percent)))
-  prove has_builds_of(runs, kept)
   prove every low: Nanos {
     every high: Nanos { outside_in(kept, low, high) <= outside_in(runs, low, high) }
   } by {
