@@ -105,3 +105,18 @@ test "a build whose only timing is set aside has still been tested" {
   slowdown = found(series([4.0, 4.0, 6.0, 6.0]) + [timed(25, [9.0])])[0]
   expect slowdown.suspects == Suspects { last_fast: 20, first_slow: 30 } and slowdown.next == 24
 }
+
+test "a run on a busy machine doesn't hide a slowdown" {
+  busy = timed(25, [9.0, 9.0, 9.0, 9.0, 9.0])
+  analysis = Analysis(history_of(series([4.0, 4.0, 6.0, 6.0, 6.0]) + [busy]), 5, [])
+  expect analysis.slowdowns.map(it => (it.suspects.first(), it.suspects.first_slow, it.status()))
+    == [(21, 30, :open)]
+  expect analysis.strays() == [busy]
+}
+
+test "a hunt goes on though its first suggestion was timed on a busy machine" {
+  ends = [steady(100, 4.0), steady(200, 6.0)]
+  expect found(ends)[0].next == 150
+  expect found(ends + [steady(150, 9.0)]).map(it => (it.before, it.after, it.next))
+    == [(ms(4.0), ms(6.0), 149)]
+}
