@@ -1,6 +1,6 @@
 // All that the page says about one history.
 import ./division {
-  Division, divide, divides, find_stretches, have_same_steps, rest_on_no_lone_stray,
+  Division, divide, divides, find_stretches, have_same_steps, rest_on_no_stray,
 }
 import ./history { History }
 import ./noise { count_clear, is_first_witnessed, is_last_witnessed, is_stray, witnesses }
@@ -63,7 +63,7 @@ pub type Analysis {
 }
   claim divides(@stretches, @history)
   claim is_drawn_from(@stretches.flat_map(stretch => stretch.evidence), @history.runs)
-  claim @stretches.size <= 1 or rest_on_no_lone_stray(@stretches, @tolerance)
+  claim @stretches.size <= 1 or rest_on_no_stray(@stretches, @tolerance)
   claim every i in 1..@stretches.size { is_step(@stretches[i - 1], @stretches[i], @percent) }
   claim every slowdown in @slowdowns { is_well_advised(slowdown, @history, @skipped) }
   claim every slowdown in @slowdowns { slowdown.before < slowdown.after }

@@ -86,9 +86,9 @@ fn is_lone_stray(run: Run, stretch: Stretch, tolerance: F64) -> Bool {
   run.timings.size == 1 and is_stray(run, stretch.level, tolerance)
 }
 
-pub spec fn rest_on_no_lone_stray(stretches: [Stretch], tolerance: F64) -> Bool {
+pub spec fn rest_on_no_stray(stretches: [Stretch], tolerance: F64) -> Bool {
   every stretch in stretches {
-    every run in stretch.evidence { not is_lone_stray(run, stretch, tolerance) }
+    every run in stretch.evidence { not is_stray(run, stretch.level, tolerance) }
   }
 }
 
@@ -96,7 +96,7 @@ pub spec fn rest_on_no_lone_stray(stretches: [Stretch], tolerance: F64) -> Bool 
 pub data Division { stretches: List<Stretch>, tolerance: F64 }
 
 fn lone_strays(stretches: [Stretch], tolerance: F64) -> List<Run> {
-  claim if result.is_empty() { rest_on_no_lone_stray(stretches, tolerance) }
+  claim if result.is_empty() { rest_on_no_stray(stretches, tolerance) }
 
   stretches.flat_map(it => it.evidence.filter(run => is_lone_stray(run, it, tolerance)))
 }
@@ -105,7 +105,7 @@ fn lone_strays(stretches: [Stretch], tolerance: F64) -> List<Run> {
 // would call it a stray, so the search begins again without it.
 pub fn find_stretches(history: History, percent: Percent) -> Division {
   claim are_apart(result.stretches) and set_nothing_aside(result.stretches)
-  claim rest_on_no_lone_stray(result.stretches, result.tolerance)
+  claim rest_on_no_stray(result.stretches, result.tolerance)
   claim is_drawn_from(result.stretches.flat_map(stretch => stretch.runs), history.runs)
   claim every i in 1..result.stretches.size {
     is_step(result.stretches[i - 1], result.stretches[i], percent)
@@ -183,7 +183,7 @@ pub fn divide(history: History, percent: Percent) -> Division {
   }
 
   claim is_drawn_from(result.stretches.flat_map(stretch => stretch.evidence), history.runs)
-  claim result.stretches.size <= 1 or rest_on_no_lone_stray(result.stretches, result.tolerance)
+  claim result.stretches.size <= 1 or rest_on_no_stray(result.stretches, result.tolerance)
 
   found = find_stretches(without_strays(history, percent), percent)
 

@@ -1,5 +1,5 @@
 import random
-import ./helpers { history_of, series, steady, timed }
+import ./helpers { history_of, ms, series, steady, timed }
 import ./run { Nanos, Run }
 
 fn starts(runs: [Run], percent: Percent = 5) -> List<Build> {
@@ -96,4 +96,23 @@ test "noise is seldom taken for a step, and a real step is seldom missed" {
   }
 
   expect false_alarms <= 5 and exact >= 95
+}
+
+type SideSize = Int where 2 <= it <= 4
+type RunSize = Int where 2 <= it <= 9
+
+test "no one run hides or moves a step that two runs show on each side" (
+  fast: SideSize,
+  slow: SideSize,
+  size: RunSize,
+) {
+  runs = series(List.filled(fast, 4.0) + List.filled(slow, 6.0))
+  for build in 11..10 * runs.size {
+    for level in [2.0, 7.0, 9.0, 40.0] {
+      odd = timed(build, List.filled(size, level))
+      stretches = divide(history_of(runs + [odd]), 5).stretches
+      expect stretches.map(it => it.level) == [ms(4.0), ms(6.0)]
+      expect stretches[1].first_build() == 10 * (fast + 1)
+    }
+  }
 }
