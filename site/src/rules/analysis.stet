@@ -1,7 +1,5 @@
 // All that the page says about one history.
-import ./division {
-  Division, divide, divides, find_stretches, have_same_steps, rest_on_no_stray,
-}
+import ./division { Division, divide, divides, find_stretches, have_same_steps, rest_on_no_stray }
 import ./history { History }
 import ./noise { count_clear, is_first_witnessed, is_last_witnessed, is_stray, witnesses }
 import ./recovery { find_recovery, is_recovery_from }

@@ -46,14 +46,7 @@ fn cut_at(history: History, cuts: [Build]) -> List<Stretch> {
   stretches
 }
 
-// A lone run that's above both of its neighbors, or below both, isn't a change that lasted.
-// Strays beside it don't count as company.
-fn is_blip(before: Stretch, stretch: Stretch, after: Stretch, tolerance: F64) -> Bool {
-  is_lone = stretch.runs.count(run => not is_stray(run, stretch.level, tolerance)) == 1
-  is_lone and (stretch.level > before.level) == (stretch.level > after.level)
-}
-
-fn unfounded_cut(stretches: [Stretch], percent: Percent, tolerance: F64) -> Build? {
+fn unfounded_cut(stretches: [Stretch], percent: Percent) -> Build? {
   claim if result is none {
     every i in 1..stretches.size { is_step(stretches[i - 1], stretches[i], percent) }
   }
@@ -62,28 +55,7 @@ fn unfounded_cut(stretches: [Stretch], percent: Percent, tolerance: F64) -> Buil
     if not is_step(stretches[i - 1], stretches[i], percent) { return stretches[i].first_build() }
   }
 
-  for i in 2..stretches.size {
-    middle = stretches[i - 1]
-    if is_blip(stretches[i - 2], middle, stretches[i], tolerance) { return middle.first_build() }
-  }
-
   none
-}
-
-fn search(history: History, percent: Percent, tolerance: F64) -> List<Stretch> {
-  claim divides(result, history) and set_nothing_aside(result)
-  claim every i in 1..result.size { is_step(result[i - 1], result[i], percent) }
-
-  var cuts = propose_cuts(without_lone_strays(history.runs, tolerance), tolerance)
-  loop {
-    stretches = cut_at(history, cuts)
-    unfounded = unfounded_cut(stretches, percent, tolerance) else return stretches
-    cuts.retain(cut => cut != unfounded)
-  }
-}
-
-fn is_lone_stray(run: Run, stretch: Stretch, tolerance: F64) -> Bool {
-  run.timings.size == 1 and is_stray(run, stretch.level, tolerance)
 }
 
 pub spec fn rest_on_no_stray(stretches: [Stretch], tolerance: F64) -> Bool {
@@ -92,17 +64,56 @@ pub spec fn rest_on_no_stray(stretches: [Stretch], tolerance: F64) -> Bool {
   }
 }
 
+fn stray_runs(stretches: [Stretch], tolerance: F64) -> List<Run> {
+  claim if result.is_empty() { rest_on_no_stray(stretches, tolerance) }
+
+  stretches.flat_map(it => it.evidence.filter(run => is_stray(run, it.level, tolerance)))
+}
+
+// A lone run that's above both of its neighbors, or below both, isn't a change that lasted. The run
+// just after one has to wait, since it may only stand out beside the first.
+fn blips(stretches: [Stretch]) -> List<Run> {
+  var found = List<Run>()
+  for i in 2..stretches.size {
+    (before, middle, after) = (stretches[i - 2], stretches[i - 1], stretches[i])
+    stands_out = (middle.level > before.level) == (middle.level > after.level)
+    if middle.runs.size == 1 and stands_out and found.last() != before.runs[0] {
+      found.push(middle.runs[0])
+    }
+  }
+
+  found
+}
+
+// A search's stretches stand only if it met no stray runs.
+data Attempt { stretches: List<Stretch>, strays: List<Run> }
+
+// No cut is judged while there's a stray run, whose timings could outnumber the rest of its side.
+fn search(history: History, percent: Percent, tolerance: F64) -> Attempt {
+  claim divides(result.stretches, history) and set_nothing_aside(result.stretches)
+  claim if result.strays.is_empty() { rest_on_no_stray(result.stretches, tolerance) }
+  claim if result.strays.is_empty() {
+    every i in 1..result.stretches.size {
+      is_step(result.stretches[i - 1], result.stretches[i], percent)
+    }
+  }
+
+  var cuts = propose_cuts(without_lone_strays(history.runs, tolerance), tolerance)
+  loop {
+    stretches = cut_at(history, cuts)
+    strays = stray_runs(stretches, tolerance)
+    if not strays.is_empty() { return Attempt { stretches, strays } }
+    unfounded = unfounded_cut(stretches, percent)
+      else return Attempt { strays: blips(stretches), stretches }
+    cuts.retain(cut => cut != unfounded)
+  }
+}
+
 // Some stretches, and the tolerance that they were found with.
 pub data Division { stretches: List<Stretch>, tolerance: F64 }
 
-fn lone_strays(stretches: [Stretch], tolerance: F64) -> List<Run> {
-  claim if result.is_empty() { rest_on_no_stray(stretches, tolerance) }
-
-  stretches.flat_map(it => it.evidence.filter(run => is_lone_stray(run, it, tolerance)))
-}
-
-// A lone timing may be borne out by a neighbor, and yet turn out to be far from its level. The page
-// would call it a stray, so the search begins again without it.
+// A run's timings may be borne out, and yet turn out to be far from its level. The page would call
+// it a stray, so the search begins again without it.
 pub fn find_stretches(history: History, percent: Percent) -> Division {
   claim are_apart(result.stretches) and set_nothing_aside(result.stretches)
   claim rest_on_no_stray(result.stretches, result.tolerance)
@@ -111,15 +122,23 @@ pub fn find_stretches(history: History, percent: Percent) -> Division {
     is_step(result.stretches[i - 1], result.stretches[i], percent)
   }
 
-  var evidence = history
+  // Longer stray runs stay in `measured`. Without them the noise would seem smaller, which would
+  // make strays of yet more runs.
+  var measured = history, evidence = history
   loop {
+    invariant is_drawn_from(measured.runs, history.runs)
     invariant is_drawn_from(evidence.runs, history.runs)
 
-    tolerance = noise.tolerance(evidence.runs, percent)
-    stretches = search(evidence, percent, tolerance)
-    strays = lone_strays(stretches, tolerance)
+    tolerance = noise.tolerance(measured.runs, percent)
+    Attempt { stretches, strays } = search(evidence, percent, tolerance)
     if strays.is_empty() { return Division { stretches, tolerance } }
-    evidence = evidence.without(strays)
+    lone = strays.filter(run => run.timings.size == 1)
+    if lone.is_empty() {
+      evidence = evidence.without(strays)
+    } else {
+      measured = measured.without(lone)
+      evidence = measured
+    }
   }
 }
 

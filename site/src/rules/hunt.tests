@@ -82,11 +82,19 @@ test "a history that's full of strays can be described and drawn" (
   check_description(runs, percent)
 }
 
-test "a range may end at a run whose median a stray has dragged to the other side" {
-  split = timed(6, [2.0, 2.0, 1.0, 100.0, 100.0, 100.0, 100.0, 100.0, 2.0, 2.0, 2.0])
-  runs = [timed(0, [2.0, 2.0, 2.0]), timed(3, [100.0, 100.0, 100.0]), split]
+test "a range may end at a run whose median strays have dragged to the other side" {
+  split = timed(6, [0.2, 0.5, 1.0, 2.0, 2.0, 100.0, 100.0, 100.0, 100.0])
+  runs = [timed(0, [2.0, 2.0, 2.0]), split]
   check_description(runs, 1)
   expect Analysis(history_of(runs), 1, []).slowdowns
       .map(it => (it.suspects.first(), it.suspects.first_slow, it.status()))
     == [(1, 6, :unconfirmed)]
+}
+
+test "a stray run's timings don't carry a run that's split in half into a step" {
+  split = timed(6, [2.0, 2.0, 1.0, 100.0, 100.0, 100.0, 100.0, 100.0, 2.0, 2.0, 2.0])
+  runs = [timed(0, [2.0, 2.0, 2.0]), timed(3, [100.0, 100.0, 100.0]), split]
+  check_description(runs, 1)
+  analysis = Analysis(history_of(runs), 1, [])
+  expect analysis.slowdowns.is_empty() and analysis.strays() == [runs[1]]
 }
