@@ -117,3 +117,24 @@ test "the proof covers a stray in every one of these noisy histories" {
     claim mishap.is_one_stray()
   }
 }
+
+// 3.51 and build 30's 3.66 agree with each other, and with nothing else.
+test "a timing that's called a stray bears out no other" {
+  runs = [
+    timed(10, [4.08]),
+    timed(20, [3.97, 4.18, 3.85, 3.85]),
+    timed(30, [3.66, 4.13]),
+    timed(40, [3.99, 3.86]),
+    timed(50, [4.09, 4.09]),
+    timed(60, [4.20, 4.33]),
+    timed(70, [4.34]),
+    timed(80, [4.26, 4.41, 4.02, 4.24]),
+  ]
+  expect steps(runs).is_empty() and steps(runs + [timed(20, [3.51])]).is_empty()
+}
+
+test "a timing that's called a stray takes no milder one out with it" {
+  levels = [3.96, 3.99, 4.02, 4.16, 4.21, 3.87, 4.12, 3.98, 4.20, 4.29, 4.25, 4.27]
+  runs = List.filled_by(levels.size, i => timed(10 * (i + 1), [levels[i]]))
+  expect steps(runs).is_empty() and steps(runs + [timed(85, [3.76])]).is_empty()
+}
