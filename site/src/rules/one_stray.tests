@@ -138,3 +138,25 @@ test "a timing that's called a stray takes no milder one out with it" {
   runs = List.filled_by(levels.size, i => timed(10 * (i + 1), [levels[i]]))
   expect steps(runs).is_empty() and steps(runs + [timed(85, [3.76])]).is_empty()
 }
+
+// Each run has two timings that agree, and a third that may need the lone timing to bear it out.
+fn loose_runs(edit rng: random.Rng) -> List<Run> {
+  List.filled_by(rng.between(3, 8), i => {
+    level = (4.0 + 0.04 * F64(i)) * (1.0 + 0.02 * rng.normal())
+    timed(10 * (i + 1), [level, level * 1.01, level * (0.8 + 0.4 * rng.float())])
+  })
+}
+
+test "if a history's only lone timing is called a stray, the steps are the same without it" (
+  seed: u32,
+) {
+  var rng = random.new(seed)
+  runs = loose_runs(edit rng)
+  expected = steps(runs)
+  for _ in 0..40 {
+    lone = timed(5 * rng.below(2 * runs.size + 2), [3.0 + 2.0 * rng.float()])
+    if Analysis(history_of(runs + [lone]), 5, []).is_stray(lone) {
+      expect steps(runs + [lone]) == expected
+    }
+  }
+}
