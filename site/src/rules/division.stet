@@ -64,10 +64,18 @@ pub spec fn rest_on_no_stray(stretches: [Stretch], tolerance: F64) -> Bool {
   }
 }
 
+// The furthest from their level come first.
 fn stray_runs(stretches: [Stretch], tolerance: F64) -> List<Run> {
   claim if result.is_empty() { rest_on_no_stray(stretches, tolerance) }
 
-  stretches.flat_map(it => it.evidence.filter(run => is_stray(run, it.level, tolerance)))
+  var strays = stretches.flat_map(it => {
+    it.evidence
+      .filter(run => is_stray(run, it.level, tolerance))
+      .map(run => (noise.distance(run.median(), it.level), run))
+  })
+
+  strays.sort_with((a, b) => a.0 > b.0)
+  strays.map(it => it.1)
 }
 
 // A lone run that's above both of its neighbors, or below both, isn't a change that lasted. The run
@@ -136,7 +144,10 @@ pub fn find_stretches(history: History, percent: Percent) -> Division {
     if lone.is_empty() {
       evidence = evidence.without(strays)
     } else {
-      measured = measured.without(lone)
+      // The milder ones may only look like strays beside the worst, so they get another hearing.
+      // Any timing that only the worst bore out goes with them.
+      worst = lone[..max(1, lone.size / 2)]
+      measured = without_strays(measured.without(worst), percent)
       evidence = measured
     }
   }
