@@ -14,3 +14,10 @@ expect after(step, steady(21, 6.0)) == "It's slow. That pins the slowdown to bui
 expect after(step, steady(50, 9.0)) == "It's slow. A slowdown may have begun in builds 41–50."
 expect after(step, steady(50, 3.0)) == "It may begin a new level, at 3.00 ms."
 expect after(step, timed(25, [4.0, 8.0])) == "It isn't clearly fast or slow, so it narrows nothing."
+
+const close_step: List<F64> = [4.0, 4.0, 4.0, 4.25, 4.25, 4.25]
+
+test "a check that goes against an end of the range isn't said to bear it out" {
+  expect after(close_step, steady(40, 4.07)) == "It isn't clearly slow, so it confirms nothing."
+  expect after(close_step, steady(30, 4.18)) == "It isn't clearly fast, so it confirms nothing."
+}
