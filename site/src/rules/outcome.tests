@@ -21,3 +21,25 @@ test "a check that goes against an end of the range isn't said to bear it out" {
   expect after(close_step, steady(40, 4.07)) == "It isn't clearly slow, so it confirms nothing."
   expect after(close_step, steady(30, 4.18)) == "It isn't clearly fast, so it confirms nothing."
 }
+
+type SlowLevel = Int where 425 <= it <= 600
+
+test "a run is called fast or slow only if it's nearer that level, and always if it's at it" (
+  hundredths: SlowLevel,
+) {
+  slow = F64(hundredths) / 100.0
+  levels = [4.0, 4.0, 4.0, slow, slow, slow]
+  build = each(30, 35, 40)
+  for twentieths in 0..=20 {
+    run = steady(build, 4.0 + (slow - 4.0) * F64(twentieths) / 20.0)
+    analysis = Analysis(history_of(series(levels) + [run]), 5, [])
+
+    // A run that's a step from both levels may be a third, which is slow beside the first.
+    if analysis.stretches.size == 3 and build == 35 { continue }
+    said = outcome(run, analysis)
+    if said.starts_with("It's fast") { expect twentieths < 10 }
+    if said.starts_with("It's slow") { expect twentieths > 10 }
+    if twentieths == 0 and build < 40 { expect said.starts_with("It's fast") }
+    if twentieths == 20 and build > 30 { expect said.starts_with("It's slow") }
+  }
+}
