@@ -58,7 +58,7 @@ pub fn without_lone_strays(runs: [Run], tolerance: F64) -> List<Run> {
 
 // Most of the run's timings have to side with the level too. Otherwise one hitch in a run of two
 // could pull its median across.
-fn is_clearly_at(run: Run, level: Nanos, other: Nanos) -> Bool {
+pub fn is_clearly_at(run: Run, level: Nanos, other: Nanos) -> Bool {
   nearer = run.timings.count(timing => distance(timing, level) < distance(timing, other))
   2 * nearer > run.timings.size
     and 2.0 * distance(run.median(), level) <= distance(run.median(), other)

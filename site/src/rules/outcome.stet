@@ -1,5 +1,6 @@
 // What a run that has just been saved tells us.
 import ./analysis { Analysis }
+import ./noise { is_clearly_at }
 import ./run { Run }
 import ./slowdown { Slowdown }
 import ./words
@@ -16,8 +17,14 @@ pub fn outcome(run: Run, analysis: Analysis) -> Text {
       return "It isn't clearly fast or slow, so it narrows nothing."
     }
 
-    if run.build == slowdown.suspects.first_slow { return "It's slow. {progress(slowdown)}" }
-    if run.build == slowdown.suspects.last_fast { return "It's fast. {progress(slowdown)}" }
+    // An earlier run may have made this build an end of the range, and this one may disagree.
+    if run.build == slowdown.suspects.first_slow {
+      return verdict("slow", is_clearly_at(run, slowdown.after, slowdown.before), slowdown)
+    }
+
+    if run.build == slowdown.suspects.last_fast {
+      return verdict("fast", is_clearly_at(run, slowdown.before, slowdown.after), slowdown)
+    }
   }
 
   if analysis.history.runs.size == 1 { return "It begins a new history." }
@@ -26,6 +33,11 @@ pub fn outcome(run: Run, analysis: Analysis) -> Text {
   }
 
   "It fits the level of {words.ms(stretch.level)}."
+}
+
+fn verdict(side: Str, is_clear: Bool, slowdown: Slowdown) -> Text {
+  if not is_clear { return "It isn't clearly {side}, so it confirms nothing." }
+  "It's {side}. {progress(slowdown)}"
 }
 
 fn progress(slowdown: Slowdown) -> Text {
