@@ -97,3 +97,14 @@ test "a build that was skipped in the example is forgotten with it" {
   add_run(tab, "1259", "6 6 6")
   expect tab.texts(css(".advice strong")) == ["1258"]
 }
+
+test "a build that was skipped in one's own hunt outlasts the example" {
+  tab = open_tab("/?scene=Fog&card=Aurora")
+  add_run(tab, "20", "4 4 4")
+  add_run(tab, "30", "4.5 4.5 4.5")
+  tab.click("Skip build 25")
+  tab.type("Smallest step", "20%")
+  tab.click("Remove the example")
+  tab.type("Smallest step", "5%")
+  expect tab.texts(css(".advice strong")) == ["24"]
+}

@@ -36,3 +36,17 @@ test "an export has the person's own runs, and not the example's" {
   lines = tab.downloads()[0].text().lines()
   expect lines.size == 2 and lines[1].starts_with("2,Aurora,Fog,4.50 4.125,")
 }
+
+test "a backup restores a run that began in the example, on a browser that still shows it" {
+  tab = open_tab("/?scene=Volumetric fog&card=Aurora 780")
+  tab.click("Edit build 1500")
+  tab.type("Note (optional)", "Ask about the driver")
+  tab.click("Save")
+  tab.click("Export")
+
+  other = open_tab("/?scene=Volumetric fog&card=Aurora 780", browser: "laptop")
+  other.add_file("runs.csv", "text/csv", tab.downloads()[0].text().bytes)
+  other.type(css("input[type=file]"), "runs.csv")
+  other.click("Remove the example")
+  expect other.texts(css("tbody tr > :nth-child(6)")) == ["Ask about the driver"]
+}
