@@ -1,7 +1,8 @@
+import json
 import test_tabs { BrowserTab, css, open_tab, wait }
 import ../rules/helpers { series, timed }
 import ../rules/run { Run }
-import ./pages { add_run, open_with }
+import ./pages { add_run, fog_on_aurora, open_with }
 
 with test_tabs
 
@@ -107,4 +108,47 @@ test "a build that was skipped in one's own hunt outlasts the example" {
   tab.click("Remove the example")
   tab.type("Smallest step", "5%")
   expect tab.texts(css(".advice strong")) == ["24"]
+}
+
+type Deed = skip_own | narrow_own | skip_in_example | edit_example | hide_steps
+type Deeds = List<Deed> where it.size <= 6
+
+fn exported(tab: BrowserTab) -> Text {
+  tab.click("Export")
+  tab.downloads().last()?.text() else ""
+}
+
+test "the example takes its own skips with it, and nothing of the person's" (deeds: Deeds) {
+  set_time_limit(2m)
+  (own, example) = (fog_on_aurora, "/?scene=Volumetric fog&card=Basalt X2")
+  tab = open_tab(own)
+  add_run(tab, "100", "4 4 4")
+  add_run(tab, "900", "4.5 4.5 4.5")
+  var own_skips = List<Int>()
+  for deed in deeds {
+    tab.visit(if deed is :skip_in_example | :edit_example { example } else { own })
+    next = tab.texts(css(".advice .next")).first() else continue
+    match deed {
+      :skip_own | :skip_in_example => tab.click("Skip build {next}")
+      :narrow_own => add_run(tab, next, "4 4 4")
+      :edit_example => {
+        tab.click("Edit build 1500")
+        tab.click("Save")
+      }
+      :hide_steps => tab.type("Smallest step", "20%")
+    }
+
+    if deed == :skip_own { own_skips.push(next.to_int() else panic("not a build")) }
+  }
+
+  backup = exported(tab)
+  tab.click("Remove the example")
+  expect exported(tab) == backup
+  expect (tab.stored(:local, "settings") else "").contains(`"skipped":` + json.encode(own_skips))
+
+  restored = open_tab("/", browser: "laptop")
+  restored.add_file("runs.csv", "text/csv", backup.bytes)
+  restored.type(css("input[type=file]"), "runs.csv")
+  restored.click("Remove the example")
+  expect exported(restored) == backup
 }
