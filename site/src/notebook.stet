@@ -13,7 +13,14 @@ import ./rules/leads { leads_in }
 import ./rules/run { Build, Run }
 import ./rules/stretch { Percent }
 
-data Settings { smallest_step: Percent = 5, skipped: List<Build> = [], has_visited: Bool = false }
+data Settings {
+  smallest_step: Percent = 5,
+  skipped: List<Build> = [],
+  // Those of `skipped` that were skipped in one of the example's histories.
+  skipped_in_example: List<Build> = [],
+  has_visited: Bool = false,
+}
+
 Settings is Json
 
 // The example's runs are known by their ids, so that removing it never takes a real run.
@@ -68,13 +75,24 @@ pub fn restore(id: Str, run: Run) { @stored.set(id, run) }
 
 pub fn set_smallest_step(percent: Percent) { @settings.change(it => it.smallest_step = percent) }
 
-// A build that's broken or was never made is skipped for every card and scene.
-pub fn skip(build: Build) {
-  @settings.change(it => if not it.skipped.has(build) { it.skipped.push(build) })
+pub fn is_example(subject: Subject) -> Bool { @has_example and example.can_pretend(subject) }
+
+// A build that's broken or was never made is skipped for every card and scene. `subject` is the
+// history that suggested it.
+pub fn skip(build: Build, subject: Subject) {
+  is_trial = is_example(subject)
+  @settings.change(it => {
+    if it.skipped.has(build) { return }
+    it.skipped.push(build)
+    if is_trial { it.skipped_in_example.push(build) }
+  })
 }
 
 pub fn unskip(build: Build) {
-  @settings.change(it => it.skipped.retain(other => other != build))
+  @settings.change(it => {
+    it.skipped.retain(other => other != build)
+    it.skipped_in_example.retain(other => other != build)
+  })
 }
 
 pub fn load_example() {
@@ -87,7 +105,7 @@ pub fn remove_example() {
   }
 
   // A build that was skipped only to try the example shouldn't be passed over in a real hunt.
-  for build in copy @skipped {
+  for build in copy @settings.value.skipped_in_example {
     if not @leads.any(lead => lead.slowdown.suspects.surrounds(build)) { unskip(build) }
   }
 }

@@ -69,9 +69,15 @@ fn measurement(run: Run) -> (Build, Text, Text, Timings) {
 }
 
 // Returns the sheet's runs that the notebook doesn't have. A run that came in twice would seem to
-// confirm itself. If any line is wrong, the whole sheet is refused.
-pub fn new_runs(text: Str, notebook: [Run], today: time.Date) -> List<Run> {
-  runs = read_sheet(text, names_in(notebook), today) catch csv.ParseError(error) {
+// confirm itself. If any line is wrong, the whole sheet is refused. The runs in `spelled_like` only
+// lend their names' spellings.
+pub fn new_runs(
+  text: Str,
+  notebook: [Run],
+  today: time.Date,
+  spelled_like: [Run] = [],
+) -> List<Run> {
+  runs = read_sheet(text, names_in(notebook + spelled_like), today) catch csv.ParseError(error) {
     fail BadSheet { message: "Line {error.line} isn't valid CSV: {error.kind.message()}." }
   }
 

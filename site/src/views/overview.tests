@@ -110,16 +110,17 @@ test "a build that was skipped in one's own hunt outlasts the example" {
   expect tab.texts(css(".advice strong")) == ["24"]
 }
 
-type Deed = skip_own | narrow_own | skip_in_example | edit_example | hide_steps
-type Deeds = List<Deed> where it.size <= 6
+// The first three make something that could be lost or left behind.
+type Deed = skip_own | skip_in_example | edit_example | narrow_own | hide_steps
 
 fn exported(tab: BrowserTab) -> Text {
   tab.click("Export")
   tab.downloads().last()?.text() else ""
 }
 
-test "the example takes its own skips with it, and nothing of the person's" (deeds: Deeds) {
+test "the example takes its own skips with it, and nothing of the person's" {
   set_time_limit(2m)
+  deeds = [Deed.all[each(0..3)], Deed.all[each(0..5)]]
   (own, example) = (fog_on_aurora, "/?scene=Volumetric fog&card=Basalt X2")
   tab = open_tab(own)
   add_run(tab, "100", "4 4 4")

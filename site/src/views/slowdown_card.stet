@@ -2,7 +2,6 @@
 import icons { Icon }
 import ../notebook
 import ../rules/analysis { Analysis }
-import ../rules/example
 import ../rules/leads { Lead }
 import ../rules/lineup { Span, lineup, listing }
 import ../rules/slowdown { Slowdown }
@@ -122,7 +121,7 @@ view Advice(slowdown: Slowdown, analysis: Analysis) {
         >
           "Enter timings"
         </button>
-        if notebook.has_example and example.can_pretend(subject) {
+        if notebook.is_example(subject) {
           <button
             data-tip="Make up timings for this build of the example"
             on.click={run_form.announce(notebook.simulate(subject, next) else return)}
@@ -134,7 +133,7 @@ view Advice(slowdown: Slowdown, analysis: Analysis) {
           class="ghost"
           aria-label="Skip build {next}"
           data-tip="For a build that's broken, or was never made"
-          on.click={notebook.skip(next)}
+          on.click={notebook.skip(next, subject)}
         >
           "Skip"
         </button>

@@ -14,7 +14,17 @@ action import_file(file: File) {
   overlap if running
 
   text = await Files.read_text(file) else return refuse("The file isn't UTF-8 text.")
-  runs = new_runs(text, notebook.runs, notebook.today()) catch bad { return refuse(bad.message) }
+
+  // A run that only the example has is still new, or it would be lost with the example.
+  runs = new_runs(
+    text,
+    notebook.own_runs,
+    notebook.today(),
+    spelled_like: notebook.runs,
+  ) catch bad {
+    return refuse(bad.message)
+  }
+
   if runs.is_empty() {
     return toasts.show("That file has no runs that are new to the notebook.")
   }
