@@ -30,3 +30,10 @@ test "a sheet with a mistake is refused" {
   )
   expect new_runs(text, [], day(1)) fails BadSheet { .. }
 }
+
+test "timings that run on into columns with no name aren't dropped" {
+  text = "build,card,scene,timings_ms,,\n1,Aurora,Fog,4.1 4.2,,\n2,Aurora,Fog,9.0,4.2,4.3\n"
+  expect new_runs(text, [], day(1)) fails BadSheet {
+    message: "Line 3: Put all of a run's timings in one cell, with spaces between.",
+  }
+}
