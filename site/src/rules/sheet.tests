@@ -37,3 +37,22 @@ test "timings that run on into columns with no name aren't dropped" {
     message: "Line 3: Put all of a run's timings in one cell, with spaces between.",
   }
 }
+
+type Cells = List<Timings?> where it.size <= 4
+
+test "a row is imported with all of its timings, or not at all" (first: Timings, more: Cells) {
+  comma = each(",", ";", "\t")
+  cells = more.map(timings => timings.map(it => it.map(entry.exact_ms).join(" ")) else "")
+
+  // A column of row numbers often has no name either.
+  lines: List<List<Text>> = [
+    ["", "build", "card", "scene", "timings_ms"] + List.filled(more.size, "") + ["note"],
+    ["0", "1", "Aurora", "Fog", first.map(entry.exact_ms).join(" ")] + cells + ["7"],
+  ]
+  runs = new_runs(lines.map(line => line.join(comma)).join("\n"), [], day(1)) catch _ {
+    expect cells.any(it => it != "")
+    return
+  }
+
+  expect runs.map(run => run.timings.size) == [first.size + more.sum(it => it?.size else 0)]
+}
