@@ -29,7 +29,24 @@ pub fn write_sheet(runs: [Run]) -> Text {
 
 fn cell(row: csv.Reader, column: Str) -> Text { csv.unescape_formula(row.get(column) else "") }
 
+// A spreadsheet with a cell for each timing has columns with no name just after timings_ms.
+fn has_spilled_timings(row: csv.Reader) -> Bool {
+  timings_at = row.names.find("timings_ms") else panic("the columns have been checked")
+  for at in timings_at + 1..row.names.size {
+    if row.names[at] != "" { break }
+    if not row.row[at].is_blank() { return true }
+  }
+
+  false
+}
+
 fn read_row(row: csv.Reader, names: entry.Names, today: time.Date) -> Run {
+  if has_spilled_timings(row) {
+    fail BadSheet {
+      message: "Line {row.line}: Put all of a run's timings in one cell, with spaces between.",
+    }
+  }
+
   day = cell(row, "entered")
   entered = (if day.is_blank() { some(today) } else { time.Date.parse(day.trim()) })
     else fail BadSheet { message: "Line {row.line}: Write the day as in {today}." }
