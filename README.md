@@ -11,7 +11,7 @@ A notebook of hand-entered graphics timings. It divides each history into level 
 
 Each of these can mislead someone, no claim rules it out, and the spec doesn't settle it.
 
-1. **May one timing pin a range?** With 4 ms at builds 10 and 20, and 6 ms at 30 and 40, a single 6 ms hitch at build 21 shows as "Pinned" to 21. The card warns of it, but the badge and the queue don't. The alternative is to let only a run of two or more timings narrow a range.
+1. **May one timing pin a range?** With 4 ms at builds 10 and 20, and 6 ms at 30 and 40, a single 6 ms hitch at build 21 shows as "Pinned" to 21. The slowdown's card warns of it, but its badge and the tally don't. The alternative is to let only a run of two or more timings narrow a range.
 2. **Should a stray timing affect whether its own run is clear?** A run of `6 12` confirms nothing, but `6 12 0.6` does, so a stray can confirm a slowdown or narrow its range. The alternative is to judge, mark and show a run without its strays. Then `6 12` would count as a single timing of 6.
 3. **Is a climb at every build noise, or steps?** Six steady runs that rise by about 10% each show as one confirmed step of +32%, in a range where the time rose by only 10%. Builds at 6, 7 and 8 ms amid a level of 4 show as three strays. The alternative is to trust a steady run more, at the price of more false alarms.
 4. **Is a rare tipped step acceptable?** A timing that another agrees with can tip a borderline history, and so can two matching hitches nearby. In noisy histories made wholly of single timings, so can about one in 8,000 of those that the page marks as strays. The alternative is to ask for two timings in every run.
