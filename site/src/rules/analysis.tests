@@ -1,4 +1,4 @@
-import ./helpers { history_of, ms, series, steady, timed }
+import ./helpers { history_of, level_then, ms, series, steady, timed }
 import ./recovery { Recovery }
 
 fn found(runs: [Run], skipped: [Build] = []) -> List<Slowdown> {
@@ -119,4 +119,12 @@ test "a hunt goes on though its first suggestion was timed on a busy machine" {
   expect found(ends)[0].next == 150
   expect found(ends + [steady(150, 9.0)]).map(it => (it.before, it.after, it.next))
     == [(ms(4.0), ms(6.0), 149)]
+}
+
+// Build 27 bears out the 12, so it's no stray, and build 25's run is at neither level.
+test "a run whose hitch another timing agrees with narrows no range" {
+  runs = level_then("25: {each("6 12", "6 12 0.6")}, 27: 12, 30: 6 6 6, 40: 6 6 6")
+  analysis = Analysis(history_of(runs), 5, [])
+  expect analysis.slowdowns.map(it => it.suspects) == [Suspects { last_fast: 20, first_slow: 30 }]
+  expect analysis.strays().map(run => run.build) == [25, 27]
 }

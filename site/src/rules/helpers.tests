@@ -33,3 +33,14 @@ pub fn on_the_brink() -> List<Run> {
     timed(40, [4.04, 4.11, 4.08]),
   ]
 }
+
+// Two runs at 4 ms, of builds 10 and 20, and then those that are written as "30: 8 9 10, 40: 12".
+pub fn level_then(later: Str) -> List<Run> {
+  "10: 4 4 4, 20: 4 4 4, {later}".split(',').list().map(written => {
+    (build, some(timings)) = written.trim().cut(':') else panic("not a run")
+    timed(
+      build.to_int() else panic("not a build"),
+      timings.words().list().map(word => word.to_float() else panic("not a timing")),
+    )
+  })
+}

@@ -1,5 +1,5 @@
 import test_tabs { BrowserTab, css }
-import ../rules/helpers { series, timed }
+import ../rules/helpers { level_then, series, timed }
 import ./pages { open_with }
 
 with test_tabs
@@ -53,6 +53,13 @@ test "a run is drawn at its median, and each timing at its own height on the axi
   expect place(tab, ".median", ["cy"]) == "50.00%"
   expect [1, 2].map(n => place(tab, ".timing:nth-child({n})", ["cy"])) == ["12.50%", "87.50%"]
   expect tab.attribute(css(".timing-axis text", text: "8.00 ms"), "y") == "75.00%"
+  tab.click("All histories")
+  expect place(tab, ".sparkline .dot", ["cy"]) == "50.00%"
+}
+
+test "a run is drawn at the median of its timings that aren't strays" {
+  tab = open_with([timed(1, [10.0, 10.0, 40.0, 50.0, 60.0])])
+  expect place(tab, ".median", ["cy"]) == "50.00%" and tab.count(css(".off-chart")) == 3
   tab.click("All histories")
   expect place(tab, ".sparkline .dot", ["cy"]) == "50.00%"
 }

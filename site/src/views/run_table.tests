@@ -1,5 +1,5 @@
 import test_tabs { BrowserTab, css }
-import ../rules/helpers { series, timed }
+import ../rules/helpers { level_then, series, timed }
 import ./pages { add_run, open_with }
 
 with test_tabs
@@ -50,4 +50,21 @@ test "a double click deletes one run" {
   tab = open_with(series([4.0, 4.0, 4.0, 4.0]))
   tab.double_click("Delete build 40")
   expect column(tab, 1) == ["30", "20", "10"]
+}
+
+test "a run's median leaves out its strays, which are listed and struck out" {
+  (timings, listed, struck) = each(
+    ("6", "6.00", ""),
+    ("6 12", "6.00 12.00", "12.00"),
+    ("6 12 0.6", "6.00 12.00 0.60", "12.00 0.60"),
+  )
+  tab = open_with(level_then("25: {timings}, 30: 6 6 6, 40: 6 6 6"))
+  expect column(tab, 2)[2] == "6.00 ms" and column(tab, 4)[2] == listed
+  expect tab.texts(css("tbody s")).join(" ") == struck
+}
+
+test "a run with no timing left is shown whole" {
+  tab = open_with(level_then("30: 8 9 10, 40: 4 4 4"))
+  expect column(tab, 2)[1] == "Stray 9.00 ms" and column(tab, 4)[1] == "8.00 9.00 10.00"
+  expect tab.count(css("tbody s")) == 0
 }

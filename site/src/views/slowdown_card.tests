@@ -1,5 +1,5 @@
 import test_tabs { BrowserTab, css }
-import ../rules/helpers { series, steady, timed }
+import ../rules/helpers { level_then, series, steady, timed }
 import ./pages { open_with }
 
 with test_tabs
@@ -83,4 +83,17 @@ test "a small step shows once the smallest step is lowered" {
   tab.type("Smallest step", "3%")
   tab.reload()
   expect heading(tab)[0] == "+4.0% in builds 21–30"
+}
+
+test "a run counts as a single timing, whatever strays are beside it" {
+  timings = each("6", "6 12", "6 12 0.6")
+  tab = open_with(level_then("25: {timings}, 30: 6 6 6, 40: 6 6 6"))
+  expect heading(tab)[..2] == ["+50% in builds 21–25", "Open"] and advice(tab)[1] == "22"
+  expect facts(tab)[2] == "One end of this range rests on a single timing, of build 25."
+  expect tab.count(css(".run.stray")) == 0 and tab.count(css(".strays")) == 0
+}
+
+test "a timing confirms a slowdown, whatever strays are beside it" {
+  tab = open_with(level_then("30: 6 6 6, 40: {each("6", "6 12", "6 12 0.6")}"))
+  expect heading(tab)[..2] == ["+50% in builds 21–30", "Open"]
 }
