@@ -1,3 +1,4 @@
+import random
 import time
 import ./history { History, Subject }
 import ./run { Build, Nanos, Run, nanos_per_ms }
@@ -42,5 +43,18 @@ pub fn level_then(later: Str) -> List<Run> {
       build.to_int() else panic("not a build"),
       timings.words().list().map(word => word.to_float() else panic("not a timing")),
     )
+  })
+}
+
+// Up to ten runs of a few crowded builds, which slow down from 4 ms to 6 ms and may recover. Runs
+// are short, and one timing in four is a hitch that others may agree with.
+pub fn rough_runs(edit rng: random.Rng) -> List<Run> {
+  (slow, recovered) = (rng.between(2, 5), rng.between(4, 12))
+  List.filled_by(rng.between(3, 10), _ => {
+    build = rng.below(8)
+    level = if slow <= build < recovered { 6.0 } else { 4.0 }
+    timed(build, List.filled_by(rng.between(1, 3), _ => {
+      if rng.below(4) == 0 { [4.0, 6.0, 9.0, 12.0][rng.below(4)] } else { level }
+    }))
   })
 }

@@ -67,6 +67,23 @@ pub proof fn a_stray_changes_no_step(mishap: Mishap, skipped: List<Build>) {
   mishap.stray_changes_no_evidence()
 }
 
+// Nor does it change any slowdown's range, status or recovery. The suggestion may differ, since a
+// build whose only timing is a stray has still been tested.
+pub proof fn a_stray_changes_no_slowdown(mishap: Mishap, skipped: List<Build>) {
+  require mishap.is_one_stray()
+  claim if Analysis(mishap.spoiled, mishap.percent, skipped) returns spoiled {
+    if Analysis(mishap.clean, mishap.percent, skipped) returns clean {
+      spoiled.slowdowns.size == clean.slowdowns.size and every i, slowdown in spoiled.slowdowns {
+        slowdown.suspects == clean.slowdowns[i].suspects
+          and slowdown.status() == clean.slowdowns[i].status()
+          and slowdown.recovery == clean.slowdowns[i].recovery
+      }
+    }
+  }
+
+  mishap.stray_changes_no_evidence()
+}
+
 // If all of a history's timings but one are within a step of each other, then it's one stretch and
 // has no slowdown, whatever that one timing is and wherever it falls.
 pub proof fn one_stray_makes_no_step(analysis: Analysis, low: Nanos, high: Nanos) {

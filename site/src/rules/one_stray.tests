@@ -1,6 +1,8 @@
 // "One stray timing never establishes a step", tried on the whole analysis.
 import random
-import ./helpers { history_of, ms, on_the_brink, series, timed }
+import ./helpers { history_of, ms, on_the_brink, rough_runs, series, timed }
+import ./outcome { outcome }
+import ./slowdown { Slowdown }
 
 // Each step's first build, and the levels on its two sides.
 fn steps(runs: [Run]) -> List<(Build, Nanos, Nanos)> {
@@ -157,6 +159,32 @@ test "if a history's only lone timing is called a stray, the steps are the same 
     lone = timed(5 * rng.below(2 * runs.size + 2), [3.0 + 2.0 * rng.float()])
     if Analysis(history_of(runs + [lone]), 5, []).is_stray(lone) {
       expect steps(runs + [lone]) == expected
+    }
+  }
+}
+
+fn findings(analysis: Analysis) -> List<Slowdown> {
+  analysis.slowdowns.map(slowdown => Slowdown { ..slowdown, next: none })
+}
+
+test "a stray changes no slowdown, and nothing that's said of a run with other timings" (
+  seed: u32,
+) {
+  var rng = random.new(seed)
+  runs = rough_runs(edit rng)
+  stray = each(0.6, 5.0, 30.0)
+  clean = Analysis(history_of(runs), 5, [])
+  kept = without_strays(clean.history, 5).runs
+  for at, run in runs {
+    apart = Analysis(history_of(runs + [timed(at, [stray])]), 5, [])
+    expect findings(apart) == findings(clean)
+
+    hitched = with_hitch(runs, at, stray)
+    spoiled = Analysis(history_of(hitched), 5, [])
+    expect spoiled.slowdowns == clean.slowdowns
+    if kept.any(other => other.build == run.build and run.timings.has(other.timings[0])) {
+      expect spoiled.is_stray(hitched[at]) == clean.is_stray(run)
+      expect outcome(hitched[at], spoiled) == outcome(run, clean)
     }
   }
 }
