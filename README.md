@@ -12,10 +12,9 @@ A notebook of hand-entered graphics timings. It divides each history into level 
 Each of these can mislead someone, no claim rules it out, and the spec doesn't settle it.
 
 1. **May one timing pin a range?** With 4 ms at builds 10 and 20, and 6 ms at 30 and 40, a single 6 ms hitch at build 21 shows as "Pinned" to 21. The slowdown's card warns of it, but its badge and the tally don't. The alternative is to let only a run of two or more timings narrow a range.
-2. **Should a stray timing affect whether its own run is clear?** A run of `6 12` confirms nothing, but `6 12 0.6` does, so a stray can confirm a slowdown or narrow its range. The alternative is to judge, mark and show a run without its strays. Then `6 12` would count as a single timing of 6.
-3. **Is a climb at every build noise, or steps?** Six steady runs that rise by about 10% each show as one confirmed step of +32%, in a range where the time rose by only 10%. Builds at 6, 7 and 8 ms amid a level of 4 show as three strays. The alternative is to trust a steady run more, at the price of more false alarms.
-4. **Is a rare tipped step acceptable?** A timing that another agrees with can tip a borderline history, and so can two matching hitches nearby. In noisy histories made wholly of single timings, so can about one in 8,000 of those that the page marks as strays. The alternative is to ask for two timings in every run.
-5. **Should a corrected run replace the old one on import?** It arrives as a second run, and the two can then confirm each other. The alternative is to export an id with each run.
+2. **Is a climb at every build noise, or steps?** Six steady runs that rise by about 10% each show as one confirmed step of +32%, in a range where the time rose by only 10%. Builds at 6, 7 and 8 ms amid a level of 4 show as three strays. The alternative is to trust a steady run more, at the price of more false alarms.
+3. **Is a rare tipped step acceptable?** A timing that another agrees with can tip a borderline history, and so can two matching hitches nearby. In noisy histories made wholly of single timings, so can about one in 8,000 of those that the page marks as strays. The alternative is to ask for two timings in every run.
+4. **Should a corrected run replace the old one on import?** It arrives as a second run, and the two can then confirm each other. The alternative is to export an id with each run.
 
 ## Using it
 
@@ -34,7 +33,7 @@ A **stray timing** is at least 10% from every other timing of its run, and at le
 |-|-|-|
 | History is ordered by build number. | Every history's runs are in order of build, and the same runs make the same history in whatever order they came. Its stretches hold each run once, in that order, and no build is in two. | |
 | Cards are never pooled. | Every run's card and scene have exactly one history, which has all of their runs and no others. | Matching a name that was typed in another case is only tested. |
-| One stray timing never establishes a step. | With or without any one stray timing, a history has the same steps, at the same builds and between the same levels. That holds however noisy it is, and whatever steps and other strays it has. | A timing that another agrees with isn't a stray. Like any timing, it can tip a history that was on the brink of a step. A stray can also change whether its own run is clear, and so widen or narrow a range, or decide whether a slowdown or a recovery is confirmed. |
+| One stray timing never establishes a step. | With or without any one stray timing, a history has the same steps, at the same builds and between the same levels. That holds however noisy it is, and whatever steps and other strays it has. | A timing that another agrees with isn't a stray. Like any timing, it can tip a history that was on the brink of a step. |
 | | Every run of a step's evidence is at its stretch's level, to within the noise or the smallest step. | The search checks this on every call, and begins again without any that isn't. It's only tested that a stray run hides no step, and that a history's only lone timing changes no step if it's marked as a stray. A run that's marked only because of a hitch still counts by its other timings. |
 | | If all of a history's timings but one differ by less than the smallest step, it has no step. At any step, strike any one timing from the evidence, and most on the slow side are still a step above most on the fast side. | |
 | Each slowdown shows the builds responsible. | Every step up has exactly one slowdown, with that step's levels, and there are no others. Its range runs from the last build with a clear run in the stretch before the step, to the first in the stretch after. A side with no clear run uses a run that set its level. It's marked as resting on one run exactly when a side has fewer than two clear ones. The list behind the tally and the queue has each slowdown once, under its own card. | Which runs are clear is only tested, and so is the status that's shown. |
@@ -47,7 +46,8 @@ It's also proved that a run's median has at least half of its timings on each si
 
 ## What the brief left open
 
-- A run's median stands for it, and a stretch's level is that of its middle run. A run of one timing gets half a vote. Levels leave out stray timings and stray runs, unless a history has nothing else, when it's one stretch. The table and the chart show each run as it was entered, with the median of all its timings.
+- A run is judged, marked and plotted by its timings that aren't strays, so beside a level of 6, `6 12` counts as a single timing of 6. The table gives their median, lists every timing and strikes out the strays, and the chart keeps a small dot for each. A run with no timing left is shown and marked by the median of them all, with none struck out.
+- A run's median stands for it, and a stretch's level is that of its middle run. A run of one timing gets half a vote. Levels leave out stray timings and stray runs, unless a history has nothing else, when it's one stretch.
 - A step has to stand out from the history's own noise, and reach the **smallest step**, which is 5% unless you change it.
 - A slowdown with only one run on a side is **unconfirmed**. A **stray run**, which the page marks, is further from its level than both the noise and the smallest step allow. A lone run above both of its neighbors, or below both, is one until a second run agrees. A run that's at neither level leaves its build under suspicion.
 - The suspects run from just after the last fast build to the first slow one. "Untested" means on that card, in that scene. An offer to check a doubtful run again is shown apart from the suggestion.

@@ -58,6 +58,9 @@ pub type Analysis {
   pub readonly tolerance: F64,
   pub readonly stretches: List<Stretch>,
   pub readonly slowdowns: List<Slowdown>,
+  // Each build's timings that aren't strays. Equal timings of one build bear each other out, so it
+  // doesn't matter which run has them.
+  borne_out: Set<(Build, Nanos)>,
 }
   claim divides(@stretches, @history)
   claim is_drawn_from(@stretches.flat_map(stretch => stretch.evidence), @history.runs)
@@ -80,9 +83,14 @@ pub fn Analysis.new(history: History, percent: Percent, skipped: [Build]) -> Ana
     find_stretches(without_strays(history, percent), percent).stretches,
   )
 
-  Division { stretches, tolerance } = divide(history, percent)
+  Division { stretches, tolerance, sifted } = divide(history, percent)
   slowdowns = find_slowdowns(stretches, percent, tolerance, tested_or_skipped(history, skipped))
-  Analysis { history, percent, skipped, tolerance, stretches, slowdowns }
+  borne_out = timings_by_build(sifted)
+  Analysis { history, percent, skipped, tolerance, stretches, slowdowns, borne_out }
+}
+
+fn timings_by_build(history: History) -> Set<(Build, Nanos)> {
+  Set.of(history.runs.flat_map(run => run.timings.map(timing => (run.build, timing))))
 }
 
 fn tested_or_skipped(history: History, skipped: [Build]) -> List<Build> {
@@ -159,11 +167,19 @@ pub fn Analysis.stretch_of(self, build: Build) -> read Stretch {
   @stretches[@stretches.partition_point(stretch => stretch.last_build() < build)]
 }
 
+// One of the history's runs as it's judged, marked and plotted. That's without its stray timings,
+// unless it has no others.
+pub fn Analysis.judged(self, run: Run) -> Run {
+  timings = run.timings.filter(timing => @borne_out.has((run.build, timing)))
+  if timings.is_empty() { run } else { Run { ..run, timings } }
+}
+
 // A run inside a suspect range could belong to either side, so it has to be far from both.
 pub fn Analysis.is_stray(self, run: Run) -> Bool {
-  is_stray(run, @stretch_of(run.build).level, @tolerance)
+  judged = @judged(run)
+  is_stray(judged, @stretch_of(run.build).level, @tolerance)
     and @slowdowns.all(
-      it => not it.suspects.surrounds(run.build) or is_stray(run, it.after, @tolerance)
+      it => not it.suspects.surrounds(run.build) or is_stray(judged, it.after, @tolerance)
     )
 }
 

@@ -40,8 +40,14 @@ test "a side with one run leaves a slowdown unconfirmed until a second agrees" {
   expect found(runs + [steady(30, 4.0)]).is_empty()
 }
 
-test "a hitch in a run of two neither confirms a slowdown nor narrows its range" {
+test "a stray hitch in a run of two leaves a single timing" {
   slowdown = found(series([4.0, 4.0, 6.0]) + [timed(25, [4.0, 8.0])])[0]
+  expect slowdown.status() == :unconfirmed
+  expect slowdown.suspects == Suspects { last_fast: 25, first_slow: 30 }
+}
+
+test "a run of two that's split between the levels neither confirms a slowdown nor narrows it" {
+  slowdown = found(series([4.0, 4.0, 6.0]) + [timed(25, [4.0, 6.0])])[0]
   expect slowdown.status() == :unconfirmed
   expect slowdown.suspects == Suspects { last_fast: 20, first_slow: 30 }
 }

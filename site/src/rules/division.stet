@@ -117,8 +117,13 @@ fn search(history: History, percent: Percent, tolerance: F64) -> Attempt {
   }
 }
 
-// Some stretches, and the tolerance that they were found with.
-pub data Division { stretches: List<Stretch>, tolerance: F64 }
+// Some stretches, the tolerance that they were found with, and the history without its stray
+// timings, in which they were found.
+pub data Division { stretches: List<Stretch>, tolerance: F64, sifted: History }
+
+fn with_sifted(stretches: [Stretch], sifted: History) -> List<Stretch> {
+  stretches.map(it => it.with_sifted(sifted.between(it.first_build(), it.last_build())))
+}
 
 // A run's timings may be borne out, and yet turn out to be far from its level. The page would call
 // it a stray, so the search begins again without it.
@@ -139,7 +144,10 @@ pub fn find_stretches(history: History, percent: Percent) -> Division {
 
     tolerance = noise.tolerance(measured.runs, percent)
     Attempt { stretches, strays } = search(evidence, percent, tolerance)
-    if strays.is_empty() { return Division { stretches, tolerance } }
+    if strays.is_empty() {
+      return Division { stretches: with_sifted(stretches, history), tolerance, sifted: history }
+    }
+
     lone = strays.filter(run => run.timings.size == 1)
     if lone.is_empty() {
       evidence = evidence.without(strays)
@@ -220,11 +228,11 @@ pub fn divide(history: History, percent: Percent) -> Division {
   // With no evidence there's no step, and the strays are all that there is to draw a level from.
   if found.stretches.is_empty() {
     whole = cut_at(history, [])
-    return Division { stretches: whole, tolerance: noise.tolerance(history.runs, percent) }
+    return Division { ..found, stretches: whole, tolerance: noise.tolerance(history.runs, percent) }
   }
 
   proof each_has_builds(history.runs, found.stretches)
   stretches = cover(history, found.stretches)
   proof same_evidence(stretches, found.stretches)
-  Division { stretches, tolerance: found.tolerance }
+  Division { ..found, stretches }
 }

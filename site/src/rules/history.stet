@@ -64,6 +64,12 @@ pub fn History.position_of(self, build: Build) -> Int {
   @runs.find_where(run => run.build == build) else panic("the build hasn't been timed")
 }
 
+// The runs of these two builds, and of any between them.
+pub fn History.between(self, first: Build, last: Build) -> [Run] {
+  from_first = @runs[@runs.partition_point(run => run.build < first)..]
+  from_first[..from_first.partition_point(run => run.build <= last)]
+}
+
 pub fn History.without(self, unwanted: [Run]) -> History {
   claim is_drawn_from(result.runs, @runs)
 

@@ -96,5 +96,7 @@ test "a stray run's timings don't carry a run that's split in half into a step" 
   runs = [timed(0, [2.0, 2.0, 2.0]), timed(3, [100.0, 100.0, 100.0]), split]
   check_description(runs, 1)
   analysis = Analysis(history_of(runs), 1, [])
-  expect analysis.slowdowns.is_empty() and analysis.strays() == [runs[1]]
+
+  // Without its stray 1, the split run's median is 51, so it's a stray run too.
+  expect analysis.slowdowns.is_empty() and analysis.strays() == runs[1..]
 }

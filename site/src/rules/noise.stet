@@ -68,9 +68,10 @@ fn vouches(run: Run, stretch: Stretch, neighbor: Stretch, tolerance: F64) -> Boo
   is_clearly_at(run, stretch.level, neighbor.level) and not is_stray(run, stretch.level, tolerance)
 }
 
-// Its build needs a run that vouches for the level with its strays left in, too.
+// The search may have taken a timing from a run, though it's no stray. So the run's build also
+// needs a run that vouches for the level with all such timings left in.
 pub spec fn is_clear(run: Run, stretch: Stretch, neighbor: Stretch, tolerance: F64) -> Bool {
-  vouches(run, stretch, neighbor, tolerance) and any whole in stretch.runs {
+  vouches(run, stretch, neighbor, tolerance) and any whole in stretch.sifted {
     whole.build == run.build and vouches(whole, stretch, neighbor, tolerance)
   }
 }
@@ -119,13 +120,13 @@ pub spec fn is_last_witnessed(
 
 fn clear_builds(stretch: Stretch, neighbor: Stretch, tolerance: F64) -> Set<Build> {
   claim every build: Build {
-    result.has(build) == any run in stretch.runs {
+    result.has(build) == any run in stretch.sifted {
       run.build == build and vouches(run, stretch, neighbor, tolerance)
     }
   }
 
   var builds = Set<Build>()
-  for run in stretch.runs {
+  for run in stretch.sifted {
     if vouches(run, stretch, neighbor, tolerance) { builds.add(run.build) }
   }
 

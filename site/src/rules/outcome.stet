@@ -8,8 +8,10 @@ import ./words
 // `analysis` is of the run's history, with the run in it.
 pub fn outcome(run: Run, analysis: Analysis) -> Text {
   stretch = analysis.stretch_of(run.build)
+  judged = analysis.judged(run)
   if analysis.is_stray(run) {
-    return "At {words.change(stretch.level, run.median())}, it's a stray until another run agrees."
+    offset = words.change(stretch.level, judged.median())
+    return "At {offset}, it's a stray until another run agrees."
   }
 
   for slowdown in analysis.slowdowns {
@@ -19,11 +21,11 @@ pub fn outcome(run: Run, analysis: Analysis) -> Text {
 
     // An earlier run may have made this build an end of the range, and this one may disagree.
     if run.build == slowdown.suspects.first_slow {
-      return verdict("slow", is_clearly_at(run, slowdown.after, slowdown.before), slowdown)
+      return verdict("slow", is_clearly_at(judged, slowdown.after, slowdown.before), slowdown)
     }
 
     if run.build == slowdown.suspects.last_fast {
-      return verdict("fast", is_clearly_at(run, slowdown.before, slowdown.after), slowdown)
+      return verdict("fast", is_clearly_at(judged, slowdown.before, slowdown.after), slowdown)
     }
   }
 

@@ -13,7 +13,13 @@ expect after(step, steady(25, 4.0)) == "It's fast. That leaves builds 26–30 un
 expect after(step, steady(21, 6.0)) == "It's slow. That pins the slowdown to build 21."
 expect after(step, steady(50, 9.0)) == "It's slow. A slowdown may have begun in builds 41–50."
 expect after(step, steady(50, 3.0)) == "It may begin a new level, at 3.00 ms."
-expect after(step, timed(25, [4.0, 8.0])) == "It isn't clearly fast or slow, so it narrows nothing."
+expect after(step, timed(25, [4.0, 8.0])) == "It's fast. That leaves builds 26–30 under suspicion."
+
+expect after(step, timed(25, [4.0, 4.0, 6.0, 6.0]))
+  == "At +25%, it's a stray until another run agrees."
+
+expect after([4.0, 4.0, 4.25, 4.25], timed(25, [4.0, 4.25]))
+  == "It isn't clearly fast or slow, so it narrows nothing."
 
 const close_step: List<F64> = [4.0, 4.0, 4.0, 4.25, 4.25, 4.25]
 

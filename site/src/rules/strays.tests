@@ -1,4 +1,6 @@
-import ./helpers { history_of, series, steady, timed }
+import random
+import ./analysis { Analysis }
+import ./helpers { history_of, rough_runs, series, steady, timed }
 
 fn kept(runs: [Run], percent: Percent = 5) -> List<Run> {
   without_strays(history_of(runs), percent).runs
@@ -34,4 +36,12 @@ test "a timing is a stray even if it matches a level elsewhere in the history" {
 test "a stray doesn't come between two timings that agree" {
   ends = [timed(0, [4.0]), steady(999_999_999_999_999, 4.0)]
   expect kept([ends[0], timed(20, [9.0]), ends[1]]) == ends
+}
+
+test "a run is judged by just the timings that are kept, or by all if none is" (seed: u32) {
+  var rng = random.new(seed)
+  runs = rough_runs(edit rng)
+  analysis = Analysis(history_of(runs), 5, [])
+  judged = runs.map(run => analysis.judged(run))
+  claim every i, run in runs { judged[i] == (sifted(run, runs, 5).first() else run) }
 }

@@ -71,10 +71,12 @@ fn middle_vote(votes: [Nanos]) -> Nanos {
   votes.sorted()[(votes.size - 1) / 2]
 }
 
-// `runs` are as they were entered, and `evidence` is what's left of them once stray timings have
-// been set aside. The rest is worked out from the evidence alone.
+// `runs` are as they were entered, and nothing is judged by them. `sifted` has the runs that the
+// evidence spans, without their stray timings. `evidence` is what the search left of those, and the
+// rest is worked out from it alone.
 pub type Stretch {
   pub readonly runs: List<Run>,
+  pub readonly sifted: List<Run>,
   pub readonly evidence: List<Run>,
   pub readonly timings: List<Nanos>,
   pub readonly level: Nanos,
@@ -92,12 +94,24 @@ pub fn Stretch.new(runs: [Run]) -> Stretch {
   claim identical(result.runs[..], runs)
 
   timings = runs.flat_map(run => run.timings)
-  Stretch { runs, evidence: runs, level: level_of(runs), bulk: bulk_of(timings), timings }
+  Stretch {
+    runs,
+    sifted: runs,
+    evidence: runs,
+    level: level_of(runs),
+    bulk: bulk_of(timings),
+    timings,
+  }
 }
 
 pub spec fn Stretch.has_findings_of(self, other: Stretch) -> Bool {
-  identical(@evidence, other.evidence) and @level == other.level and @bulk == other.bulk
+  identical(@sifted, other.sifted)
+    and identical(@evidence, other.evidence)
+    and @level == other.level
+    and @bulk == other.bulk
 }
+
+pub fn Stretch.with_sifted(self, sifted: [Run]) -> Stretch { Stretch { ..self, sifted } }
 
 // The same findings, for the runs that the evidence was drawn from.
 pub fn Stretch.covering(self, runs: [Run]) -> Stretch {

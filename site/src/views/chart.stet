@@ -3,7 +3,7 @@
 import ../rules/analysis { Analysis }
 import ../rules/entry { exact_ms }
 import ../rules/plot { Plot, Spacing, plot_of }
-import ../rules/run { Run }
+import ../rules/run { Nanos, Run }
 import ../rules/stretch { Stretch }
 import ../rules/words
 
@@ -18,7 +18,7 @@ pub view Sparkline(analysis: Analysis) {
       <circle
         class="dot"
         cx={percent(@plot.x(run.build))}
-        cy={percent(@plot.y(run.median()))}
+        cy={percent(@plot.y(analysis.judged(run).median()))}
         r="2"
       />
     }
@@ -38,7 +38,12 @@ pub view Chart(analysis: Analysis) {
         <Suggestions analysis={analysis} plot={@plot}/>
         <Levels stretches={analysis.stretches} plot={@plot}/>
         for i, run in analysis.history.runs key i {
-          <RunMarks run={run} plot={@plot} is_stray={analysis.is_stray(run)}/>
+          <RunMarks
+            run={run}
+            plot={@plot}
+            median={analysis.judged(run).median()}
+            is_stray={analysis.is_stray(run)}
+          />
         }
         <StepLabels stretches={analysis.stretches} plot={@plot}/>
       </svg>
@@ -131,9 +136,9 @@ view StepLabels(stretches: [Stretch], plot: Plot) {
   }
 }
 
-view RunMarks(run: Run, plot: Plot, is_stray: Bool) {
+view RunMarks(run: Run, plot: Plot, median: Nanos, is_stray: Bool) {
   x = percent(plot.x(run.build))
-  y = percent(plot.y(run.median()))
+  y = percent(plot.y(median))
   timings = run.timings.map(exact_ms).join(", ")
 
   <g class="run" class.stray={is_stray} data-tip="Build {run.build}: {timings} ms">

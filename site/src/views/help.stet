@@ -35,6 +35,7 @@ view Topics() {
   </Topic>
   <Topic title="Strays">
     "A timing that no other agrees with, in its own run or a build nearby, counts toward no step. "
+    "A run with other timings is judged by those, and the table strikes out its strays. "
     "A run that's far from its stretch is ringed on the chart, and narrows no range. If you think "
     "that it's real, time that build again."
   </Topic>

@@ -7,7 +7,7 @@ import extra/data_table
 import widgets/toasts
 import ../notebook
 import ../rules/analysis { Analysis }
-import ../rules/entry { entry_of }
+import ../rules/entry { exact_ms }
 import ../rules/history { subject_of }
 import ../rules/run { Build, Nanos, Run }
 import ../rules/words
@@ -19,7 +19,6 @@ pub data Row {
   median: Nanos,
   level: Nanos,
   is_stray: Bool,
-  timings: Text,
   entered: time.Date,
   note: Text,
 }
@@ -30,10 +29,9 @@ fn row_of(id: Str, run: Run, analysis: Analysis) -> Row {
   Row {
     id,
     build: run.build,
-    median: run.median(),
+    median: analysis.judged(run).median(),
     level: analysis.stretch_of(run.build).level,
     is_stray: analysis.is_stray(run),
-    timings: entry_of(run).timings,
     entered: run.entered,
     note: run.note,
   }
@@ -56,7 +54,13 @@ pub view RunTable(analysis: Analysis) {
     data_table.column("build", "Build"),
     data_table.column("median", "Median"),
     data_table.column("level", "Its stretch"),
-    data_table.column("timings", "Timings (ms)", sortable: false, cell_class: "wrap"),
+    data_table.column(
+      "timings",
+      "Timings (ms)",
+      sortable: false,
+      cell_class: "wrap",
+      has_data: false,
+    ),
     data_table.column("entered", "Entered"),
     data_table.column("note", "Note", cell_class: "wrap"),
     data_table.actions_column("Actions", width: 96),
@@ -70,7 +74,9 @@ pub view RunTable(analysis: Analysis) {
           "build" => "{row.build}"
           "median" => <Median row={row}/>
           "level" => "{words.ms(row.level)}"
-          "timings" => <span class="timings">{row.timings}</span>
+          "timings" => if @runs.get(row.id) is some(run) {
+            <Timings run={run} judged={analysis.judged(run)}/>
+          }
           "entered" => "{locale.date(row.entered)}"
           "actions" => <Actions row={row}/>
           else => "{@table.cell_text(row, field)}"
@@ -86,6 +92,19 @@ view Median(row: Row) {
     <span class="badge finding is-unconfirmed">"Stray"</span> " "
   }
   "{words.ms(row.median)}"
+}
+
+view Timings(run: Run, judged: Run) {
+  <span class="timings">
+    for i, timing in run.timings key i {
+      if i > 0 { " " }
+      if judged.timings.has(timing) {
+        {exact_ms(timing)}
+      } else {
+        <s class="stray" data-tip="A stray timing, left out of the median">{exact_ms(timing)}</s>
+      }
+    }
+  </span>
 }
 
 view Actions(row: Row) {
