@@ -134,3 +134,14 @@ test "a run whose hitch another timing agrees with narrows no range" {
   expect analysis.slowdowns.map(it => it.suspects) == [Suspects { last_fast: 20, first_slow: 30 }]
   expect analysis.strays().map(run => run.build) == [25, 27]
 }
+
+test "a recovery comes before a doubt about the range" {
+  slowdown = found(level_then("21: 6, 30: 6 6 6, 40: 6 6 6, 50: 4 4 4, 60: 4 4 4"))[0]
+  expect slowdown.doubt == :lone_timing(21) and slowdown.status() == :recovered
+}
+
+// Build 22 bears out the 12, so the first run of build 21 is at neither level.
+test "a timing in a run that isn't clear doesn't help to pin a range" {
+  slowdown = found(level_then("21: 6 12, 21: 6, 22: 12, 30: 6 6 6, 40: 6 6 6"))[0]
+  expect slowdown.suspects.first_slow == 21 and slowdown.status() == :unconfirmed
+}

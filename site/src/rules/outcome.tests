@@ -21,6 +21,13 @@ expect after(step, timed(25, [4.0, 4.0, 6.0, 6.0]))
 expect after([4.0, 4.0, 4.25, 4.25], timed(25, [4.0, 4.25]))
   == "It isn't clearly fast or slow, so it narrows nothing."
 
+test "one timing isn't said to pin a slowdown, even one that has recovered" {
+  levels = step + List.filled(each(0, 2), 4.0)
+  expect after(levels, timed(21, [6.0])) == "It's slow. A slowdown may have begun in build 21."
+  expect after(levels, timed(29, [4.0])) == "It's fast. A slowdown may have begun in build 30."
+  expect after(levels, timed(21, [6.0, 6.0])) == "It's slow. That pins the slowdown to build 21."
+}
+
 const close_step: List<F64> = [4.0, 4.0, 4.0, 4.25, 4.25, 4.25]
 
 test "a check that goes against an end of the range isn't said to bear it out" {

@@ -1,6 +1,6 @@
 import json
 import test_tabs { BrowserTab, css, open_tab, wait }
-import ../rules/helpers { series, timed }
+import ../rules/helpers { level_then, series, timed }
 import ../rules/run { Run }
 import ./pages { add_run, fog_on_aurora, open_with }
 
@@ -65,6 +65,38 @@ test "the queue puts large confirmed slowdowns first, and leaves out the recover
   expect tab.texts(css(".errand button")) == ["Time 35"]
   tab.click("Time build 35 of Fog on Cinder")
   expect ["Card", "Scene", "Build number"].map(field => tab.value(field)) == ["Cinder", "Fog", "35"]
+}
+
+fn tally(tab: BrowserTab) -> Text { tab.texts(css(".tally dt")).join(", ") }
+fn tile(tab: BrowserTab) -> List<Text> { tab.texts(css(".tile .badge, .tile p")) }
+
+const pinned_by_one = "21: 6, 30: 6 6 6, 40: 6 6 6"
+
+test "one timing at either end leaves a range of one build unconfirmed" {
+  (later, headline) = each(
+    (pinned_by_one, "+50% in build 21"),
+    ("21: 6 12 0.6, 30: 6 6 6, 40: 6 6 6", "+50% in build 21"),
+    ("29: 4 4 4, 30: 4, 31: 6 6 6, 40: 6 6 6", "+50% in build 31"),
+  )
+  tab = open_with(level_then(later), address: "/")
+  expect tile(tab) == ["Unconfirmed", headline]
+  expect tally(tab) == "0 Open, 0 Pinned, 1 Unconfirmed, 0 Recovered"
+}
+
+test "a second run pins a range that rested on one timing, or opens it" {
+  (second, badge, headline, next) = each(
+    ("6", "Pinned", "+50% in build 21", ""),
+    ("4 4 4", "Open", "+50% in builds 22–30", "Time 25"),
+  )
+  tab = open_with(level_then("{pinned_by_one}, 21: {second}"), address: "/")
+  expect tile(tab) == [badge, headline] and tab.texts(css(".errand button")).join("") == next
+}
+
+test "another card's range that rests on one timing isn't given as a fact" {
+  basalt = level_then(pinned_by_one).map(run => Run { ..run, card: "Basalt" })
+  tab = open_with(series([4.0, 4.0, 6.0, 6.0]) + basalt)
+  expect tab.texts(css(".facts li > span"))[2..]
+    == ["Basalt may have slowed too: +50% in build 21."]
 }
 
 test "a slowdown names the cards whose ranges overlap its own, in the same scene" {
