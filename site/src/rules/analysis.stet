@@ -3,7 +3,7 @@ import ./division { Division, divide, divides, find_stretches, have_same_steps, 
 import ./history { History }
 import ./noise { count_clear, is_first_witnessed, is_last_witnessed, is_stray, witnesses }
 import ./recovery { find_recovery, is_recovery_from }
-import ./run { Build, Nanos, Run }
+import ./run { Build, Nanos, Run, count_timings }
 import ./slowdown { Slowdown, find_doubt }
 import ./strays { without_strays }
 import ./stretch { Percent, Stretch, is_drawn_from, is_step }
@@ -82,6 +82,14 @@ pub fn Analysis.new(history: History, percent: Percent, skipped: [Build]) -> Ana
     result.stretches,
     find_stretches(without_strays(history, percent), percent).stretches,
   )
+
+  // Nobody's change is blamed on the word of one timing, or of a stray.
+  claim every slowdown in result.slowdowns {
+    if slowdown.status() == :pinned {
+      count_timings(without_strays(history, percent).runs, slowdown.suspects.last_fast) >= 2
+        and count_timings(without_strays(history, percent).runs, slowdown.suspects.first_slow) >= 2
+    }
+  }
 
   Division { stretches, tolerance, sifted } = divide(history, percent)
   slowdowns = find_slowdowns(stretches, percent, tolerance, tested_or_skipped(history, skipped))

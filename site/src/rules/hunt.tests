@@ -1,7 +1,7 @@
 // Tries the whole method on noisy data, as a person would: time what's suggested, and look again.
 import random
 import ./analysis { Analysis }
-import ./helpers { history_of, steady, timed }
+import ./helpers { history_of, rough_runs, steady, timed }
 import ./lineup { lineup }
 import ./outcome { outcome }
 import ./plot { plot_of }
@@ -99,4 +99,40 @@ test "a stray run's timings don't carry a run that's split in half into a step" 
 
   // Without its stray 1, the split run's median is 51, so it's a stray run too.
   expect analysis.slowdowns.is_empty() and analysis.strays() == runs[1..]
+}
+
+// As a reader of the table would count them, in unmarked runs whose timings mostly side with
+// `level`.
+fn timings_for(level: Nanos, other: Nanos, build: Build, analysis: Analysis) -> Int {
+  analysis.history.runs
+    .filter(run => run.build == build and not analysis.is_stray(run))
+    .map(run => analysis.judged(run).timings)
+    .filter(it => 2 * it.count(timing => (timing - level).abs() < (timing - other).abs()) > it.size)
+    .sum(timings => timings.size)
+}
+
+test "a range is shown or announced as pinned only if two timings vouch for each end" {
+  var pinned = 0, doubted = 0
+  for seed in 0..3000 {
+    var rng = random.new(seed)
+    analysis = Analysis(history_of(rough_runs(edit rng)), 5, [])
+    for slowdown in analysis.slowdowns {
+      (before, after, range) = (slowdown.before, slowdown.after, slowdown.suspects)
+      if slowdown.status() == :pinned { pinned += 1 }
+      if range.count() == 1
+          and timings_for(before, after, range.last_fast, analysis) >= 2
+          and timings_for(after, before, range.first_slow, analysis) >= 2 {
+        continue
+      }
+
+      doubted += 1
+      expect slowdown.status() != :pinned
+      for run in analysis.history.runs {
+        expect not outcome(run, analysis)
+          .ends_with("pins the slowdown to build {range.first_slow}.")
+      }
+    }
+  }
+
+  expect pinned >= 100 and doubted >= 100
 }

@@ -33,6 +33,10 @@ pub fn Run.median(self) -> Nanos {
   (sorted[(sorted.size - 1) / 2] + sorted[sorted.size / 2]) / 2
 }
 
+pub fn count_timings(runs: [Run], build: Build) -> Int {
+  runs.sum(run => if run.build == build { run.timings.size } else { 0 })
+}
+
 pub spec fn is_in_order(runs: [Run]) -> Bool {
   every later in 0..runs.size {
     every earlier in 0..later { runs[earlier].build <= runs[later].build }
