@@ -11,10 +11,9 @@ A notebook of hand-entered graphics timings. It divides each history into level 
 
 Each of these can mislead someone, no claim rules it out, and the spec doesn't settle it.
 
-1. **May one timing pin a range?** With 4 ms at builds 10 and 20, and 6 ms at 30 and 40, a single 6 ms hitch at build 21 shows as "Pinned" to 21. The slowdown's card warns of it, but its badge and the tally don't. The alternative is to let only a run of two or more timings narrow a range.
-2. **Is a climb at every build noise, or steps?** Six steady runs that rise by about 10% each show as one confirmed step of +32%, in a range where the time rose by only 10%. Builds at 6, 7 and 8 ms amid a level of 4 show as three strays. The alternative is to trust a steady run more, at the price of more false alarms.
-3. **Is a rare tipped step acceptable?** A timing that another agrees with can tip a borderline history, and so can two matching hitches nearby. In noisy histories made wholly of single timings, so can about one in 8,000 of those that the page marks as strays. The alternative is to ask for two timings in every run.
-4. **Should a corrected run replace the old one on import?** It arrives as a second run, and the two can then confirm each other. The alternative is to export an id with each run.
+1. **Is a climb at every build noise, or steps?** Six steady runs that rise by about 10% each show as one confirmed step of +32%, in a range where the time rose by only 10%. Builds at 6, 7 and 8 ms amid a level of 4 show as three strays. The alternative is to trust a steady run more, at the price of more false alarms.
+2. **Is a rare tipped step acceptable?** A timing that another agrees with can tip a borderline history, and so can two matching hitches nearby. In noisy histories made wholly of single timings, so can about one in 8,000 of those that the page marks as strays. The alternative is to ask for two timings in every run.
+3. **Should a corrected run replace the old one on import?** It arrives as a second run, and the two can then confirm each other. The alternative is to export an id with each run.
 
 ## Using it
 
@@ -49,7 +48,8 @@ It's also proved that a run's median has at least half of its timings on each si
 - A run is judged, marked and plotted by its timings that aren't strays, so beside a level of 6, `6 12` counts as a single timing of 6. The table gives their median, lists every timing and strikes out the strays, and the chart keeps a small dot for each. A run with no timing left is shown and marked by the median of them all, with none struck out.
 - A run's median stands for it, and a stretch's level is that of its middle run. A run of one timing gets half a vote. Levels leave out stray timings and stray runs, unless a history has nothing else, when it's one stretch.
 - A step has to stand out from the history's own noise, and reach the **smallest step**, which is 5% unless you change it.
-- A slowdown with only one run on a side is **unconfirmed**. A **stray run**, which the page marks, is further from its level than both the noise and the smallest step allow. A lone run above both of its neighbors, or below both, is one until a second run agrees. A run that's at neither level leaves its build under suspicion.
+- A slowdown with only one run on a side is **unconfirmed**. So is a range of one build, until each end has two timings in clear runs, not counting strays. Only then is it **pinned**. A single timing may narrow a wider range, which stays open, with a warning. **Recovered** comes before all of these.
+- A **stray run**, which the page marks, is further from its level than both the noise and the smallest step allow. A lone run above both of its neighbors, or below both, is one until a second run agrees. A run that's at neither level leaves its build under suspicion.
 - The suspects run from just after the last fast build to the first slow one. "Untested" means on that card, in that scene. An offer to check a doubtful run again is shown apart from the suggestion.
 - Every whole number of up to 15 digits is taken to be a build. A skipped build is skipped for every card and scene, and is still a suspect.
 - Names that differ only in case, or in how many spaces are between their words, are the same card or scene. `RTX4070` and `RTX 4070` are two. `4,1` is refused, since it could be one timing or two.

@@ -1,10 +1,12 @@
 // All that the page says about one history.
 import ./division { Division, divide, divides, find_stretches, have_same_steps, rest_on_no_stray }
 import ./history { History }
-import ./noise { count_clear, is_first_witnessed, is_last_witnessed, is_stray, witnesses }
+import ./noise {
+  clear_timings, count_clear, is_first_witnessed, is_last_witnessed, is_stray, witnesses,
+}
 import ./recovery { find_recovery, is_recovery_from }
 import ./run { Build, Nanos, Run, count_timings }
-import ./slowdown { Slowdown, find_doubt }
+import ./slowdown { End, Slowdown, find_doubt }
 import ./strays { without_strays }
 import ./stretch { Percent, Stretch, is_drawn_from, is_step }
 import ./suspects { Suspects }
@@ -157,13 +159,19 @@ fn slowdown_at(
   after = stretches[at]
   fast = witnesses(before, after, tolerance)
   slow = witnesses(after, before, tolerance)
-  suspects = Suspects { last_fast: fast[fast.size - 1].build, first_slow: slow[0].build }
+  (last_fast, first_slow) = (fast[fast.size - 1].build, slow[0].build)
+  fast_timings = clear_timings(last_fast, before, after, tolerance)
+  slow_timings = clear_timings(first_slow, after, before, tolerance)
+  suspects = Suspects { last_fast, first_slow }
   Slowdown {
     before: before.level,
     after: after.level,
     suspects,
     next: suspects.suggest(ruled_out),
-    doubt: find_doubt(fast, slow, suspects),
+    doubt: find_doubt(
+      End { build: last_fast, runs: fast.size, timings: fast_timings },
+      End { build: first_slow, runs: slow.size, timings: slow_timings },
+    ),
     recovery: find_recovery(stretches, at, percent, tolerance),
   }
 }

@@ -153,6 +153,19 @@ fn clear_runs(stretch: Stretch, neighbor: Stretch, tolerance: F64) -> List<Run> 
   clear
 }
 
+fn timings_for(build: Build, run: Run, stretch: Stretch, neighbor: Stretch, tolerance: F64) -> Int {
+  if run.build == build and vouches(run, stretch, neighbor, tolerance) { run.timings.size } else { 0 }
+}
+
+// How many of a build's timings are in runs that vouch for the stretch. As in is_clear, they have
+// to do so both as evidence and with all but their strays left in.
+pub fn clear_timings(build: Build, stretch: Stretch, neighbor: Stretch, tolerance: F64) -> Int {
+  min(
+    stretch.evidence.sum(run => timings_for(build, run, stretch, neighbor, tolerance)),
+    stretch.sifted.sum(run => timings_for(build, run, stretch, neighbor, tolerance)),
+  )
+}
+
 // The evidence that clearly belongs to a stretch and not to its neighbor. If none does, the run
 // that set the level stands alone.
 pub fn witnesses(stretch: Stretch, neighbor: Stretch, tolerance: F64) -> List<Run> {

@@ -1,6 +1,6 @@
 // What's known about one step up in a history.
 import ./recovery { Recovery }
-import ./run { Build, Nanos, Run }
+import ./run { Build, Nanos }
 import ./suspects { Suspects }
 
 // A reason to time a build again. Either a whole side of the step rests on one run, or an end of
@@ -13,17 +13,15 @@ pub fn Doubt.build(self) -> Build {
   }
 }
 
-// `fast` and `slow` are the runs that vouch for each side.
-pub fn find_doubt(fast: [Run], slow: [Run], suspects: Suspects) -> Doubt? {
-  if slow.size == 1 { return :lone_run(suspects.first_slow) }
-  if fast.size == 1 { return :lone_run(suspects.last_fast) }
-  if timings_of(slow, suspects.first_slow) == 1 { return :lone_timing(suspects.first_slow) }
-  if timings_of(fast, suspects.last_fast) == 1 { return :lone_timing(suspects.last_fast) }
-  none
-}
+// One end of a range, with how many runs vouch for its side, and how many timings for its build.
+pub data End { build: Build, runs: Int, timings: Int }
 
-fn timings_of(runs: [Run], build: Build) -> Int {
-  runs.sum(run => if run.build == build { run.timings.size } else { 0 })
+pub fn find_doubt(fast: End, slow: End) -> Doubt? {
+  if slow.runs < 2 { return :lone_run(slow.build) }
+  if fast.runs < 2 { return :lone_run(fast.build) }
+  if slow.timings < 2 { return :lone_timing(slow.build) }
+  if fast.timings < 2 { return :lone_timing(fast.build) }
+  none
 }
 
 // The most pressing comes first.
@@ -38,12 +36,17 @@ pub data Slowdown {
   recovery: Recovery?,
 }
 
+// A single timing may narrow a range, but can't pin it to one build.
+pub fn Slowdown.is_unconfirmed(self) -> Bool {
+  @doubt is some(:lone_run(_)) or (@doubt is not none and @suspects.count() == 1)
+}
+
 pub fn Slowdown.status(self) -> Status {
   if @recovery is some(recovery) and recovery.is_full and recovery.is_confirmed {
     return :recovered
   }
 
-  if @doubt is some(:lone_run(_)) { return :unconfirmed }
+  if @is_unconfirmed() { return :unconfirmed }
   if @suspects.count() == 1 { :pinned } else { :open }
 }
 

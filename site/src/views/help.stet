@@ -31,7 +31,8 @@ view Topics() {
   <Topic title="Stretches and steps">
     "A stretch's level is that of its middle run. A step between two stretches has to stand out "
     "from the noise and reach the smallest step that you chose. One timing never makes a step, "
-    "and a slowdown is unconfirmed until two runs agree on each side."
+    "and a slowdown is unconfirmed until two runs agree on each side. It's pinned to one build "
+    "only when two timings agree at each end of its range."
   </Topic>
   <Topic title="Strays">
     "A timing that no other agrees with, in its own run or a build nearby, counts toward no step. "

@@ -94,7 +94,7 @@ view Facts(slowdown: Slowdown, analysis: Analysis, spans: [Span]) {
 
 view Elsewhere(lead: Lead) {
   for i, other in notebook.leads if lead.may_share_cause(other) key i {
-    verb = if other.slowdown.doubt is some(:lone_run(_)) { "may have slowed" } else { "slowed" }
+    verb = if other.slowdown.is_unconfirmed() { "may have slowed" } else { "slowed" }
     <li>
       <Icon name={icons.layers}/>
       <span>
