@@ -50,6 +50,7 @@ It's also proved that a run's median has at least half of its timings on each si
 - A step has to stand out from the history's own noise, and reach the **smallest step**, which is 5% unless you change it.
 - A slowdown with only one run on a side is **unconfirmed**. So is a range of one build, until each end has two timings in clear runs, not counting strays. Only then is it **pinned**. A single timing may narrow a wider range, which stays open, with a warning. **Recovered** comes before all of these.
 - A **stray run**, which the page marks, is further from its level than both the noise and the smallest step allow. A lone run above both of its neighbors, or below both, is one until a second run agrees. A run that's at neither level leaves its build under suspicion.
+- A timed build is **oddly slow** if all its runs are marked as strays, and all its timings, stray or not, are at least the smallest step above its stretch's level. A **slow spell** is a whole unbroken row of such builds, among a history's timed builds. It needs two or more, or else the newest build with two or more timings. A history's screen lists every spell, and its tile gives the newest, beside any slowdown. A history with one is never summed up as "Level" or "Down", and never says "No lasting slowdown". A spell isn't a step or a slowdown, so it starts no stretch and isn't in the tally.
 - The suspects run from just after the last fast build to the first slow one. "Untested" means on that card, in that scene. An offer to check a doubtful run again is shown apart from the suggestion.
 - Every whole number of up to 15 digits is taken to be a build. A skipped build is skipped for every card and scene, and is still a suspect.
 - Names that differ only in case, or in how many spaces are between their words, are the same card or scene. `RTX4070` and `RTX 4070` are two. `4,1` is refused, since it could be one timing or two.

@@ -1,6 +1,7 @@
 import ./analysis { Analysis }
 import ./helpers { day }
 import ./history { histories }
+import ./spells { spells_in }
 
 test "the example's slowdowns are the ones that were planted" {
   found = histories(runs(day(8))).flat_map(history => Analysis(history, 5, []).slowdowns)
@@ -13,3 +14,5 @@ test "the example's slowdowns are the ones that were planted" {
 }
 
 expect pretend_run(Subject { scene: "Neon alley", card: "A real card" }, 1, day(8), 0) is none
+
+expect histories(runs(day(8))).all(history => spells_in(Analysis(history, 5, [])).is_empty())

@@ -154,7 +154,11 @@ fn clear_runs(stretch: Stretch, neighbor: Stretch, tolerance: F64) -> List<Run> 
 }
 
 fn timings_for(build: Build, run: Run, stretch: Stretch, neighbor: Stretch, tolerance: F64) -> Int {
-  if run.build == build and vouches(run, stretch, neighbor, tolerance) { run.timings.size } else { 0 }
+  if run.build == build and vouches(run, stretch, neighbor, tolerance) {
+    run.timings.size
+  } else {
+    0
+  }
 }
 
 // How many of a build's timings are in runs that vouch for the stretch. As in is_clear, they have

@@ -1,8 +1,7 @@
 // Compares the spells with a slow, plain reading of their rule.
 import random
-import ./analysis { Analysis }
 import ./helpers { history_of, timed }
-import ./run { Build, Run }
+import ./run { Run }
 import ./stretch { Percent }
 import ./words
 
@@ -35,9 +34,9 @@ fn plain_spells(analysis: Analysis) -> List<(Build, Build)> {
 // A level that may step up or down halfway, where two runs in five are anywhere from 2 to 20 ms.
 fn wild_runs(edit rng: random.Rng) -> List<Run> {
   later = [4.0, 4.0, 3.0, 6.0][rng.below(4)]
-  List.filled_by(rng.between(1, 14), _ => {
-    build = rng.below(12)
-    level = if build < 6 { 4.0 } else { later }
+  List.filled_by(rng.between(1, 24), _ => {
+    build = rng.below(30)
+    level = if build < 15 { 4.0 } else { later }
     if rng.below(5) < 3 { return timed(build, [level, level, level]) }
     timed(build, List.filled_by(rng.between(1, 3), _ => 2.0 + 18.0 * rng.float()))
   })
@@ -50,6 +49,7 @@ test "a summary gives the newest spell, and is level or down only if there's non
     var rng = random.new(seed)
     analysis = Analysis(history_of(wild_runs(edit rng)), percent, [])
     spells = plain_spells(analysis)
+    expect spells_in(analysis).map(spell => (spell.first, spell.last)) == spells
     said = words.summary(analysis)
     is_calm = ["Level", "Down", "One build"].any(word => said.contains(word))
     expect is_calm == (spells.is_empty() and analysis.slowdowns.is_empty())

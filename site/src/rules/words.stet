@@ -1,7 +1,8 @@
 // How the page writes figures and findings.
 import ./analysis { Analysis }
-import ./run { Nanos, nanos_per_ms }
+import ./run { Build, Nanos, nanos_per_ms }
 import ./slowdown { Doubt, Slowdown }
+import ./spells { Spell, spells_in }
 import ./suspects { Suspects }
 
 // Shows at least three digits, however cheap the shader.
@@ -16,22 +17,38 @@ pub fn change(before: Nanos, after: Nanos) -> Text {
   "{sign}{percent.to_fixed(if percent < 9.95 { 1 } else { 0 })}%"
 }
 
-pub fn range(suspects: Suspects) -> Text {
-  if suspects.count() == 1 { return "build {suspects.first_slow}" }
-  "builds {suspects.first()}–{suspects.first_slow}"
+fn builds(first: Build, last: Build) -> Text {
+  if first == last { "build {first}" } else { "builds {first}–{last}" }
+}
+
+pub fn range(suspects: Suspects) -> Text { builds(suspects.first(), suspects.first_slow) }
+
+pub fn spell(found: Spell) -> Text {
+  "Slower in {builds(found.first, found.last)}, at no steady level"
 }
 
 pub fn headline(slowdown: Slowdown) -> Text {
   "{change(slowdown.before, slowdown.after)} in {range(slowdown.suspects)}"
 }
 
-// One line on a history, led by its most pressing slowdown.
-pub fn summary(analysis: Analysis) -> Text {
+// A history's most pressing slowdown and its newest spell, or else that all is well.
+pub fn summary_lines(analysis: Analysis) -> List<Text> {
+  var lines = List<Text>()
   if analysis.most_pressing() is some(slowdown) {
     others = analysis.slowdowns.size - 1
-    return if others == 0 { headline(slowdown) } else { "{headline(slowdown)}, and {others} more" }
+    lines.push(
+      if others == 0 { headline(slowdown) } else { "{headline(slowdown)}, and {others} more" }
+    )
   }
 
+  if spells_in(analysis).last() is some(newest) { lines.push(spell(newest)) }
+  if lines.is_empty() { lines.push(all_is_well(analysis)) }
+  lines
+}
+
+pub fn summary(analysis: Analysis) -> Text { summary_lines(analysis).join(". ") }
+
+fn all_is_well(analysis: Analysis) -> Text {
   first = analysis.stretches.first() else return "No runs"
   latest = analysis.stretches[analysis.stretches.size - 1]
   if analysis.stretches.size > 1 { return "Down from {ms(first.level)} to {ms(latest.level)}" }

@@ -7,7 +7,7 @@ with test_tabs
 test "the help opens and closes" {
   tab = open_with([])
   tab.click("How it works")
-  expect tab.is_visible("Stretches and steps")
+  expect tab.is_visible("Stretches and steps") and tab.is_visible("Slow spells")
   tab.click("Close")
   expect not tab.is_visible("Stretches and steps")
 }

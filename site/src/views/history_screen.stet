@@ -3,11 +3,13 @@ import icons { Icon }
 import ../notebook
 import ../rules/analysis { Analysis }
 import ../rules/history { Subject }
+import ../rules/spells { spells_in }
 import ./chart { Chart }
 import ./links { HistoryLink }
 import ./run_table { RunTable }
 import ./slowdown_card { SlowdownCard }
 import ./smallest_step { SmallestStep }
+import ./spell_card { SpellCard }
 import ./strays { Strays }
 
 pub view HistoryScreen(subject: Subject) {
@@ -26,13 +28,21 @@ pub view HistoryScreen(subject: Subject) {
   </header>
   if @found is some(analysis) {
     <Chart analysis={analysis}/>
-    <Slowdowns analysis={analysis}/>
+    <Findings analysis={analysis}/>
     <Strays analysis={analysis}/>
     <section><h2>"Runs"</h2><RunTable analysis={analysis}/></section>
   }
 }
 
-view Slowdowns(analysis: Analysis) {
+view Findings(analysis: Analysis) {
+  live spells = spells_in(analysis)
+
+  if not @spells.is_empty() {
+    <section>
+      <h2>"Slow spells"</h2>
+      for spell in @spells.reversed() { <SpellCard spell={spell}/> }
+    </section>
+  }
   <section>
     <header><h2>"Slowdowns"</h2><SmallestStep/></header>
     for i, slowdown in analysis.slowdowns.reversed() key i {
@@ -40,6 +50,8 @@ view Slowdowns(analysis: Analysis) {
     }
     if analysis.history.builds().size == 1 {
       <p class="muted">"Time a second build, to have something to compare."</p>
+    } else if analysis.slowdowns.is_empty() and not @spells.is_empty() {
+      <p class="muted">"A spell may be hiding one, but there's no step to trace yet."</p>
     } else if analysis.slowdowns.is_empty() {
       <p class="muted">
         "No lasting slowdown of {analysis.percent}% or more stands out from the noise."

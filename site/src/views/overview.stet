@@ -68,7 +68,7 @@ view Tile(analysis: Analysis) {
       if analysis.most_pressing() is some(slowdown) { <StatusBadge status={slowdown.status()}/> }
     </header>
     <Sparkline analysis={analysis}/>
-    <p>{words.summary(analysis)}</p>
+    for line in words.summary_lines(analysis) { <p>{line}</p> }
   </HistoryLink>
 }
 
