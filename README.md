@@ -19,7 +19,7 @@ Each of these can mislead someone, no claim rules it out, and the spec doesn't s
 
 - **Add a run:** a build number, a card, a scene and a few timings in milliseconds.
 - **Open a history** to see its chart. Each slowdown shows its suspect builds, one to time next, whether the speed came back, and which other cards slowed in the same builds. **Skip** a build that's broken or was never made.
-- **With a spare machine,** pick its card under "Time next" on the first screen.
+- **With a spare machine,** pick its card under "Time next" on the first screen. **Check again** there offers builds that have been timed already: the first of each slow spell, and the doubted build of each unconfirmed slowdown that has no suggestion. A build appears once per history.
 - **Export** the runs as CSV, since only this browser has them. **Import** adds those that you lack, from a file with the columns `build`, `card`, `scene` and `timings_ms`, and optionally `entered` and `note`.
 
 A first visit shows a made-up example, where **Simulate** invents timings for the suggested build. Removing the example keeps any run that you typed, edited or imported. It forgets the builds that you skipped in its histories, unless one is in a range of your own.

@@ -1,7 +1,9 @@
 // Looks across the histories. Their findings are set side by side, and their timings never meet.
 import ./analysis { Analysis }
 import ./history { Subject }
+import ./run { Build }
 import ./slowdown { Slowdown }
+import ./spells { spells_in }
 
 pub data Lead { subject: Subject, slowdown: Slowdown }
 
@@ -32,4 +34,23 @@ pub fn Lead.may_share_cause(self, other: Lead) -> Bool {
   (ours, theirs) = (@slowdown.suspects, other.slowdown.suspects)
   overlap = ours.first() <= theirs.first_slow and theirs.first() <= ours.first_slow
   overlap and @subject.scene == other.subject.scene and @subject.card != other.subject.card
+}
+
+// A build that has been timed, and is worth timing again.
+pub data Check { subject: Subject, build: Build, begins_spell: Bool }
+
+// The first build of each spell, and the doubted build of each unconfirmed slowdown that has no
+// suggestion. Each comes once, in order of build.
+pub fn checks_in(analysis: Analysis) -> List<Check> {
+  firsts = spells_in(analysis).map(spell => spell.first)
+  doubted = analysis.slowdowns
+    .filter(it => it.status() == :unconfirmed and it.next is none)
+    .filter_map(it => it.doubt?.build())
+  analysis.history.builds()
+    .filter(build => firsts.has(build) or doubted.has(build))
+    .map(build => Check {
+      subject: analysis.history.subject,
+      build,
+      begins_spell: firsts.has(build),
+    })
 }

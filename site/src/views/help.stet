@@ -44,7 +44,7 @@ view Topics() {
     "A build is oddly slow if all its runs are strays, and all its timings are at least the "
     "smallest step above its stretch. Two or more in a row are a slow spell, and so is the newest "
     "build alone, if it has two timings. A spell settles no new level, so it isn't a slowdown or "
-    "in the tally, but it may be hiding one. Time its first build again."
+    "in the tally, but it may be hiding one. “Check again” offers its first build."
   </Topic>
   <Topic title="Suspects">
     "A slowdown began after the last build that's clearly fast, and no later than the first that's "

@@ -1,6 +1,6 @@
 // What to time, for someone who has just found a spare machine.
 import ../notebook
-import ../rules/leads { Lead }
+import ../rules/leads { Check, Lead, checks_in }
 import ../rules/words
 import ./links { HistoryLink }
 import ./run_form
@@ -13,6 +13,9 @@ pub view Queue() {
   live wanted = notebook.leads.filter(
     lead => lead.is_worth_timing() and (@card == "" or lead.subject.card == @card)
   )
+  live checks = notebook.analyses
+    .filter(analysis => @card == "" or analysis.history.subject.card == @card)
+    .flat_map(checks_in)
 
   <aside class="queue">
     <h2>"Time next"</h2>
@@ -27,7 +30,12 @@ pub view Queue() {
       <ul>
         for i, lead in @wanted key i { <Errand lead={lead}/> }
       </ul>
-      if @wanted.is_empty() {
+      if not @checks.is_empty() {
+        <h3 id="check-again">"Check again"</h3>
+        <ul aria-labelledby="check-again">
+          for i, check in @checks key i { <Recheck check={check}/> }
+        </ul>
+      } else if @wanted.is_empty() {
         <p class="muted">
           "No range needs narrowing. It's a good moment to time the newest build."
         </p>
@@ -55,6 +63,26 @@ view Errand(lead: Lead) {
       on.click={run_form.begin_at(lead.subject, next)}
     >
       "Time {next}"
+    </button>
+  </li>
+}
+
+view Recheck(check: Check) {
+  (subject, build) = (check.subject, check.build)
+
+  <li class="recheck">
+    <div>
+      <HistoryLink subject={subject}>{subject.scene}</HistoryLink>
+      <small>{subject.card}</small>
+      <small>
+        if check.begins_spell { "Begins a slow spell" } else { "Ends an unconfirmed range" }
+      </small>
+    </div>
+    <button
+      aria-label="Check build {build} of {subject.scene} on {subject.card}"
+      on.click={run_form.begin_at(subject, build)}
+    >
+      "Check {build}"
     </button>
   </li>
 }

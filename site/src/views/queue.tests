@@ -1,0 +1,56 @@
+import test_tabs { BrowserTab, css }
+import ../rules/helpers { level_then }
+import ../rules/run { Run }
+import ./pages { open_with }
+
+with test_tabs
+
+const tripled = "30: 8 9 10, 40: 12 14 16"
+const pinned_by_one = "21: 6, 30: 6 6 6, 40: 6 6 6"
+const all_narrowed = "No range needs narrowing. It's a good moment to time the newest build."
+
+fn offered(tab: BrowserTab) -> Text { tab.texts(css(".recheck button")).join(", ") }
+fn suggested(tab: BrowserTab) -> Text { tab.texts(css(".errand button")).join(", ") }
+
+test "spells and unconfirmed ranges are offered apart from the suggestions" {
+  (later, checks, next) = each(
+    (tripled, "Check 30", ""),
+    ("{tripled}, 30: 9 9 9", "Check 40", "Time 25"),
+    ("30: 8", "", ""),
+    ("30: 6 6 6, 40: 6 6 6, 50: 4 4 4, 60: 4 4 4, 70: 8 9 10, 80: 12 14 16", "Check 70", ""),
+    ("30: 8, 40: 12, 50: 4 4 4, 60: 4 4 4, 70: 8 9 10", "Check 30, Check 70", ""),
+    (pinned_by_one, "Check 21", ""),
+    ("{pinned_by_one}, 21: 6", "", ""),
+    ("{pinned_by_one}, 21: 4 4 4", "", "Time 25"),
+    ("{pinned_by_one}, 50: 4 4 4, 60: 4 4 4", "", ""),
+    ("29: 4 4 4, 30: 4, 31: 6 6 6, 40: 6 6 6", "Check 30", ""),
+    // A side with one run is offered only once there's nothing left to suggest.
+    ("22: 6 6 6", "", "Time 21"),
+    ("21: 20, 22: 6 6 6", "Check 22", ""),
+    // Build 21 is the doubted end of two slowdowns.
+    ("21: 6 6 6, 22: 9 9 9, 30: 9 9 9", "Check 21", ""),
+  )
+  tab = open_with(level_then(later), address: "/")
+  expect offered(tab) == checks and suggested(tab) == next
+  expect tab.is_visible("Check again") == (checks != "")
+  expect tab.is_visible(all_narrowed) == (checks == "" and next == "")
+}
+
+fn on(card: Str, later: Str) -> List<Run> { level_then(later).map(run => Run { ..run, card }) }
+
+test "the builds to check follow the chosen card, and open the form" {
+  runs = on("Aurora", tripled) + on("Basalt", "29: 4 4 4, 30: 6, 40: 6 6 6") + on("Cinder", "30: 4")
+  tab = open_with(runs, address: "/")
+  expect offered(tab) == "Check 30, Check 30"
+  expect tab.texts(css(".recheck small"))
+    == ["Aurora", "Begins a slow spell", "Basalt", "Ends an unconfirmed range"]
+  tab.type("Spare machine", "Cinder")
+  expect offered(tab) == "" and tab.is_visible(all_narrowed)
+  tab.type("Spare machine", "Basalt")
+  expect offered(tab) == "Check 30"
+  tab.click("Check build 30 of Fog on Basalt")
+  expect ["Card", "Scene", "Build number"].map(field => tab.value(field)) == ["Basalt", "Fog", "30"]
+  tab.type("Timings in milliseconds", "6")
+  tab.click("Save")
+  expect tab.texts(css(".slowdown .badge")) == ["Pinned"]
+}
