@@ -1,15 +1,20 @@
 // All that the page says about one history.
-import ./division { Division, divide, divides, find_stretches, have_same_steps, rest_on_no_stray }
+import ./division {
+  Division, divide, divides, find_stretches, follow_from, have_same_steps, rest_on_no_stray,
+}
 import ./history { History }
 import ./noise {
-  clear_timings, count_clear, is_first_witnessed, is_last_witnessed, is_stray, witnesses,
+  clear_timings, count_clear, count_clear_timings, is_clear, is_first_witnessed, is_last_witnessed,
+  is_stray, witnesses,
 }
-import ./recovery { find_recovery, is_recovery_from }
-import ./run { Build, Nanos, Run, count_timings }
+import ./recovery { Recovery, find_recovery, is_recovery_from, stays_slow }
+import ./run { Build, Nanos, Run, count_timings, has_no_more_timings }
 import ./slowdown { End, Slowdown, find_doubt }
 import ./strays { without_strays }
 import ./stretch { Percent, Stretch, is_drawn_from, is_step }
 import ./suspects { Suspects }
+
+part proofs/analysis
 
 // The suggested build is inside the range, untested and not skipped. There's no suggestion only if
 // there's no such build.
@@ -45,11 +50,16 @@ spec fn describes(
   if not (1 <= at < stretches.size) { return false }
   (before, after, range) = (stretches[at - 1], stretches[at], slowdown.suspects)
   fewest_clear = min(count_clear(before, after, tolerance), count_clear(after, before, tolerance))
+  fewest_timings = min(
+    count_clear_timings(range.last_fast, before, after, tolerance),
+    count_clear_timings(range.first_slow, after, before, tolerance),
+  )
   slowdown.before == before.level
     and slowdown.after == after.level
     and is_last_witnessed(range.last_fast, before, after, tolerance)
     and is_first_witnessed(range.first_slow, after, before, tolerance)
     and (slowdown.doubt is some(:lone_run(_))) == (fewest_clear < 2)
+    and (slowdown.doubt is none) == (fewest_clear >= 2 and fewest_timings >= 2)
     and is_recovery_from(slowdown.recovery, stretches, at, percent, tolerance)
 }
 
@@ -84,6 +94,11 @@ pub fn Analysis.new(history: History, percent: Percent, skipped: [Build]) -> Ana
     result.stretches,
     find_stretches(without_strays(history, percent), percent).stretches,
   )
+  claim follow_from(
+    result.stretches,
+    result.tolerance,
+    find_stretches(without_strays(history, percent), percent),
+  )
 
   // Nobody's change is blamed on the word of one timing, or of a stray.
   claim every slowdown in result.slowdowns {
@@ -95,6 +110,13 @@ pub fn Analysis.new(history: History, percent: Percent, skipped: [Build]) -> Ana
 
   Division { stretches, tolerance, sifted } = divide(history, percent)
   slowdowns = find_slowdowns(stretches, percent, tolerance, tested_or_skipped(history, skipped))
+  proof pins_take_two_timings(
+    slowdowns,
+    stretches,
+    percent,
+    tolerance,
+    without_strays(history, percent).runs,
+  )
   borne_out = timings_by_build(sifted)
   Analysis { history, percent, skipped, tolerance, stretches, slowdowns, borne_out }
 }

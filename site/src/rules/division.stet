@@ -2,7 +2,7 @@
 import ./cuts { propose_cuts }
 import ./history { History }
 import ./noise { is_stray, without_lone_strays }
-import ./run { Build, Run, is_in_order }
+import ./run { Build, Run, has_no_more_timings, is_in_order }
 import ./strays { without_strays }
 import ./stretch { Percent, Stretch, has_builds_of, is_drawn_from, is_step }
 
@@ -122,6 +122,8 @@ fn search(history: History, percent: Percent, tolerance: F64) -> Attempt {
 pub data Division { stretches: List<Stretch>, tolerance: F64, sifted: History }
 
 fn with_sifted(stretches: [Stretch], sifted: History) -> List<Stretch> {
+  claim identical(result.flat_map(it => it.runs), stretches.flat_map(it => it.runs))
+
   stretches.map(it => it.with_sifted(sifted.between(it.first_build(), it.last_build())))
 }
 
@@ -130,6 +132,7 @@ fn with_sifted(stretches: [Stretch], sifted: History) -> List<Stretch> {
 pub fn find_stretches(history: History, percent: Percent) -> Division {
   claim are_apart(result.stretches) and set_nothing_aside(result.stretches)
   claim rest_on_no_stray(result.stretches, result.tolerance)
+  claim every stretch in result.stretches { has_no_more_timings(stretch.sifted, history.runs) }
   claim is_drawn_from(result.stretches.flat_map(stretch => stretch.runs), history.runs)
   claim every i in 1..result.stretches.size {
     is_step(result.stretches[i - 1], result.stretches[i], percent)
@@ -210,7 +213,21 @@ pub spec fn have_same_steps(a: [Stretch], b: [Stretch]) -> Bool {
   }
 }
 
+// If there's a step, then all that it's judged by is as `found` has it.
+pub spec fn follow_from(stretches: [Stretch], tolerance: F64, found: Division) -> Bool {
+  max(stretches.size, 1) == max(found.stretches.size, 1)
+    and if stretches.size > 1 {
+      identical(tolerance, found.tolerance)
+        and every i, stretch in stretches { stretch.has_findings_of(found.stretches[i]) }
+    }
+}
+
 pub fn divide(history: History, percent: Percent) -> Division {
+  claim follow_from(
+    result.stretches,
+    result.tolerance,
+    find_stretches(without_strays(history, percent), percent),
+  )
   claim have_same_steps(
     result.stretches,
     find_stretches(without_strays(history, percent), percent).stretches,

@@ -1,6 +1,6 @@
 // Sorts the notebook's runs into histories, one for each card and scene.
 import time
-import ./run { Build, Nanos, Run }
+import ./run { Build, Nanos, Run, has_no_more_timings }
 import ./stretch { is_drawn_from }
 
 // What a history is about.
@@ -66,6 +66,8 @@ pub fn History.position_of(self, build: Build) -> Int {
 
 // The runs of these two builds, and of any between them.
 pub fn History.between(self, first: Build, last: Build) -> [Run] {
+  claim has_no_more_timings(result, @runs)
+
   from_first = @runs[@runs.partition_point(run => run.build < first)..]
   from_first[..from_first.partition_point(run => run.build <= last)]
 }

@@ -1,6 +1,6 @@
 // Measures how much a history's runs scatter. Noise grows with the time measured, so distances here
 // are between logarithms, where 0.01 is about one percent.
-import ./run { Build, Nanos, Run, is_in_order }
+import ./run { Build, Nanos, Run, count_timings, is_in_order }
 import ./stretch { Percent, Stretch }
 
 // A run is off its level when it's this many times further from it than is usual.
@@ -80,8 +80,8 @@ pub spec fn count_clear(stretch: Stretch, neighbor: Stretch, tolerance: F64) -> 
   stretch.evidence.count(run => is_clear(run, stretch, neighbor, tolerance))
 }
 
-// One of the stretch's builds, with a clear run. If it has no such build, then one that set its
-// level.
+// One of the stretch's builds, with a clear run. If it has no such build, then the first with a run
+// that set its level.
 pub spec fn is_witnessed(
   build: Build,
   stretch: Stretch,
@@ -89,10 +89,14 @@ pub spec fn is_witnessed(
   tolerance: F64,
 ) -> Bool {
   has_none_clear = every run in stretch.evidence { not is_clear(run, stretch, neighbor, tolerance) }
+  is_first_at_level = every run in stretch.evidence {
+    if run.median() == stretch.level { build <= run.build }
+  }
+
   any run in stretch.evidence {
     run.build == build
       and (is_clear(run, stretch, neighbor, tolerance)
-        or (has_none_clear and run.median() == stretch.level))
+        or (has_none_clear and run.median() == stretch.level and is_first_at_level))
   }
 }
 
@@ -153,6 +157,20 @@ fn clear_runs(stretch: Stretch, neighbor: Stretch, tolerance: F64) -> List<Run> 
   clear
 }
 
+// How many of a build's timings are in runs that vouch for the stretch. As in is_clear, they have
+// to do so both as evidence and with all but their strays left in.
+pub spec fn count_clear_timings(
+  build: Build,
+  stretch: Stretch,
+  neighbor: Stretch,
+  tolerance: F64,
+) -> Int {
+  min(
+    count_timings(stretch.evidence.filter(it => vouches(it, stretch, neighbor, tolerance)), build),
+    count_timings(stretch.sifted.filter(it => vouches(it, stretch, neighbor, tolerance)), build),
+  )
+}
+
 fn timings_for(build: Build, run: Run, stretch: Stretch, neighbor: Stretch, tolerance: F64) -> Int {
   if run.build == build and vouches(run, stretch, neighbor, tolerance) {
     run.timings.size
@@ -161,9 +179,9 @@ fn timings_for(build: Build, run: Run, stretch: Stretch, neighbor: Stretch, tole
   }
 }
 
-// How many of a build's timings are in runs that vouch for the stretch. As in is_clear, they have
-// to do so both as evidence and with all but their strays left in.
 pub fn clear_timings(build: Build, stretch: Stretch, neighbor: Stretch, tolerance: F64) -> Int {
+  claim result == count_clear_timings(build, stretch, neighbor, tolerance)
+
   min(
     stretch.evidence.sum(run => timings_for(build, run, stretch, neighbor, tolerance)),
     stretch.sifted.sum(run => timings_for(build, run, stretch, neighbor, tolerance)),

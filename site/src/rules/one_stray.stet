@@ -1,6 +1,6 @@
 // "One stray timing never establishes a step", as a claim that compares two whole analyses.
-import ./analysis { Analysis }
-import ./division { have_same_steps }
+import ./analysis { Analysis, findings_decide_slowdowns }
+import ./division { find_stretches, have_same_steps }
 import ./history { History, order_of_entry_is_ignored }
 import ./run { Build, Nanos, Run }
 import ./strays {
@@ -82,6 +82,11 @@ pub proof fn a_stray_changes_no_slowdown(mishap: Mishap, skipped: List<Build>) {
   }
 
   mishap.stray_changes_no_evidence()
+  findings_decide_slowdowns(
+    Analysis(mishap.spoiled, mishap.percent, skipped),
+    Analysis(mishap.clean, mishap.percent, skipped),
+    find_stretches(without_strays(mishap.clean, mishap.percent), mishap.percent),
+  )
 }
 
 // If all of a history's timings but one are within a step of each other, then it's one stretch and

@@ -6,7 +6,7 @@ import ./stretch { Percent, Stretch, exceeds }
 // The history was at `level` by `build`. A full recovery is less than a step above the old level.
 pub data Recovery { is_full: Bool, build: Build, level: Nanos, is_confirmed: Bool }
 
-spec fn Recovery.is_at(self, stretches: [Stretch], at: Int, tolerance: F64) -> Bool {
+pub spec fn Recovery.is_at(self, stretches: [Stretch], at: Int, tolerance: F64) -> Bool {
   opaque
 
   if not (1 <= at < stretches.size) { return false }
@@ -18,7 +18,7 @@ spec fn Recovery.is_at(self, stretches: [Stretch], at: Int, tolerance: F64) -> B
 }
 
 // Every stretch between `slow` and `end` is at least a step above the one before `slow`.
-spec fn stays_slow(stretches: [Stretch], slow: Int, end: Int, percent: Percent) -> Bool {
+pub spec fn stays_slow(stretches: [Stretch], slow: Int, end: Int, percent: Percent) -> Bool {
   1 <= slow < end <= stretches.size and every later in slow + 1..end {
     exceeds(stretches[later].level, stretches[slow - 1].level, percent)
   }

@@ -33,8 +33,12 @@ pub fn Run.median(self) -> Nanos {
   (sorted[(sorted.size - 1) / 2] + sorted[sorted.size / 2]) / 2
 }
 
-pub fn count_timings(runs: [Run], build: Build) -> Int {
+pub spec fn count_timings(runs: [Run], build: Build) -> Int {
   runs.sum(run => if run.build == build { run.timings.size } else { 0 })
+}
+
+pub spec fn has_no_more_timings(part: [Run], whole: [Run]) -> Bool {
+  every build: Build { count_timings(part, build) <= count_timings(whole, build) }
 }
 
 pub spec fn is_in_order(runs: [Run]) -> Bool {

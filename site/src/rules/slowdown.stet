@@ -42,6 +42,10 @@ pub fn Slowdown.is_unconfirmed(self) -> Bool {
 }
 
 pub fn Slowdown.status(self) -> Status {
+  spec has_recovered = @recovery is some(it) and it.is_full and it.is_confirmed
+  claim (result == :recovered) == has_recovered
+  claim (result == :pinned) == (not has_recovered and @suspects.count() == 1 and @doubt is none)
+
   if @recovery is some(recovery) and recovery.is_full and recovery.is_confirmed {
     return :recovered
   }

@@ -33,6 +33,12 @@ pub fn headline(slowdown: Slowdown) -> Text {
 
 // A history's most pressing slowdown and its newest spell, or else that all is well.
 pub fn summary_lines(analysis: Analysis) -> List<Text> {
+  claim if spells_in(analysis).last() is some(newest) {
+    result.has(spell(newest)) and every line in result {
+      not line.starts_with("Level") and not line.starts_with("Down")
+    }
+  }
+
   var lines = List<Text>()
   if analysis.most_pressing() is some(slowdown) {
     others = analysis.slowdowns.size - 1

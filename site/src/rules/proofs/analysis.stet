@@ -1,0 +1,204 @@
+part of analysis
+
+spec fn describe_all(
+  slowdowns: [Slowdown],
+  stretches: [Stretch],
+  percent: Percent,
+  tolerance: F64,
+) -> Bool {
+  slowdowns.size == steps_up(stretches, stretches.size).size
+    and every i, at in steps_up(stretches, stretches.size) {
+      describes(slowdowns[i], stretches, at, percent, tolerance)
+    }
+}
+
+proof fn pins_take_two_timings(
+  slowdowns: [Slowdown],
+  stretches: [Stretch],
+  percent: Percent,
+  tolerance: F64,
+  sifted: [Run],
+) {
+  require describe_all(slowdowns, stretches, percent, tolerance)
+  require stretches.size <= 1
+    or every stretch in stretches { has_no_more_timings(stretch.sifted, sifted) }
+  claim every slowdown in slowdowns {
+    if slowdown.doubt is none {
+      count_timings(sifted, slowdown.suspects.last_fast) >= 2
+        and count_timings(sifted, slowdown.suspects.first_slow) >= 2
+    }
+  }
+
+  prove every i, slowdown in slowdowns {
+    if slowdown.doubt is none {
+      count_timings(sifted, slowdown.suspects.last_fast) >= 2
+        and count_timings(sifted, slowdown.suspects.first_slow) >= 2
+    }
+  } by {
+    at = steps_up(stretches, stretches.size)[i]
+    prove describes(slowdown, stretches, at, percent, tolerance)
+    prove 1 <= at < stretches.size
+    clear_timings_are_sifted(
+      slowdown.suspects.last_fast,
+      stretches[at - 1],
+      stretches[at],
+      tolerance,
+      sifted,
+    )
+    clear_timings_are_sifted(
+      slowdown.suspects.first_slow,
+      stretches[at],
+      stretches[at - 1],
+      tolerance,
+      sifted,
+    )
+  }
+}
+
+proof fn clear_timings_are_sifted(
+  build: Build,
+  stretch: Stretch,
+  neighbor: Stretch,
+  tolerance: F64,
+  sifted: [Run],
+) {
+  require has_no_more_timings(stretch.sifted, sifted)
+  claim count_clear_timings(build, stretch, neighbor, tolerance) <= count_timings(sifted, build)
+
+  prove count_clear_timings(build, stretch, neighbor, tolerance)
+    <= count_timings(stretch.sifted, build)
+}
+
+spec fn are_alike(one: Slowdown, other: Slowdown) -> Bool {
+  one.suspects == other.suspects
+    and one.status() == other.status()
+    and one.recovery == other.recovery
+}
+
+pub proof fn findings_decide_slowdowns(one: Analysis, other: Analysis, found: Division) {
+  require one.percent == other.percent
+  require follow_from(one.stretches, one.tolerance, found)
+  require follow_from(other.stretches, other.tolerance, found)
+  claim one.slowdowns.size == other.slowdowns.size
+  claim every i, slowdown in one.slowdowns { are_alike(slowdown, other.slowdowns[i]) }
+
+  (a, b) = (one.stretches[..], other.stretches[..])
+  if a.size > 1 {
+    prove have_same_findings(a, b)
+    same_steps_up(a, b)
+    prove every i, slowdown in one.slowdowns { are_alike(slowdown, other.slowdowns[i]) } by {
+      described_alike(
+        slowdown,
+        other.slowdowns[i],
+        a,
+        b,
+        steps_up(a, a.size)[i],
+        one.percent,
+        one.tolerance,
+      )
+    }
+  }
+}
+
+spec fn have_same_findings(a: [Stretch], b: [Stretch]) -> Bool {
+  a.size == b.size and every i, stretch in a { stretch.has_findings_of(b[i]) }
+}
+
+proof fn same_steps_up(a: [Stretch], b: [Stretch]) {
+  require have_same_findings(a, b)
+  claim identical(steps_up(a, a.size), steps_up(b, b.size))
+}
+
+proof fn described_alike(
+  one: Slowdown,
+  other: Slowdown,
+  a: [Stretch],
+  b: [Stretch],
+  at: Int,
+  percent: Percent,
+  tolerance: F64,
+) {
+  require have_same_findings(a, b)
+  require describes(one, a, at, percent, tolerance) and describes(other, b, at, percent, tolerance)
+  claim are_alike(one, other)
+
+  prove 1 <= at < a.size
+
+  judged_alike(a[at - 1], a[at], b[at - 1], b[at], tolerance)
+  judged_alike(a[at], a[at - 1], b[at], b[at - 1], tolerance)
+  prove one.suspects == other.suspects
+  recovered_alike(one.recovery, other.recovery, a, b, at, percent, tolerance)
+}
+
+proof fn recovered_alike(
+  one: Recovery?,
+  other: Recovery?,
+  a: [Stretch],
+  b: [Stretch],
+  slow: Int,
+  percent: Percent,
+  tolerance: F64,
+) {
+  require have_same_findings(a, b) and 1 <= slow < a.size
+  require is_recovery_from(one, a, slow, percent, tolerance)
+  require is_recovery_from(other, b, slow, percent, tolerance)
+  claim one == other
+
+  prove every end in slow + 1..=a.size {
+    stays_slow(a, slow, end, percent) == stays_slow(b, slow, end, percent)
+  }
+
+  if one is some(ours) and other is some(theirs) {
+    prove ours.is_full == theirs.is_full
+    prove any at in 1..a.size {
+      ours.is_at(a, at, tolerance) and theirs.is_at(b, at, tolerance)
+    }
+
+    prove every at in 1..a.size {
+      if ours.is_at(a, at, tolerance) and theirs.is_at(b, at, tolerance) { ours == theirs }
+    } by {
+      judged_alike(a[at], a[at - 1], b[at], b[at - 1], tolerance)
+    }
+  }
+}
+
+spec fn are_judged_alike(
+  a: Stretch,
+  beside_a: Stretch,
+  b: Stretch,
+  beside_b: Stretch,
+  tolerance: F64,
+) -> Bool {
+  count_clear(a, beside_a, tolerance) == count_clear(b, beside_b, tolerance)
+    and (every build: Build {
+      count_clear_timings(build, a, beside_a, tolerance)
+        == count_clear_timings(build, b, beside_b, tolerance)
+    })
+    and every one: Build {
+      every other: Build {
+        (if is_first_witnessed(one, a, beside_a, tolerance)
+            and is_first_witnessed(other, b, beside_b, tolerance) {
+          one == other
+        })
+          and (if is_last_witnessed(one, a, beside_a, tolerance)
+              and is_last_witnessed(other, b, beside_b, tolerance) {
+                one == other
+              })
+      }
+    }
+}
+
+proof fn judged_alike(
+  a: Stretch,
+  beside_a: Stretch,
+  b: Stretch,
+  beside_b: Stretch,
+  tolerance: F64,
+) {
+  require a.has_findings_of(b) and beside_a.has_findings_of(beside_b)
+  claim are_judged_alike(a, beside_a, b, beside_b, tolerance)
+
+  prove every run in a.evidence {
+    is_clear(run, a, beside_a, tolerance) == is_clear(run, b, beside_b, tolerance)
+  }
+}
