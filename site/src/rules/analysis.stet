@@ -7,7 +7,7 @@ import ./noise {
   clear_timings, count_clear, count_clear_timings, is_clear, is_first_witnessed, is_last_witnessed,
   is_stray, witnesses,
 }
-import ./recovery { Recovery, find_recovery, is_recovery_from, stays_slow }
+import ./recovery { Recovery, find_recovery, is_recovery_from }
 import ./run { Build, Nanos, Run, count_timings, has_no_more_timings }
 import ./slowdown { End, Slowdown, find_doubt }
 import ./strays { without_strays }

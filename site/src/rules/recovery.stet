@@ -18,7 +18,7 @@ pub spec fn Recovery.is_at(self, stretches: [Stretch], at: Int, tolerance: F64) 
 }
 
 // Every stretch between `slow` and `end` is at least a step above the one before `slow`.
-pub spec fn stays_slow(stretches: [Stretch], slow: Int, end: Int, percent: Percent) -> Bool {
+spec fn stays_slow(stretches: [Stretch], slow: Int, end: Int, percent: Percent) -> Bool {
   1 <= slow < end <= stretches.size and every later in slow + 1..end {
     exceeds(stretches[later].level, stretches[slow - 1].level, percent)
   }

@@ -35,23 +35,11 @@ proof fn pins_take_two_timings(
         and count_timings(sifted, slowdown.suspects.first_slow) >= 2
     }
   } by {
+    // Each end's timings are counted in the stretch on its own side of the step.
     at = steps_up(stretches, stretches.size)[i]
-    prove describes(slowdown, stretches, at, percent, tolerance)
-    prove 1 <= at < stretches.size
-    clear_timings_are_sifted(
-      slowdown.suspects.last_fast,
-      stretches[at - 1],
-      stretches[at],
-      tolerance,
-      sifted,
-    )
-    clear_timings_are_sifted(
-      slowdown.suspects.first_slow,
-      stretches[at],
-      stretches[at - 1],
-      tolerance,
-      sifted,
-    )
+    (before, after, range) = (stretches[at - 1], stretches[at], slowdown.suspects)
+    clear_timings_are_sifted(range.last_fast, before, after, tolerance, sifted)
+    clear_timings_are_sifted(range.first_slow, after, before, tolerance, sifted)
   }
 }
 
@@ -64,9 +52,6 @@ proof fn clear_timings_are_sifted(
 ) {
   require has_no_more_timings(stretch.sifted, sifted)
   claim count_clear_timings(build, stretch, neighbor, tolerance) <= count_timings(sifted, build)
-
-  prove count_clear_timings(build, stretch, neighbor, tolerance)
-    <= count_timings(stretch.sifted, build)
 }
 
 spec fn are_alike(one: Slowdown, other: Slowdown) -> Bool {
@@ -75,6 +60,8 @@ spec fn are_alike(one: Slowdown, other: Slowdown) -> Bool {
     and one.recovery == other.recovery
 }
 
+// `describes` leaves no choice of range, status or recovery, and doesn't look at the runs as they
+// were entered. So two analyses with the same findings have the same slowdowns.
 pub proof fn findings_decide_slowdowns(one: Analysis, other: Analysis, found: Division) {
   require one.percent == other.percent
   require follow_from(one.stretches, one.tolerance, found)
@@ -84,7 +71,6 @@ pub proof fn findings_decide_slowdowns(one: Analysis, other: Analysis, found: Di
 
   (a, b) = (one.stretches[..], other.stretches[..])
   if a.size > 1 {
-    prove have_same_findings(a, b)
     same_steps_up(a, b)
     prove every i, slowdown in one.slowdowns { are_alike(slowdown, other.slowdowns[i]) } by {
       described_alike(
@@ -122,11 +108,8 @@ proof fn described_alike(
   require describes(one, a, at, percent, tolerance) and describes(other, b, at, percent, tolerance)
   claim are_alike(one, other)
 
-  prove 1 <= at < a.size
-
   judged_alike(a[at - 1], a[at], b[at - 1], b[at], tolerance)
   judged_alike(a[at], a[at - 1], b[at], b[at - 1], tolerance)
-  prove one.suspects == other.suspects
   recovered_alike(one.recovery, other.recovery, a, b, at, percent, tolerance)
 }
 
@@ -144,16 +127,7 @@ proof fn recovered_alike(
   require is_recovery_from(other, b, slow, percent, tolerance)
   claim one == other
 
-  prove every end in slow + 1..=a.size {
-    stays_slow(a, slow, end, percent) == stays_slow(b, slow, end, percent)
-  }
-
   if one is some(ours) and other is some(theirs) {
-    prove ours.is_full == theirs.is_full
-    prove any at in 1..a.size {
-      ours.is_at(a, at, tolerance) and theirs.is_at(b, at, tolerance)
-    }
-
     prove every at in 1..a.size {
       if ours.is_at(a, at, tolerance) and theirs.is_at(b, at, tolerance) { ours == theirs }
     } by {
