@@ -47,6 +47,7 @@ pub proof fn order_of_entry_is_ignored(one: History, other: History) {
 pub fn History.builds(self) -> List<Build> {
   claim every run in @runs { result.has(run.build) }
   claim every build in result { @runs.any(run => run.build == build) }
+  claim every i in 1..result.size { result[i - 1] < result[i] }
 
   var builds = List<Build>()
   for run in @runs {
