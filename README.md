@@ -7,18 +7,10 @@ A notebook of hand-entered graphics timings. It divides each history into level 
     stet prove          # proves the claims
     stet release        # writes the site to site/dist
 
-## Questions for the owner
-
-Each of these can mislead someone, no claim rules it out, and the spec doesn't settle it.
-
-1. **Is a climb at every build noise, or steps?** Six steady runs that rise by about 10% each show as one confirmed step of +32%, in a range where the time rose by only 10%. Builds at 6, 7 and 8 ms amid a level of 4 show as three strays. The alternative is to trust a steady run more, at the price of more false alarms.
-2. **Is a rare tipped step acceptable?** A timing that another agrees with can tip a borderline history, and so can two matching hitches nearby. In noisy histories made wholly of single timings, so can about one in 8,000 of those that the page marks as strays. The alternative is to ask for two timings in every run.
-3. **Should a corrected run replace the old one on import?** It arrives as a second run, and the two can then confirm each other. The alternative is to export an id with each run.
-
 ## Using it
 
 - **Add a run:** a build number, a card, a scene and a few timings in milliseconds.
-- **Open a history** to see its chart. Each slowdown shows its suspect builds, one to time next, whether the speed came back, and which other cards slowed in the same builds. **Skip** a build that's broken or was never made.
+- **Open a history** to see its chart. Each slowdown shows its suspect builds, one to time next, whether the speed came back, and which other cards slowed in the same builds. Any **slow spell** is listed too: builds that are plainly slower, at no steady level. **Skip** a build that's broken or was never made.
 - **With a spare machine,** pick its card under "Time next" on the first screen. **Check again** there offers builds that have been timed already: the first of each slow spell, and the doubted build of each unconfirmed slowdown that has no suggestion. A build appears once per history.
 - **Export** the runs as CSV, since only this browser has them. **Import** adds those that you lack, from a file with the columns `build`, `card`, `scene` and `timings_ms`, and optionally `entered` and `note`.
 
@@ -32,35 +24,43 @@ A **stray timing** is at least 10% from every other timing of its run, and at le
 |-|-|-|
 | History is ordered by build number. | Every history's runs are in order of build, and the same runs make the same history in whatever order they came. Its stretches hold each run once, in that order, and no build is in two. | |
 | Cards are never pooled. | Every run's card and scene have exactly one history, which has all of their runs and no others. | Matching a name that was typed in another case is only tested. |
-| One stray timing never establishes a step. | With or without any one stray timing, a history has the same steps, at the same builds and between the same levels. That holds however noisy it is, and whatever steps and other strays it has. | A timing that another agrees with isn't a stray. Like any timing, it can tip a history that was on the brink of a step. |
-| | Every run of a step's evidence is at its stretch's level, to within the noise or the smallest step. | The search checks this on every call, and begins again without any that isn't. It's only tested that a stray run hides no step, and that a history's only lone timing changes no step if it's marked as a stray. A run that's marked only because of a hitch still counts by its other timings. |
+| One stray timing never establishes a step. | With or without any one stray timing, a history has the same steps, at the same builds and between the same levels, and each slowdown has the same range, status and recovery. That holds however noisy it is, and whatever steps and other strays it has. | A timing that another agrees with isn't a stray. Like any timing, it can tip a history that was on the brink of a step. A stray can move the suggestion, since its build has been tested. That the table, the chart and the message on saving leave out a run's strays is only tested. |
+| | Every run of a step's evidence is at its stretch's level, to within the noise or the smallest step. | The search checks this on every call, and begins again without any that isn't. It's only tested that a stray run hides no step, and that a history's only lone timing changes no step if it's marked as a stray. A run that's marked only because of a hitch that another agrees with may still count toward a step by its other timings. |
 | | If all of a history's timings but one differ by less than the smallest step, it has no step. At any step, strike any one timing from the evidence, and most on the slow side are still a step above most on the fast side. | |
-| Each slowdown shows the builds responsible. | Every step up has exactly one slowdown, with that step's levels, and there are no others. Its range runs from the last build with a clear run in the stretch before the step, to the first in the stretch after. A side with no clear run uses a run that set its level. It's marked as resting on one run exactly when a side has fewer than two clear ones. The list behind the tally and the queue has each slowdown once, under its own card. | Which runs are clear is only tested, and so is the status that's shown. |
+| Each slowdown shows the builds responsible. | Every step up has exactly one slowdown, with that step's levels, and there are no others. Its range runs from the last build with a clear run in the stretch before the step, to the first in the stretch after. A side with no clear run uses a run that set its level. It's marked as resting on one run exactly when a side has fewer than two clear ones. The list behind the tally and the queue has each slowdown once, under its own card. | Which runs are clear is only tested. |
+| One timing never pins a build. | Each end of a pinned range has at least two timings that aren't strays. A slowdown is pinned exactly when it has no full, confirmed recovery, its range is one build, each side has two clear runs, and each end has two timings in clear runs. | Which runs are clear is only tested. So are telling open from unconfirmed, and the message on saving. |
+| A history with a slow spell is never called level. | The spells are just the whole rows of oddly slow builds that are long enough. If there are any, the history's summary gives one, and has no line that begins "Level" or "Down". | Which builds are oddly slow is only tested, against a plain model. So is that the summary's spell is the newest, and that the history's screen doesn't say "No lasting slowdown". |
 | The suggested build is untested and inside the suspect range. | It's strictly between the range's ends, has no run on that card in that scene, not even a stray one, and isn't skipped. There's no suggestion only if there's no such build. | |
 | It notes whether the speed came back. | Each slowdown has a full recovery exactly when a later stretch is less than a step above its own old level, at the first such stretch. Otherwise it has a partial one exactly when the latest stretch is a step faster than its slow level. Either names that stretch's level and first clear build. | Which runs are clear is only tested. |
 
 It's also proved that a run's median has at least half of its timings on each side, and that a stretch's level is the middle vote of its evidence. The proofs are about calls that return. That an analysis ends, and doesn't panic, is only tested.
 
-**Finding the steps is only tested.** A notebook that never found one would meet the claims above. In tests on 40 noisy builds, with a step of about eight times the noise, at least 95 of 100 steps are placed exactly, and at most 5 of 100 level histories raise a false alarm. Those are fixed samples, and at 5% noise the long-run share of exact steps is nearer 94.5. These are only tested too: measuring the noise, which runs are marked as strays, reading entries and CSV, saving, passing the saved runs and settings to the rules, and all that the page draws.
+**Finding the steps is only tested.** A notebook that never found one would meet the claims above. In tests on 40 noisy builds, with a step of about eight times the noise, at least 95 of 100 steps are placed exactly, and at most 5 of 100 level histories raise a false alarm. Those are fixed samples, and at 5% noise the long-run share of exact steps is nearer 94.5. These are only tested too: measuring the noise, which runs are marked as strays, the builds under Check again, reading entries and CSV, saving, passing the saved runs and settings to the rules, and all that the page draws.
 
-## What the brief left open
+## The other rules
 
 - A run is judged, marked and plotted by its timings that aren't strays, so beside a level of 6, `6 12` counts as a single timing of 6. The table gives their median, lists every timing and strikes out the strays, and the chart keeps a small dot for each. A run with no timing left is shown and marked by the median of them all, with none struck out.
 - A run's median stands for it, and a stretch's level is that of its middle run. A run of one timing gets half a vote. Levels leave out stray timings and stray runs, unless a history has nothing else, when it's one stretch.
 - A step has to stand out from the history's own noise, and reach the **smallest step**, which is 5% unless you change it.
 - A slowdown with only one run on a side is **unconfirmed**. So is a range of one build, until each end has two timings in clear runs, not counting strays. Only then is it **pinned**. A single timing may narrow a wider range, which stays open, with a warning. **Recovered** comes before all of these.
 - A **stray run**, which the page marks, is further from its level than both the noise and the smallest step allow. A lone run above both of its neighbors, or below both, is one until a second run agrees. A run that's at neither level leaves its build under suspicion.
-- A timed build is **oddly slow** if all its runs are marked as strays, and all its timings, stray or not, are at least the smallest step above its stretch's level. A **slow spell** is a whole unbroken row of such builds, among a history's timed builds. It needs two or more, or else the newest build with two or more timings. A history's screen lists every spell, and its tile gives the newest, beside any slowdown. A history with one is never summed up as "Level" or "Down", and never says "No lasting slowdown". A spell isn't a step or a slowdown, so it starts no stretch and isn't in the tally.
+- A timed build is **oddly slow** if all its runs are marked as strays, and all its timings, stray or not, are at least the smallest step above its stretch's level. A **slow spell** is a whole unbroken row of such builds, among a history's timed builds. It needs two or more, or else the newest build with two or more timings. A history's screen lists every spell, and its tile gives the newest, beside any slowdown. A history with one is never summed up as "Level" or "Down", and never says "No lasting slowdown". A spell isn't a step or a slowdown, and isn't in the tally.
 - The suspects run from just after the last fast build to the first slow one. "Untested" means on that card, in that scene. An offer to check a doubtful run again is shown apart from the suggestion.
 - Every whole number of up to 15 digits is taken to be a build. A skipped build is skipped for every card and scene, and is still a suspect.
 - Names that differ only in case, or in how many spaces are between their words, are the same card or scene. `RTX4070` and `RTX 4070` are two. `4,1` is refused, since it could be one timing or two.
-- An import with a bad line is refused whole. That includes a line whose timings run on into columns with no name. A run is known by its build, card, scene and timings, so one that a teammate has corrected arrives as a second run. An export leaves out the example, the skipped builds and the smallest step.
+- An import with a bad line is refused whole. That includes a line whose timings run on into columns with no name. A run is known by its build, card, scene and timings, so one that a teammate has corrected arrives as a second run, and the two can confirm each other. An export leaves out the example, the skipped builds and the smallest step.
 
-The method has limits. A slow drift shows as a few steps or as none. In a history of a few builds that all differ, real steps can pass for noise. A side's only run shows no step until two of its timings agree, or a second run agrees with one.
+## Limits
+
+- **A steady climb may show as one step.** Six steady runs that rise by about 10% each show as one confirmed step of +32%, in a range where the time rose by only 10%. A slow drift shows as a few steps or as none.
+- **Timings that agree may tip a borderline history.** That goes for two matching hitches nearby, too. In noisy histories made wholly of single timings, so can about one in 8,000 of those that the page marks as strays.
+- In a history of a few builds that all differ, real steps can pass for noise.
+- A side's only run shows no step until two of its timings agree, or a second run agrees with one.
+- A spell goes by every timing, so one wild fast timing keeps its build out of a spell.
 
 ## The code
 
-- site/src/rules/ has the rules and their claims, with no vars or views. Begin at analysis.stet. strays.stet sets strays aside, the search in cuts.stet only proposes steps, and division.stet drops stray runs and keeps the steps that stretch.stet accepts. one_stray.stet states the rule about strays, and rules/proofs/ has the lemmas.
+- site/src/rules/ has the rules and their claims, with no vars or views. Begin at analysis.stet. strays.stet sets strays aside, the search in cuts.stet only proposes steps, and division.stet drops stray runs and keeps the steps that stretch.stet accepts. spells.stet finds the slow spells, one_stray.stet states the rule about strays, and rules/proofs/ has the lemmas.
 - site/src/notebook.stet has what's saved, and site/src/views/ has the screens.
 
 The page uses Stet's look, data table, dialog, toasts, tooltips, combobox, file button and icons. It leaves these parts:
