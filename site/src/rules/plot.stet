@@ -1,6 +1,7 @@
 // Where builds and timings fall on a chart, as percentages of its width and height.
 import ./analysis { Analysis }
 import ./run { Build }
+import ./spells { spells_in }
 
 const side_margin = 2.0
 
@@ -18,8 +19,8 @@ pub fn plot_of(analysis: Analysis, spacing: Spacing = :to_scale) -> Plot {
   Plot { anchors, low, high }
 }
 
-// The range takes in every timing near the levels, but not a wild one, which would flatten the
-// rest. It's never so narrow that noise looks like a step.
+// The range takes in every timing near the levels, and the medians of a spell's runs, but not a
+// wild timing, which would flatten the rest. It's never so narrow that noise looks like a step.
 fn timing_range(analysis: Analysis) -> (Int, Int) {
   levels = analysis.stretches.map(stretch => stretch.level).sorted()
   (fastest, slowest) = (levels[0], levels[levels.size - 1])
@@ -28,6 +29,12 @@ fn timing_range(analysis: Analysis) -> (Int, Int) {
     if fastest * 2 / 3 <= timing <= slowest * 3 / 2 {
       low = min(low, timing)
       high = max(high, timing)
+    }
+  }
+
+  for spell in spells_in(analysis) {
+    for run in analysis.history.between(spell.first, spell.last) {
+      high = max(high, analysis.judged(run).median())
     }
   }
 

@@ -1,4 +1,4 @@
-import ./helpers { history_of, ms, timed }
+import ./helpers { history_of, level_then, ms, timed }
 
 fn uneven() -> Analysis {
   runs = [timed(100, [4.0, 4.0]), timed(125, [4.0, 4.0, 400.0]), timed(200, [10.0, 10.0])]
@@ -22,4 +22,16 @@ test "a wild timing is put on the edge, and doesn't stretch the chart" {
 test "a single timing is in the middle" {
   plot = plot_of(Analysis(history_of([timed(7, [4.0])]), 5, []))
   expect (plot.x(7), plot.y(ms(4.0))) == (50.0, 50.0) and plot.build_ticks() == [7]
+}
+
+fn scale(later: Str) -> (Int, Int) {
+  plot = plot_of(Analysis(history_of(level_then(later)), 5, []))
+  (plot.low, plot.high)
+}
+
+test "every spell stretches the scale to its medians, and a stray run that's in none doesn't" {
+  expect scale("30: 9 10.5 12, 40: 14 16 180") == (2_000_000, 18_000_000)
+  expect scale("30: 16, 40: 8, 50: 4 4 4, 60: 4 4 4, 70: 9 10 12") == (2_000_000, 18_000_000)
+  expect scale("30: 14 16 18, 40: 4 4 4") == scale("40: 4 4 4")
+  expect scale("30: 16") == scale("40: 4 4 4")
 }

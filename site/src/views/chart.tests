@@ -63,3 +63,10 @@ test "a run is drawn at the median of its timings that aren't strays" {
   tab.click("All histories")
   expect place(tab, ".sparkline .dot", ["cy"]) == "50.00%"
 }
+
+// This chart runs from 2 ms up to 18 ms.
+test "a spell's medians are inside the scale, at their own heights" {
+  tab = open_with(level_then("30: 9 10.5 12, 40: 14 16 18"))
+  heights = [30, 40].map(build => place(tab, `[data-tip^="Build ` + "{build}\"] .median", ["cy"]))
+  expect heights == ["46.88%", "12.50%"] and tab.count(css(".off-chart")) == 0
+}
