@@ -2,6 +2,7 @@
 import ./division {
   Division, divide, divides, find_stretches, follow_from, have_same_steps, rest_on_no_stray,
 }
+import ./existing { Existing, every_number }
 import ./history { History }
 import ./noise {
   clear_timings, count_clear, count_clear_timings, is_clear, is_first_witnessed, is_last_witnessed,
@@ -16,18 +17,34 @@ import ./suspects { Suspects }
 
 part proofs/analysis
 
-// The suggested build is inside the range, untested and not skipped. There's no suggestion only if
-// there's no such build.
-spec fn is_well_advised(slowdown: Slowdown, history: History, skipped: [Build]) -> Bool {
+// The build exists, is inside the range, and is neither tested nor skipped.
+spec fn could_be_next(
+  build: Build,
+  range: Suspects,
+  history: History,
+  skipped: [Build],
+  existing: Existing,
+) -> Bool {
+  range.last_fast < build < range.first_slow
+    and existing.has(build)
+    and not skipped.has(build)
+    and every run in history.runs { run.build != build }
+}
+
+// The suggestion is the best of those builds. There's none only if there's no such build.
+spec fn is_well_advised(
+  slowdown: Slowdown,
+  history: History,
+  skipped: [Build],
+  existing: Existing,
+) -> Bool {
   range = slowdown.suspects
-  match slowdown.next {
-    some(next) => range.last_fast < next < range.first_slow
-      and not skipped.has(next)
-      and every run in history.runs { run.build != next }
-    none => every build in range.last_fast + 1..range.first_slow {
-      skipped.has(build) or history.runs.any(run => run.build == build)
+  (if slowdown.next is some(next) { could_be_next(next, range, history, skipped, existing) })
+    and every other: Build {
+      if could_be_next(other, range, history, skipped, existing) {
+        slowdown.next is some(next) and range.is_no_worse(next, other, existing)
+      }
     }
-  }
 }
 
 // The places of the stretches that are slower than the one before, among the first `size`.
@@ -67,6 +84,7 @@ pub type Analysis {
   pub readonly history: History,
   pub readonly percent: Percent,
   pub readonly skipped: List<Build>,
+  pub readonly existing: Existing,
   pub readonly tolerance: F64,
   pub readonly stretches: List<Stretch>,
   pub readonly slowdowns: List<Slowdown>,
@@ -78,7 +96,8 @@ pub type Analysis {
   claim is_drawn_from(@stretches.flat_map(stretch => stretch.evidence), @history.runs)
   claim @stretches.size <= 1 or rest_on_no_stray(@stretches, @tolerance)
   claim every i in 1..@stretches.size { is_step(@stretches[i - 1], @stretches[i], @percent) }
-  claim every slowdown in @slowdowns { is_well_advised(slowdown, @history, @skipped) }
+  claim every slowdown in @slowdowns { is_well_advised(slowdown, @history, @skipped, @existing) }
+  claim every slowdown in @slowdowns { slowdown.suspects.are_among(@existing) }
   claim every slowdown in @slowdowns { slowdown.before < slowdown.after }
   // Each step up has exactly one slowdown, and they're in the same order.
   claim @slowdowns.size == steps_up(@stretches, @stretches.size).size
@@ -86,10 +105,18 @@ pub type Analysis {
     describes(@slowdowns[i], @stretches, at, @percent, @tolerance)
   }
 
-// `skipped` has the builds that can't be timed, because they're broken or were never made.
-pub fn Analysis.new(history: History, percent: Percent, skipped: [Build]) -> Analysis {
+// `skipped` has the builds that can't be timed, because they're broken or were never made. `known`
+// has those that exist by the build list and the other histories' runs. This history adds its own,
+// apart from any that has only stray timings, since a stray may change no range and no status.
+pub fn Analysis.new(
+  history: History,
+  percent: Percent,
+  skipped: [Build],
+  known: Existing = every_number,
+) -> Analysis {
   claim identical(result.history, history)
   claim result.percent == percent and result.skipped == skipped
+  claim identical(result.existing, known.including(without_strays(history, percent).builds()))
   claim have_same_steps(
     result.stretches,
     find_stretches(without_strays(history, percent), percent).stretches,
@@ -108,8 +135,22 @@ pub fn Analysis.new(history: History, percent: Percent, skipped: [Build]) -> Ana
     }
   }
 
+  // Nor is it blamed while another build could be at fault.
+  claim every slowdown in result.slowdowns {
+    if slowdown.status() == :pinned {
+      every build: Build {
+        if slowdown.suspects.last_fast < build < slowdown.suspects.first_slow {
+          not known.has(build)
+            and without_strays(history, percent).runs.all(run => run.build != build)
+        }
+      }
+    }
+  }
+
   Division { stretches, tolerance, sifted } = divide(history, percent)
-  slowdowns = find_slowdowns(stretches, percent, tolerance, tested_or_skipped(history, skipped))
+  existing = known.including(sifted.builds())
+  ruled_out = tested_or_skipped(history, skipped)
+  slowdowns = find_slowdowns(stretches, percent, tolerance, ruled_out, existing)
   proof pins_take_two_timings(
     slowdowns,
     stretches,
@@ -118,7 +159,7 @@ pub fn Analysis.new(history: History, percent: Percent, skipped: [Build]) -> Ana
     without_strays(history, percent).runs,
   )
   borne_out = timings_by_build(sifted)
-  Analysis { history, percent, skipped, tolerance, stretches, slowdowns, borne_out }
+  Analysis { history, percent, skipped, existing, tolerance, stretches, slowdowns, borne_out }
 }
 
 fn timings_by_build(history: History) -> Set<(Build, Nanos)> {
@@ -127,8 +168,10 @@ fn timings_by_build(history: History) -> Set<(Build, Nanos)> {
 
 fn tested_or_skipped(history: History, skipped: [Build]) -> List<Build> {
   claim every slowdown: Slowdown {
-    if slowdown.suspects.allows(slowdown.next, result) {
-      is_well_advised(slowdown, history, skipped)
+    every existing: Existing {
+      if slowdown.suspects.allows(slowdown.next, result, existing) {
+        is_well_advised(slowdown, history, skipped, existing)
+      }
     }
   }
 
@@ -140,6 +183,7 @@ fn find_slowdowns(
   percent: Percent,
   tolerance: F64,
   ruled_out: [Build],
+  existing: Existing,
 ) -> List<Slowdown> {
   claim result.size == steps_up(stretches, stretches.size).size
   claim every i, at in steps_up(stretches, stretches.size) {
@@ -147,7 +191,9 @@ fn find_slowdowns(
   }
 
   claim every found in result {
-    found.before < found.after and found.suspects.allows(found.next, ruled_out)
+    found.before < found.after
+      and found.suspects.are_among(existing)
+      and found.suspects.allows(found.next, ruled_out, existing)
   }
 
   var slowdowns = List<Slowdown>()
@@ -158,7 +204,7 @@ fn find_slowdowns(
     }
 
     if stretches[at].level > stretches[at - 1].level {
-      slowdowns.push(slowdown_at(stretches, at, percent, tolerance, ruled_out))
+      slowdowns.push(slowdown_at(stretches, at, percent, tolerance, ruled_out, existing))
     }
   }
 
@@ -173,9 +219,11 @@ fn slowdown_at(
   percent: Percent,
   tolerance: F64,
   ruled_out: [Build],
+  existing: Existing,
 ) -> Slowdown {
   claim describes(result, stretches, at, percent, tolerance)
-    and result.suspects.allows(result.next, ruled_out)
+    and result.suspects.are_among(existing)
+    and result.suspects.allows(result.next, ruled_out, existing)
 
   before = stretches[at - 1]
   after = stretches[at]
@@ -184,12 +232,12 @@ fn slowdown_at(
   (last_fast, first_slow) = (fast[fast.size - 1].build, slow[0].build)
   fast_timings = clear_timings(last_fast, before, after, tolerance)
   slow_timings = clear_timings(first_slow, after, before, tolerance)
-  suspects = Suspects { last_fast, first_slow }
+  suspects = Suspects(last_fast, first_slow, existing: existing)
   Slowdown {
     before: before.level,
     after: after.level,
     suspects,
-    next: suspects.suggest(ruled_out),
+    next: suspects.suggest(ruled_out, existing: existing),
     doubt: find_doubt(
       End { build: last_fast, runs: fast.size, timings: fast_timings },
       End { build: first_slow, runs: slow.size, timings: slow_timings },

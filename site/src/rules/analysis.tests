@@ -1,12 +1,13 @@
 import ./helpers { history_of, level_then, ms, series, steady, timed }
 import ./recovery { Recovery }
+import ./slowdown { Status }
 
 fn found(runs: [Run], skipped: [Build] = []) -> List<Slowdown> {
   Analysis(history_of(runs), 5, skipped).slowdowns
 }
 
 test "a slowdown has a range, and a build to time next" {
-  suspects = Suspects { last_fast: 20, first_slow: 30 }
+  suspects = Suspects(20, 30)
   expect found(series([4.0, 4.0, 6.0, 6.0])) == [
     Slowdown { before: ms(4.0), after: ms(6.0), suspects, next: 25, doubt: none, recovery: none },
   ]
@@ -22,14 +23,14 @@ test "a skipped build isn't suggested, but one that only another card has timed 
 
 test "a stray at the step stays a suspect, and isn't suggested" {
   analysis = Analysis(history_of(series([4.0, 4.0, each(2.0, 9.0), 6.0, 6.0])), 5, [])
-  expect analysis.slowdowns.map(it => (it.suspects.first(), it.suspects.first_slow)) == [(21, 40)]
+  expect analysis.slowdowns.map(it => (it.suspects.first, it.suspects.first_slow)) == [(21, 40)]
   expect analysis.slowdowns[0].next == 29
   expect analysis.strays().map(run => run.build) == [30]
 }
 
 test "a run that's halfway between two close levels doesn't narrow the range" {
   runs = series([4.0, 4.0, 4.0, 4.12, 4.25, 4.25, 4.25])
-  expect found(runs).map(it => it.suspects) == [Suspects { last_fast: 30, first_slow: 50 }]
+  expect found(runs).map(it => it.suspects) == [Suspects(30, 50)]
 }
 
 test "a side with one run leaves a slowdown unconfirmed until a second agrees" {
@@ -43,13 +44,13 @@ test "a side with one run leaves a slowdown unconfirmed until a second agrees" {
 test "a stray hitch in a run of two leaves a single timing" {
   slowdown = found(series([4.0, 4.0, 6.0]) + [timed(25, [4.0, 8.0])])[0]
   expect slowdown.status() == :unconfirmed
-  expect slowdown.suspects == Suspects { last_fast: 25, first_slow: 30 }
+  expect slowdown.suspects == Suspects(25, 30)
 }
 
 test "a run of two that's split between the levels neither confirms a slowdown nor narrows it" {
   slowdown = found(series([4.0, 4.0, 6.0]) + [timed(25, [4.0, 6.0])])[0]
   expect slowdown.status() == :unconfirmed
-  expect slowdown.suspects == Suspects { last_fast: 20, first_slow: 30 }
+  expect slowdown.suspects == Suspects(20, 30)
 }
 
 test "an end that rests on one timing is doubted" {
@@ -86,13 +87,12 @@ test "following the suggestions finds any one of 64 builds in six runs" {
   }
 
   expect runs.size == 2 + 6
-  expect found(runs).map(it => it.suspects)
-    == [Suspects { last_fast: culprit - 1, first_slow: culprit }]
+  expect found(runs).map(it => it.suspects) == [Suspects(culprit - 1, culprit)]
 }
 
 test "each of several slowdowns has its own range and its own recovery" {
   slowdowns = found(series([4.0, 4.0, 6.0, 6.0, 9.0, 9.0, 6.0, 6.0, 4.0, 4.0, 8.0, 8.0, 5.0, 5.0]))
-  expect slowdowns.map(it => (it.suspects.first(), it.suspects.first_slow))
+  expect slowdowns.map(it => (it.suspects.first, it.suspects.first_slow))
     == [(21, 30), (41, 50), (101, 110)]
   expect slowdowns.filter_map(it => it.recovery).map(it => (it.is_full, it.build, it.level))
     == [(true, 90, ms(4.0)), (true, 70, ms(6.0)), (false, 130, ms(5.0))]
@@ -109,13 +109,13 @@ test "a stray doesn't confirm a slowdown, though it's within the noise" {
 
 test "a build whose only timing is set aside has still been tested" {
   slowdown = found(series([4.0, 4.0, 6.0, 6.0]) + [timed(25, [9.0])])[0]
-  expect slowdown.suspects == Suspects { last_fast: 20, first_slow: 30 } and slowdown.next == 24
+  expect slowdown.suspects == Suspects(20, 30) and slowdown.next == 24
 }
 
 test "a run on a busy machine doesn't hide a slowdown" {
   busy = timed(25, [9.0, 9.0, 9.0, 9.0, 9.0])
   analysis = Analysis(history_of(series([4.0, 4.0, 6.0, 6.0, 6.0]) + [busy]), 5, [])
-  expect analysis.slowdowns.map(it => (it.suspects.first(), it.suspects.first_slow, it.status()))
+  expect analysis.slowdowns.map(it => (it.suspects.first, it.suspects.first_slow, it.status()))
     == [(21, 30, :open)]
   expect analysis.strays() == [busy]
 }
@@ -131,7 +131,7 @@ test "a hunt goes on though its first suggestion was timed on a busy machine" {
 test "a run whose hitch another timing agrees with narrows no range" {
   runs = level_then("25: {each("6 12", "6 12 0.6")}, 27: 12, 30: 6 6 6, 40: 6 6 6")
   analysis = Analysis(history_of(runs), 5, [])
-  expect analysis.slowdowns.map(it => it.suspects) == [Suspects { last_fast: 20, first_slow: 30 }]
+  expect analysis.slowdowns.map(it => it.suspects) == [Suspects(20, 30)]
   expect analysis.strays().map(run => run.build) == [25, 27]
 }
 
@@ -144,4 +144,12 @@ test "a recovery comes before a doubt about the range" {
 test "a timing in a run that isn't clear doesn't help to pin a range" {
   slowdown = found(level_then("21: 6 12, 21: 6, 22: 12, 30: 6 6 6, 40: 6 6 6"))[0]
   expect slowdown.suspects.first_slow == 21 and slowdown.status() == :unconfirmed
+}
+
+test "a stray timing makes no unlisted build a suspect, but any other timing there does" {
+  (between, status, count) =
+    each<(Str, Status, Int)>(("25: 9", :pinned, 1), ("25: 9 9", :open, 2), ("25: 9 9 9", :open, 2))
+  history = history_of(level_then("{between}, 30: 6 6 6, 40: 6 6 6"))
+  slowdown = Analysis(history, 5, [], known: Existing([20, 30])).slowdowns[0]
+  expect slowdown.status() == status and slowdown.suspects.count == count and slowdown.next is none
 }

@@ -36,8 +36,10 @@ pub fn on_the_brink() -> List<Run> {
 }
 
 // Two runs at 4 ms, of builds 10 and 20, and then those that are written as "30: 8 9 10, 40: 12".
-pub fn level_then(later: Str) -> List<Run> {
-  "10: 4 4 4, 20: 4 4 4, {later}".split(',').list().map(written => {
+pub fn level_then(later: Str) -> List<Run> { runs_from("10: 4 4 4, 20: 4 4 4, {later}") }
+
+pub fn runs_from(text: Str) -> List<Run> {
+  text.split(',').list().map(written => {
     (build, some(timings)) = written.trim().cut(':') else panic("not a run")
     timed(
       build.to_int() else panic("not a build"),

@@ -1,6 +1,7 @@
 // Tries the whole method on noisy data, as a person would: time what's suggested, and look again.
 import random
 import ./analysis { Analysis }
+import ./existing { Existing }
 import ./helpers { history_of, rough_runs, steady, timed }
 import ./lineup { lineup }
 import ./outcome { outcome }
@@ -8,6 +9,7 @@ import ./plot { plot_of }
 import ./run { Build, Nanos, Run }
 import ./strays { without_strays }
 import ./stretch { Percent }
+import ./suspects { Suspects }
 
 // Runs scatter by 1.5%, and one timing in thirty is a hitch.
 fn measure(build: Build, culprit: Int, edit rng: random.Rng) -> Run {
@@ -49,7 +51,7 @@ fn check_description(runs: [Run], percent: Percent) {
   kept = without_strays(analysis.history, percent).runs
   for slowdown in analysis.slowdowns {
     suspects = slowdown.suspects
-    expect lineup(slowdown, analysis).sum(span => span.size()) == suspects.count() + 1
+    expect lineup(slowdown, analysis).sum(span => span.size) == suspects.count + 1
     expect kept.any(run => run.build == suspects.last_fast and run.median() < slowdown.after)
     expect kept.any(run => run.build == suspects.first_slow and run.median() > slowdown.before)
   }
@@ -87,7 +89,7 @@ test "a range may end at a run whose median strays have dragged to the other sid
   runs = [timed(0, [2.0, 2.0, 2.0]), split]
   check_description(runs, 1)
   expect Analysis(history_of(runs), 1, []).slowdowns
-      .map(it => (it.suspects.first(), it.suspects.first_slow, it.status()))
+      .map(it => (it.suspects.first, it.suspects.first_slow, it.status()))
     == [(1, 6, :unconfirmed)]
 }
 
@@ -119,7 +121,7 @@ test "a range is shown or announced as pinned only if two timings vouch for each
     for slowdown in analysis.slowdowns {
       (before, after, range) = (slowdown.before, slowdown.after, slowdown.suspects)
       if slowdown.status() == :pinned { pinned += 1 }
-      if range.count() == 1
+      if range.count == 1
           and timings_for(before, after, range.last_fast, analysis) >= 2
           and timings_for(after, before, range.first_slow, analysis) >= 2 {
         continue
@@ -135,4 +137,62 @@ test "a range is shown or announced as pinned only if two timings vouch for each
   }
 
   expect pinned >= 100 and doubted >= 100
+}
+
+// The ticket's words, one number at a time. `timed` has the builds that have a run.
+fn plain_suspects(range: Suspects, listed: [Build], timed: [Build]) -> List<Build> {
+  var suspects = List<Build>()
+  for build in range.last_fast + 1..=range.first_slow {
+    is_covered = listed.any(it => it <= build) and listed.any(it => it >= build)
+    if not is_covered or listed.has(build) or timed.has(build) { suspects.push(build) }
+  }
+
+  suspects
+}
+
+fn plain_suggestion(suspects: [Build], ruled_out: [Build]) -> Build? {
+  suspects
+    .filter(build => not ruled_out.has(build))
+    .min_by(
+      build => (max(suspects.count(it => it <= build), suspects.count(it => it > build)), build)
+    )
+}
+
+fn some_builds(most: Int, edit rng: random.Rng) -> List<Build> {
+  List.filled_by(rng.below(most + 1), _ => Build(rng.below(45)))
+}
+
+test "a hunt among the builds that exist matches a plain model" {
+  set_time_limit(2m)
+  var narrowed = 0, pinned = 0
+  for seed in 0..2000 {
+    var rng = random.new(seed)
+    history = history_of(rough_runs(edit rng).map(run => Run { ..run, build: 3 + run.build * 5 }))
+    listed = some_builds(12, edit rng)
+    (elsewhere, skipped) = (some_builds(3, edit rng), some_builds(9, edit rng))
+    analysis = Analysis(history, 5, skipped, known: Existing(listed).including(elsewhere))
+    unlisted = Analysis(history, 5, skipped)
+    expect analysis.stretches == unlisted.stretches
+    expect analysis.slowdowns.size == unlisted.slowdowns.size
+    for i, slowdown in analysis.slowdowns {
+      (range, whole) = (slowdown.suspects, unlisted.slowdowns[i])
+      expect (range.last_fast, range.first_slow)
+        == (whole.suspects.last_fast, whole.suspects.first_slow)
+      expect slowdown.recovery == whole.recovery
+
+      suspects = plain_suspects(range, listed, elsewhere + without_strays(history, 5).builds())
+      expect (range.first, range.count) == (suspects[0], suspects.size)
+      expect slowdown.next == plain_suggestion(suspects, history.builds() + skipped)
+      spans = lineup(slowdown, analysis)[1..]
+      expect spans.flat_map(span => analysis.existing.between(span.first, span.last)) == suspects
+      expect spans.sum(span => span.size) == suspects.size
+      if suspects.size < whole.suspects.count { narrowed += 1 }
+      if slowdown.status() == :pinned {
+        pinned += 1
+        expect suspects.size == 1
+      }
+    }
+  }
+
+  expect narrowed >= 100 and pinned >= 20
 }

@@ -32,7 +32,7 @@ pub fn Lead.is_worth_timing(self) -> Bool {
 // Whether one build could have slowed the same scene on both cards.
 pub fn Lead.may_share_cause(self, other: Lead) -> Bool {
   (ours, theirs) = (@slowdown.suspects, other.slowdown.suspects)
-  overlap = ours.first() <= theirs.first_slow and theirs.first() <= ours.first_slow
+  overlap = ours.first <= theirs.first_slow and theirs.first <= ours.first_slow
   overlap and @subject.scene == other.subject.scene and @subject.card != other.subject.card
 }
 

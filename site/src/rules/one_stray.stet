@@ -1,6 +1,7 @@
 // "One stray timing never establishes a step", as a claim that compares two whole analyses.
 import ./analysis { Analysis, findings_decide_slowdowns }
 import ./division { find_stretches, have_same_steps }
+import ./existing { Existing }
 import ./history { History, order_of_entry_is_ignored }
 import ./run { Build, Nanos, Run }
 import ./strays {
@@ -56,10 +57,10 @@ pub spec fn Mishap.is_one_stray(self) -> Bool {
 }
 
 // A stray adds no step, removes none, moves none, and changes the level on neither side of one.
-pub proof fn a_stray_changes_no_step(mishap: Mishap, skipped: List<Build>) {
+pub proof fn a_stray_changes_no_step(mishap: Mishap, skipped: List<Build>, known: Existing) {
   require mishap.is_one_stray()
-  claim if Analysis(mishap.spoiled, mishap.percent, skipped) returns spoiled {
-    if Analysis(mishap.clean, mishap.percent, skipped) returns clean {
+  claim if Analysis(mishap.spoiled, mishap.percent, skipped, known: known) returns spoiled {
+    if Analysis(mishap.clean, mishap.percent, skipped, known: known) returns clean {
       have_same_steps(spoiled.stretches, clean.stretches)
     }
   }
@@ -69,10 +70,10 @@ pub proof fn a_stray_changes_no_step(mishap: Mishap, skipped: List<Build>) {
 
 // Nor does it change any slowdown's range, status or recovery. The suggestion may differ, since a
 // build whose only timing is a stray has still been tested.
-pub proof fn a_stray_changes_no_slowdown(mishap: Mishap, skipped: List<Build>) {
+pub proof fn a_stray_changes_no_slowdown(mishap: Mishap, skipped: List<Build>, known: Existing) {
   require mishap.is_one_stray()
-  claim if Analysis(mishap.spoiled, mishap.percent, skipped) returns spoiled {
-    if Analysis(mishap.clean, mishap.percent, skipped) returns clean {
+  claim if Analysis(mishap.spoiled, mishap.percent, skipped, known: known) returns spoiled {
+    if Analysis(mishap.clean, mishap.percent, skipped, known: known) returns clean {
       spoiled.slowdowns.size == clean.slowdowns.size and every i, slowdown in spoiled.slowdowns {
         slowdown.suspects == clean.slowdowns[i].suspects
           and slowdown.status() == clean.slowdowns[i].status()
@@ -83,8 +84,8 @@ pub proof fn a_stray_changes_no_slowdown(mishap: Mishap, skipped: List<Build>) {
 
   mishap.stray_changes_no_evidence()
   findings_decide_slowdowns(
-    Analysis(mishap.spoiled, mishap.percent, skipped),
-    Analysis(mishap.clean, mishap.percent, skipped),
+    Analysis(mishap.spoiled, mishap.percent, skipped, known: known),
+    Analysis(mishap.clean, mishap.percent, skipped, known: known),
     find_stretches(without_strays(mishap.clean, mishap.percent), mishap.percent),
   )
 }

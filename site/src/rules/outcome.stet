@@ -45,6 +45,6 @@ fn verdict(side: Str, is_clear: Bool, slowdown: Slowdown) -> Text {
 fn progress(slowdown: Slowdown) -> Text {
   range = words.range(slowdown.suspects)
   if slowdown.is_unconfirmed() { return "A slowdown may have begun in {range}." }
-  if slowdown.suspects.count() == 1 { return "That pins the slowdown to {range}." }
+  if slowdown.suspects.count == 1 { return "That pins the slowdown to {range}." }
   "That leaves {range} under suspicion."
 }

@@ -38,20 +38,20 @@ pub data Slowdown {
 
 // A single timing may narrow a range, but can't pin it to one build.
 pub fn Slowdown.is_unconfirmed(self) -> Bool {
-  @doubt is some(:lone_run(_)) or (@doubt is not none and @suspects.count() == 1)
+  @doubt is some(:lone_run(_)) or (@doubt is not none and @suspects.count == 1)
 }
 
 pub fn Slowdown.status(self) -> Status {
   spec has_recovered = @recovery is some(it) and it.is_full and it.is_confirmed
   claim (result == :recovered) == has_recovered
-  claim (result == :pinned) == (not has_recovered and @suspects.count() == 1 and @doubt is none)
+  claim (result == :pinned) == (not has_recovered and @suspects.count == 1 and @doubt is none)
 
   if @recovery is some(recovery) and recovery.is_full and recovery.is_confirmed {
     return :recovered
   }
 
   if @is_unconfirmed() { return :unconfirmed }
-  if @suspects.count() == 1 { :pinned } else { :open }
+  if @suspects.count == 1 { :pinned } else { :open }
 }
 
 // A key that sorts slowdowns by status, and then from the largest down.

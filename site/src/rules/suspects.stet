@@ -1,31 +1,48 @@
 // The builds where a slowdown could have begun, and which of them to time next.
+import ./existing { Existing, every_number }
 import ./run { Build }
 
-// The suspects are the builds after `last_fast`, up to and including `first_slow`.
-pub data Suspects { last_fast: Build, first_slow: Build } where last_fast < first_slow
+// The suspects are the `count` builds that exist after `last_fast`, from `first` up to and
+// including `first_slow`.
+pub data Suspects { last_fast: Build, first: Build, first_slow: Build, count: Int }
+  where last_fast < first <= first_slow
 
-pub fn Suspects.first(self) -> Build { @last_fast + 1 }
-pub fn Suspects.count(self) -> Int { @first_slow - @last_fast }
+pub fn Suspects.new(
+  last_fast: Build,
+  first_slow: Build,
+  existing: Existing = every_number,
+) -> Suspects {
+  require last_fast < first_slow
+  claim result.last_fast == last_fast and result.first_slow == first_slow
+  claim result.are_among(existing)
 
-// Whether timing this build could narrow the range.
+  between = existing.count(last_fast + 1, first_slow - 1)
+  first = if between == 0 { first_slow } else { existing.at(existing.place_of(last_fast + 1)) }
+  Suspects { last_fast, first, first_slow, count: between + 1 }
+}
+
+pub spec fn Suspects.are_among(self, existing: Existing) -> Bool {
+  @count == existing.tally(@last_fast + 1, @first_slow - 1) + 1
+    and (@count == 1) == (@first == @first_slow)
+    and (@first == @first_slow or existing.has(@first))
+    and every build in @last_fast + 1..@first { not existing.has(build) }
+}
+
+// Whether this number is strictly between the range's ends.
 pub fn Suspects.surrounds(self, build: Int) -> Bool { @last_fast < build < @first_slow }
 
-// Returns the build that's nearest the middle and isn't ruled out, since whichever way its timing
-// goes, that leaves the fewest suspects.
-pub fn Suspects.suggest(self, ruled_out: [Build]) -> Build? {
-  claim if result is some(build) {
-    @last_fast < build < @first_slow and not ruled_out.has(build)
-  }
+// Returns the suspect that's nearest the middle of them and isn't ruled out, since whichever way
+// its timing goes, that leaves the fewest.
+pub fn Suspects.suggest(self, ruled_out: [Build], existing: Existing = every_number) -> Build? {
+  claim @allows(result, ruled_out, existing)
 
-  claim every other in @last_fast + 1..@first_slow {
-    ruled_out.has(other) or (result is some(build) and @worst_case(build) <= @worst_case(other))
-  }
-
-  var below = (@last_fast + @first_slow) / 2
-  var above = (@last_fast + @first_slow + 1) / 2
-  while below > @last_fast {
-    if not ruled_out.has(below) { return below }
-    if not ruled_out.has(above) { return above }
+  (fast, slow) = (existing.place_of(@last_fast + 1) - 1, existing.place_of(@first_slow))
+  var below = (fast + slow) / 2
+  var above = (fast + slow + 1) / 2
+  while below > fast and above < slow {
+    (lower, upper) = (Build(existing.at(below)), Build(existing.at(above)))
+    if not ruled_out.has(lower) { return lower }
+    if not ruled_out.has(upper) { return upper }
     below -= 1
     above += 1
   }
@@ -33,15 +50,27 @@ pub fn Suspects.suggest(self, ruled_out: [Build]) -> Build? {
   none
 }
 
-// `next` is inside the range and isn't ruled out, or else it's none and there's no such build.
-pub spec fn Suspects.allows(self, next: Build?, ruled_out: [Build]) -> Bool {
-  match next {
-    some(build) => @last_fast < build < @first_slow and not ruled_out.has(build)
-    none => every build in @last_fast + 1..@first_slow { ruled_out.has(build) }
+// `next` is the best of the builds that exist inside the range and aren't ruled out, or else it's
+// none and there's no such build.
+pub spec fn Suspects.allows(self, next: Build?, ruled_out: [Build], existing: Existing) -> Bool {
+  is_fit = if next is some(build) {
+    @last_fast < build < @first_slow and existing.has(build) and not ruled_out.has(build)
+  }
+
+  is_fit and every other in @last_fast + 1..@first_slow {
+    if existing.has(other) and not ruled_out.has(other) {
+      next is some(build) and @is_no_worse(build, other, existing)
+    }
   }
 }
 
+// Of two builds that tie, the lower is the better.
+pub spec fn Suspects.is_no_worse(self, build: Int, other: Int, existing: Existing) -> Bool {
+  (ours, theirs) = (@worst_case(build, existing), @worst_case(other, existing))
+  ours < theirs or (ours == theirs and build <= other)
+}
+
 // The most suspects that can be left once this build has been found fast or slow.
-pub spec fn Suspects.worst_case(self, build: Int) -> Int {
-  max(build - @last_fast, @first_slow - build)
+spec fn Suspects.worst_case(self, build: Int, existing: Existing) -> Int {
+  1 + max(existing.tally(@last_fast + 1, build - 1), existing.tally(build + 1, @first_slow - 1))
 }

@@ -21,7 +21,7 @@ fn builds(first: Build, last: Build) -> Text {
   if first == last { "build {first}" } else { "builds {first}–{last}" }
 }
 
-pub fn range(suspects: Suspects) -> Text { builds(suspects.first(), suspects.first_slow) }
+pub fn range(suspects: Suspects) -> Text { builds(suspects.first, suspects.first_slow) }
 
 pub fn spell(found: Spell) -> Text {
   "Slower in {builds(found.first, found.last)}, at no steady level"
@@ -81,7 +81,7 @@ pub fn doubt(reason: Doubt) -> Text {
 }
 
 pub fn effort(suspects: Suspects) -> Text {
-  var runs = 0, left = suspects.count()
+  var runs = 0, left = suspects.count
   while left > 1 {
     left = left.ceil_div(2)
     runs += 1

@@ -47,7 +47,7 @@ pub view Queue() {
 view Errand(lead: Lead) {
   slowdown = lead.slowdown
   next = slowdown.next else return
-  suspects = slowdown.suspects.count().with_noun("suspect", "suspects")
+  suspects = slowdown.suspects.count.with_noun("suspect", "suspects")
 
   <li class="errand is-{slowdown.status().name}">
     <div>

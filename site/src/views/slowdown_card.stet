@@ -2,6 +2,7 @@
 import icons { Icon }
 import ../notebook
 import ../rules/analysis { Analysis }
+import ../rules/existing { Existing }
 import ../rules/leads { Lead }
 import ../rules/lineup { Span, lineup, listing }
 import ../rules/slowdown { Slowdown }
@@ -25,10 +26,10 @@ pub view SlowdownCard(slowdown: Slowdown, analysis: Analysis) {
         <StatusBadge status={slowdown.status()}/>
         <span class="levels">"{words.ms(slowdown.before)} → {words.ms(slowdown.after)}"</span>
       </header>
-      <Strip spans={@spans} has_boxes={suspects.count() <= most_boxes}/>
+      <Strip spans={@spans} existing={analysis.existing} has_boxes={suspects.count <= most_boxes}/>
       <p class="ends">
         <span>"{suspects.last_fast} is fast"</span>
-        <span>{suspects.count().with_noun("suspect", "suspects")}</span>
+        <span>{suspects.count.with_noun("suspect", "suspects")}</span>
         <span>"{suspects.first_slow} is slow"</span>
       </p>
       <Facts slowdown={slowdown} analysis={analysis} spans={@spans}/>
@@ -37,17 +38,17 @@ pub view SlowdownCard(slowdown: Slowdown, analysis: Analysis) {
   </article>
 }
 
-view Strip(spans: [Span], has_boxes: Bool) {
+view Strip(spans: [Span], existing: Existing, has_boxes: Bool) {
   <div class="strip" aria-hidden="true">
     for span in spans {
       if has_boxes {
-        for build in span.first..=span.last {
+        for build in existing.between(span.first, span.last) {
           <span class="mark-{span.mark.name}" data-tip="{build}: {span.mark.name}"></span>
         }
       } else {
         <span
           class="mark-{span.mark.name} bar"
-          style.flex-grow="{span.size()}"
+          style.flex-grow="{span.size}"
           data-tip="{span.label()}: {span.mark.name}"
         ></span>
       }
@@ -57,10 +58,10 @@ view Strip(spans: [Span], has_boxes: Bool) {
 
 view Facts(slowdown: Slowdown, analysis: Analysis, spans: [Span]) {
   <ul class="facts">
-    if listing(spans, [:untested, :next, :skipped]) is some(builds) {
+    if listing(spans, [:untested, :next, :skipped], analysis.existing) is some(builds) {
       <li><Icon name={icons.circle_dashed}/><span>"Untested: {builds}."</span></li>
     }
-    if listing(spans, [:unclear]) is some(builds) {
+    if listing(spans, [:unclear], analysis.existing) is some(builds) {
       <li>
         <Icon name={icons.scale}/><span>"Timed, but not clearly at either level: {builds}."</span>
       </li>
@@ -138,7 +139,7 @@ view Advice(slowdown: Slowdown, analysis: Analysis) {
           "Skip"
         </button>
       </div>
-    } else if slowdown.suspects.count() == 1 {
+    } else if slowdown.suspects.count == 1 {
       <h4>
         if slowdown.doubt is none { "It began in" } else { "It seems to begin in" }
       </h4>
