@@ -15,7 +15,7 @@ pub type Field = build | card | scene | timings
 
 pub data Mistake { field: Field, message: Text }
 
-fn read_build(text: Str) -> Build? {
+pub fn read_build(text: Str) -> Build? {
   digits = unicode.trim(text)
   Build.of(try (digits.strip_prefix("#") else digits).parse_digits(10))
 }
@@ -57,7 +57,7 @@ fn read_timings(text: Str) -> Timings {
 }
 
 // Leaves one plain space between words.
-fn tidy(text: Str) -> Text {
+pub fn tidy(text: Str) -> Text {
   var spaced = ""
   for char in unicode.trim(text).chars {
     spaced.push_char(if char.is_space() { ' ' } else { char })
