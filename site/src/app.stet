@@ -2,19 +2,22 @@
 // rules/.
 import calls { CallError }
 import ./rules/history { Subject }
+import ./views/builds_screen { BuildsScreen }
 import ./views/frame { Frame }
 import ./views/history_screen { HistoryScreen }
 import ./views/overview { Overview }
 
-// A history is named in the query and not the path, so that any host of plain files can serve it.
-view Home(scene: Text = "", card: Text = "") at "/" in Frame {
+// A screen is named in the query and not the path, so that any host of plain files can serve it.
+view Home(scene: Text = "", card: Text = "", screen: Text = "") at "/" in Frame {
   task start_at_the_top {
-    restart on scene, card
+    restart on scene, card, screen
 
     Window.scroll_into_view("top")
   }
 
-  if scene == "" or card == "" {
+  if screen == "builds" {
+    <BuildsScreen/>
+  } else if scene == "" or card == "" {
     <Overview/>
   } else {
     <HistoryScreen key={(scene, card)} subject={Subject { scene, card }}/>

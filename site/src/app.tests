@@ -2,10 +2,10 @@ import test_tabs { css, open_tab }
 
 with test_tabs
 
-const screens: List<Text> = ["/", "/?scene=Volumetric fog&card=Aurora 780"]
+const screens: List<Text> = ["/", "/?scene=Volumetric fog&card=Aurora 780", "/?screen=builds"]
 
 test "each screen fits a phone" {
-  tab = open_tab(screens[each(0, 1)])
+  tab = open_tab(screens[each(0..3)])
   tab.resize(360, 740)
   expect not tab.overflows_horizontally(css("html"))
 }
@@ -25,5 +25,5 @@ test "a history opens at its top" {
 
 test "random use breaks nothing" {
   set_time_limit(5m)
-  open_tab(screens[each(0, 1)]).run_random_steps(60)
+  open_tab(screens[each(0..3)]).run_random_steps(60)
 }

@@ -1,11 +1,12 @@
-// The notebook as this browser keeps it. Only the runs and the settings are saved, and every
-// finding is worked out from them.
+// The notebook as this browser keeps it. Only the runs, the build list and the settings are saved,
+// and every finding is worked out from them.
 import json { Json }
 import locale
 import page
 import storage
 import time
 import ./rules/analysis { Analysis }
+import ./rules/build_list { BuildList }
 import ./rules/entry { names_in }
 import ./rules/example
 import ./rules/history { Subject, histories }
@@ -26,12 +27,19 @@ Settings is Json
 // The example's runs are known by their ids, so that removing it never takes a real run.
 const example_prefix = "example-"
 
+const list_key = "list"
+
 live stored = storage.records<Run>("runs")
+
+// The list is one record, since a long one with descriptions could outgrow a slot.
+live lists = storage.records<BuildList>("builds")
 live settings = storage.slot("settings", Settings {})
 
-pub live is_loading = @stored.is_loading
-pub live is_unsaved = @stored.is_unavailable or @stored.has_failed
+pub live is_loading = @stored.is_loading or @lists.is_loading
+pub live is_unsaved = @stored.is_unavailable or @stored.has_failed or @lists.has_failed
 pub live unreadable_count = @stored.unreadable.size
+pub live is_list_unreadable = @lists.unreadable.has(list_key)
+pub live build_list = @lists.all.get(list_key) else BuildList {}
 pub live runs_by_id = @stored.all
 pub live runs = @stored.all.values()
 pub live names = names_in(@runs)
@@ -73,14 +81,16 @@ pub fn revise(id: Str, run: Run) {
 pub fn remove(id: Str) { @stored.remove(id) }
 pub fn restore(id: Str, run: Run) { @stored.set(id, run) }
 
+pub fn set_build_list(list: BuildList) { @lists.set(list_key, list) }
+
 pub fn set_smallest_step(percent: Percent) { @settings.change(it => it.smallest_step = percent) }
 
 pub fn is_example(subject: Subject) -> Bool { @has_example and example.can_pretend(subject) }
 
 // A build that's broken or was never made is skipped for every card and scene. `subject` is the
-// history that suggested it.
-pub fn skip(build: Build, subject: Subject) {
-  is_trial = is_example(subject)
+// history that suggested it, if one did.
+pub fn skip(build: Build, subject: Subject?) {
+  is_trial = subject is some(it) and is_example(it)
   @settings.change(it => {
     if it.skipped.has(build) { return }
     it.skipped.push(build)

@@ -4,6 +4,7 @@ import widgets/toasts
 import widgets/tooltips
 import ../notebook
 import ./help { HelpButton }
+import ./links { BuildsLink }
 import ./run_form { RunDialog }
 import ./transfer { TransferButtons }
 
@@ -14,6 +15,9 @@ pub view Frame(children: view()) {
       <a class="brand" href="/"><Icon name={icons.timer}/>"Shader Timing Notebook"</a>
       <div class="row">
         <HelpButton/>
+        <BuildsLink class="button ghost" aria-label="Builds">
+          <Icon name={icons.list_ordered}/><span class="wide-only">"Builds"</span>
+        </BuildsLink>
         <TransferButtons/>
         <button class="primary" aria-label="Add a run" on.click={run_form.begin()}>
           <Icon name={icons.plus}/><span class="wide-only">"Add a run"</span>
@@ -40,6 +44,9 @@ view StorageWarnings() {
   if notebook.unreadable_count > 0 {
     runs = notebook.unreadable_count.with_noun("saved run", "saved runs")
     <p class="alert warning">"The findings leave out {runs} that couldn't be read."</p>
+  }
+  if notebook.is_list_unreadable {
+    <p class="alert warning">"The findings leave out the build list, which couldn't be read."</p>
   }
 }
 

@@ -21,3 +21,22 @@ pub fn add_run(tab: BrowserTab, build: Str, timings: Str) {
   tab.type("Timings in milliseconds", timings)
   tab.click("Save")
 }
+
+pub const builds_screen = "/?screen=builds"
+
+pub const changelists = """
+  483100
+  483150 Water: new normals
+  483200
+  483400 Fog: blue noise
+  484200 Fog: 64 march steps
+  484600
+  484870 Sky: bigger table
+  """
+
+// Goes to the Builds screen, and adds to the list.
+pub fn paste_builds(tab: BrowserTab, text: Str) {
+  tab.click("Builds")
+  tab.type("Builds to add", text)
+  tab.click("Add builds")
+}
