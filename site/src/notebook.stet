@@ -9,7 +9,8 @@ import ./rules/analysis { Analysis }
 import ./rules/build_list { BuildList }
 import ./rules/entry { names_in }
 import ./rules/example
-import ./rules/history { Subject, histories }
+import ./rules/existing { Existing, every_number }
+import ./rules/history { Subject, histories, subject_of }
 import ./rules/leads { leads_in }
 import ./rules/run { Build, Run }
 import ./rules/stretch { Percent }
@@ -45,7 +46,12 @@ pub live runs = @stored.all.values()
 pub live names = names_in(@runs)
 pub live smallest_step = @settings.value.smallest_step
 pub live skipped = @settings.value.skipped
-pub live analyses = histories(@runs).map(history => Analysis(history, @smallest_step, @skipped))
+live listed = Existing(@build_list.descriptions.keys())
+
+pub live analyses = histories(@runs).map(history => {
+  Analysis(history, @smallest_step, @skipped, known: known_to(history.subject))
+})
+
 pub live leads = leads_in(@analyses)
 pub live own_runs = @stored.all.filter((id, _) => not id.starts_with(example_prefix)).values()
 pub live has_example = @own_runs.size < @runs.size
@@ -59,6 +65,16 @@ task greet_first_visit {
 }
 
 pub fn today() -> time.Date { locale.local_date(Clock.now()) else time.date(Clock.now()) }
+
+// The builds that exist, apart from those that only this history has timed.
+fn known_to(subject: Subject) -> Existing {
+  if is_example(subject) or not @listed.has_list() { return every_number }
+  @listed.including(@own_runs.filter_map(run => if subject_of(run) == subject {
+    none
+  } else {
+    run.build
+  }))
+}
 
 pub fn analysis_of(subject: Subject) -> Analysis? {
   @analyses.first_where(analysis => analysis.history.subject == subject)

@@ -31,6 +31,10 @@ pub spec fn Suspects.are_among(self, existing: Existing) -> Bool {
 // Whether this number is strictly between the range's ends.
 pub fn Suspects.surrounds(self, build: Int) -> Bool { @last_fast < build < @first_slow }
 
+pub fn Suspects.outrun_the_list(self, existing: Existing) -> Bool {
+  existing.has_list() and not (existing.covers(@first) and existing.covers(@first_slow))
+}
+
 // Returns the suspect that's nearest the middle of them and isn't ruled out, since whichever way
 // its timing goes, that leaves the fewest.
 pub fn Suspects.suggest(self, ruled_out: [Build], existing: Existing = every_number) -> Build? {

@@ -6,8 +6,9 @@ import ../rules/existing { Existing }
 import ../rules/leads { Lead }
 import ../rules/lineup { Span, lineup, listing }
 import ../rules/slowdown { Slowdown }
+import ../rules/suspects { Suspects }
 import ../rules/words
-import ./links { HistoryLink }
+import ./links { BuildsLink, HistoryLink }
 import ./run_form
 import ./status { StatusBadge }
 
@@ -79,6 +80,7 @@ view Facts(slowdown: Slowdown, analysis: Analysis, spans: [Span]) {
         </button>
       </li>
     }
+    <ListCaveats suspects={slowdown.suspects} analysis={analysis}/>
     <li><Icon name={icons.activity}/><span>{words.recovery(slowdown)}</span></li>
     <Elsewhere lead={Lead { subject: analysis.history.subject, slowdown }}/>
     if slowdown.doubt is some(doubt) {
@@ -91,6 +93,25 @@ view Facts(slowdown: Slowdown, analysis: Analysis, spans: [Span]) {
       </li>
     }
   </ul>
+}
+
+view ListCaveats(suspects: Suspects, analysis: Analysis) {
+  if suspects.outrun_the_list(analysis.existing) {
+    <li>
+      <Icon name={icons.list_ordered}/>
+      <span>
+        "The build list doesn't cover all of this range, so some suspects may not exist. "
+        <BuildsLink>"Add to it under Builds"</BuildsLink> "."
+      </span>
+    </li>
+  }
+  for build in analysis.history.builds()
+      if suspects.surrounds(build) and not analysis.existing.has(build) {
+    <li class="doubt">
+      <Icon name={icons.triangle_alert}/>
+      <span>"Build {build} isn't listed, and has only stray timings, so it isn't a suspect."</span>
+    </li>
+  }
 }
 
 view Elsewhere(lead: Lead) {
@@ -107,13 +128,13 @@ view Elsewhere(lead: Lead) {
 }
 
 view Advice(slowdown: Slowdown, analysis: Analysis) {
-  subject = analysis.history.subject
+  (subject, suspects) = (analysis.history.subject, slowdown.suspects)
 
   <div class="advice" tabindex="-1">
     if slowdown.next is some(next) {
       <h4>"Time next"</h4>
       <strong class="next">"{next}"</strong>
-      <p>{words.effort(slowdown.suspects)}</p>
+      <p>{words.effort(suspects)}</p>
       <div class="choices">
         <button
           class.primary={slowdown.status() != :recovered}
@@ -139,12 +160,16 @@ view Advice(slowdown: Slowdown, analysis: Analysis) {
           "Skip"
         </button>
       </div>
-    } else if slowdown.suspects.count == 1 {
+    } else if suspects.count == 1 {
       <h4>
         if slowdown.doubt is none { "It began in" } else { "It seems to begin in" }
       </h4>
-      <strong>"{slowdown.suspects.first_slow}"</strong>
-      <p>"The build just before it is fast."</p>
+      <strong>"{suspects.first_slow}"</strong>
+      if suspects.last_fast + 1 == suspects.first_slow {
+        <p>"The build just before it is fast."</p>
+      } else {
+        <p>"The list has no build between {suspects.last_fast} and {suspects.first_slow}."</p>
+      }
     } else {
       <h4>"Nothing left to suggest"</h4>
       <p>"Every build in the range has been timed or skipped."</p>
