@@ -6,7 +6,7 @@ import page
 import storage
 import time
 import ./rules/analysis { Analysis }
-import ./rules/build_list { BuildList }
+import ./rules/build_list { BuildList, Listed }
 import ./rules/entry { names_in }
 import ./rules/example
 import ./rules/existing { Existing, every_number }
@@ -14,6 +14,7 @@ import ./rules/history { Subject, histories, subject_of }
 import ./rules/leads { leads_in }
 import ./rules/run { Build, Run }
 import ./rules/stretch { Percent }
+import ./rules/suspects { Suspects }
 
 data Settings {
   smallest_step: Percent = 5,
@@ -74,6 +75,16 @@ fn known_to(subject: Subject) -> Existing {
   } else {
     run.build
   }))
+}
+
+pub fn listed_suspects(suspects: Suspects, subject: Subject) -> List<Listed> {
+  if is_example(subject) { return [] }
+  @build_list.select(build => suspects.first <= build <= suspects.first_slow)
+}
+
+pub fn description_of(build: Build, subject: Subject) -> Text? {
+  description = try @build_list.descriptions.get(build)
+  if description == "" or is_example(subject) { none } else { description }
 }
 
 pub fn analysis_of(subject: Subject) -> Analysis? {

@@ -8,6 +8,8 @@ pub data BuildList { descriptions: Map<Build, Text> = Map() }
 
 pub BuildList is Json
 
+pub data Listed { key build: Build, description: Text }
+
 pub data BadLine { message: Text }
 
 fn BuildList.enter(edit self, build: Build, description: Str) {
@@ -76,15 +78,19 @@ pub fn BuildList.undoing(self, before: BuildList, after: BuildList) -> BuildList
   BuildList { descriptions: kept }
 }
 
+// The listed builds that are `wanted`, in order.
+pub fn BuildList.select(self, wanted: fn(Build) -> Bool) -> List<Listed> {
+  var found = List<Listed>()
+  for build, description in @descriptions {
+    if wanted(build) { found.push(Listed { build, description }) }
+  }
+
+  found.sorted_by(it => it.build)
+}
+
 // A line for each build, in order, which `adding` reads back.
 pub fn BuildList.text(self) -> Text {
-  @descriptions
-    .map((build, description) => (build, description))
-    .sorted_by(it => it.0)
-    .map(((build, description)) => if description == "" {
-      "{build}\n"
-    } else {
-      "{build} {description}\n"
-    })
+  @select(_ => true)
+    .map(it => if it.description == "" { "{it.build}\n" } else { "{it.build} {it.description}\n" })
     .join("")
 }

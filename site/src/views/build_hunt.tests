@@ -1,21 +1,12 @@
 // How the build list shapes a hunt, from the Builds screen to a slowdown's card.
 import test_tabs { BrowserTab, css, open_tab }
 import ../rules/helpers { level_then, runs_from }
-import ../rules/run { Run }
-import ./pages { add_run, changelists, fog_on_aurora, open_with, paste_builds }
+import ./pages { add_run, ends, fog_on_aurora, open_hunt, paste_builds }
 
 with test_tabs
 
-const ends = "482000: 4 4 4, 483100: 4 4 4, 484870: 5 5 5, 485500: 5 5 5"
 const hunted = "{ends}, 483400: 4 4 4, 484200: 5 5 5"
 const not_covered = "Add to it under Builds"
-
-fn open_hunt(runs: [Run] = runs_from(ends), list: Str = changelists) -> BrowserTab {
-  tab = open_with(runs)
-  paste_builds(tab, list)
-  tab.visit(fog_on_aurora)
-  tab
-}
 
 // The slowdown's headline, status and count, and its suggestion if it has one.
 fn finding(tab: BrowserTab) -> Text {

@@ -1,5 +1,6 @@
 import json
 import test_tabs { BrowserTab, open_blank_tab }
+import ../rules/helpers { runs_from }
 import ../rules/run { Run }
 
 pub const fog_on_aurora = "/?scene=Fog&card=Aurora"
@@ -33,6 +34,16 @@ pub const changelists = """
   484600
   484870 Sky: bigger table
   """
+
+// Four runs, which leave six suspects among those.
+pub const ends = "482000: 4 4 4, 483100: 4 4 4, 484870: 5 5 5, 485500: 5 5 5"
+
+pub fn open_hunt(runs: [Run] = runs_from(ends), list: Str = changelists) -> BrowserTab {
+  tab = open_with(runs)
+  paste_builds(tab, list)
+  tab.visit(fog_on_aurora)
+  tab
+}
 
 // Goes to the Builds screen, and adds to the list.
 pub fn paste_builds(tab: BrowserTab, text: Str) {

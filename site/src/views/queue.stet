@@ -57,6 +57,9 @@ view Errand(lead: Lead) {
         <b>{words.change(slowdown.before, slowdown.after)}</b>
         if slowdown.status() == :unconfirmed { ", unconfirmed" } else { ", {suspects}" }
       </small>
+      if notebook.description_of(next, lead.subject) is some(description) {
+        <small>"{next}: {description}"</small>
+      }
     </div>
     <button
       aria-label="Time build {next} of {lead.subject.scene} on {lead.subject.card}"

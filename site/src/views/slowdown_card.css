@@ -30,6 +30,7 @@ p { margin: 0 }
 .advice strong { font: 700 2rem/1.15 var(--figures); color: var(--tone); overflow-wrap: anywhere }
 .advice .next { color: var(--primary-text) }
 .advice p { font-size: 0.85rem; color: var(--muted-foreground) }
+.advice .description { font-size: 1rem; color: var(--foreground); overflow-wrap: anywhere }
 .choices { display: flex; flex-wrap: wrap; gap: 0.4rem; margin-top: 0.4rem }
 
 @media (max-width: 52rem) {

@@ -3,12 +3,15 @@ import icons { Icon }
 import ../notebook
 import ../rules/analysis { Analysis }
 import ../rules/existing { Existing }
+import ../rules/history { Subject }
 import ../rules/leads { Lead }
 import ../rules/lineup { Span, lineup, listing }
+import ../rules/run { Build }
 import ../rules/slowdown { Slowdown }
 import ../rules/suspects { Suspects }
 import ../rules/words
 import ./links { BuildsLink, HistoryLink }
+import ./listed_suspects { ListedSuspects }
 import ./run_form
 import ./status { StatusBadge }
 
@@ -34,6 +37,7 @@ pub view SlowdownCard(slowdown: Slowdown, analysis: Analysis) {
         <span>"{suspects.first_slow} is slow"</span>
       </p>
       <Facts slowdown={slowdown} analysis={analysis} spans={@spans}/>
+      <ListedSuspects suspects={suspects} subject={analysis.history.subject}/>
     </div>
     <Advice slowdown={slowdown} analysis={analysis}/>
   </article>
@@ -127,6 +131,12 @@ view Elsewhere(lead: Lead) {
   }
 }
 
+view Description(build: Build, subject: Subject) {
+  if notebook.description_of(build, subject) is some(description) {
+    <p class="description">{description}</p>
+  }
+}
+
 view Advice(slowdown: Slowdown, analysis: Analysis) {
   (subject, suspects) = (analysis.history.subject, slowdown.suspects)
 
@@ -134,6 +144,7 @@ view Advice(slowdown: Slowdown, analysis: Analysis) {
     if slowdown.next is some(next) {
       <h4>"Time next"</h4>
       <strong class="next">"{next}"</strong>
+      <Description build={next} subject={subject}/>
       <p>{words.effort(suspects)}</p>
       <div class="choices">
         <button
@@ -165,6 +176,7 @@ view Advice(slowdown: Slowdown, analysis: Analysis) {
         if slowdown.doubt is none { "It began in" } else { "It seems to begin in" }
       </h4>
       <strong>"{suspects.first_slow}"</strong>
+      <Description build={suspects.first_slow} subject={subject}/>
       if suspects.last_fast + 1 == suspects.first_slow {
         <p>"The build just before it is fast."</p>
       } else {
