@@ -87,6 +87,11 @@ pub fn description_of(build: Build, subject: Subject) -> Text? {
   if description == "" or is_example(subject) { none } else { description }
 }
 
+// Whether the list covers this build, and doesn't have it.
+pub fn is_unlisted(build: Build, subject: Subject) -> Bool {
+  not @listed.has(build) and not is_example(subject)
+}
+
 pub fn analysis_of(subject: Subject) -> Analysis? {
   @analyses.first_where(analysis => analysis.history.subject == subject)
 }

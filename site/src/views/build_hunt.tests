@@ -140,3 +140,25 @@ test "the example ignores the list, and its runs make no build exist" {
   add_run(tab, "1600", "6 6 6")
   expect finding(tab) == "+50% in build 1600, Unconfirmed, 1 suspect"
 }
+
+test "20,000 builds, and a range that goes far beyond them, are counted exactly" {
+  set_time_limit(2m)
+  (slow, found, untested) = each(
+    (
+      "2000000: 6 6 6, 3000000: 6 6 6",
+      "+50% in builds 200–2000000, Open, 19,999 suspects, 1000000",
+      "19,998 builds from 200 to 1999900",
+    ),
+    (
+      "900000000000000: 6 6 6, 900000000000100: 6 6 6",
+      "+50% in builds 200–900000000000000, Open, 899,999,998,019,999 suspects, 450000000990000",
+      "899,999,998,019,998 builds from 200 to 899999999999999",
+    ),
+  )
+  list = List.filled_by(20_000, i => "{100 * (i + 1)}").join("\n")
+  tab = open_hunt(runs: runs_from("0: 4 4 4, 100: 4 4 4, {slow}"), list: list)
+  expect finding(tab) == found and facts(tab)[0] == "Untested: {untested}."
+  expect tab.count(css(".strip span")) == 5
+  tab.click(css("summary", text: "19,999 listed suspects"))
+  expect 0 < tab.count(css(".suspect")) < 200
+}

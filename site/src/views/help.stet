@@ -48,11 +48,19 @@ view Topics() {
   </Topic>
   <Topic title="Suspects">
     "A slowdown began after the last build that's clearly fast, and no later than the first that's "
-    "clearly slow. The notebook suggests the untested build nearest the middle. Skip one that's "
-    "broken or was never made, and it won't be suggested for any card or scene."
+    "clearly slow. The suspects are the builds there that exist, and the notebook suggests the "
+    "untested one nearest the middle of them. Skip one that's broken or was never made, and it "
+    "won't be suggested for any card or scene."
+  </Topic>
+  <Topic title="The build list">
+    "If your build numbers have gaps, paste the real ones under Builds, each with a description if "
+    "you like. The list covers the numbers from its lowest build to its highest. There, a build "
+    "exists only if it's listed or has a run on any card, so one that's missing from the middle "
+    "isn't suspected. Outside that, every whole number counts. The example ignores the list."
   </Topic>
   <Topic title="Keeping and sharing">
     "The notebook is kept only in this browser, so export it now and then. An import adds the runs "
-    "that you don't have yet, from a CSV file with the columns build, card, scene and timings_ms."
+    "that you don't have yet, from a CSV file with the columns build, card, scene and timings_ms. "
+    "The build list has its own export, under Builds."
   </Topic>
 }

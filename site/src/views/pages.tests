@@ -48,6 +48,6 @@ pub fn open_hunt(runs: [Run] = runs_from(ends), list: Str = changelists) -> Brow
 // Goes to the Builds screen, and adds to the list.
 pub fn paste_builds(tab: BrowserTab, text: Str) {
   tab.click("Builds")
-  tab.type("Builds to add", text)
+  tab.paste("Builds to add", text)
   tab.click("Add builds")
 }

@@ -3,4 +3,5 @@
 .labeled :global(input) { width: 100% }
 .labeled small { color: var(--muted-foreground) }
 .labeled .mistake { color: var(--slow); overflow-wrap: anywhere }
+.labeled .unlisted { color: var(--doubt) }
 #build, #timings { font-family: var(--figures) }

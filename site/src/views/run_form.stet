@@ -5,7 +5,7 @@ import widgets/combobox
 import widgets/dialog
 import widgets/toasts
 import ../notebook
-import ../rules/entry { Entry, Field, Mistake, entry_of, names_in }
+import ../rules/entry { Entry, Field, Mistake, entry_of, names_in, read_build }
 import ../rules/history { Subject, subject_of }
 import ../rules/outcome { outcome }
 import ../rules/run { Build, Run }
@@ -106,6 +106,12 @@ view Fields() {
       aria-invalid={is_wrong(:build)}
       value={edit @draft.build}
     />
+    if read_build(@draft.build) is some(build)
+        and notebook.is_unlisted(build, Subject { scene: @draft.scene, card: @draft.card }) {
+      <small class="unlisted" role="status">
+        "Build {build} isn't in the build list, so it may be a typo. You can still save it."
+      </small>
+    }
   </Labeled>
   <Labeled field={:timings} label="Timings in milliseconds">
     <input

@@ -1,6 +1,6 @@
 import test_tabs { css, open_tab }
 import ../rules/helpers { series }
-import ./pages { add_run, fog_on_aurora, open_with }
+import ./pages { add_run, fog_on_aurora, open_hunt, open_with, paste_builds }
 
 with test_tabs
 
@@ -64,4 +64,32 @@ test "two tabs that enter runs at once keep both" {
   first.type("Timings in milliseconds", "4.0")
   first.click("Save")
   expect first.count(css(".run")) == 3 and second.count(css(".run")) == 3
+}
+
+test "a covered build that isn't listed gets a warning, and is still saved" {
+  tab = open_hunt()
+  tab.click("Add a run")
+  for build in ["483099", "483100", "483400", "484871", "soon"] {
+    tab.type("Build number", build)
+    expect tab.count(css(".unlisted")) == 0
+  }
+
+  tab.type("Card", "Basalt")
+  tab.type("Scene", "Rain")
+  tab.type("Build number", "#483800")
+  expect tab.texts(css(".unlisted"))
+    == ["Build 483800 isn't in the build list, so it may be a typo. You can still save it."]
+  tab.type("Timings in milliseconds", "7 7 7")
+  tab.click("Save")
+  expect tab.is_visible("Saved build 483800. It begins a new history.")
+}
+
+test "a build that the example suggests gets no warning" {
+  tab = open_tab("/?scene=Volumetric fog&card=Aurora 780")
+  paste_builds(tab, "1000\n1600")
+  tab.back()
+  tab.click("Enter timings for build 1258")
+  expect tab.count(css(".unlisted")) == 0
+  tab.type("Card", "Cinder")
+  expect tab.count(css(".unlisted")) == 1
 }
