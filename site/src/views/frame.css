@@ -16,4 +16,5 @@
 
 @media (max-width: 40rem) {
   .brand { font-size: 0.8rem; line-height: 1.15; white-space: normal }
+  .shell > header .row { gap: 0; --spacing: 3.5px }
 }
