@@ -117,6 +117,7 @@ pub fn Analysis.new(
   claim identical(result.history, history)
   claim result.percent == percent and result.skipped == skipped
   claim identical(result.existing, known.including(without_strays(history, percent).builds()))
+  claim identical(result.stretches, divide(history, percent).stretches)
   claim have_same_steps(
     result.stretches,
     find_stretches(without_strays(history, percent), percent).stretches,

@@ -40,10 +40,21 @@ pub fn Suspects.outrun_the_list(self, existing: Existing) -> Bool {
 pub fn Suspects.suggest(self, ruled_out: [Build], existing: Existing = every_number) -> Build? {
   claim @allows(result, ruled_out, existing)
 
+  prove every other in @last_fast + 1..@first_slow {
+    if existing.has(other) { @is_placed(other, existing) }
+  } by {
+    @places_decide_worst_case(other, existing)
+  }
+
   (fast, slow) = (existing.place_of(@last_fast + 1) - 1, existing.place_of(@first_slow))
   var below = (fast + slow) / 2
   var above = (fast + slow + 1) / 2
-  while below > fast and above < slow {
+  while below > fast {
+    invariant below + above == fast + slow and fast <= below <= above
+    invariant every other in @last_fast + 1..@first_slow {
+      if existing.has(other) and below < existing.place_of(other) < above { ruled_out.has(other) }
+    }
+
     (lower, upper) = (Build(existing.at(below)), Build(existing.at(above)))
     if not ruled_out.has(lower) { return lower }
     if not ruled_out.has(upper) { return upper }
@@ -77,4 +88,26 @@ pub spec fn Suspects.is_no_worse(self, build: Int, other: Int, existing: Existin
 // The most suspects that can be left once this build has been found fast or slow.
 spec fn Suspects.worst_case(self, build: Int, existing: Existing) -> Int {
   1 + max(existing.tally(@last_fast + 1, build - 1), existing.tally(build + 1, @first_slow - 1))
+}
+
+// The build's place is between those of the range's ends, and gives its worst case.
+spec fn Suspects.is_placed(self, build: Build, existing: Existing) -> Bool {
+  (fast, slow) = (existing.place_of(@last_fast + 1) - 1, existing.place_of(@first_slow))
+  place = existing.place_of(build)
+  fast < place < slow
+    and existing.at(place) == build
+    and @worst_case(build, existing) == max(place - fast, slow - place)
+}
+
+proof fn Suspects.places_decide_worst_case(self, build: Build, existing: Existing) {
+  require @surrounds(build)
+  claim if existing.has(build) { @is_placed(build, existing) }
+
+  if existing.has(build) {
+    existing.places_count_builds(@last_fast + 1, build - 1)
+    existing.places_count_builds(build + 1, @first_slow - 1)
+    existing.each_build_takes_a_place(build)
+    existing.each_has_its_own_place(build)
+    existing.places_are_in_order(build, @first_slow)
+  }
 }

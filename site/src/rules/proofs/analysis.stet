@@ -55,19 +55,30 @@ proof fn clear_timings_are_sifted(
 }
 
 spec fn are_alike(one: Slowdown, other: Slowdown) -> Bool {
-  one.suspects == other.suspects
-    and one.status() == other.status()
+  one.suspects.last_fast == other.suspects.last_fast
+    and one.suspects.first_slow == other.suspects.first_slow
+    and (one.doubt is none) == (other.doubt is none)
+    and (one.doubt is some(:lone_run(_))) == (other.doubt is some(:lone_run(_)))
+    and one.before == other.before
+    and one.after == other.after
     and one.recovery == other.recovery
 }
 
-// `describes` leaves no choice of range, status or recovery, and doesn't look at the runs as they
-// were entered. So two analyses with the same findings have the same slowdowns.
+// `describes` leaves no choice of ends, doubt or recovery, and looks neither at the runs as they
+// were entered nor at which builds exist. So two analyses with the same findings have the same
+// slowdowns, but for their suspects, and with the same builds they have those too.
 pub proof fn findings_decide_slowdowns(one: Analysis, other: Analysis, found: Division) {
   require one.percent == other.percent
   require follow_from(one.stretches, one.tolerance, found)
   require follow_from(other.stretches, other.tolerance, found)
   claim one.slowdowns.size == other.slowdowns.size
   claim every i, slowdown in one.slowdowns { are_alike(slowdown, other.slowdowns[i]) }
+  claim if identical(one.existing, other.existing) {
+    every i, slowdown in one.slowdowns {
+      slowdown.suspects == other.slowdowns[i].suspects
+        and slowdown.status() == other.slowdowns[i].status()
+    }
+  }
 
   (a, b) = (one.stretches[..], other.stretches[..])
   if a.size > 1 {
