@@ -21,6 +21,9 @@ pub fn Existing.new(listed: [Build]) -> Existing {
 
   var known = listed.sorted()
   known.dedup()
+
+  // Sorting and dropping repeats keeps the same builds.
+  prove every build: Build { known.has(build) == listed.has(build) }
   Existing { known }
 }
 
@@ -99,14 +102,4 @@ pub proof fn Existing.places_count_builds(self, first: Build, last: Build) {
 
   if first < last { @places_count_builds(first, last - 1) }
   @each_build_takes_a_place(last)
-}
-
-pub proof fn Existing.places_are_in_order(self, low: Int, high: Int) {
-  require 0 <= low < high
-  claim @place_of(low) + Int(@has(low)) <= @place_of(high)
-}
-
-pub proof fn Existing.each_has_its_own_place(self, build: Build) {
-  require @has(build)
-  claim @at(@place_of(build)) == build
 }

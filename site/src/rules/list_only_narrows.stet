@@ -43,5 +43,4 @@ pub proof fn no_list_clears_no_build(analysis: Analysis, at: Int) {
   claim range.first == range.last_fast + 1 and range.count == range.first_slow - range.last_fast
 
   prove range.are_among(analysis.existing) and analysis.existing.has(range.last_fast + 1)
-  analysis.existing.places_count_builds(range.last_fast + 1, range.first_slow - 1)
 }

@@ -104,10 +104,9 @@ proof fn Suspects.places_decide_worst_case(self, build: Build, existing: Existin
   claim if existing.has(build) { @is_placed(build, existing) }
 
   if existing.has(build) {
+    // The suspects on each side of it are counted by their places.
     existing.places_count_builds(@last_fast + 1, build - 1)
     existing.places_count_builds(build + 1, @first_slow - 1)
     existing.each_build_takes_a_place(build)
-    existing.each_has_its_own_place(build)
-    existing.places_are_in_order(build, @first_slow)
   }
 }
