@@ -29,18 +29,20 @@ A **stray timing** is at least 10% from every other timing of its run, and at le
 |-|-|-|
 | History is ordered by build number. | Every history's runs are in order of build, and the same runs make the same history in whatever order they came. Its stretches hold each run once, in that order, and no build is in two. | |
 | Cards are never pooled. | Every run's card and scene have exactly one history, which has all of their runs and no others. | Matching a name that was typed in another case is only tested. |
-| One stray timing never establishes a step. | With or without any one stray timing, a history has the same steps, at the same builds and between the same levels, and each slowdown has the same range, status and recovery. That holds however noisy it is, and whatever steps and other strays it has. | A timing that another agrees with isn't a stray. Like any timing, it can tip a history that was on the brink of a step. A stray can move the suggestion, since its build has been tested. That the table, the chart and the message on saving leave out a run's strays is only tested. |
+| One stray timing never establishes a step. | With or without any one stray timing, a history has the same steps, at the same builds and between the same levels, and each slowdown has the same range, status and recovery. That holds however noisy it is, whatever steps and other strays it has, and whatever is in the build list. | A timing that another agrees with isn't a stray. Like any timing, it can tip a history that was on the brink of a step. A stray can move the suggestion, since its build has been tested. Like any run, it makes its build exist for the other histories. That the table, the chart and the message on saving leave out a run's strays is only tested. |
 | | Every run of a step's evidence is at its stretch's level, to within the noise or the smallest step. | The search checks this on every call, and begins again without any that isn't. It's only tested that a stray run hides no step, and that a history's only lone timing changes no step if it's marked as a stray. A run that's marked only because of a hitch that another agrees with may still count toward a step by its other timings. |
 | | If all of a history's timings but one differ by less than the smallest step, it has no step. At any step, strike any one timing from the evidence, and most on the slow side are still a step above most on the fast side. | |
 | Each slowdown shows the builds responsible. | Every step up has exactly one slowdown, with that step's levels, and there are no others. Its range runs from the last build with a clear run in the stretch before the step, to the first in the stretch after. A side with no clear run uses a run that set its level. It's marked as resting on one run exactly when a side has fewer than two clear ones. The list behind the tally and the queue has each slowdown once, under its own card. | Which runs are clear is only tested. |
 | One timing never pins a build. | Each end of a pinned range has at least two timings that aren't strays. A slowdown is pinned exactly when it has no full, confirmed recovery, its range is one build, each side has two clear runs, and each end has two timings in clear runs. | Which runs are clear is only tested. So are telling open from unconfirmed, and the message on saving. |
 | A history with a slow spell is never called level. | The spells are just the whole rows of oddly slow builds that are long enough. If there are any, the history's summary gives one, and has no line that begins "Level" or "Down". | Which builds are oddly slow is only tested, against a plain model. So is that the summary's spell is the newest, and that the history's screen doesn't say "No lasting slowdown". |
-| The suggested build is untested and inside the suspect range. | It's strictly between the range's ends, has no run on that card in that scene, not even a stray one, and isn't skipped. There's no suggestion only if there's no such build. | |
+| The suggested build exists, is untested and unskipped, and is inside the suspect range. | It exists, is strictly between the range's ends, has no run on that card in that scene, not even a stray one, and isn't skipped. No other such build leaves fewer suspects at worst, or as few and is lower. There's no suggestion only if there's no such build. | |
+| A slowdown is never pinned while another build exists between its ends. | A build exists exactly when it's listed, timed or not covered. A slowdown's count and its first suspect are those of the builds that exist in its range, and a pinned one has none between its ends. | A build with only stray timings doesn't count as timed in its own history, as the question above says. Gathering the list and the other histories' runs, and leaving out the example, are only tested. |
+| The list never changes a step, a level, a range's ends or a recovery. | Whichever builds exist, a history has the same stretches, and each slowdown has the same ends and recovery. With an empty list, every number in a range is a suspect. | |
 | It notes whether the speed came back. | Each slowdown has a full recovery exactly when a later stretch is less than a step above its own old level, at the first such stretch. Otherwise it has a partial one exactly when the latest stretch is a step faster than its slow level. Either names that stretch's level and first clear build. | Which runs are clear is only tested. |
 
-It's also proved that a run's median has at least half of its timings on each side, and that a stretch's level is the middle vote of its evidence. The proofs are about calls that return. That an analysis ends, and doesn't panic, is only tested.
+It's also proved that a run's median has at least half of its timings on each side, and that a stretch's level is the middle vote of its evidence. Adding to the build list drops no build and blanks no description. Undo puts back each build that its change touched and nothing has touched since, and leaves alone those that it didn't touch. The proofs are about calls that return. That an analysis ends, and doesn't panic, is only tested.
 
-**Finding the steps is only tested.** A notebook that never found one would meet the claims above. In tests on 40 noisy builds, with a step of about eight times the noise, at least 95 of 100 steps are placed exactly, and at most 5 of 100 level histories raise a false alarm. Those are fixed samples, and at 5% noise the long-run share of exact steps is nearer 94.5. These are only tested too: measuring the noise, which runs are marked as strays, the builds under Check again, reading entries and CSV, saving, passing the saved runs and settings to the rules, and all that the page draws.
+**Finding the steps is only tested.** A notebook that never found one would meet the claims above. In tests on 40 noisy builds, with a step of about eight times the noise, at least 95 of 100 steps are placed exactly, and at most 5 of 100 level histories raise a false alarm. Those are fixed samples, and at 5% noise the long-run share of exact steps is nearer 94.5. These are only tested too: measuring the noise, which runs are marked as strays, the builds under Check again, reading entries, CSV and the build list, exporting, saving, passing the saved runs and settings to the rules, and all that the page draws.
 
 ## The other rules
 
@@ -52,9 +54,9 @@ It's also proved that a run's median has at least half of its timings on each si
 - A timed build is **oddly slow** if all its runs are marked as strays, and all its timings, stray or not, are at least the smallest step above its stretch's level. A **slow spell** is a whole unbroken row of such builds, among a history's timed builds. It needs two or more, or else the newest build with two or more timings. A history's screen lists every spell, and its tile gives the newest, beside any slowdown. A history with one is never summed up as "Level" or "Down", and never says "No lasting slowdown". A spell isn't a step or a slowdown, and isn't in the tally.
 - The build list is shared by every card and scene, and **covers** the numbers from its lowest build to its highest. There, a build **exists** only if it's listed, or has a run on any card in any scene (but see the question above). Outside that, every whole number of up to 15 digits does, so a stale list clears no newer build. The example's histories ignore the list, and its runs make no build exist.
 - The suspects are the existing builds after the last fast one, up to and including the first slow one. One suspect is a range of one build. The suggestion is the untested, unskipped suspect that leaves the fewest if its timing goes the worse way, or the lower of two that tie. "Untested" means on that card, in that scene. An offer to check a doubtful run again is shown apart from the suggestion.
-- A skipped build is skipped for every card and scene, and is still a suspect if it exists. Removing a build from the list doesn't unskip it.
-- A slowdown shows its listed suspects, folded away if there are more than ten, and says if it has a suspect that the list doesn't cover, unless the list is empty. The run form warns of a covered build that isn't listed, and still saves it.
-- A build is listed once. A later description replaces an earlier one, and a line with none keeps it. A bad line refuses the whole text, and a description that's only more build numbers is bad. Undo reverses one addition, removal or clearing, and leaves what has been changed since.
+- A skipped build is skipped for every card and scene, and is still a suspect if it exists. Removing a build from the list doesn't unskip it. "Untested" counts a row of more than ten builds with gaps between them, and doesn't name each one.
+- A slowdown shows its listed suspects, folded away if there are more than ten, and says if it has a suspect that the list doesn't cover, unless the list is empty. The run form warns of a covered build that isn't listed, and still saves it. None of that goes for the example's histories.
+- A build is listed once. A later description replaces an earlier one, and a line with none keeps it. A bad line refuses the whole text, and a description that's only more build numbers is bad, even with commas or semicolons between them. Undo reverses one addition, removal or clearing, and leaves what has been changed since.
 - The chart's scale takes in the levels, the timings near them, and the medians of a spell's runs. Any other timing is put on its edge.
 - Names that differ only in case, or in how many spaces are between their words, are the same card or scene. `RTX4070` and `RTX 4070` are two. `4,1` is refused, since it could be one timing or two.
 - An import with a bad line is refused whole. That includes a line whose timings run on into columns with no name. A run is known by its build, card, scene and timings, so one that a teammate has corrected arrives as a second run, and the two can confirm each other. An export of the runs leaves out the example, the build list, the skipped builds and the smallest step.
@@ -66,11 +68,12 @@ It's also proved that a run's median has at least half of its timings on each si
 - **A build that's missing from the middle of the list isn't suspected,** so a slowdown that began there is blamed on the next build that exists.
 - In a history of a few builds that all differ, real steps can pass for noise.
 - A side's only run shows no step until two of its timings agree, or a second run agrees with one.
+- The build list is saved whole, so if two tabs change it at the very same moment, the later change wins.
 - A spell goes by every timing, so one wild fast timing keeps its build out of a spell.
 
 ## The code
 
-- site/src/rules/ has the rules and their claims, with no vars or views. Begin at analysis.stet. strays.stet sets strays aside, the search in cuts.stet only proposes steps, and division.stet drops stray runs and keeps the steps that stretch.stet accepts. spells.stet finds the slow spells, one_stray.stet states the rule about strays, and rules/proofs/ has the lemmas.
+- site/src/rules/ has the rules and their claims, with no vars or views. Begin at analysis.stet. strays.stet sets strays aside, the search in cuts.stet only proposes steps, and division.stet drops stray runs and keeps the steps that stretch.stet accepts. spells.stet finds the slow spells. build_list.stet reads the list, existing.stet says which builds exist, and suspects.stet picks among them. one_stray.stet and list_only_narrows.stet state the rules about strays and the list, and rules/proofs/ has the lemmas.
 - site/src/notebook.stet has what's saved, and site/src/views/ has the screens.
 
 The page uses Stet's look, data table, dialog, toasts, tooltips, combobox, file button and icons. It leaves these parts:
@@ -78,4 +81,4 @@ The page uses Stet's look, data table, dialog, toasts, tooltips, combobox, file 
 - **zoomable** would enlarge the chart's dots and text along with its builds. "Evenly spaced" opens up crowded builds instead.
 - **tabs,** since each card's history has an address, and so is a link.
 - **menus** and **shortcuts,** since the few commands all fit in the top bar.
-- **undo** restores a whole document, which would erase another tab's runs. A toast's Undo reverses just one deletion or import.
+- **undo** restores a whole document, which would erase another tab's runs. A toast's Undo reverses just one deletion, import or change to the build list.
