@@ -12,14 +12,11 @@ A notebook of hand-entered graphics timings. It divides each history into level 
 - **Add a run:** a build number, a card, a scene and a few timings in milliseconds.
 - **Open a history** to see its chart. Each slowdown shows its suspect builds, one to time next, whether the speed came back, and which other cards slowed in the same builds. Any **slow spell** is listed too: builds that are plainly slower, at no steady level. **Skip** a build that's broken or was never made.
 - **Builds,** in the top bar, keeps the **build list**, for a team whose build numbers have gaps. Paste it or choose a text file, with a build number on each line, and optionally a description after spaces or a tab. A hunt then suspects only the builds that exist, and shows their descriptions. There you can also skip, unskip or remove a build, clear the list, or export it as text that reads back the same.
+- **Rename card,** on a history's screen, gives a new name to every run on that card, in every scene.
 - **With a spare machine,** pick its card under "Time next" on the first screen. **Check again** there offers builds that have been timed already: the first of each slow spell, and the doubted build of each unconfirmed slowdown that has no suggestion. A build appears once per history.
 - **Export** the runs as CSV, since only this browser has them. **Import** adds those that you lack, from a file with the columns `build`, `card`, `scene` and `timings_ms`, and optionally `entered` and `note`.
 
 A first visit shows a made-up example, where **Simulate** invents timings for the suggested build. Removing the example keeps any run that you typed, edited or imported. It forgets the builds that you skipped in its histories, unless one is in a range of your own.
-
-## A question for the owner
-
-**Should a build exist on the word of one stray timing?** Two rules that must hold clash here. A slowdown is never Pinned while a build that has a run lies between its ends, and one stray timing never changes a slowdown's range or status. The second is older, and was kept. So if a covered build isn't listed, and has only stray timings in a history and no run in any other, it isn't a suspect in that history, which may stay Pinned. The slowdown names that build. Listing it makes it a suspect, and so does a second timing that agrees.
 
 ## The rules, and what's proved
 
@@ -36,7 +33,7 @@ A **stray timing** is at least 10% from every other timing of its run, and at le
 | One timing never pins a build. | Each end of a pinned range has at least two timings that aren't strays. A slowdown is pinned exactly when it has no full, confirmed recovery, its range is one build, each side has two clear runs, and each end has two timings in clear runs. | Which runs are clear is only tested. So are telling open from unconfirmed, and the message on saving. |
 | A history with a slow spell is never called level. | The spells are just the whole rows of oddly slow builds that are long enough. If there are any, the history's summary gives one, and has no line that begins "Level" or "Down". | Which builds are oddly slow is only tested, against a plain model. So is that the summary's spell is the newest, and that the history's screen doesn't say "No lasting slowdown". |
 | The suggested build exists, is untested and unskipped, and is inside the suspect range. | It exists, is strictly between the range's ends, has no run on that card in that scene, not even a stray one, and isn't skipped. No other such build leaves fewer suspects at worst, or as few and is lower. There's no suggestion only if there's no such build. | |
-| A slowdown is never pinned while another build exists between its ends. | A build exists exactly when it's listed, timed or not covered. A slowdown's count and its first suspect are those of the builds that exist in its range, and a pinned one has none between its ends. | A build with only stray timings doesn't count as timed in its own history, as the question above says. Gathering the list and the other histories' runs, and leaving out the example, are only tested. |
+| A slowdown is never pinned while another build exists between its ends. | A build exists exactly when it's listed, timed or not covered. A slowdown's count and its first suspect are those of the builds that exist in its range, and a pinned one has none between its ends. | A build with only stray timings doesn't count as timed in its own history, as the rules below say. Gathering the list and the other histories' runs, and leaving out the example, are only tested. |
 | The list never changes a step, a level, a range's ends or a recovery. | Whichever builds exist, a history has the same stretches, and each slowdown has the same ends and recovery. With an empty list, every number in a range is a suspect. | |
 | It notes whether the speed came back. | Each slowdown has a full recovery exactly when a later stretch is less than a step above its own old level, at the first such stretch. Otherwise it has a partial one exactly when the latest stretch is a step faster than its slow level. Either names that stretch's level and first clear build. | Which runs are clear is only tested. |
 
@@ -52,13 +49,17 @@ It's also proved that a run's median has at least half of its timings on each si
 - A slowdown with only one run on a side is **unconfirmed**. So is a range of one build, until each end has two timings in clear runs, not counting strays. Only then is it **pinned**. A single timing may narrow a wider range, which stays open, with a warning. **Recovered** comes before all of these.
 - A **stray run**, which the page marks, is further from its level than both the noise and the smallest step allow. A lone run above both of its neighbors, or below both, is one until a second run agrees. A run that's at neither level leaves its build under suspicion.
 - A timed build is **oddly slow** if all its runs are marked as strays, and all its timings, stray or not, are at least the smallest step above its stretch's level. A **slow spell** is a whole unbroken row of such builds, among a history's timed builds. It needs two or more, or else the newest build with two or more timings. A history's screen lists every spell, and its tile gives the newest, beside any slowdown. A history with one is never summed up as "Level" or "Down", and never says "No lasting slowdown". A spell isn't a step or a slowdown, and isn't in the tally.
-- The build list is shared by every card and scene, and **covers** the numbers from its lowest build to its highest. There, a build **exists** only if it's listed, or has a run on any card in any scene (but see the question above). Outside that, every whole number of up to 15 digits does, so a stale list clears no newer build. The example's histories ignore the list, and its runs make no build exist.
+- The build list is shared by every card and scene, and **covers** the numbers from its lowest build to its highest. There, a build **exists** only if it's listed, or has a run on any card in any scene, with the one exception that follows. Outside that, every whole number of up to 15 digits does, so a stale list clears no newer build. The example's histories ignore the list, and its runs make no build exist.
+- A build doesn't exist on the word of one stray timing, in that timing's own history. If a covered build isn't listed, and has only stray timings in a history and no run in any other, it isn't a suspect in that history, which may stay Pinned. The slowdown names that build. Listing it makes it a suspect, and so does a second timing that agrees.
 - The suspects are the existing builds after the last fast one, up to and including the first slow one. One suspect is a range of one build. The suggestion is the untested, unskipped suspect that leaves the fewest if its timing goes the worse way, or the lower of two that tie. "Untested" means on that card, in that scene. An offer to check a doubtful run again is shown apart from the suggestion.
 - A skipped build is skipped for every card and scene, and is still a suspect if it exists. Removing a build from the list doesn't unskip it. "Untested" counts a row of more than ten builds with gaps between them, and doesn't name each one.
 - A slowdown shows its listed suspects, folded away if there are more than ten, and says if it has a suspect that the list doesn't cover, unless the list is empty. The run form warns of a covered build that isn't listed, and still saves it. None of that goes for the example's histories.
 - A build is listed once. A later description replaces an earlier one, and a line with none keeps it. A bad line refuses the whole text, and a description that's only more build numbers is bad, even with commas or semicolons between them. Undo reverses one addition, removal or clearing, and leaves what has been changed since.
 - The chart's scale takes in the levels, the timings near them, and the medians of a spell's runs. Any other timing is put on its edge.
 - Names that differ only in case, or in how many spaces are between their words, are the same card or scene. `RTX4070` and `RTX 4070` are two. `4,1` is refused, since it could be one timing or two.
+- A card's new name is tidied as in the run form, and may differ from the old one only in case. It's refused if it's blank, or is another card's, since that would pool their timings. While the example is showing, its three cards can't be renamed, and no other can take their names. Scenes can't be renamed.
+- Undoing a rename gives the card its old name back, on runs added since as well, and even if it has been renamed again. It's refused if another card has taken that name meanwhile.
+- Whatever holds a card's name follows a rename or its Undo, in every open tab: the history on the screen, the run form, "Spare machine", and a deleted run that Undo brings back.
 - An import with a bad line is refused whole. That includes a line whose timings run on into columns with no name. A run is known by its build, card, scene and timings, so one that a teammate has corrected arrives as a second run, and the two can confirm each other. An export of the runs leaves out the example, the build list, the skipped builds and the smallest step.
 
 ## Limits
@@ -66,6 +67,7 @@ It's also proved that a run's median has at least half of its timings on each si
 - **A steady climb may show as one step.** Six steady runs that rise by about 10% each show as one confirmed step of +32%, in a range where the time rose by only 10%. A slow drift shows as a few steps or as none.
 - **Timings that agree may tip a borderline history.** That goes for two matching hitches nearby, too. In noisy histories made wholly of single timings, so can about one in 8,000 of those that the page marks as strays.
 - **A build that's missing from the middle of the list isn't suspected,** so a slowdown that began there is blamed on the next build that exists.
+- **A card's old name isn't remembered,** so a run that's later typed or imported under it starts a separate card. That includes the runs of an export made before the rename. A link that has the old name finds no runs.
 - In a history of a few builds that all differ, real steps can pass for noise.
 - A side's only run shows no step until two of its timings agree, or a second run agrees with one.
 - The build list is saved whole, so if two tabs change it at the very same moment, the later change wins.

@@ -88,6 +88,16 @@ test "an unlisted build with only a stray timing changes no status, and is named
   expect facts(tab)[0] == "Timed, but not clearly at either level: 483800."
 }
 
+test "a stray timing in the middle of a range doesn't make its build exist, and listing it does" {
+  tab = open_hunt(runs: level_then("30: 6 6 6, 40: 6 6 6, 25: 9"), list: "20\n30")
+  expect finding(tab) == "+50% in build 30, Pinned, 1 suspect"
+  expect facts(tab)[0]
+    == "Build 25 isn't listed, and has only stray timings, so it isn't a suspect."
+  paste_builds(tab, "25")
+  tab.back()
+  expect finding(tab) == "+50% in builds 25–30, Open, 2 suspects"
+}
+
 test "a skipped build is a suspect for as long as it exists" {
   tab = open_hunt()
   tab.click("Skip build 483400")
