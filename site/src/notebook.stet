@@ -12,6 +12,7 @@ import ./rules/example
 import ./rules/existing { Existing, every_number }
 import ./rules/history { Subject, histories, subject_of }
 import ./rules/leads { leads_in }
+import ./rules/rename { Rename, is_among, is_same_card }
 import ./rules/run { Build, Run }
 import ./rules/stretch { Percent }
 import ./rules/suspects { Suspects }
@@ -56,6 +57,7 @@ pub live analyses = histories(@runs).map(history => {
 pub live leads = leads_in(@analyses)
 pub live own_runs = @stored.all.filter((id, _) => not id.starts_with(example_prefix)).values()
 pub live has_example = @own_runs.size < @runs.size
+live example_cards: List<Text> = if @has_example { example.cards() } else { [] }
 
 task greet_first_visit {
   run while not @is_loading
@@ -112,6 +114,17 @@ pub fn revise(id: Str, run: Run) {
 
 pub fn remove(id: Str) { @stored.remove(id) }
 pub fn restore(id: Str, run: Run) { @stored.set(id, run) }
+
+pub fn can_rename(card: Str) -> Bool { not is_among(card, @example_cards) }
+
+// Returns how many runs the card has. Nothing waits between the writes, so all are saved or none.
+pub fn rename_card(change: Rename) -> Int {
+  for id, run in change.apply(@stored.all, @example_cards) {
+    if @stored.all.get(id) != run { @stored.set(id, run) }
+  }
+
+  @runs.count(run => is_same_card(run.card, change.to))
+}
 
 pub fn set_build_list(list: BuildList) { @lists.set(list_key, list) }
 

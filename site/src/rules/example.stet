@@ -49,6 +49,8 @@ fn parts_of(subject: Subject) -> (Scene, Card)? {
   (scene, card)
 }
 
+pub fn cards() -> List<Text> { Card.all.map(card => card.title) }
+
 pub fn can_pretend(subject: Subject) -> Bool { parts_of(subject) is not none }
 
 pub fn pretend_run(subject: Subject, build: Build, today: time.Date, seed: Int) -> Run? {

@@ -58,6 +58,11 @@ view Topics() {
     "exists only if it's listed or has a run on any card, so one that's missing from the middle "
     "isn't suspected. Outside that, every whole number counts. The example ignores the list."
   </Topic>
+  <Topic title="Renaming a card">
+    "“Rename card”, on a history's screen, gives a new name to all of the card's runs, in every "
+    "scene. The old name isn't remembered, so a run that's later typed or imported under it starts "
+    "a separate card. The example's cards can't be renamed."
+  </Topic>
   <Topic title="Keeping and sharing">
     "The notebook is kept only in this browser, so export it now and then. An import adds the runs "
     "that you don't have yet, from a CSV file with the columns build, card, scene and timings_ms. "

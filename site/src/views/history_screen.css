@@ -1,5 +1,7 @@
 .back { display: inline-flex; align-items: center; gap: 0.3rem; width: fit-content; text-decoration: none }
-.cards { display: flex; flex-wrap: wrap; gap: 0.25rem; align-self: end }
+.card-choices { align-self: end }
+.card-choices:empty { display: none }
+.cards { display: flex; flex-wrap: wrap; gap: 0.25rem }
 .cards :global(a) { padding: 0.35rem 0.8rem; border-radius: 1rem; color: var(--muted-foreground); text-decoration: none }
 .cards :global(a:hover) { color: var(--foreground) }
 .cards :global(a[aria-current]) { background: var(--ink); color: var(--sheet) }

@@ -6,6 +6,7 @@ import ../rules/history { Subject }
 import ../rules/spells { spells_in }
 import ./chart { Chart }
 import ./links { HistoryLink }
+import ./rename_form { RenameButton }
 import ./run_table { RunTable }
 import ./slowdown_card { SlowdownCard }
 import ./smallest_step { SmallestStep }
@@ -24,7 +25,12 @@ pub view HistoryScreen(subject: Subject) {
         if @found is some(analysis) { {extent(analysis)} } else { "This history has no runs." }
       </p>
     </hgroup>
-    <OtherCards subject={subject}/>
+    <div class="row card-choices">
+      <OtherCards subject={subject}/>
+      if @found is not none and notebook.can_rename(subject.card) {
+        <RenameButton card={subject.card}/>
+      }
+    </div>
   </header>
   if @found is some(analysis) {
     <Chart analysis={analysis}/>

@@ -1,0 +1,51 @@
+// The button and the dialog that rename a card.
+import icons { Icon }
+import widgets/dialog
+import widgets/toasts
+import ../notebook
+import ../rules/entry { tidy }
+import ../rules/rename { Rename }
+import ./links
+
+pub view RenameButton(card: Str) {
+  var is_open = false
+
+  <button class="ghost small" on.click={@is_open = true}>
+    <Icon name={icons.pencil}/>"Rename card"
+  </button>
+  if @is_open { <RenameDialog card={card} on.close={@is_open = false}/> }
+}
+
+view RenameDialog(card: Str, on.close) {
+  var typed: Text = card
+  var mistake: Text? = none
+
+  fn save() {
+    change = Rename { from: card, to: tidy(@typed) }
+    if change.to == card { return on.close() }
+    count = notebook.rename_card(change) catch refusal {
+      @mistake = refusal.message
+      return Window.focus("new-name")
+    }
+
+    on.close()
+    links.follow(change)
+    toasts.show("Renamed {count.with_noun("run", "runs")} to {change.to}.")
+  }
+
+  <dialog.AlertDialog aria-labelledby="rename-title" on.close={on.close()}>
+    <h2 id="rename-title">"Rename this card"</h2>
+    <form autocomplete="off" on.submit={save()} on.input={@mistake = none}>
+      <div class="labeled">
+        <label for="new-name">"Card name"</label>
+        <input id="new-name" aria-invalid={@mistake is not none} value={edit @typed}/>
+        if @mistake is some(message) { <small class="mistake" role="alert">{message}</small> }
+        <small>"All of its runs take the new name, in every scene."</small>
+      </div>
+      <footer>
+        <button type="button" class="ghost" on.click={on.close()}>"Cancel"</button>
+        <button class="primary">"Save"</button>
+      </footer>
+    </form>
+  </dialog.AlertDialog>
+}

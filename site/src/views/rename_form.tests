@@ -1,0 +1,181 @@
+import test_tabs { BrowserTab, css, open_tab }
+import ../rules/helpers { day, runs_from }
+import ../rules/run { Run }
+import ../rules/sheet
+import ./pages { add_run, open_with }
+
+with test_tabs
+
+const fog_on_devkit = "/?scene=Fog&card=Devkit B"
+
+fn runs_of(card: Str, scene: Str, text: Str) -> List<Run> {
+  runs_from(text).map(run => Run {
+    ..run,
+    card,
+    scene,
+    entered: day(run.build / 10),
+    note: if run.build == 40 { "Devkit B was warm" } else { "" },
+  })
+}
+
+fn ten_runs(card: Str = "Devkit B") -> List<Run> {
+  runs_of(card, "Fog", "10: 4 4 4, 20: 4 4 4, 30: 6 6 6, 40: 6 6 6")
+    + runs_of(card, "Rain", "10: 2 2 2, 40: 2 2 2")
+    + runs_of("Devkit B2", "Fog", "10: 8 8 8, 20: 8 8 8, 30: 10 10 10, 40: 10 10 10")
+}
+
+fn open_devkit() -> BrowserTab { open_with(ten_runs(), address: fog_on_devkit) }
+
+fn rename_to(tab: BrowserTab, name: Str) {
+  tab.click("Rename card")
+  tab.type("Card name", name)
+  tab.click("Save")
+}
+
+// The history's title, and its slowdown's headline, status and suggestion.
+fn shown(tab: BrowserTab) -> Text {
+  tab.texts(css("h1, .slowdown h3, .slowdown .badge, .advice .next")).join(", ")
+}
+
+fn exported(tab: BrowserTab) -> Text {
+  tab.click("Export")
+  tab.downloads().last()?.text() else panic("nothing was exported")
+}
+
+fn import_text(tab: BrowserTab, text: Str) {
+  tab.add_file("runs.csv", "text/csv", text.bytes)
+  tab.type(css("input[type=file]"), "runs.csv")
+}
+
+// Whether the notebook has just these runs, down to their notes and days.
+fn holds(tab: BrowserTab, runs: [Run]) -> Bool { exported(tab) == sheet.write_sheet(runs) }
+
+test "a rename reaches every scene and screen, and outlasts a reload" {
+  tab = open_devkit()
+  tab.click("Rename card")
+  expect tab.value("Card name") == "Devkit B" and tab.is_focused("Card name")
+  tab.type("Card name", "Radeon 9070")
+  tab.press("enter")
+  expect tab.is_visible("Renamed 6 runs to Radeon 9070.") and not tab.is_visible("Card name")
+  if each(false, true) { tab.reload() }
+  expect shown(tab) == "Fog on Radeon 9070, +50% in builds 21–30, Open, 25"
+  expect tab.title() == "Fog on Radeon 9070 · Shader Timing Notebook"
+  tab.click(css(".cards a", text: "Devkit B2"))
+  expect tab.is_visible("Radeon 9070 slowed too: +50% in builds 21–30.")
+  tab.click("All histories")
+  expect tab.is_visible("10 runs of 2 scenes, on 2 cards")
+  expect tab.texts(css(".tile h3")) == ["Devkit B2", "Radeon 9070", "Radeon 9070"]
+  expect tab.texts(css(".scene:last-child .tile p")) == ["Level at 2.00 ms"]
+}
+
+test "only the new name is offered, and the export differs in nothing else" {
+  tab = open_devkit()
+  rename_to(tab, "Radeon 9070")
+  tab.click("All histories")
+  expect tab.texts(css(".queue option")) == ["Any card", "Devkit B2", "Radeon 9070"]
+  expect holds(tab, ten_runs(card: "Radeon 9070"))
+  expect exported(tab).contains("40,Radeon 9070,Rain,2.00 2.00 2.00,2027-01-04,Devkit B was warm")
+  tab.click("Add a run")
+  tab.press_in("Card", "down")
+  expect tab.texts(css("[role=option]")) == ["Devkit B2", "Radeon 9070"]
+}
+
+test "a name is tidied, and may have any signs in it, or differ only in case" {
+  (typed, name) = each(
+    ("  Radeon   9070 ", "Radeon 9070"),
+    ("DEVKIT B", "DEVKIT B"),
+    ("R&D Süd, #2", "R&D Süd, #2"),
+    ("=50% + \"B\"/?", "=50% + \"B\"/?"),
+  )
+  tab = open_devkit()
+  rename_to(tab, typed)
+  expect tab.texts(css("h1")) == ["Fog on {name}"] and holds(tab, ten_runs(card: name))
+  tab.click("All histories")
+  tab.click(css(".scene:last-child .tile"))
+  expect tab.texts(css("h1")) == ["Rain on {name}"] and tab.count(css(".run")) == 2
+  import_text(tab, exported(tab))
+  expect tab.is_visible("That file has no runs that are new to the notebook.")
+}
+
+test "a run that's typed in another case joins the renamed card" {
+  tab = open_devkit()
+  rename_to(tab, "DEVKIT B")
+  tab.click("Add a run")
+  tab.type("Card", "devkit b")
+  tab.type("Build number", "25")
+  tab.type("Timings in milliseconds", "4 4 4")
+  tab.click("Save")
+  expect shown(tab) == "Fog on DEVKIT B, +50% in builds 26–30, Open, 27"
+}
+
+test "a refusal says why, and leaves the text to be corrected" {
+  (typed, reason) = each(
+    ("   ", "Name the card."),
+    (
+      " devkit  b2",
+      "Another card is called devkit b2, and timings from different cards are never pooled.",
+    ),
+  )
+  tab = open_devkit()
+  rename_to(tab, typed)
+  expect tab.texts(css(".mistake")) == [reason]
+  expect tab.value("Card name") == typed and tab.is_focused("Card name")
+  expect holds(open_tab("/"), ten_runs())
+  tab.type("Card name", "Radeon 9070")
+  expect tab.count(css(".mistake")) == 0
+  tab.click("Save")
+  expect holds(tab, ten_runs(card: "Radeon 9070"))
+}
+
+test "cancelling, or saving the name as it was, does nothing" {
+  (typed, button) = each(("Radeon 9070", "Cancel"), ("Devkit B", "Save"), (" Devkit  B ", "Save"))
+  tab = open_devkit()
+  before = tab.screen()
+  tab.click("Rename card")
+  tab.type("Card name", typed)
+  tab.click(button)
+  expect tab.screen() == before and not tab.is_visible("Undo") and holds(tab, ten_runs())
+  tab.click("Rename card")
+  expect tab.value("Card name") == "Devkit B"
+}
+
+test "an older export comes back as a separate card" {
+  tab = open_devkit()
+  older = exported(tab)
+  rename_to(tab, "Radeon 9070")
+  import_text(tab, older)
+  expect tab.is_visible("Imported 6 new runs.")
+  tab.click("All histories")
+  expect tab.is_visible("16 runs of 2 scenes, on 3 cards")
+}
+
+test "beside the example, only the person's own cards can be renamed" {
+  tab = open_tab("/")
+  tiles = tab.texts(css(".tile"))
+  import_text(tab, sheet.write_sheet(ten_runs() + runs_of("Aurora 780", "Snow", "10: 1 1 1")))
+  tally = tab.texts(css(".tally"))
+  for scene in ["Volumetric fog", "Snow"] {
+    tab.visit("/?scene={scene}&card=Aurora 780")
+    expect tab.is_visible("Runs") and not tab.is_visible("Rename card")
+  }
+
+  tab.visit(fog_on_devkit)
+  rename_to(tab, "aurora 780")
+  expect tab.texts(css(".mistake"))
+    == ["One of the example's cards is called aurora 780. Remove the example first."]
+  tab.type("Card name", "Radeon 9070")
+  tab.click("Save")
+  expect tab.is_visible("Renamed 6 runs to Radeon 9070.")
+  tab.click("All histories")
+  expect tab.texts(css(".tile")).filter(tile => tiles.has(tile)) == tiles
+  expect tab.texts(css(".tally")) == tally
+
+  tab.click("Remove the example")
+  tab.click(css(".scene:last-child .tile"))
+  rename_to(tab, "Basalt X2")
+  expect tab.is_visible("Renamed 1 run to Basalt X2.")
+}
+
+test "a history with no runs has no card to rename" {
+  expect not open_with([], address: fog_on_devkit).is_visible("Rename card")
+}
