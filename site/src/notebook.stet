@@ -12,7 +12,7 @@ import ./rules/example
 import ./rules/existing { Existing, every_number }
 import ./rules/history { Subject, histories, subject_of }
 import ./rules/leads { leads_in }
-import ./rules/rename { Rename, is_among, is_same_card }
+import ./rules/rename { Rename, is_among, is_same_card, name_after }
 import ./rules/run { Build, Run }
 import ./rules/stretch { Percent }
 import ./rules/suspects { Suspects }
@@ -37,6 +37,9 @@ live stored = storage.records<Run>("runs")
 // The list is one record, since a long one with descriptions could outgrow a slot.
 live lists = storage.records<BuildList>("builds")
 live settings = storage.slot("settings", Settings {})
+
+// The renames since the page was opened, for whatever is still holding an older name.
+pub var renames: List<Rename> = []
 
 pub live is_loading = @stored.is_loading or @lists.is_loading
 pub live is_unsaved = @stored.is_unavailable or @stored.has_failed or @lists.has_failed
@@ -123,8 +126,12 @@ pub fn rename_card(change: Rename) -> Int {
     if @stored.all.get(id) != run { @stored.set(id, run) }
   }
 
+  @renames.push(change)
   @runs.count(run => is_same_card(run.card, change.to))
 }
+
+// The present name of the card that was called `card` when `renames` had the size `since`.
+pub fn name_now(card: Str, since: Int) -> Text { name_after(card, @renames[since..]) }
 
 pub fn set_build_list(list: BuildList) { @lists.set(list_key, list) }
 

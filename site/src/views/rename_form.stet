@@ -7,6 +7,20 @@ import ../rules/entry { tidy }
 import ../rules/rename { Rename }
 import ./links
 
+action offer_undo(change: Rename, count: Int) {
+  overlap if running
+
+  since = notebook.renames.size
+  message = "Renamed {count.with_noun("run", "runs")} to {change.to}."
+  if not await toasts.show_with_button(message, "Undo") { return }
+  undoing = Rename { from: notebook.name_now(change.to, since), to: change.from }
+  _ = notebook.rename_card(undoing) catch refusal {
+    return toasts.show("The rename wasn't undone. {refusal.message}", kind: :error, duration: 20s)
+  }
+
+  links.follow(undoing)
+}
+
 pub view RenameButton(card: Str) {
   var is_open = false
 
@@ -30,7 +44,7 @@ view RenameDialog(card: Str, on.close) {
 
     on.close()
     links.follow(change)
-    toasts.show("Renamed {count.with_noun("run", "runs")} to {change.to}.")
+    offer_undo(change, count)
   }
 
   <dialog.AlertDialog aria-labelledby="rename-title" on.close={on.close()}>

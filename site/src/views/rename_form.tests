@@ -179,3 +179,64 @@ test "beside the example, only the person's own cards can be renamed" {
 test "a history with no runs has no card to rename" {
   expect not open_with([], address: fog_on_devkit).is_visible("Rename card")
 }
+
+// Presses Undo on the message that has these words.
+fn undo(tab: BrowserTab, words: Str) {
+  at = tab.texts(css(".toast")).find_where(it => it.contains(words)) else panic("no such message")
+  tab.click(css(".toast:nth-child({at + 1}) button", text: "Undo"))
+}
+
+test "Undo gives the old name back, to a run that was added since as well" {
+  tab = open_devkit()
+  rename_to(tab, "Radeon 9070")
+  add_run(tab, "25", "4 4 4")
+  tab.click("Undo")
+  if each(false, true) { tab.reload() }
+  expect shown(tab) == "Fog on Devkit B, +50% in builds 26–30, Open, 27"
+  expect exported(tab).lines().count(line => line.contains(",Devkit B,")) == 7
+  tab.click("All histories")
+  expect tab.is_visible("11 runs of 2 scenes, on 2 cards")
+  expect tab.texts(css(".queue option")) == ["Any card", "Devkit B", "Devkit B2"]
+}
+
+test "Undo leaves the screen where it is" {
+  (tile, title) = each(
+    (".scene:last-child .tile", "Rain on Devkit B"),
+    (".scene:first-child .tile:first-child", "Fog on Devkit B2"),
+    ("h1", "Where did it slow down?"),
+  )
+  tab = open_devkit()
+  rename_to(tab, "Radeon 9070")
+  tab.click("All histories")
+  tab.click(css(tile))
+  tab.click("Undo")
+  expect tab.texts(css("h1")) == [title] and holds(tab, ten_runs())
+}
+
+test "Undo finds a card that has been renamed again" {
+  (first, second) = each(("Radeon", "RX"), ("DEVKIT B", "RX"), ("Radeon", "RADEON"))
+  tab = open_devkit()
+  rename_to(tab, first)
+  rename_to(tab, second)
+  if each(false, true) {
+    undo(tab, "Renamed 6 runs to {second}.")
+    expect holds(tab, ten_runs(card: first))
+  }
+
+  undo(tab, "Renamed 6 runs to {first}.")
+  expect tab.texts(css("h1")) == ["Fog on Devkit B"] and holds(tab, ten_runs())
+}
+
+test "Undo is refused once another card has the old name" {
+  tab = open_devkit()
+  older = exported(tab)
+  rename_to(tab, "Radeon 9070")
+  import_text(tab, older)
+  before = exported(tab)
+  undo(tab, "Renamed 6 runs to Radeon 9070.")
+  expect tab.is_visible(
+    "The rename wasn't undone. Another card is called Devkit B, and timings from different cards "
+      + "are never pooled."
+  )
+  expect tab.texts(css("h1")) == ["Fog on Radeon 9070"] and exported(tab) == before
+}
