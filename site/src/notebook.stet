@@ -7,7 +7,7 @@ import storage
 import time
 import ./rules/analysis { Analysis }
 import ./rules/build_list { BuildList, Listed }
-import ./rules/entry { names_in }
+import ./rules/entry { names_in, spelling_of }
 import ./rules/example
 import ./rules/existing { Existing, every_number }
 import ./rules/history { Subject, histories, subject_of }
@@ -116,7 +116,11 @@ pub fn revise(id: Str, run: Run) {
 }
 
 pub fn remove(id: Str) { @stored.remove(id) }
-pub fn restore(id: Str, run: Run) { @stored.set(id, run) }
+
+// Puts back a run that was removed when `renames` had the size `since`, with the rest of its card.
+pub fn restore(id: Str, run: Run, since: Int) {
+  @stored.set(id, Run { ..run, card: spelling_of(name_now(run.card, since), @names.cards) })
+}
 
 pub fn can_rename(card: Str) -> Bool { not is_among(card, @example_cards) }
 
@@ -132,6 +136,18 @@ pub fn rename_card(change: Rename) -> Int {
 
 // The present name of the card that was called `card` when `renames` had the size `since`.
 pub fn name_now(card: Str, since: Int) -> Text { name_after(card, @renames[since..]) }
+
+// Tells of each rename, so that a name that's held outside the runs can follow it.
+pub helper watch_renames(on.rename: Rename) {
+  var heard = @renames.size
+
+  task pass_on {
+    restart on @renames.size
+
+    for change in copy @renames[@heard..] { on.rename(change) }
+    @heard = @renames.size
+  }
+}
 
 pub fn set_build_list(list: BuildList) { @lists.set(list_key, list) }
 

@@ -68,12 +68,16 @@ pub fn tidy(text: Str) -> Text {
 
 // A name that differs from a known one only in case or spacing takes its spelling, so that a slip
 // of the Shift key doesn't start a second history.
-fn read_name(text: Str, known: [Text], field: Field) -> Text {
-  name = tidy(text)
-  if name.is_empty() { fail Mistake { field, message: "Name the {field.name}." } }
+pub fn spelling_of(name: Str, known: [Text]) -> Text {
   if known.has(name) { return name }
   key = unicode.name_key(name)
   known.first_where(other => unicode.name_key(other) == key) else name
+}
+
+fn read_name(text: Str, known: [Text], field: Field) -> Text {
+  name = tidy(text)
+  if name.is_empty() { fail Mistake { field, message: "Name the {field.name}." } }
+  spelling_of(name, known)
 }
 
 // The cards and scenes that the notebook knows.

@@ -7,6 +7,7 @@ import ./run_form
 
 pub view Queue() {
   var chosen = ""
+  live renames = notebook.watch_renames(on.rename: @chosen = value.name_for(@chosen))
 
   // The chosen card may have lost its last run since.
   live card = if notebook.names.cards.has(@chosen) { @chosen } else { "" }

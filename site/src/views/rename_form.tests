@@ -240,3 +240,64 @@ test "Undo is refused once another card has the old name" {
   )
   expect tab.texts(css("h1")) == ["Fog on Radeon 9070"] and exported(tab) == before
 }
+
+test "a deleted run comes back under its card's present name" {
+  tab = open_devkit()
+  tab.click("Delete build 40")
+  rename_to(tab, "Radeon 9070")
+  undo(tab, "Deleted a run")
+  expect holds(tab, ten_runs(card: "Radeon 9070"))
+  tab.click("Delete build 10")
+  undo(tab, "Renamed 5 runs")
+  undo(tab, "Deleted a run")
+  expect holds(tab, ten_runs())
+}
+
+test "a card whose only run was deleted to free its name comes back as it was" {
+  runs = ten_runs() + runs_of("Radeon", "Snow", "10: 9 9 9")
+  tab = open_with(runs, address: "/?scene=Snow&card=Radeon")
+  tab.click("Delete build 10")
+  tab.click("All histories")
+  tab.click(css(".scene:last-child .tile"))
+  rename_to(tab, "Radeon")
+  undo(tab, "Renamed 6 runs")
+  undo(tab, "Deleted a run")
+  expect holds(tab, runs)
+}
+
+test "a deleted run doesn't bring back a second spelling of a name" {
+  tab = open_with(
+    ten_runs() + runs_of("radeon", "Snow", "10: 9"),
+    address: "/?scene=Snow&card=radeon",
+  )
+  tab.click("Delete build 10")
+  tab.click("All histories")
+  tab.click(css(".scene:last-child .tile"))
+  rename_to(tab, "Radeon")
+  undo(tab, "Deleted a run")
+  expect holds(tab, ten_runs(card: "Radeon") + runs_of("Radeon", "Snow", "10: 9"))
+}
+
+test "undoing an import takes back its runs, whatever their card is called by then" {
+  tab = open_devkit()
+  import_text(tab, sheet.write_sheet(runs_of("Devkit B", "Fog", "50: 6 6 6")))
+  rename_to(tab, "Radeon 9070")
+  undo(tab, "Imported 1 new run")
+  expect holds(tab, ten_runs(card: "Radeon 9070"))
+}
+
+test "the run form and the spare machine follow a rename and its Undo" {
+  tab = open_devkit()
+  add_run(tab, "25", "4 4 4")
+  rename_to(tab, "Radeon 9070")
+  tab.click("All histories")
+  tab.type("Spare machine", "Radeon 9070")
+  tab.click("Add a run")
+  expect tab.value("Card") == "Radeon 9070"
+  tab.type("Build number", "27")
+  tab.click("Undo")
+  expect tab.value("Card") == "Devkit B" and tab.value("Build number") == "27"
+  tab.click("Cancel")
+  expect tab.value("Spare machine") == "Devkit B"
+  expect tab.texts(css(".errand button")) == ["Time 27"]
+}

@@ -5,9 +5,10 @@ import widgets/combobox
 import widgets/dialog
 import widgets/toasts
 import ../notebook
-import ../rules/entry { Entry, Field, Mistake, entry_of, names_in, read_build }
+import ../rules/entry { Entry, Field, Mistake, entry_of, names_in, read_build, tidy }
 import ../rules/history { Subject, subject_of }
 import ../rules/outcome { outcome }
+import ../rules/rename { Rename, is_same_card }
 import ../rules/run { Build, Run }
 import ./links
 
@@ -64,8 +65,16 @@ fn save(adds_another: Bool = false) {
   links.show_history(subject_of(run))
 }
 
+// A run that was saved under its card's old name would start a separate card.
+fn follow(change: Rename) {
+  @last_subject.card = change.name_for(@last_subject.card)
+  if is_same_card(tidy(@draft.card), change.from) { @draft.card = change.to }
+}
+
 // A click outside an AlertDialog does nothing, so a slip of the mouse can't lose what was typed.
 pub view RunDialog() {
+  live renames = notebook.watch_renames(on.rename: follow(value))
+
   if @is_open {
     <dialog.AlertDialog aria-labelledby="run-title" on.close={@is_open = false}>
       <h2 id="run-title">

@@ -41,9 +41,10 @@ action delete(id: Text) {
   overlap if running
 
   run = copy (notebook.runs_by_id.get(id) else return)
+  since = notebook.renames.size
   notebook.remove(id)
   if await toasts.show_with_button("Deleted a run of build {run.build}.", "Undo") {
-    notebook.restore(id, run)
+    notebook.restore(id, run, since)
   }
 }
 
