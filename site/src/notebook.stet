@@ -12,7 +12,7 @@ import ./rules/example
 import ./rules/existing { Existing, every_number }
 import ./rules/history { Subject, histories, subject_of }
 import ./rules/leads { leads_in }
-import ./rules/rename { Rename, is_among, is_same_card, name_after }
+import ./rules/rename { Rename, is_among, is_same_card, name_after, renames_between }
 import ./rules/run { Build, Run }
 import ./rules/stretch { Percent }
 import ./rules/suspects { Suspects }
@@ -41,6 +41,9 @@ live settings = storage.slot("settings", Settings {})
 // The renames since the page was opened, for whatever is still holding an older name.
 pub var renames: List<Rename> = []
 
+// The runs as they were when they were last searched for another tab's renames.
+var searched = Map<Text, Run>()
+
 pub live is_loading = @stored.is_loading or @lists.is_loading
 pub live is_unsaved = @stored.is_unavailable or @stored.has_failed or @lists.has_failed
 pub live unreadable_count = @stored.unreadable.size
@@ -68,6 +71,13 @@ task greet_first_visit {
   if @settings.value.has_visited { return }
   @settings.change(it => it.has_visited = true)
   if @runs.is_empty() { load_example() }
+}
+
+task notice_renames {
+  restart on @stored.all
+
+  @renames += renames_between(@searched, @stored.all)
+  @searched = @stored.all
 }
 
 pub fn today() -> time.Date { locale.local_date(Clock.now()) else time.date(Clock.now()) }
@@ -110,7 +120,12 @@ pub fn add(run: Run) -> ignorable Text {
 
 // An example's run becomes the person's own once they've edited it.
 pub fn revise(id: Str, run: Run) {
-  if not id.starts_with(example_prefix) { return @stored.set(id, run) }
+  if not id.starts_with(example_prefix) {
+    @stored.set(id, run)
+    @searched = @stored.all  // Moving a card's only run would pass for a rename.
+    return
+  }
+
   @stored.remove(id)
   add(run)
 }
@@ -131,6 +146,7 @@ pub fn rename_card(change: Rename) -> Int {
   }
 
   @renames.push(change)
+  @searched = @stored.all
   @runs.count(run => is_same_card(run.card, change.to))
 }
 

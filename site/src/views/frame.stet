@@ -9,6 +9,8 @@ import ./run_form { RunDialog }
 import ./transfer { TransferButtons }
 
 pub view Frame(children: view()) {
+  live renames = notebook.watch_renames(on.rename: links.follow(value))
+
   <div id="top"></div>
   <div class="shell">
     <header>

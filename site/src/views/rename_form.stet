@@ -5,7 +5,6 @@ import widgets/toasts
 import ../notebook
 import ../rules/entry { tidy }
 import ../rules/rename { Rename }
-import ./links
 
 action offer_undo(change: Rename, count: Int) {
   overlap if running
@@ -17,8 +16,6 @@ action offer_undo(change: Rename, count: Int) {
   _ = notebook.rename_card(undoing) catch refusal {
     return toasts.show("The rename wasn't undone. {refusal.message}", kind: :error, duration: 20s)
   }
-
-  links.follow(undoing)
 }
 
 pub view RenameButton(card: Str) {
@@ -43,7 +40,6 @@ view RenameDialog(card: Str, on.close) {
     }
 
     on.close()
-    links.follow(change)
     offer_undo(change, count)
   }
 

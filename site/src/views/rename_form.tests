@@ -1,5 +1,5 @@
 import test_tabs { BrowserTab, css, open_tab }
-import ../rules/helpers { day, runs_from }
+import ../rules/helpers { day, runs_from, timed }
 import ../rules/run { Run }
 import ../rules/sheet
 import ./pages { add_run, open_with }
@@ -300,4 +300,84 @@ test "the run form and the spare machine follow a rename and its Undo" {
   tab.click("Cancel")
   expect tab.value("Spare machine") == "Devkit B"
   expect tab.texts(css(".errand button")) == ["Time 27"]
+}
+
+test "the history never leaves the screen, and Back doesn't go to its old name" {
+  tab = open_with(ten_runs(), address: "/")
+  tab.click(css(".scene:last-child .tile"))
+  always(
+    () => tab.count(css(".run")) == 2,
+    () => {
+      rename_to(tab, "Radeon 9070")
+      tab.click("Undo")
+      rename_to(tab, "RX")
+    },
+  )
+
+  tab.back()
+  expect tab.is_visible("10 runs of 2 scenes, on 2 cards")
+}
+
+test "another tab's screen, deleted run and open form all follow a rename" {
+  tab = open_devkit()
+  other = open_tab("/?scene=Rain&card=Devkit B")
+  other.click("Delete build 10")
+  other.click("Edit build 40")
+  rename_to(tab, "Radeon 9070")
+  expect other.texts(css("h1")) == ["Rain on Radeon 9070"] and other.value("Card") == "Radeon 9070"
+  other.click("Save")
+  other.click("Undo")
+  expect holds(tab, ten_runs(card: "Radeon 9070"))
+  tab.click("Undo")
+  expect other.texts(css("h1")) == ["Rain on Devkit B"] and holds(other, ten_runs())
+}
+
+test "Undo finds a card that another tab has renamed" {
+  tab = open_devkit()
+  other = open_tab(fog_on_devkit)
+  rename_to(tab, "Radeon 9070")
+  rename_to(other, "RX")
+  tab.click("Undo")
+  expect holds(other, ten_runs()) and other.texts(css("h1")) == ["Fog on Devkit B"]
+}
+
+test "moving a card's last run to a new card doesn't take its deleted run along" {
+  tab = open_with(runs_of("Kit", "Fog", "10: 4, 20: 9"), address: "/?scene=Fog&card=Kit")
+  tab.click("Delete build 10")
+  tab.click("Edit build 20")
+  tab.type("Card", "Basalt")
+  tab.click("Save")
+  tab.click("Undo")
+  expect holds(tab, runs_of("Kit", "Fog", "10: 4") + runs_of("Basalt", "Fog", "20: 9"))
+}
+
+test "two tabs can't give two cards the same name" {
+  tab = open_devkit()
+  other = open_tab("/?scene=Fog&card=Devkit B2")
+  other.click("Rename card")
+  other.type("Card name", "Radeon 9070")
+  rename_to(tab, "Radeon 9070")
+  other.click("Save")
+  expect other.count(css(".mistake")) == 1 and holds(tab, ten_runs(card: "Radeon 9070"))
+}
+
+test "a rename that can't be saved leaves every saved run with the old name" {
+  tab = open_devkit()
+  tab.set_storage_full(true)
+  rename_to(tab, "Radeon 9070")
+  expect tab.is_visible("This browser isn't saving the notebook. Export it before you leave.")
+  expect holds(tab, ten_runs(card: "Radeon 9070")) and holds(open_tab("/"), ten_runs())
+}
+
+test "a thousand runs are renamed together, as another tab sees it" {
+  set_time_limit(2m)
+  runs = List.filled_by(1000, i => timed(i, [4.0], card: "Devkit B", scene: "Scene {i % 20}"))
+  tab = open_with([], address: "/?scene=Scene 0&card=Devkit B")
+  import_text(tab, sheet.write_sheet(runs))
+  other = open_tab("/?scene=Scene 7&card=Devkit B")
+  rename_to(tab, "Radeon 9070")
+  expect tab.is_visible("Renamed 1,000 runs to Radeon 9070.")
+  expect other.texts(css("h1")) == ["Scene 7 on Radeon 9070"]
+  other.reload()
+  expect holds(other, runs.map(run => Run { ..run, card: "Radeon 9070" }))
 }
