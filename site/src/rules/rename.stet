@@ -30,8 +30,43 @@ pub fn name_after(card: Str, renames: [Rename]) -> Text {
 }
 
 // Returns all of the notebook's runs, by id, as they are after the rename. `example_cards` is empty
-// unless the example is showing.
+// unless the example is showing. An Undo is a rename too.
 pub fn Rename.apply(self, runs: Map<Text, Run>, example_cards: [Text]) -> Map<Text, Run> {
+  spec is_taken = any _, run in runs {
+    is_same_card(run.card, @to) and not is_same_card(run.card, @from)
+  }
+
+  spec touches_example = any card in example_cards {
+    is_same_card(card, @from) or is_same_card(card, @to)
+  }
+
+  claim fails == (@to == "" or is_taken or touches_example)
+
+  // No run is lost or doubled, and nothing changes but the name on this card's runs.
+  claim if succeeds { result.size == runs.size }
+  claim if succeeds {
+    every id, run in runs {
+      result.get(id) == if is_same_card(run.card, @from) { Run { ..run, card: @to } } else { run }
+    }
+  }
+
+  // The card is left with one spelling, and no card is split or pooled with another.
+  claim if succeeds {
+    every _, run in result {
+      if is_same_card(run.card, @to) { run.card == @to }
+    }
+  }
+
+  claim if succeeds {
+    every i, one in runs {
+      every j, other in runs {
+        result.get(i) is some(one_now)
+          and result.get(j) is some(other_now)
+          and is_same_card(one_now.card, other_now.card) == is_same_card(one.card, other.card)
+      }
+    }
+  }
+
   if is_among(@from, example_cards) {
     fail Refusal { message: "The example's cards can't be renamed." }
   }
