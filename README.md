@@ -36,6 +36,7 @@ A **stray timing** is at least 10% from every other timing of its run, and at le
 | A slowdown is never pinned while another build exists between its ends. | A build exists exactly when it's listed, timed or not covered. A slowdown's count and its first suspect are those of the builds that exist in its range, and a pinned one has none between its ends. | A build with only stray timings doesn't count as timed in its own history, as the rules below say. Gathering the list and the other histories' runs, and leaving out the example, are only tested. |
 | The list never changes a step, a level, a range's ends or a recovery. | Whichever builds exist, a history has the same stretches, and each slowdown has the same ends and recovery. With an empty list, every number in a range is a suspect. | |
 | It notes whether the speed came back. | Each slowdown has a full recovery exactly when a later stretch is less than a step above its own old level, at the first such stretch. Otherwise it has a partial one exactly when the latest stretch is a step faster than its slow level. Either names that stretch's level and first clear build. | Which runs are clear is only tested. |
+| A rename changes nothing in a run but its card's name, and leaves all of the card's runs with one name. | A rename gives back just the same runs, with the new name on each of that card's and nothing else changed. No card is split, or pooled with another. It's refused exactly when the new name is empty or another card's, or either name is one of the example's. An Undo is such a rename too. | Tidying the name, matching names in another case, knowing the example's cards, and saving the answer are only tested. So is following a card to its present name, for an Undo, a deleted run, the run form and other tabs. |
 
 It's also proved that a run's median has at least half of its timings on each side, and that a stretch's level is the middle vote of its evidence. Adding to the build list drops no build and blanks no description. Undo puts back each build that its change touched and nothing has touched since, and leaves alone those that it didn't touch. The proofs are about calls that return. That an analysis ends, and doesn't panic, is only tested.
 
@@ -68,6 +69,8 @@ It's also proved that a run's median has at least half of its timings on each si
 - **Timings that agree may tip a borderline history.** That goes for two matching hitches nearby, too. In noisy histories made wholly of single timings, so can about one in 8,000 of those that the page marks as strays.
 - **A build that's missing from the middle of the list isn't suspected,** so a slowdown that began there is blamed on the next build that exists.
 - **A card's old name isn't remembered,** so a run that's later typed or imported under it starts a separate card. That includes the runs of an export made before the rename. A link that has the old name finds no runs.
+- A card is known only by its name. So if its last run is deleted, and another card takes the name, undoing the deletion puts that run on the other card.
+- A tab tells another's rename from how the runs changed, so it also follows a card whose only run is edited to a new name there. A run that it saves in the moment before it hears of a rename keeps the old name.
 - In a history of a few builds that all differ, real steps can pass for noise.
 - A side's only run shows no step until two of its timings agree, or a second run agrees with one.
 - The build list is saved whole, so if two tabs change it at the very same moment, the later change wins.
@@ -75,7 +78,7 @@ It's also proved that a run's median has at least half of its timings on each si
 
 ## The code
 
-- site/src/rules/ has the rules and their claims, with no vars or views. Begin at analysis.stet. strays.stet sets strays aside, the search in cuts.stet only proposes steps, and division.stet drops stray runs and keeps the steps that stretch.stet accepts. spells.stet finds the slow spells. build_list.stet reads the list, existing.stet says which builds exist, and suspects.stet picks among them. one_stray.stet and list_only_narrows.stet state the rules about strays and the list, and rules/proofs/ has the lemmas.
+- site/src/rules/ has the rules and their claims, with no vars or views. Begin at analysis.stet. strays.stet sets strays aside, the search in cuts.stet only proposes steps, and division.stet drops stray runs and keeps the steps that stretch.stet accepts. spells.stet finds the slow spells. build_list.stet reads the list, existing.stet says which builds exist, and suspects.stet picks among them. rename.stet renames a card. one_stray.stet and list_only_narrows.stet state the rules about strays and the list, and rules/proofs/ has the lemmas.
 - site/src/notebook.stet has what's saved, and site/src/views/ has the screens.
 
 The page uses Stet's look, data table, dialog, toasts, tooltips, combobox, file button and icons. It leaves these parts:
@@ -83,4 +86,4 @@ The page uses Stet's look, data table, dialog, toasts, tooltips, combobox, file 
 - **zoomable** would enlarge the chart's dots and text along with its builds. "Evenly spaced" opens up crowded builds instead.
 - **tabs,** since each card's history has an address, and so is a link.
 - **menus** and **shortcuts,** since the few commands all fit in the top bar.
-- **undo** restores a whole document, which would erase another tab's runs. A toast's Undo reverses just one deletion, import or change to the build list.
+- **undo** restores a whole document, which would erase another tab's runs. A toast's Undo reverses just one deletion, import, rename or change to the build list.
