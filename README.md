@@ -59,7 +59,7 @@ It's also proved that a run's median has at least half of its timings on each si
 - The chart's scale takes in the levels, the timings near them, and the medians of a spell's runs. Any other timing is put on its edge.
 - Names that differ only in case, or in how many spaces are between their words, are the same card or scene. `RTX4070` and `RTX 4070` are two. `4,1` is refused, since it could be one timing or two.
 - A card's new name is tidied as in the run form, and may differ from the old one only in case. It's refused if it's blank, or is another card's, since that would pool their timings. While the example is showing, its three cards can't be renamed, and no other can take their names. Scenes can't be renamed.
-- Undoing a rename gives the card its old name back, on runs added since as well, and even if it has been renamed again. It's refused if another card has taken that name meanwhile.
+- A rename's Undo is offered for a minute. It gives the card its old name back, on runs added since as well, and even if it has been renamed again. It's refused if another card has taken that name meanwhile.
 - Whatever holds a card's name follows a rename or its Undo, in every open tab: the history on the screen, the run form, "Spare machine", and a deleted run that Undo brings back.
 - An import with a bad line is refused whole. That includes a line whose timings run on into columns with no name. A run is known by its build, card, scene and timings, so one that a teammate has corrected arrives as a second run, and the two can confirm each other. An export of the runs leaves out the example, the build list, the skipped builds and the smallest step.
 

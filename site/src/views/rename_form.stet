@@ -11,7 +11,9 @@ action offer_undo(change: Rename, count: Int) {
 
   since = notebook.renames.size
   message = "Renamed {count.with_noun("run", "runs")} to {change.to}."
-  if not await toasts.show_with_button(message, "Undo") { return }
+
+  // The usual ten seconds are too short to add a run and then think again.
+  if not await toasts.show_with_button(message, "Undo", duration: 1m) { return }
   undoing = Rename { from: notebook.name_now(change.to, since), to: change.from }
   _ = notebook.rename_card(undoing) catch refusal {
     return toasts.show("The rename wasn't undone. {refusal.message}", kind: :error, duration: 20s)

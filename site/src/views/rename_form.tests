@@ -1,4 +1,4 @@
-import test_tabs { BrowserTab, css, open_tab }
+import test_tabs { BrowserTab, css, open_tab, wait }
 import ../rules/helpers { day, runs_from, timed }
 import ../rules/run { Run }
 import ../rules/sheet
@@ -189,6 +189,7 @@ fn undo(tab: BrowserTab, words: Str) {
 test "Undo gives the old name back, to a run that was added since as well" {
   tab = open_devkit()
   rename_to(tab, "Radeon 9070")
+  wait(50s)
   add_run(tab, "25", "4 4 4")
   tab.click("Undo")
   if each(false, true) { tab.reload() }
