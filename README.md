@@ -20,27 +20,39 @@ A first visit shows a made-up example, where **Simulate** invents timings for th
 
 ## The rules, and what's proved
 
-A **stray timing** is at least 10% from every other timing of its run, and at least the smallest step from those and from every timing nearby. "Nearby" reaches, on each side, to the next build that has a steady run: one with two timings less than 10% apart. That's usually just its own build and the two beside it. Strays are set aside before anything is worked out, and stray runs (see below) as the search meets them. What's left is the **evidence**.
+The rules use three terms:
+
+- A **stray timing** is at least 10% from every other timing of its run, and at least the smallest step from those and from every timing nearby. "Nearby" reaches, on each side, to the next build with a run that has two timings less than 10% apart. That's usually just its own build and the two beside it.
+- The **evidence** is what's left once stray timings and stray runs (see "The other rules") are set aside.
+- A **clear run** is evidence that plainly belongs to one side of a step. Its median is at least twice as near that side's level as the other's, and most of its timings are nearer it too.
+
+**The proofs are about the steps that the page finds, and finding them is only tested.** A notebook that never found a step would meet every claim below. So "Level", "No lasting slowdown" and "The speed hasn't come back" aren't proved true of your timings, and nor is it proved that a range holds the build that's really at fault. Which runs are strays, and which are clear, is only tested too. Runs that disagree with each other can all be set aside, which can hide a large slowdown or a recovery. REVIEWS.md has cases.
 
 | Rule | What's proved | Where the proof stops |
 |-|-|-|
-| History is ordered by build number. | Every history's runs are in order of build, and the same runs make the same history in whatever order they came. Its stretches hold each run once, in that order, and no build is in two. | |
-| Cards are never pooled. | Every run's card and scene have exactly one history, which has all of their runs and no others. | Matching a name that was typed in another case is only tested. |
-| One stray timing never establishes a step. | With or without any one stray timing, a history has the same steps, at the same builds and between the same levels, and each slowdown has the same range, status and recovery. That holds however noisy it is, whatever steps and other strays it has, and whatever is in the build list. | A timing that another agrees with isn't a stray. Like any timing, it can tip a history that was on the brink of a step. A stray can move the suggestion, since its build has been tested. Like any run, it makes its build exist for the other histories. That the table, the chart and the message on saving leave out a run's strays is only tested. |
-| | Every run of a step's evidence is at its stretch's level, to within the noise or the smallest step. | The search checks this on every call, and begins again without any that isn't. It's only tested that a stray run hides no step, and that a history's only lone timing changes no step if it's marked as a stray. A run that's marked only because of a hitch that another agrees with may still count toward a step by its other timings. |
+| History is ordered by build number. | Every history's runs are in order of build, and the order of entry changes no history. Each run is in exactly one stretch, and no build is in two. | |
+| Cards are never pooled. | Each card and scene have exactly one history, which has all of their runs and no others. | It goes by the exact names on the saved runs. Giving a run the right name is only tested, and undoing a deletion can get it wrong (see "Limits"). |
+| One stray timing never establishes a step. | With or without any one stray timing, a history has the same steps, at the same builds and between the same levels. Each slowdown has the same range, status and recovery. That holds whatever the noise, the other strays and the build list. | A timing that another agrees with isn't a stray, and can tip a history that was on the brink of a step. A stray can still change the suggestion or a slow spell, and makes its build exist for the other histories. |
 | | If all of a history's timings but one differ by less than the smallest step, it has no step. At any step, strike any one timing from the evidence, and most on the slow side are still a step above most on the fast side. | |
-| Each slowdown shows the builds responsible. | Every step up has exactly one slowdown, with that step's levels, and there are no others. Its range runs from the last build with a clear run in the stretch before the step, to the first in the stretch after. A side with no clear run uses a run that set its level. It's marked as resting on one run exactly when a side has fewer than two clear ones. The list behind the tally and the queue has each slowdown once, under its own card. | Which runs are clear is only tested. |
-| One timing never pins a build. | Each end of a pinned range has at least two timings that aren't strays. A slowdown is pinned exactly when it has no full, confirmed recovery, its range is one build, each side has two clear runs, and each end has two timings in clear runs. | Which runs are clear is only tested. So are telling open from unconfirmed, and the message on saving. |
-| A history with a slow spell is never called level. | The spells are just the whole rows of oddly slow builds that are long enough. If there are any, the history's summary gives one, and has no line that begins "Level" or "Down". | Which builds are oddly slow is only tested, against a plain model. So is that the summary's spell is the newest, and that the history's screen doesn't say "No lasting slowdown". |
-| The suggested build exists, is untested and unskipped, and is inside the suspect range. | It exists, is strictly between the range's ends, has no run on that card in that scene, not even a stray one, and isn't skipped. No other such build leaves fewer suspects at worst, or as few and is lower. There's no suggestion only if there's no such build. | |
-| A slowdown is never pinned while another build exists between its ends. | A build exists exactly when it's listed, timed or not covered. A slowdown's count and its first suspect are those of the builds that exist in its range, and a pinned one has none between its ends. | A build with only stray timings doesn't count as timed in its own history, as the rules below say. Gathering the list and the other histories' runs, and leaving out the example, are only tested. |
+| | Every run of a step's evidence is within a margin of its stretch's level. The search checks this on every call, and begins again without any run that isn't. | The margin's size is only tested. It's the smallest step or four times the measured noise, whichever is larger, so it can be very wide. A run that's marked as a stray only because of a hitch that another timing agrees with may still count toward a step by its other timings. |
+| Each slowdown shows the builds responsible. | Every step up has exactly one slowdown, with that step's levels, and there are no others. Its range runs from the last clear run before the step to the first clear run after it. A side with none uses a run that set its level. It's marked as resting on one run exactly when a side has fewer than two clear runs. The list behind the tally and "Time next" has each slowdown once, under its own card. | |
+| One timing never pins a build. | Each end of a pinned range has at least two timings that aren't strays. A slowdown is pinned exactly when its range is one build, each side has two clear runs, each end has two timings in clear runs, and it has no full, confirmed recovery. | A run that's saved twice counts twice, so it can confirm itself. Telling open from unconfirmed is only tested. |
+| A history with a slow spell is never called level. | Every row of oddly slow builds that's long enough is a spell, and nothing else is. If a history has any, its summary gives one, and has no line that begins "Level" or "Down". | Which builds are oddly slow is only tested. So is that the summary gives the newest spell. |
+| The suggested build exists, is untested and unskipped, and is inside the suspect range. | It exists, is strictly between the range's ends, has no run on that card in that scene, not even a stray one, and isn't skipped. Of such builds, it leaves the fewest suspects at worst, and is the lowest if several tie. There's no suggestion only if there's no such build. | |
+| A slowdown is never pinned while another build exists between its ends. | A build exists exactly when it's listed, timed, or outside the numbers that the list covers. A slowdown's first suspect and its count of suspects go by the builds that exist. A pinned one has none between its ends. | A build with only stray timings doesn't count as timed in its own history. Gathering the list and the other histories' runs, and leaving out the example, are only tested. |
 | The list never changes a step, a level, a range's ends or a recovery. | Whichever builds exist, a history has the same stretches, and each slowdown has the same ends and recovery. With an empty list, every number in a range is a suspect. | |
-| It notes whether the speed came back. | Each slowdown has a full recovery exactly when a later stretch is less than a step above its own old level, at the first such stretch. Otherwise it has a partial one exactly when the latest stretch is a step faster than its slow level. Either names that stretch's level and first clear build. | Which runs are clear is only tested. |
-| A rename changes nothing in a run but its card's name, and leaves all of the card's runs with one name. | A rename gives back just the same runs, with the new name on each of that card's and nothing else changed. No card is split, or pooled with another. It's refused exactly when the new name is empty or another card's, or either name is one of the example's. An Undo is such a rename too. | Tidying the name, matching names in another case, knowing the example's cards, and saving the answer are only tested. So is following a card to its present name, for an Undo, a deleted run, the run form and other tabs. |
+| It notes whether the speed came back. | A slowdown has a full recovery exactly when a later stretch is less than a step above its old level, and it names the first such stretch. Otherwise it has a partial one exactly when the latest stretch is a step faster than its slow level, and it names the latest. Either gives that stretch's level and first clear build. | Faster runs count only if the page finds a stretch in them. |
+| A rename changes nothing in a run but its card's name, and leaves all of the card's runs with one name. | A rename, or its Undo, gives back the same runs, with the new name on each of that card's and nothing else changed. No card is split, or pooled with another. It's refused exactly when the new name is empty or another card's, or either name is one of the example's. | Tidying the name, matching names in another case, and knowing the example's cards are only tested. So is finding a card's present name, for an Undo, a deleted run, the run form and other tabs. |
 
-It's also proved that a run's median has at least half of its timings on each side, and that a stretch's level is the middle vote of its evidence. Adding to the build list drops no build and blanks no description. Undo puts back each build that its change touched and nothing has touched since, and leaves alone those that it didn't touch. The proofs are about calls that return. That an analysis ends, and doesn't panic, is only tested.
+These are proved too:
 
-**Finding the steps is only tested.** A notebook that never found one would meet the claims above. In tests on 40 noisy builds, with a step of about eight times the noise, at least 95 of 100 steps are placed exactly, and at most 5 of 100 level histories raise a false alarm. Those are fixed samples, and at 5% noise the long-run share of exact steps is nearer 94.5. These are only tested too: measuring the noise, which runs are marked as strays, the builds under Check again, reading entries, CSV and the build list, exporting, saving, passing the saved runs and settings to the rules, and all that the page draws.
+- A run's median has at least half of its timings on each side, and a stretch's level is the median of the middle run of its evidence, where a run of one timing counts as half.
+- Adding to the build list drops no build and blanks no description.
+- Undoing a change to the build list restores each build that's still as the change left it, and leaves alone those that the change didn't touch.
+
+The proofs are about calculations that finish. That an analysis finishes, and doesn't panic, is only tested. So are reading entries, CSV and the build list, exporting, saving, passing the saved runs and settings to the rules, and all that the page draws, including Check again and the message on saving.
+
+In tests on 40 noisy builds, with a step of about eight times the noise, at least 95 of 100 steps are placed exactly, and at most 5 of 100 level histories raise a false alarm. Those are fixed samples, and at 5% noise the long-run share of exact steps is nearer 94.5%. Shorter histories do worse: with ten builds at 5% noise, about one level history in five shows a slowdown. It's also tested that a stray run hides no step, and that a history's only lone timing changes no step if it's marked as a stray.
 
 ## The other rules
 
