@@ -46,3 +46,46 @@ It doesn't mention these:
 
 - **An import drops timings in named extra columns, without a word.** With the columns `timings_ms,t2,t3`, the cells `4.1,4.2,4.3` give a run of one timing.
 - **Saving an edit overwrites another tab's.** With a run's form open in two tabs, the later Save puts back the old timings, with no warning or Undo.
+
+## 2027-01-08, second review, of 21d523c
+
+The code is the same as in the review above, so I looked where that one didn't, and don't repeat its findings. I saw each case below in the built page, in Chromium. They're written as above.
+
+**Tried, with no fault found:** a name that begins another card's, with Tab, Enter and Escape in the run form; searching the build list, and a list file with a byte-order mark; odd CSV (semicolons, formulas, far dates) and its round trip; skips, the list, the smallest step and a deletion across two tabs; a hunt in the example; a phone's width; and 10,000 runs in 200 histories with 20,000 listed builds, where nothing that I timed took over 3 seconds. Through the rules alone, 12,000 hunts of up to three steps, with three timings a run and at most 1% noise, all ended and pinned no wrong build. 60,000 wild histories, each at three smallest steps, caused no panic or hang.
+
+### Bugs, worst first
+
+Bugs 1 to 3 all need a history that's mostly runs of one timing, which the form and README.md allow. I couldn't bring them about with two or three agreeing timings in each run.
+
+1. **One uneven run erases a slowdown, and nothing is marked as a stray.**
+   - Input: `10: 4.02`, `20: 3.98`, `30: 6.01`, `40: 5.97`, which is Open, "+50% in builds 21–30", and suggests 25. Add `25: 4.01 6.02 5.99`. Or take `4` at 10, 20, 30 and 40, and `8` at 50, 60, 70 and 80, and add `10: 4 8 8`.
+   - Right: the slowdown stays. In the first case, the new run can only narrow the range or leave it. In the second, it's one bad run of an old build, beside eight that show a clean doubling. SPEC.md asks for lasting steps in noisy results. README.md's limits cover a borderline history, and builds that all differ, and these are neither.
+   - Seen: "It fits the level of 5.97 ms", and then "Level at 5.97 ms", "No lasting slowdown of 5% or more" and a tally of zeros. The second is "Level at 8.00 ms". Neither has a stray, a spell or anything to check again.
+2. **Lowering the smallest step hides a large slowdown.**
+   - Input: `10: 4`, `20: 4.1`, `30: 3.95`, `40: 6`, `50: 6.02`, `60: 5.9`, which is Open, "+50% in builds 31–40". Choose a smallest step of 1%.
+   - Right: the same slowdown. A step of 50% is also one of 1% or more, and the noise hasn't changed.
+   - Seen: "Level at 6.00 ms, with 4 strays", and "No lasting slowdown of 1% or more". It looks like the first review's bug 1, but here each side's runs are within 4% of each other. Through the rules alone, take 1,000 such histories of six builds, with about 2% noise. The step was lost in 5 at 5%, 32 at 3%, 154 at 2% and 579 at 1%.
+3. **One fast timing erases a doubling, and makes strays of three runs that agree exactly.**
+   - Input: `4` at 10, 20 and 30, and `8` at 40, 50 and 60, which is Open, "+100% in builds 31–40". Add a second run, `50: 4`, as when a timing is entered under the wrong build.
+   - Right: the slowdown stays, or at least there's a warning that it's slower. Three builds in a row were timed at 8 ms, the newest among them, and one timing disagrees.
+   - Seen: "Level at 4.00 ms, with 3 strays", "No lasting slowdown", and nothing to check again. Builds 40, 50 and 60 are each "+100%", and "Set aside as stray until a second run agrees".
+4. **The first screen says "No range needs narrowing" while one more run would narrow an open range.**
+   - Input: `4 4 4` at 10 and 20, `21: 9`, and `6 6 6` at 22 and 40.
+   - Right: it shouldn't say so. The slowdown is Open with two suspects, and build 21 has only a hitch. Adding `21: 4 4 4` pins it to 22. README.md gives what Check again offers, but nothing allows this sentence here.
+   - Seen: the tile is Open, "+50% in builds 21–22". Beside it is "No range needs narrowing. It's a good moment to time the newest build.", with nothing to time or check. About 1 in 80 of the 12,000 hunts ended with an open range and nothing offered.
+
+### For the owner to decide
+
+README.md names these gaps, or allows them, and each could hurt a user.
+
+- **A build is blamed although the one before it was timed slow as often as fast.** `10: 4 4 4`, `20: 4 4 4`, `20: 6 6 6`, with `6 6 6` at 21 and 30, is Pinned: "It began in 21. The build just before it is fast." The other run of 20 is listed as a stray, but the slowdown shows no doubt, and Check again doesn't offer 20.
+- **A recovery that's just under a step is denied.** Steady runs of 4, 4, 4.24, 4.24, 4.24, 4.05 and 4.05 ms give "+6.0%" and "The speed hasn't come back", with no strays. The last two builds are within 1.3% of the old level.
+- **Two small rises add up unseen.** Two steady runs at each of 4, 4.19 and 4.39 ms are "Level at 4.19 ms", with "No lasting slowdown of 5% or more", though the time rose by 9.8% and stayed there.
+- **An import drops a real second run, but keeps a repeated line.** Take `4 4 4` at 10 and 20, `21: 6`, and `6 6 6` at 30 and 40. A teammate's `21: 6`, with another day and a note, is "no runs that are new", so the note is lost and it stays Unconfirmed. But a file with the line `21: 6` twice, as when two sheets are pasted together, makes it Pinned.
+
+It doesn't mention these:
+
+- **An import's Undo deletes a run that has been corrected since,** with no warning. A build list's Undo leaves later changes alone.
+- **A double click on a slowdown's Skip skips two builds,** for every card and scene. With a range of 21–30, that's 25 and then 24. Both are shown, with Unskip.
+- **Export gives a file with no runs, and no warning, if it's pressed while the notebook is loading.** With 10,000 runs, that was only in the first fifth of a second after the top bar appeared, but a slower device would take longer.
+- **An example's run can outlive the example.** Delete one, remove the example, and undo the deletion. The example's notice comes back, with that one run.
