@@ -1,6 +1,6 @@
 // Sorts the notebook's runs into histories, one for each card and scene.
 import time
-import ./run { Build, Nanos, Run, has_no_more_timings }
+import ./run { Build, Nanos, Run, has_no_more_timings, median_of }
 import ./stretch { is_drawn_from }
 
 // What a history is about.
@@ -71,6 +71,11 @@ pub fn History.between(self, first: Build, last: Build) -> [Run] {
 
   from_first = @runs[@runs.partition_point(run => run.build < first)..]
   from_first[..from_first.partition_point(run => run.build <= last)]
+}
+
+// A timed build's time is the median of all its timings, strays included.
+pub fn History.time_of(self, build: Build) -> Nanos {
+  median_of(@between(build, build).flat_map(run => run.timings))
 }
 
 pub fn History.without(self, unwanted: [Run]) -> History {

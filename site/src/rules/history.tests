@@ -1,4 +1,4 @@
-import ./helpers { day, history_of, timed }
+import ./helpers { day, history_of, ms, runs_from, timed }
 
 test "an old build that's entered late takes its place by number" {
   late = Run { ..timed(9, [4.0]), entered: day(20) }
@@ -26,4 +26,9 @@ test "runs of one build fall in the same order, whichever was entered first" {
   other = each(timed(5, [4.1]), Run { ..one, entered: day(2) }, Run { ..one, note: "Again" })
   expect history_of([other, one]).runs == [one, other]
   expect history_of([one, other]).runs == [one, other]
+}
+
+test "a build's time is the median of all its timings, whichever runs they're in" {
+  history = history_of(runs_from("10: 9, 20: 8, 20: 4, 30: 1 2 50, 30: 3 40, 40: 9"))
+  expect history.builds().map(build => history.time_of(build)) == [9.0, 6.0, 3.0, 9.0].map(ms)
 }

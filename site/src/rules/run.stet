@@ -29,7 +29,13 @@ pub fn Run.median(self) -> Nanos {
   claim 2 * @timings.count(timing => timing <= result) >= @timings.size
   claim 2 * @timings.count(timing => timing >= result) >= @timings.size
 
-  sorted = @timings.sorted()
+  median_of(@timings)
+}
+
+pub fn median_of(timings: [Nanos]) -> Nanos {
+  require not timings.is_empty()
+
+  sorted = timings.sorted()
   (sorted[(sorted.size - 1) / 2] + sorted[sorted.size / 2]) / 2
 }
 

@@ -1,5 +1,6 @@
 // How the page writes figures and findings.
 import ./analysis { Analysis }
+import ./rise { has_rise }
 import ./run { Build, Nanos, nanos_per_ms }
 import ./slowdown { Doubt, Slowdown }
 import ./spells { Spell, spells_in }
@@ -37,6 +38,11 @@ pub fn summary_lines(analysis: Analysis) -> List<Text> {
     result.has(spell(newest)) and every line in result {
       not line.starts_with("Level") and not line.starts_with("Down")
     }
+  }
+
+  // However its runs were judged, a history that has plainly got slower isn't said to be well.
+  claim if has_rise(analysis.history, analysis.percent) {
+    every line in result { not line.starts_with("Level") and not line.starts_with("Down") }
   }
 
   var lines = List<Text>()
