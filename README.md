@@ -10,10 +10,10 @@ A notebook of hand-entered graphics timings. It divides each history into level 
 ## Using it
 
 - **Add a run:** a build number, a card, a scene and a few timings in milliseconds.
-- **Open a history** to see its chart. Each slowdown shows its suspect builds, one to time next, whether the speed came back, and which other cards slowed in the same builds. Any **slow spell** is listed too: builds that are plainly slower, at no steady level. **Skip** a build that's broken or was never made.
+- **Open a history** to see its chart. Each slowdown shows its suspect builds, one to time next, whether the speed came back, and which other cards slowed in the same builds. Any **slow spell** is listed too: builds that are plainly slower, at no steady level. A history with neither may still warn of a **rise**, when all of its later builds are slower than all of its earlier ones. **Skip** a build that's broken or was never made.
 - **Builds,** in the top bar, keeps the **build list**, for a team whose build numbers have gaps. Paste it or choose a text file, with a build number on each line, and optionally a description after spaces or a tab. A hunt then suspects only the builds that exist, and shows their descriptions. There you can also skip, unskip or remove a build, clear the list, or export it as text that reads back the same.
 - **Rename card,** on a history's screen, gives a new name to every run on that card, in every scene.
-- **With a spare machine,** pick its card under "Time next" on the first screen. **Check again** there offers builds that have been timed already: the first of each slow spell, and the doubted build of each unconfirmed slowdown that has no suggestion. A build appears once per history.
+- **With a spare machine,** pick its card under "Time next" on the first screen. **Check again** there offers builds that have been timed already: the first of each slow spell, the doubted build of each unconfirmed slowdown that has no suggestion, and the build on each side of a rise that the page warns of. A build appears once per history.
 - **Export** the runs as CSV, since only this browser has them. **Import** adds those that you lack, from a file with the columns `build`, `card`, `scene` and `timings_ms`, and optionally `entered` and `note`.
 
 A first visit shows a made-up example, where **Simulate** invents timings for the suggested build. Removing the example keeps any run that you typed, edited or imported. It forgets the builds that you skipped in its histories, unless one is in a range of your own.
@@ -38,6 +38,7 @@ The rules use three terms:
 | Each slowdown shows the builds responsible. | Every step up has exactly one slowdown, with that step's levels, and there are no others. Its range runs from the last clear run before the step to the first clear run after it. A side with none uses a run that set its level. It's marked as resting on one run exactly when a side has fewer than two clear runs. The list behind the tally and "Time next" has each slowdown once, under its own card. | |
 | One timing never pins a build. | Each end of a pinned range has at least two timings that aren't strays. A slowdown is pinned exactly when its range is one build, each side has two clear runs, each end has two timings in clear runs, and it has no full, confirmed recovery. | A run that's saved twice counts twice, so it can confirm itself. Telling open from unconfirmed is only tested. |
 | A history with a slow spell is never called level. | Every row of oddly slow builds that's long enough is a spell, and nothing else is. If a history has any, its summary gives one, and has no line that begins "Level" or "Down". | Which builds are oddly slow is only tested. So is that the summary gives the newest spell. |
+| A history with a rise is never called level. | If a history has a rise, no line of its summary begins "Level" or "Down". There's a rise to warn of exactly when it has one, and no slowdown or spell. | Working out each build's time is only tested. So are choosing among several splits, and the warning's words. |
 | The suggested build exists, is untested and unskipped, and is inside the suspect range. | It exists, is strictly between the range's ends, has no run on that card in that scene, not even a stray one, and isn't skipped. Of such builds, it leaves the fewest suspects at worst, and is the lowest if several tie. There's no suggestion only if there's no such build. | |
 | A slowdown is never pinned while another build exists between its ends. | A build exists exactly when it's listed, timed, or outside the numbers that the list covers. A slowdown's first suspect and its count of suspects go by the builds that exist. A pinned one has none between its ends. | A build with only stray timings doesn't count as timed in its own history. Gathering the list and the other histories' runs, and leaving out the example, are only tested. |
 | The list never changes a step, a level, a range's ends or a recovery. | Whichever builds exist, a history has the same stretches, and each slowdown has the same ends and recovery. With an empty list, every number in a range is a suspect. | |
@@ -62,6 +63,7 @@ In tests on 40 noisy builds, with a step of about eight times the noise, at leas
 - A slowdown with only one run on a side is **unconfirmed**. So is a range of one build, until each end has two timings in clear runs, not counting strays. Only then is it **pinned**. A single timing may narrow a wider range, which stays open, with a warning. **Recovered** comes before all of these.
 - A **stray run**, which the page marks, is further from its level than both the noise and the smallest step allow. A lone run above both of its neighbors, or below both, is one until a second run agrees. A run that's at neither level leaves its build under suspicion.
 - A timed build is **oddly slow** if all its runs are marked as strays, and all its timings, stray or not, are at least the smallest step above its stretch's level. A **slow spell** is a whole unbroken row of such builds, among a history's timed builds. It needs two or more, or else the newest build with two or more timings. A history's screen lists every spell, and its tile gives the newest, beside any slowdown. A history with one is never summed up as "Level" or "Down", and never says "No lasting slowdown". A spell isn't a step or a slowdown, and isn't in the tally.
+- A build's **time** is the median of all its timings in that history, strays included, to the nanosecond below. A history has a **rise** if its timed builds split into earlier and later, two or more of each, with every later time at least 10% above every earlier one, or the smallest step if that's larger. Of several splits, it takes the widest gap in percent, and then the earliest. With no slowdown or spell, the history's tile and screen read "Slower from build 30, with no clear step", and never "Level", "Down" or "No lasting slowdown". A rise isn't a step, and isn't in the tally.
 - The build list is shared by every card and scene, and **covers** the numbers from its lowest build to its highest. There, a build **exists** only if it's listed, or has a run on any card in any scene, with the one exception that follows. Outside that, every whole number of up to 15 digits does, so a stale list clears no newer build. The example's histories ignore the list, and its runs make no build exist.
 - A build doesn't exist on the word of one stray timing, in that timing's own history. If a covered build isn't listed, and has only stray timings in a history and no run in any other, it isn't a suspect in that history, which may stay Pinned. The slowdown names that build. Listing it makes it a suspect, and so does a second timing that agrees.
 - The suspects are the existing builds after the last fast one, up to and including the first slow one. One suspect is a range of one build. The suggestion is the untested, unskipped suspect that leaves the fewest if its timing goes the worse way, or the lower of two that tie. "Untested" means on that card, in that scene. An offer to check a doubtful run again is shown apart from the suggestion.
@@ -86,11 +88,12 @@ In tests on 40 noisy builds, with a step of about eight times the noise, at leas
 - In a history of a few builds that all differ, real steps can pass for noise.
 - A side's only run shows no step until two of its timings agree, or a second run agrees with one.
 - The build list is saved whole, so if two tabs change it at the very same moment, the later change wins.
+- **A rise needs every later build to be slower than every earlier one,** so one wild build can hide it, and so can a slow start or a recovery. It's not given beside a slowdown or a spell, even one that's elsewhere in the history. It counts strays, so one stray timing can make or hide a rise.
 - A spell goes by every timing, so one wild fast timing keeps its build out of a spell.
 
 ## The code
 
-- site/src/rules/ has the rules and their claims, with no vars or views. Begin at analysis.stet. strays.stet sets strays aside, the search in cuts.stet only proposes steps, and division.stet drops stray runs and keeps the steps that stretch.stet accepts. spells.stet finds the slow spells. build_list.stet reads the list, existing.stet says which builds exist, and suspects.stet picks among them. rename.stet renames a card. one_stray.stet and list_only_narrows.stet state the rules about strays and the list, and rules/proofs/ has the lemmas.
+- site/src/rules/ has the rules and their claims, with no vars or views. Begin at analysis.stet. strays.stet sets strays aside, the search in cuts.stet only proposes steps, and division.stet drops stray runs and keeps the steps that stretch.stet accepts. spells.stet finds the slow spells, and rise.stet a rise. build_list.stet reads the list, existing.stet says which builds exist, and suspects.stet picks among them. rename.stet renames a card. one_stray.stet and list_only_narrows.stet state the rules about strays and the list, and rules/proofs/ has the lemmas.
 - site/src/notebook.stet has what's saved, and site/src/views/ has the screens.
 
 The page uses Stet's look, data table, dialog, toasts, tooltips, combobox, file button and icons. It leaves these parts:

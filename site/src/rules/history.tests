@@ -30,5 +30,5 @@ test "runs of one build fall in the same order, whichever was entered first" {
 
 test "a build's time is the median of all its timings, whichever runs they're in" {
   history = history_of(runs_from("10: 9, 20: 8, 20: 4, 30: 1 2 50, 30: 3 40, 40: 9"))
-  expect history.builds().map(build => history.time_of(build)) == [9.0, 6.0, 3.0, 9.0].map(ms)
+  expect history.times() == [9.0, 6.0, 3.0, 9.0].map(ms)
 }

@@ -1,6 +1,7 @@
 // Compares the spells with a slow, plain reading of their rule.
 import random
 import ./helpers { history_of, timed }
+import ./rise { unexplained_rise }
 import ./run { Run }
 import ./stretch { Percent }
 import ./words
@@ -52,8 +53,9 @@ test "a summary gives the newest spell, and is level or down only if there's non
     expect spells_in(analysis).map(spell => (spell.first, spell.last)) == spells
     said = words.summary(analysis)
     is_calm = ["Level", "Down", "One build"].any(word => said.contains(word))
-    expect is_calm == (spells.is_empty() and analysis.slowdowns.is_empty())
-    expect said.contains("Slower") == not spells.is_empty()
+    has_no_rise = unexplained_rise(analysis) is none
+    expect is_calm == (spells.is_empty() and analysis.slowdowns.is_empty() and has_no_rise)
+    expect said.contains("Slower in") == not spells.is_empty()
     (first, last) = spells.last() else continue
     builds = if first == last { "build {first}" } else { "builds {first}–{last}" }
     expect said.ends_with("Slower in {builds}, at no steady level")

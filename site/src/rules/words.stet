@@ -1,6 +1,6 @@
 // How the page writes figures and findings.
 import ./analysis { Analysis }
-import ./rise { has_rise }
+import ./rise { Rise, has_rise, unexplained_rise }
 import ./run { Build, Nanos, nanos_per_ms }
 import ./slowdown { Doubt, Slowdown }
 import ./spells { Spell, spells_in }
@@ -28,11 +28,14 @@ pub fn spell(found: Spell) -> Text {
   "Slower in {builds(found.first, found.last)}, at no steady level"
 }
 
+pub fn rise(found: Rise) -> Text { "Slower from build {found.first_later}, with no clear step" }
+
 pub fn headline(slowdown: Slowdown) -> Text {
   "{change(slowdown.before, slowdown.after)} in {range(slowdown.suspects)}"
 }
 
-// A history's most pressing slowdown and its newest spell, or else that all is well.
+// A history's most pressing slowdown and its newest spell, or else its rise, or else that all is
+// well.
 pub fn summary_lines(analysis: Analysis) -> List<Text> {
   claim if spells_in(analysis).last() is some(newest) {
     result.has(spell(newest)) and every line in result {
@@ -42,7 +45,9 @@ pub fn summary_lines(analysis: Analysis) -> List<Text> {
 
   // However its runs were judged, a history that has plainly got slower isn't said to be well.
   claim if has_rise(analysis.history, analysis.percent) {
-    every line in result { not line.starts_with("Level") and not line.starts_with("Down") }
+    every line in result {
+      not line.starts_with("Level") and not line.starts_with("Down")
+    }
   }
 
   var lines = List<Text>()
@@ -54,6 +59,7 @@ pub fn summary_lines(analysis: Analysis) -> List<Text> {
   }
 
   if spells_in(analysis).last() is some(newest) { lines.push(spell(newest)) }
+  if unexplained_rise(analysis) is some(found) { lines.push(rise(found)) }
   if lines.is_empty() { lines.push(all_is_well(analysis)) }
   lines
 }

@@ -8,7 +8,7 @@ test "the help opens and closes" {
   tab = open_with([])
   tab.click("How it works")
   expect tab.is_visible("Stretches and steps") and tab.is_visible("Slow spells")
-  expect tab.is_visible("The build list")
+  expect tab.is_visible("Rises") and tab.is_visible("The build list")
   tab.click("Close")
   expect not tab.is_visible("Stretches and steps")
 }

@@ -46,6 +46,13 @@ view Topics() {
     "build alone, if it has two timings. A spell settles no new level, so it isn't a slowdown or "
     "in the tally, but it may be hiding one. “Check again” offers its first build."
   </Topic>
+  <Topic title="Rises">
+    "A build's time is the median of all its timings, strays included. A history has a rise if its "
+    "builds split into earlier and later, two or more of each, with every later time at least 10% "
+    "above every earlier one, or the smallest step if that's larger. If it has no slowdown or "
+    "spell, the notebook warns of the rise, and “Check again” offers the build on each side of the "
+    "widest gap. A rise isn't a step, and isn't in the tally."
+  </Topic>
   <Topic title="Suspects">
     "A slowdown began after the last build that's clearly fast, and no later than the first that's "
     "clearly slow. The suspects are the builds there that exist, and the notebook suggests the "

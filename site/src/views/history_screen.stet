@@ -3,10 +3,12 @@ import icons { Icon }
 import ../notebook
 import ../rules/analysis { Analysis }
 import ../rules/history { Subject }
+import ../rules/rise { unexplained_rise }
 import ../rules/spells { spells_in }
 import ./chart { Chart }
 import ./links { HistoryLink }
 import ./rename_form { RenameButton }
+import ./rise_card { RiseCard }
 import ./run_table { RunTable }
 import ./slowdown_card { SlowdownCard }
 import ./smallest_step { SmallestStep }
@@ -56,6 +58,8 @@ view Findings(analysis: Analysis) {
     }
     if analysis.history.builds().size == 1 {
       <p class="muted">"Time a second build, to have something to compare."</p>
+    } else if unexplained_rise(analysis) is some(rise) {
+      <RiseCard rise={rise}/>
     } else if analysis.slowdowns.is_empty() and not @spells.is_empty() {
       <p class="muted">"A spell may be hiding one, but there's no step to trace yet."</p>
     } else if analysis.slowdowns.is_empty() {
@@ -69,6 +73,9 @@ view Findings(analysis: Analysis) {
 fn extent(analysis: Analysis) -> Text {
   runs = analysis.history.runs.size.with_noun("run", "runs")
   builds = analysis.history.builds().size.with_noun("build", "builds")
+
+  // Beside a rise, "in 1 level stretch" would say that nothing has changed.
+  if unexplained_rise(analysis) is not none { return "{runs} of {builds}" }
   stretches = analysis.stretches.size.with_noun("level stretch", "level stretches")
   "{runs} of {builds}, in {stretches}"
 }

@@ -1,6 +1,6 @@
 // What to time, for someone who has just found a spare machine.
 import ../notebook
-import ../rules/leads { Check, Lead, checks_in }
+import ../rules/leads { Check, Lead, Reason, checks_in }
 import ../rules/words
 import ./links { HistoryLink }
 import ./run_form
@@ -71,6 +71,13 @@ view Errand(lead: Lead) {
   </li>
 }
 
+table reason_label(reason: Reason) -> Str {
+  :begins_spell => "Begins a slow spell"
+  :doubted      => "Ends an unconfirmed range"
+  :before_rise  => "Comes just before a rise"
+  :begins_rise  => "Begins a rise"
+}
+
 view Recheck(check: Check) {
   (subject, build) = (check.subject, check.build)
 
@@ -78,9 +85,7 @@ view Recheck(check: Check) {
     <div>
       <HistoryLink subject={subject}>{subject.scene}</HistoryLink>
       <small>{subject.card}</small>
-      <small>
-        if check.begins_spell { "Begins a slow spell" } else { "Ends an unconfirmed range" }
-      </small>
+      <small>{reason_label(check.reason)}</small>
     </div>
     <button
       aria-label="Check build {build} of {subject.scene} on {subject.card}"
