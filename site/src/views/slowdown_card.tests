@@ -1,6 +1,6 @@
 import test_tabs { BrowserTab, css }
-import ../rules/helpers { level_then, series, steady, timed }
-import ./pages { open_with }
+import ../rules/helpers { level_then, runs_from, series, steady, timed }
+import ./pages { add_run, open_with }
 
 with test_tabs
 
@@ -96,4 +96,28 @@ test "a run counts as a single timing, whatever strays are beside it" {
 test "a timing confirms a slowdown, whatever strays are beside it" {
   tab = open_with(level_then("30: 6 6 6, 40: {each("6", "6 12", "6 12 0.6")}"))
   expect heading(tab)[..2] == ["+50% in builds 21–30", "Open"]
+}
+
+test "an uneven run leaves a slowdown standing, and may narrow it" {
+  (runs, build, timings, before, after) = each(
+    (
+      "10: 4.02, 20: 3.98, 30: 6.01, 40: 5.97",
+      "25",
+      "4.01 6.02 5.99",
+      "+50% in builds 21–30, Open, 25",
+      "+51% in builds 21–25, Open, 22",
+    ),
+    (
+      "10: 4, 20: 4, 30: 4, 40: 4, 50: 8, 60: 8, 70: 8, 80: 8",
+      "10",
+      "4 8 8",
+      "+100% in builds 41–50, Open, 45",
+      "+100% in builds 41–50, Open, 45",
+    ),
+  )
+  finding = css(".slowdown h3, .slowdown .badge, .advice .next")
+  tab = open_with(runs_from(runs))
+  expect tab.texts(finding).join(", ") == before
+  add_run(tab, build, timings)
+  expect tab.texts(finding).join(", ") == after
 }
