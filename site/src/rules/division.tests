@@ -116,3 +116,28 @@ test "no one run hides or moves a step that two runs show on each side" (
     }
   }
 }
+
+// A timing that's up to half a percent from its level.
+fn near(level: F64, edit rng: random.Rng) -> F64 { level * (0.995 + 0.01 * rng.float()) }
+
+// Two to six timings in any proportion, with some at each level.
+fn uneven_run(build: Build, one: F64, other: F64, edit rng: random.Rng) -> Run {
+  levels = [one, other] + List.filled_by(rng.below(5), _ => [one, other][rng.below(2)])
+  timed(build, levels.map(level => near(level, edit rng)))
+}
+
+test "no one uneven run erases a step that two runs show on each side, however short they are" {
+  (longest, later) = (each(1, 2, 3), each(3.0, 4.3, 6.0, 12.0))
+  for seed in 0..500 {
+    var rng = random.new(seed)
+    levels = List.filled(rng.between(2, 4), 4.0) + List.filled(rng.between(2, 4), later)
+    runs = List.filled_by(levels.size, i => {
+      timed(10 * (i + 1), List.filled_by(rng.between(1, longest), _ => near(levels[i], edit rng)))
+    })
+
+    uneven = uneven_run(5 * rng.between(1, 2 * runs.size + 1), 4.0, later, edit rng)
+    found = divide(history_of(runs + [uneven]), 5).stretches.map(it => it.level)
+    from = found.find_where(level => noise.distance(level, ms(4.0)) < 0.01)
+    expect from is some(at) and found[at..].any(level => noise.distance(level, ms(later)) < 0.01)
+  }
+}
