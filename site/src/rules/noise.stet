@@ -17,15 +17,13 @@ fn middle(take values: List<F64>) -> F64 {
   values[(values.size - 1) / 2]
 }
 
-fn inner_scatter(run: Run) -> F64? {
-  if run.timings.size < 2 { return none }
-  distance(try run.timings.min(), run.median())
-}
+// A run of one timing counts, with no scatter. Otherwise a single longer run would speak for all.
+fn inner_scatter(run: Run) -> F64 { distance(run.fastest(), run.median()) }
 
 // The usual jump from one run to the next. In a short history most jumps may be real steps, so
 // there the scatter inside each run decides instead.
 pub fn noise(runs: [Run]) -> F64 {
-  var jumps = List.filled(weight_of_inner_scatter, middle(runs.filter_map(inner_scatter)))
+  var jumps = List.filled(weight_of_inner_scatter, middle(runs.map(inner_scatter)))
   for i in 1..runs.size { jumps.push(distance(runs[i - 1].median(), runs[i].median())) }
 
   // The median sets aside the steps and the strays, but by itself it's often low enough to raise

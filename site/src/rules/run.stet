@@ -32,6 +32,8 @@ pub fn Run.median(self) -> Nanos {
   median_of(@timings)
 }
 
+pub fn Run.fastest(self) -> Nanos { @timings.min() else panic("a run has a timing") }
+
 pub fn median_of(timings: [Nanos]) -> Nanos {
   require not timings.is_empty()
 
