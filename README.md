@@ -23,7 +23,7 @@ A first visit shows a made-up example, where **Simulate** invents timings for th
 The rules use three terms:
 
 - A **stray timing** is at least 10% from every other timing of its run, and at least the smallest step from those and from every timing nearby. "Nearby" reaches, on each side, to the next build with a run that has two timings less than 10% apart. That's usually just its own build and the two beside it.
-- The **evidence** is what's left once stray timings and stray runs (see "The other rules") are set aside.
+- The **evidence** is what's left once stray timings, stray runs and any uneven runs that hide a step are set aside (see "The other rules").
 - A **clear run** is evidence that plainly belongs to one side of a step. Its median is at least twice as near that side's level as the other's, and most of its timings are nearer it too.
 
 **The proofs are about the steps that the page finds, and finding them is only tested.** A notebook that never found a step would meet every claim below. So "Level", "No lasting slowdown" and "The speed hasn't come back" aren't proved true of your timings, and nor is it proved that a range holds the build that's really at fault. Which runs are strays, and which are clear, is only tested too. Runs that disagree with each other can all be set aside, which can hide a large slowdown or a recovery. REVIEWS.md has cases.
@@ -53,13 +53,14 @@ These are proved too:
 
 The proofs are about calculations that finish. That an analysis finishes, and doesn't panic, is only tested. So are reading entries, CSV and the build list, exporting, saving, passing the saved runs and settings to the rules, and all that the page draws, including Check again and the message on saving.
 
-In tests on 40 noisy builds, with a step of about eight times the noise, at least 95 of 100 steps are placed exactly, and at most 5 of 100 level histories raise a false alarm. Those are fixed samples, and at 5% noise the long-run share of exact steps is nearer 94.5%. Shorter histories do worse: with ten builds at 5% noise, about one level history in five shows a slowdown. It's also tested that a stray run hides no step, and that a history's only lone timing changes no step if it's marked as a stray.
+In tests on 40 noisy builds, with a step of about eight times the noise, at least 95 of 100 steps are placed exactly, and at most 5 of 100 level histories raise a false alarm. Those are fixed samples, and at 5% noise the long-run share of exact steps is nearer 94.5%. Shorter histories do worse: with ten builds at 5% noise, about one level history in five shows a slowdown. It's also tested that a stray run hides no step, that one uneven run with timings at both levels erases no step that two runs show on each side, and that a history's only lone timing changes no step if it's marked as a stray.
 
 ## The other rules
 
 - A run is judged, marked and plotted by its timings that aren't strays, so beside a level of 6, `6 12` counts as a single timing of 6. The table gives their median, lists every timing and strikes out the strays, and the chart keeps a small dot for each. A run with no timing left is shown and marked by the median of them all, with none struck out.
 - A run's median stands for it, and a stretch's level is that of its middle run. A run of one timing gets half a vote. Levels leave out stray timings and stray runs, unless a history has nothing else, when it's one stretch.
 - A step has to stand out from the history's own noise, and reach the **smallest step**, which is 5% unless you change it.
+- The noise goes by the usual jump between runs and the usual scatter inside one, where a run of one timing has none. An **uneven run** has timings further apart than the noise and the smallest step allow. It counts like any other, unless it hides a step among runs of one timing. If the other runs show more levels without the uneven ones, then those are left out of the evidence, and narrow no range.
 - A slowdown with only one run on a side is **unconfirmed**. So is a range of one build, until each end has two timings in clear runs, not counting strays. Only then is it **pinned**. A single timing may narrow a wider range, which stays open, with a warning. **Recovered** comes before all of these.
 - A **stray run**, which the page marks, is further from its level than both the noise and the smallest step allow. A lone run above both of its neighbors, or below both, is one until a second run agrees. A run that's at neither level leaves its build under suspicion.
 - A timed build is **oddly slow** if all its runs are marked as strays, and all its timings, stray or not, are at least the smallest step above its stretch's level. A **slow spell** is a whole unbroken row of such builds, among a history's timed builds. It needs two or more, or else the newest build with two or more timings. A history's screen lists every spell, and its tile gives the newest, beside any slowdown. A history with one is never summed up as "Level" or "Down", and never says "No lasting slowdown". A spell isn't a step or a slowdown, and isn't in the tally.
@@ -85,6 +86,7 @@ In tests on 40 noisy builds, with a step of about eight times the noise, at leas
 - **A card's old name isn't remembered,** so a run that's later typed or imported under it starts a separate card. That includes the runs of an export made before the rename. A link that has the old name finds no runs.
 - A card is known only by its name. So if its last run is deleted, and another card takes the name, undoing the deletion puts that run on the other card.
 - A tab tells another's rename from how the runs changed, so it also follows a card whose only run is edited to a new name there. A run that it saves in the moment before it hears of a rename keeps the old name.
+- **A side of two or three single timings is fragile.** One more timing that disagrees can make strays of them, and so can a run between them with no timing at their level. Several uneven runs in a short history can still pass for noise. A rise or a spell may then warn of the lost step, but the history may also be called level.
 - In a history of a few builds that all differ, real steps can pass for noise.
 - A side's only run shows no step until two of its timings agree, or a second run agrees with one.
 - The build list is saved whole, so if two tabs change it at the very same moment, the later change wins.

@@ -127,20 +127,48 @@ fn with_sifted(stretches: [Stretch], sifted: History) -> List<Stretch> {
   stretches.map(it => it.with_sifted(sifted.between(it.first_build(), it.last_build())))
 }
 
+// The stretches are apart, rest on no stray, and have a step between each and the next.
+spec fn is_sound(found: Division, history: History, percent: Percent) -> Bool {
+  stretches = found.stretches[..]
+  are_apart(stretches)
+    and set_nothing_aside(stretches)
+    and rest_on_no_stray(stretches, found.tolerance)
+    and (every stretch in stretches { has_no_more_timings(stretch.sifted, history.runs) })
+    and is_drawn_from(stretches.flat_map(stretch => stretch.runs), history.runs)
+    and every i in 1..stretches.size { is_step(stretches[i - 1], stretches[i], percent) }
+}
+
+fn has_lone_timing(runs: [Run]) -> Bool { runs.any(run => run.timings.size == 1) }
+
+// How many levels were found. Those that two runs show come first.
+fn Division.levels_shown(self) -> (Int, Int) {
+  (@stretches.count(stretch => stretch.evidence.size >= 2), @stretches.size)
+}
+
+// An uneven run can outvote the runs of one timing beside it, or come between two that agree. So
+// there's a second search without the uneven runs, which stands if such runs then show more levels.
+pub fn find_stretches(history: History, percent: Percent) -> Division {
+  claim is_sound(result, history, percent)
+
+  found = settle(history, percent)
+  if not has_lone_timing(history.runs) { return found }
+  uneven = noise.uneven_runs(history.runs, percent)
+  if uneven.is_empty() { return found }
+  retried = settle(history, percent, left_out: uneven)
+  is_better = retried.stretches.size > 1
+    and retried.levels_shown() > found.levels_shown()
+    and retried.stretches.any(stretch => has_lone_timing(stretch.evidence))
+  if is_better { retried } else { found }
+}
+
 // A run's timings may be borne out, and yet turn out to be far from its level. The page would call
 // it a stray, so the search begins again without it.
-pub fn find_stretches(history: History, percent: Percent) -> Division {
-  claim are_apart(result.stretches) and set_nothing_aside(result.stretches)
-  claim rest_on_no_stray(result.stretches, result.tolerance)
-  claim every stretch in result.stretches { has_no_more_timings(stretch.sifted, history.runs) }
-  claim is_drawn_from(result.stretches.flat_map(stretch => stretch.runs), history.runs)
-  claim every i in 1..result.stretches.size {
-    is_step(result.stretches[i - 1], result.stretches[i], percent)
-  }
+fn settle(history: History, percent: Percent, left_out: [Run] = []) -> Division {
+  claim is_sound(result, history, percent)
 
   // Longer stray runs stay in `measured`. Without them the noise would seem smaller, which would
   // make strays of yet more runs.
-  var measured = history, evidence = history
+  var measured = history.without(left_out), evidence = measured
   loop {
     invariant is_drawn_from(measured.runs, history.runs)
     invariant is_drawn_from(evidence.runs, history.runs)

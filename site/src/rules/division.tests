@@ -1,5 +1,5 @@
 import random
-import ./helpers { history_of, ms, series, steady, timed }
+import ./helpers { history_of, ms, runs_from, series, steady, timed }
 import ./run { Nanos, Run }
 
 fn starts(runs: [Run], percent: Percent = 5) -> List<Build> {
@@ -124,6 +124,10 @@ fn near(level: F64, edit rng: random.Rng) -> F64 { level * (0.995 + 0.01 * rng.f
 fn uneven_run(build: Build, one: F64, other: F64, edit rng: random.Rng) -> Run {
   levels = [one, other] + List.filled_by(rng.below(5), _ => [one, other][rng.below(2)])
   timed(build, levels.map(level => near(level, edit rng)))
+}
+
+test "an uneven run that looks like a level of its own doesn't erase a step" {
+  expect starts(runs_from("10: 4, 20: 4, 30: 4, 40: 6, 50: 6, 60: 6, 60: 2 2 6")) == [10, 40]
 }
 
 test "no one uneven run erases a step that two runs show on each side, however short they are" {

@@ -42,6 +42,12 @@ pub fn is_stray(run: Run, level: Nanos, tolerance: F64) -> Bool {
   distance(run.median(), level) > tolerance
 }
 
+// The runs whose own timings are further apart than a run may be from its level.
+pub fn uneven_runs(runs: [Run], percent: Percent) -> List<Run> {
+  allowed = tolerance(runs, percent)
+  runs.filter(run => distance(run.fastest(), run.slowest()) > allowed)
+}
+
 // Leaves out each run of one timing that neither run beside it agrees with.
 pub fn without_lone_strays(runs: [Run], tolerance: F64) -> List<Run> {
   var kept = List<Run>()

@@ -33,6 +33,7 @@ pub fn Run.median(self) -> Nanos {
 }
 
 pub fn Run.fastest(self) -> Nanos { @timings.min() else panic("a run has a timing") }
+pub fn Run.slowest(self) -> Nanos { @timings.max() else panic("a run has a timing") }
 
 pub fn median_of(timings: [Nanos]) -> Nanos {
   require not timings.is_empty()

@@ -38,7 +38,8 @@ view Topics() {
     "A timing that no other agrees with, in its own run or a build nearby, counts toward no step. "
     "A run with other timings is judged by those, and the table strikes out its strays. "
     "A run that's far from its stretch is ringed on the chart, and narrows no range. If you think "
-    "that it's real, time that build again."
+    "that it's real, time that build again. An uneven run, whose own timings are far apart, is left "
+    "out if it would hide a step among runs of one timing."
   </Topic>
   <Topic title="Slow spells">
     "A build is oddly slow if all its runs are strays, and all its timings are at least the "
