@@ -382,3 +382,38 @@ test "a thousand runs are renamed together, as another tab sees it" {
   other.reload()
   expect holds(other, runs.map(run => Run { ..run, card: "Radeon 9070" }))
 }
+
+// Goes by links, since a reload would take the messages away.
+fn open_history(tab: BrowserTab, scene: Str, card: Str) {
+  if tab.is_visible("All histories") { tab.click("All histories") }
+  at = tab.texts(css(".scene h2")).find(scene) else panic("no such scene")
+  tab.click(css(".scene:nth-child({at + 1}) .tile h3", text: card))
+}
+
+fn level_runs(card: Str) -> List<Run> { runs_of(card, "Fog", "10: 4 4 4, 20: 4 4 4, 30: 4 4 4") }
+
+// Radeon's only run has just been deleted, and Devkit B has three.
+fn without_radeon(scene: Str = "Fog") -> BrowserTab {
+  runs = level_runs("Devkit B") + runs_of("Radeon", scene, "40: 9 9 9")
+  tab = open_with(runs, address: "/?scene={scene}&card=Radeon")
+  tab.click("Delete build 40")
+  open_history(tab, "Fog", "Devkit B")
+  tab
+}
+
+fn stays_deleted(name: Str) -> Text {
+  "The run wasn't brought back. Another card is called {name} now, and timings from different "
+    + "cards are never pooled."
+}
+
+test "a deleted run doesn't come back while another card has been given its name" {
+  (scene, name) = each(("Fog", "Radeon"), ("Rain", "Radeon"), ("Fog", "RADEON"))
+  tab = without_radeon(scene: scene)
+  rename_to(if each(false, true) { open_tab(fog_on_devkit) } else { tab }, name)
+  undo(tab, "Deleted a run")
+  expect holds(tab, level_runs(name)) and tab.is_visible(stays_deleted(name))
+  tab.reload()
+  tab.click("All histories")
+  expect tab.texts(css(".tile h3, .tile p")) == [name, "Level at 4.00 ms"]
+  expect holds(tab, level_runs(name))
+}
