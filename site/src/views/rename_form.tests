@@ -1,3 +1,4 @@
+import random
 import test_tabs { BrowserTab, css, open_tab, wait }
 import ../rules/helpers { day, runs_from, timed }
 import ../rules/run { Run }
@@ -416,4 +417,70 @@ test "a deleted run doesn't come back while another card has been given its name
   tab.click("All histories")
   expect tab.texts(css(".tile h3, .tile p")) == [name, "Level at 4.00 ms"]
   expect holds(tab, level_runs(name))
+}
+
+// Four runs of three cards. Each is in a scene of its own, so a tile shows what it's called.
+const true_cards: List<Text> = ["A", "B", "C", "C"]
+
+// Each run's card, as the first screen has it, or none if the run is deleted.
+fn names_shown(tab: BrowserTab) -> List<Text?> {
+  if tab.is_visible("All histories") { tab.click("All histories") }
+  (scenes, cards) = (tab.texts(css(".scene h2")), tab.texts(css(".tile h3")))
+  List.filled_by(true_cards.size, run => scenes.find("Scene {run}").map(at => cards[at]))
+}
+
+// A tab, and the run that each of its offers to undo is about, from the newest back.
+data Desk { tab: BrowserTab, offers: List<Int> = [] }
+
+// Takes a step that's about one run or its card, and returns that run.
+fn take_a_step(edit desk: Desk, edit rng: random.Rng) -> Int {
+  tab = desk.tab
+  if not desk.offers.is_empty() and rng.below(3) == 0 {
+    at = rng.below(desk.offers.size)
+    var places = List<Int>()
+    for place, text in tab.texts(css(".toast")) {
+      if text.contains("Undo") { places.push(place + 1) }
+    }
+
+    tab.click(css(".toast:nth-child({places[at]}) button", text: "Undo"))
+    return desk.offers.remove(at)
+  }
+
+  run = rng.below(true_cards.size)
+  name = names_shown(tab)[run] else return run
+  open_history(tab, "Scene {run}", name)
+  if rng.below(2) == 0 {
+    tab.click("Delete build 10")
+  } else {
+    rename_to(tab, ["A", "a", "B", "C", "D"].filter(it => it != name)[rng.below(4)])
+    if tab.is_visible("Cancel") {
+      tab.click("Cancel")
+      return run
+    }
+  }
+
+  desk.offers.insert(0, run)
+  run
+}
+
+test "deletions, renames and Undos in two tabs pool no cards, split none, and touch no other" {
+  var rng = random.new(each(0..24))
+  runs = List.filled_by(4, i => timed(10, [4.0], card: true_cards[i], scene: "Scene {i}"))
+  var desks = [Desk { tab: open_with(runs, address: "/") }, Desk { tab: open_tab("/") }]
+  var before = names_shown(desks[0].tab)
+  for _ in 0..16 {
+    edit desk = desks[rng.below(2)]
+    touched = take_a_step(edit desk, edit rng)
+    after = names_shown(desk.tab)
+    for run, card in true_cards {
+      if card != true_cards[touched] { expect after[run] == before[run] }
+      for other in 0..run {
+        if after[run] is some(ours) and after[other] is some(theirs) {
+          expect (ours.lower_ascii() == theirs.lower_ascii()) == (card == true_cards[other])
+        }
+      }
+    }
+
+    before = after
+  }
 }
