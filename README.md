@@ -31,7 +31,7 @@ The rules use three terms:
 | Rule | What's proved | Where the proof stops |
 |-|-|-|
 | History is ordered by build number. | Every history's runs are in order of build, and the order of entry changes no history. Each run is in exactly one stretch, and no build is in two. | |
-| Cards are never pooled. | Each card and scene have exactly one history, which has all of their runs and no others. | It goes by the exact names on the saved runs. Giving a run the right name is only tested, and undoing a deletion can get it wrong (see "Limits"). |
+| Cards are never pooled. | Each card and scene have exactly one history, which has all of their runs and no others. | It goes by the exact names on the saved runs. Giving a run the right name is only tested. |
 | One stray timing never establishes a step. | With or without any one stray timing, a history has the same steps, at the same builds and between the same levels. Each slowdown has the same range, status and recovery. That holds whatever the noise, the other strays and the build list. | A timing that another agrees with isn't a stray, and can tip a history that was on the brink of a step. A stray can still change the suggestion or a slow spell, and makes its build exist for the other histories. |
 | | If all of a history's timings but one differ by less than the smallest step, it has no step. At any step, strike any one timing from the evidence, and most on the slow side are still a step above most on the fast side. | |
 | | Every run of a step's evidence is within a margin of its stretch's level. The search checks this on every call, and begins again without any run that isn't. | The margin's size is only tested. It's the smallest step or four times the measured noise, whichever is larger, so it can be very wide. A run that's marked as a stray only because of a hitch that another timing agrees with may still count toward a step by its other timings. |
@@ -43,7 +43,8 @@ The rules use three terms:
 | A slowdown is never pinned while another build exists between its ends. | A build exists exactly when it's listed, timed, or outside the numbers that the list covers. A slowdown's first suspect and its count of suspects go by the builds that exist. A pinned one has none between its ends. | A build with only stray timings doesn't count as timed in its own history. Gathering the list and the other histories' runs, and leaving out the example, are only tested. |
 | The list never changes a step, a level, a range's ends or a recovery. | Whichever builds exist, a history has the same stretches, and each slowdown has the same ends and recovery. With an empty list, every number in a range is a suspect. | |
 | It notes whether the speed came back. | A slowdown has a full recovery exactly when a later stretch is less than a step above its old level, and it names the first such stretch. Otherwise it has a partial one exactly when the latest stretch is a step faster than its slow level, and it names the latest. Either gives that stretch's level and first clear build. | Faster runs count only if the page finds a stretch in them. |
-| A rename changes nothing in a run but its card's name, and leaves all of the card's runs with one name. | A rename, or its Undo, gives back the same runs, with the new name on each of that card's and nothing else changed. No card is split, or pooled with another. It's refused exactly when the new name is empty or another card's, or either name is one of the example's. | Tidying the name, matching names in another case, and knowing the example's cards are only tested. So is finding a card's present name, for an Undo, a deleted run, the run form and other tabs. |
+| A rename changes nothing in a run but its card's name, and leaves all of the card's runs with one name. | A rename, or its Undo, gives back the same runs, with the new name on each of that card's and nothing else changed. No card is split, or pooled with another. It's refused exactly when the new name is empty or another card's, or either name is one of the example's. | Tidying the name, matching names in another case, and knowing the example's cards are only tested. So is finding a card's present name, for the run form and other tabs. |
+| No Undo puts one card's run on another card. | The name that an Undo goes by is on no run of another card. It's withheld exactly when such a run has it. | Keeping track of which card each run is on is only tested, and so is passing that name on. A tab knows only what it has seen (see "Limits"). |
 
 These are proved too:
 
@@ -74,7 +75,8 @@ In tests on 40 noisy builds, with a step of about eight times the noise, at leas
 - The chart's scale takes in the levels, the timings near them, and the medians of a spell's runs. Any other timing is put on its edge.
 - Names that differ only in case, or in how many spaces are between their words, are the same card or scene. `RTX4070` and `RTX 4070` are two. `4,1` is refused, since it could be one timing or two.
 - A card's new name is tidied as in the run form, and may differ from the old one only in case. It's refused if it's blank, or is another card's, since that would pool their timings. While the example is showing, its three cards can't be renamed, and no other can take their names. Scenes can't be renamed.
-- A rename's Undo is offered for a minute. It gives the card its old name back, on runs added since as well, and even if it has been renamed again. It's refused if another card has taken that name meanwhile.
+- A rename's Undo is offered for a minute. It gives the card its old name back, on runs added since as well, and even if it has been renamed again. It's refused if another card has taken that name meanwhile, or has taken the new one while the card had no runs.
+- A deletion's Undo puts the run back on its own card. While another card has that card's name, in any scene or case of letters, through a rename or any Undo, it's refused and says why. The run then stays deleted. A run that's typed, imported or edited under the name of a card with no runs is on that card, so it stands in no Undo's way.
 - Whatever holds a card's name follows a rename or its Undo, in every open tab: the history on the screen, the run form, "Spare machine", and a deleted run that Undo brings back.
 - An import with a bad line is refused whole. That includes a line whose timings run on into columns with no name. A run is known by its build, card, scene and timings, so one that a teammate has corrected arrives as a second run, and the two can confirm each other. An export of the runs leaves out the example, the build list, the skipped builds and the smallest step.
 
@@ -84,7 +86,7 @@ In tests on 40 noisy builds, with a step of about eight times the noise, at leas
 - **Timings that agree may tip a borderline history.** That goes for two matching hitches nearby, too. In noisy histories made wholly of single timings, so can about one in 8,000 of those that the page marks as strays.
 - **A build that's missing from the middle of the list isn't suspected,** so a slowdown that began there is blamed on the next build that exists.
 - **A card's old name isn't remembered,** so a run that's later typed or imported under it starts a separate card. That includes the runs of an export made before the rename. A link that has the old name finds no runs.
-- A card is known only by its name. So if its last run is deleted, and another card takes the name, undoing the deletion puts that run on the other card.
+- Only a card's name is saved, so each tab tells the cards apart by the runs that it has seen. A run that it first sees under the name of a card with no runs is taken to be on that card. That's wrong if the run was deleted before the tab was opened and has been brought back, or was added and renamed while the tab was asleep.
 - A tab tells another's rename from how the runs changed, so it also follows a card whose only run is edited to a new name there. A run that it saves in the moment before it hears of a rename keeps the old name.
 - **A side of two or three single timings is fragile.** One more timing that disagrees can make strays of them, and so can a run between them with no timing at their level. Several uneven runs in a short history can still pass for noise. A rise or a spell may then warn of the lost step, but the history may also be called level.
 - In a history of a few builds that all differ, real steps can pass for noise.
@@ -95,7 +97,7 @@ In tests on 40 noisy builds, with a step of about eight times the noise, at leas
 
 ## The code
 
-- site/src/rules/ has the rules and their claims, with no vars or views. Begin at analysis.stet. strays.stet sets strays aside, the search in cuts.stet only proposes steps, and division.stet drops stray runs and keeps the steps that stretch.stet accepts. spells.stet finds the slow spells, and rise.stet a rise. build_list.stet reads the list, existing.stet says which builds exist, and suspects.stet picks among them. rename.stet renames a card. one_stray.stet and list_only_narrows.stet state the rules about strays and the list, and rules/proofs/ has the lemmas.
+- site/src/rules/ has the rules and their claims, with no vars or views. Begin at analysis.stet. strays.stet sets strays aside, the search in cuts.stet only proposes steps, and division.stet drops stray runs and keeps the steps that stretch.stet accepts. spells.stet finds the slow spells, and rise.stet a rise. build_list.stet reads the list, existing.stet says which builds exist, and suspects.stet picks among them. rename.stet renames a card, and roster.stet tells the cards apart for an Undo. one_stray.stet and list_only_narrows.stet state the rules about strays and the list, and rules/proofs/ has the lemmas.
 - site/src/notebook.stet has what's saved, and site/src/views/ has the screens.
 
 The page uses Stet's look, data table, dialog, toasts, tooltips, combobox, file button and icons. It leaves these parts:

@@ -7,12 +7,13 @@ import storage
 import time
 import ./rules/analysis { Analysis }
 import ./rules/build_list { BuildList, Listed }
-import ./rules/entry { names_in, spelling_of }
+import ./rules/entry { names_in }
 import ./rules/example
 import ./rules/existing { Existing, every_number }
 import ./rules/history { Subject, histories, subject_of }
 import ./rules/leads { leads_in }
-import ./rules/rename { Rename, is_among, is_same_card, name_after, renames_between }
+import ./rules/rename { Rename, is_among, is_same_card, renames_between }
+import ./rules/roster { Card, Roster }
 import ./rules/run { Build, Run }
 import ./rules/stretch { Percent }
 import ./rules/suspects { Suspects }
@@ -39,10 +40,12 @@ live lists = storage.records<BuildList>("builds")
 live settings = storage.slot("settings", Settings {})
 
 // The renames since the page was opened, for whatever is still holding an older name.
-pub var renames: List<Rename> = []
+var renames: List<Rename> = []
 
 // The runs as they were when they were last searched for another tab's renames.
 var searched = Map<Text, Run>()
+
+var roster = Roster()
 
 pub live is_loading = @stored.is_loading or @lists.is_loading
 pub live is_unsaved = @stored.is_unavailable or @stored.has_failed or @lists.has_failed
@@ -78,6 +81,7 @@ task notice_renames {
 
   @renames += renames_between(@searched, @stored.all)
   @searched = @stored.all
+  @roster.notice(@stored.all)
 }
 
 pub fn today() -> time.Date { locale.local_date(Clock.now()) else time.date(Clock.now()) }
@@ -122,7 +126,10 @@ pub fn add(run: Run) -> ignorable Text {
 pub fn revise(id: Str, run: Run) {
   if not id.starts_with(example_prefix) {
     @stored.set(id, run)
-    @searched = @stored.all  // Moving a card's only run would pass for a rename.
+
+    // Moving a card's only run would pass for a rename.
+    @searched = @stored.all
+    @roster.notice_edit(id, @stored.all)
     return
   }
 
@@ -132,9 +139,16 @@ pub fn revise(id: Str, run: Run) {
 
 pub fn remove(id: Str) { @stored.remove(id) }
 
-// Puts back a run that was removed when `renames` had the size `since`, with the rest of its card.
-pub fn restore(id: Str, run: Run, since: Int) {
-  @stored.set(id, Run { ..run, card: spelling_of(name_now(run.card, since), @names.cards) })
+// An Undo holds on to this, since the name may be another card's by the time that it's pressed.
+pub fn card_called(name: Str) -> Card {
+  @roster.card_called(name) else panic("no run has been on that card")
+}
+
+// Puts a run back on the card that it was removed from, unless another card has that one's name.
+pub fn restore(id: Str, run: Run, card: Card) {
+  name = @roster.name_of(card, @stored.all)
+  is_unchanged = is_same_card(name, run.card) and @names.cards.has(run.card)
+  @stored.set(id, if is_unchanged { run } else { Run { ..run, card: name } })
 }
 
 pub fn can_rename(card: Str) -> Bool { not is_among(card, @example_cards) }
@@ -150,8 +164,10 @@ pub fn rename_card(change: Rename) -> Int {
   @runs.count(run => is_same_card(run.card, change.to))
 }
 
-// The present name of the card that was called `card` when `renames` had the size `since`.
-pub fn name_now(card: Str, since: Int) -> Text { name_after(card, @renames[since..]) }
+pub fn undo_rename(card: Card, old_name: Str) {
+  _ = rename_card(Rename { from: @roster.name_of(card, @stored.all), to: old_name })
+  @roster.rename(card, old_name)
+}
 
 // Tells of each rename, so that a name that's held outside the runs can follow it.
 pub helper watch_renames(on.rename: Rename) {

@@ -17,18 +17,6 @@ pub fn Rename.name_for(self, card: Str) -> Text {
   if is_same_card(card, @from) { @to } else { card }
 }
 
-// What a card is called after these renames. If it had no runs, another card may have taken its
-// name, and what becomes of that card doesn't concern it.
-pub fn name_after(card: Str, renames: [Rename]) -> Text {
-  var name: Text = card
-  for change in renames {
-    if is_same_card(name, change.to) and not is_same_card(name, change.from) { break }
-    name = change.name_for(name)
-  }
-
-  name
-}
-
 // Returns all of the notebook's runs, by id, as they are after the rename. `example_cards` is empty
 // unless the example is showing. An Undo is a rename too.
 pub fn Rename.apply(self, runs: Map<Text, Run>, example_cards: [Text]) -> Map<Text, Run> {

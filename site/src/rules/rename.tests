@@ -33,13 +33,6 @@ test "the example's cards keep their names to themselves, even one that has lost
   expect renamed(["Kit", "Aurora"], from, to).any((_, run) => run.card == to)
 }
 
-test "a card is followed from name to name, until another takes its name" {
-  renames =
-    [("A", "B"), ("C", "A"), ("b", "D"), ("A", "E")].map(((from, to)) => Rename { from, to })
-  expect ["A", "C", "D", "F"].map(card => name_after(card, renames)) == ["D", "E", "D", "F"]
-  expect name_after("A", renames[1..]) == "A"
-}
-
 test "a rename shows in the runs, and a run that's moved to another card isn't one" {
   (after, found) = each(
     ("A A B", ""),

@@ -69,7 +69,8 @@ view Topics() {
   <Topic title="Renaming a card">
     "“Rename card”, on a history's screen, gives a new name to all of the card's runs, in every "
     "scene. The old name isn't remembered, so a run that's later typed or imported under it starts "
-    "a separate card. The example's cards can't be renamed."
+    "a separate card. The example's cards can't be renamed. A deleted run can't be brought back "
+    "while another card has been given its card's name."
   </Topic>
   <Topic title="Keeping and sharing">
     "The notebook is kept only in this browser, so export it now and then. An import adds the runs "

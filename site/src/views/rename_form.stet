@@ -5,17 +5,16 @@ import widgets/toasts
 import ../notebook
 import ../rules/entry { tidy }
 import ../rules/rename { Rename }
+import ../rules/roster { Card }
 
-action offer_undo(change: Rename, count: Int) {
+action offer_undo(change: Rename, renamed: Card, count: Int) {
   overlap if running
 
-  since = notebook.renames.size
   message = "Renamed {count.with_noun("run", "runs")} to {change.to}."
 
   // The usual ten seconds are too short to add a run and then think again.
   if not await toasts.show_with_button(message, "Undo", duration: 1m) { return }
-  undoing = Rename { from: notebook.name_now(change.to, since), to: change.from }
-  _ = notebook.rename_card(undoing) catch refusal {
+  notebook.undo_rename(renamed, change.from) catch refusal {
     return toasts.show("The rename wasn't undone. {refusal.message}", kind: :error, duration: 20s)
   }
 }
@@ -36,13 +35,14 @@ view RenameDialog(card: Str, on.close) {
   fn save() {
     change = Rename { from: card, to: tidy(@typed) }
     if change.to == card { return on.close() }
+    renamed = notebook.card_called(card)
     count = notebook.rename_card(change) catch refusal {
       @mistake = refusal.message
       return Window.focus("new-name")
     }
 
     on.close()
-    offer_undo(change, count)
+    offer_undo(change, renamed, count)
   }
 
   <dialog.AlertDialog aria-labelledby="rename-title" on.close={on.close()}>

@@ -273,11 +273,9 @@ test "a deleted run doesn't bring back a second spelling of a name" {
     address: "/?scene=Snow&card=radeon",
   )
   tab.click("Delete build 10")
-  tab.click("All histories")
-  tab.click(css(".scene:last-child .tile"))
-  rename_to(tab, "Radeon")
+  import_text(tab, sheet.write_sheet(runs_of("Radeon", "Snow", "20: 9")))
   undo(tab, "Deleted a run")
-  expect holds(tab, ten_runs(card: "Radeon") + runs_of("Radeon", "Snow", "10: 9"))
+  expect holds(tab, ten_runs() + runs_of("Radeon", "Snow", "10: 9, 20: 9"))
 }
 
 test "undoing an import takes back its runs, whatever their card is called by then" {
@@ -419,6 +417,45 @@ test "a deleted run doesn't come back while another card has been given its name
   expect holds(tab, level_runs(name))
 }
 
+test "a deleted run comes back on a card of its own, once the other card has given up the name" {
+  tab = without_radeon()
+  rename_to(tab, "Radeon")
+  other = each("Devkit B", "RX")
+  if other == "RX" { rename_to(tab, other) } else { undo(tab, "Renamed 3 runs") }
+  undo(tab, "Deleted a run")
+  expect holds(tab, level_runs(other) + runs_of("Radeon", "Fog", "40: 9 9 9"))
+}
+
+test "a deleted run doesn't come back if a rename's Undo has given another card its name" {
+  tab = without_radeon()
+  rename_to(tab, "Radeon")
+  rename_to(tab, "RX")
+  undo(tab, "Renamed 3 runs to RX.")
+  undo(tab, "Deleted a run")
+  expect holds(tab, level_runs("Radeon")) and tab.is_visible(stays_deleted("Radeon"))
+}
+
+test "a run that's added under a deleted run's name is on the same card" {
+  tab = without_radeon()
+  tab.back()
+  tab.back()
+  add_run(tab, "50", "9 9 9")
+  undo(tab, "Deleted a run")
+  expect tab.texts(css("h1")) == ["Fog on Radeon"] and tab.count(css(".run")) == 2
+}
+
+test "of two cards with one name and no runs, only the first to come back does" {
+  runs = runs_of("Kit", "Fog", "10: 4") + runs_of("Radeon", "Fog", "20: 9")
+  tab = open_with(runs, address: "/?scene=Fog&card=Radeon")
+  tab.click("Delete build 20")
+  open_history(tab, "Fog", "Kit")
+  rename_to(tab, "Radeon")
+  tab.click("Delete build 10")
+  undo(tab, "Deleted a run of build 20")
+  undo(tab, each("Deleted a run of build 10", "Renamed 1 run"))
+  expect holds(tab, runs[1..]) and tab.screen().contains("Another card is called Radeon now")
+}
+
 // Four runs of three cards. Each is in a scene of its own, so a tile shows what it's called.
 const true_cards: List<Text> = ["A", "B", "C", "C"]
 
@@ -464,6 +501,7 @@ fn take_a_step(edit desk: Desk, edit rng: random.Rng) -> Int {
 }
 
 test "deletions, renames and Undos in two tabs pool no cards, split none, and touch no other" {
+  set_time_limit(2m)
   var rng = random.new(each(0..24))
   runs = List.filled_by(4, i => timed(10, [4.0], card: true_cards[i], scene: "Scene {i}"))
   var desks = [Desk { tab: open_with(runs, address: "/") }, Desk { tab: open_tab("/") }]

@@ -41,10 +41,11 @@ action delete(id: Text) {
   overlap if running
 
   run = copy (notebook.runs_by_id.get(id) else return)
-  since = notebook.renames.size
+  card = notebook.card_called(run.card)
   notebook.remove(id)
-  if await toasts.show_with_button("Deleted a run of build {run.build}.", "Undo") {
-    notebook.restore(id, run, since)
+  if not await toasts.show_with_button("Deleted a run of build {run.build}.", "Undo") { return }
+  notebook.restore(id, run, card) catch refusal {
+    toasts.show("The run wasn't brought back. {refusal.message}", kind: :error, duration: 20s)
   }
 }
 

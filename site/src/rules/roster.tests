@@ -1,0 +1,69 @@
+import random
+import ./helpers { timed }
+
+// A run on each of these cards, with its position as its id. A dash is a run that's deleted.
+fn runs_on(cards: Str) -> Map<Text, Run> {
+  var runs = Map<Text, Run>()
+  for i, card in cards.words().list() {
+    if card != "-" { runs["{i}"] = timed(i, [4.0], card: card) }
+  }
+
+  runs
+}
+
+// The name that run 0 would come back under, after the notebook has been in each of these states.
+fn name_after(states: Str) -> Text {
+  var roster = Roster(), runs = Map<Text, Run>()
+  for state in states.split(',') {
+    runs = runs_on(state)
+    roster.notice(runs)
+  }
+
+  roster.name_of(roster.cards["0"], runs) catch _ { "refused" }
+}
+
+test name_after {
+  "A A, - A, - B, - D"        => "D"
+  "A A, - A, - a"             => "a"
+  "A B, - B, - A"             => "refused"
+  "A B, - B, - a"             => "refused"
+  "A B, - B, - A, - E"        => "A"
+  "A B, - B, - A, - -"        => "A"
+  // A new run is on the card that had its name last.
+  "A B, - B, - B A, - B C"    => "C"
+  "A B, - B, - A, - E, - E A" => "A"
+  "A B, - B, - A, - -, - - A" => "refused"
+  "A A, - A, - B, - B A"      => "B"
+  // One run that's moved is no rename.
+  "A B B, - B B, - A B"       => "A"
+  "A A B, - A B, - B B"       => "A"
+  // A tab may hear of several changes at once.
+  "A A B, - A B, - - A"       => "refused"
+  "A A B, - A B, - B A"       => "B"
+}
+
+test "a tab that misses some changes still never takes one card for another" (seed: u32) {
+  var rng = random.new(seed), roster = Roster()
+  var names: List<Text> = ["A", "B", "C"], runs = runs_on("A B C A B C")
+  roster.notice(runs)
+  cards = names.map(name => roster.card_called(name) else panic("it has runs"))
+  for _ in 0..30 {
+    // Another tab deletes a run, brings one back, or renames a card, if that pools nothing.
+    (run, name) = (rng.below(6), ["A", "B", "C", "D"][rng.below(4)])
+    is_free = not runs.any((_, it) => it.card == name and it.build % 3 != run % 3)
+    if rng.below(2) == 0 {
+      _ = runs.swap_remove("{run}")
+    } else if is_free {
+      for mate in [run, (run + 3) % 6] {
+        if mate == run or runs.has("{mate}") { runs["{mate}"] = timed(mate, [4.0], card: name) }
+      }
+    }
+
+    if rng.below(2) == 0 { continue }
+    roster.notice(runs)
+    for i, card in cards {
+      found = roster.name_of(card, runs) catch _ { continue }
+      expect runs.all((_, it) => (it.card == found) == (it.build % 3 == i))
+    }
+  }
+}
