@@ -121,3 +121,25 @@ test "an uneven run leaves a slowdown standing, and may narrow it" {
   add_run(tab, build, timings)
   expect tab.texts(finding).join(", ") == after
 }
+
+const slowed = "30: 6 6 6, 40: 6 6 6"
+const scattered_fast = "50: 4, 60: 3.7, 70: 3.4"
+
+// The one slowdown's heading, suggestion and note, and then what's offered to check again.
+fn hunt(later: Str) -> List<Text> {
+  tab = open_with(level_then(later))
+  shown = heading(tab)[..2] + [advice(tab)[1], facts(tab)[1]]
+  tab.click("All histories")
+  shown + tab.texts(css(".recheck button"))
+}
+
+test "scattered runs at the old speed say that it may have come back" {
+  later = each(scattered_fast, "50: 3 3.5 4, 60: 3.2 3.7 4.3")
+  expect hunt("{slowed}, {later}") == [
+    "+50% in builds 21–30",
+    "Open",
+    "25",
+    "The speed may have come back by build 50.",
+    "Check 50",
+  ]
+}
