@@ -1,5 +1,6 @@
 // How the page writes figures and findings.
 import ./analysis { Analysis }
+import ./comeback { is_back_from }
 import ./rise { Rise, has_rise, unexplained_rise }
 import ./run { Build, Nanos, nanos_per_ms }
 import ./slowdown { Doubt, Slowdown }
@@ -76,7 +77,12 @@ fn all_is_well(analysis: Analysis) -> Text {
   "Level at {ms(first.level)}, with {strays.with_noun("stray", "strays")}"
 }
 
-pub fn recovery(slowdown: Slowdown) -> Text {
+pub fn recovery(slowdown: Slowdown, analysis: Analysis) -> Text {
+  // However their runs were judged, the newest builds aren't gainsaid if they're at the old speed.
+  claim every first: Int {
+    if is_back_from(first, slowdown, analysis) { result != "The speed hasn't come back." }
+  }
+
   found = slowdown.recovery else return "The speed hasn't come back."
   subject = if found.is_full { "The speed" } else { "Some of the speed" }
   verb = if found.is_confirmed { "came back" } else { "may have come back" }

@@ -85,7 +85,7 @@ view Facts(slowdown: Slowdown, analysis: Analysis, spans: [Span]) {
       </li>
     }
     <ListCaveats suspects={slowdown.suspects} analysis={analysis}/>
-    <li><Icon name={icons.activity}/><span>{words.recovery(slowdown)}</span></li>
+    <li><Icon name={icons.activity}/><span>{words.recovery(slowdown, analysis)}</span></li>
     <Elsewhere lead={Lead { subject: analysis.history.subject, slowdown }}/>
     if slowdown.doubt is some(doubt) {
       <li class="doubt">
