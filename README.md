@@ -13,7 +13,7 @@ A notebook of hand-entered graphics timings. It divides each history into level 
 - **Open a history** to see its chart. Each slowdown shows its suspect builds, one to time next, whether the speed came back, and which other cards slowed in the same builds. Any **slow spell** is listed too: builds that are plainly slower, at no steady level. A history with neither may still warn of a **rise**, when all of its later builds are slower than all of its earlier ones. **Skip** a build that's broken or was never made.
 - **Builds,** in the top bar, keeps the **build list**, for a team whose build numbers have gaps. Paste it or choose a text file, with a build number on each line, and optionally a description after spaces or a tab. A hunt then suspects only the builds that exist, and shows their descriptions. There you can also skip, unskip or remove a build, clear the list, or export it as text that reads back the same.
 - **Rename card,** on a history's screen, gives a new name to every run on that card, in every scene.
-- **With a spare machine,** pick its card under "Time next" on the first screen. **Check again** there offers builds that have been timed already: the first of each slow spell, the doubted build of each unconfirmed slowdown that has no suggestion, and the build on each side of a rise that the page warns of. A build appears once per history.
+- **With a spare machine,** pick its card under "Time next" on the first screen. **Check again** there offers builds that have been timed already: the first of each slow spell, the doubted build of each unconfirmed slowdown that has no suggestion, the build on each side of a rise that the page warns of, and the build by which the speed may have come back. A build appears once per history.
 - **Export** the runs as CSV, since only this browser has them. **Import** adds those that you lack, from a file with the columns `build`, `card`, `scene` and `timings_ms`, and optionally `entered` and `note`.
 
 A first visit shows a made-up example, where **Simulate** invents timings for the suggested build. Removing the example keeps any run that you typed, edited or imported. It forgets the builds that you skipped in its histories, unless one is in a range of your own.
@@ -43,6 +43,7 @@ The rules use three terms:
 | A slowdown is never pinned while another build exists between its ends. | A build exists exactly when it's listed, timed, or outside the numbers that the list covers. A slowdown's first suspect and its count of suspects go by the builds that exist. A pinned one has none between its ends. | A build with only stray timings doesn't count as timed in its own history. Gathering the list and the other histories' runs, and leaving out the example, are only tested. |
 | The list never changes a step, a level, a range's ends or a recovery. | Whichever builds exist, a history has the same stretches, and each slowdown has the same ends and recovery. With an empty list, every number in a range is a suspect. | |
 | It notes whether the speed came back. | A slowdown has a full recovery exactly when a later stretch is less than a step above its old level, and it names the first such stretch. Otherwise it has a partial one exactly when the latest stretch is a step faster than its slow level, and it names the latest. Either gives that stretch's level and first clear build. | Faster runs count only if the page finds a stretch in them. |
+| | The note is never "The speed hasn't come back" while the history ends in two or more builds, after the range, that are less than a step above the old level. With no full recovery, the build to name is the first of that whole row, and there's none without such a row. | Working out each build's time is only tested, and so are the note's other words. |
 | A rename changes nothing in a run but its card's name, and leaves all of the card's runs with one name. | A rename, or its Undo, gives back the same runs, with the new name on each of that card's and nothing else changed. No card is split, or pooled with another. It's refused exactly when the new name is empty or another card's, or either name is one of the example's. | Tidying the name, matching names in another case, and knowing the example's cards are only tested. So is finding a card's present name, for the run form and other tabs. |
 | No Undo puts one card's run on another card. | The name that an Undo goes by is on no run of another card. It's withheld exactly when such a run has it. | Keeping track of which card each run is on is only tested, and so is passing that name on. A tab knows only what it has seen (see "Limits"). |
 
@@ -66,6 +67,7 @@ In tests on 40 noisy builds, with a step of about eight times the noise, at leas
 - A **stray run**, which the page marks, is further from its level than both the noise and the smallest step allow. A lone run above both of its neighbors, or below both, is one until a second run agrees. A run that's at neither level leaves its build under suspicion.
 - A timed build is **oddly slow** if all its runs are marked as strays, and all its timings, stray or not, are at least the smallest step above its stretch's level. A **slow spell** is a whole unbroken row of such builds, among a history's timed builds. It needs two or more, or else the newest build with two or more timings. A history's screen lists every spell, and its tile gives the newest, beside any slowdown. A history with one is never summed up as "Level" or "Down", and never says "No lasting slowdown". A spell isn't a step or a slowdown, and isn't in the tally.
 - A build's **time** is the median of all its timings in that history, strays included, to the nanosecond below. A history has a **rise** if its timed builds split into earlier and later, two or more of each, with every later time at least 10% above every earlier one, or the smallest step if that's larger. Of several splits, it takes the widest gap in percent, and then the earliest. With no slowdown or spell, the history's tile and screen read "Slower from build 30, with no clear step", and never "Level", "Down" or "No lasting slowdown". A rise isn't a step, and isn't in the tally.
+- A slowdown with no full recovery has the note "The speed may have come back by build 50" if its history ends in a row of two or more timed builds, after its range, whose times are each less than the smallest step above its old level, or below it. It names the first of the whole row, and takes the place of a note about a partial recovery. It isn't a recovery, so the status, tally and suggestion stay.
 - The build list is shared by every card and scene, and **covers** the numbers from its lowest build to its highest. There, a build **exists** only if it's listed, or has a run on any card in any scene, with the one exception that follows. Outside that, every whole number of up to 15 digits does, so a stale list clears no newer build. The example's histories ignore the list, and its runs make no build exist.
 - A build doesn't exist on the word of one stray timing, in that timing's own history. If a covered build isn't listed, and has only stray timings in a history and no run in any other, it isn't a suspect in that history, which may stay Pinned. The slowdown names that build. Listing it makes it a suspect, and so does a second timing that agrees.
 - The suspects are the existing builds after the last fast one, up to and including the first slow one. One suspect is a range of one build. The suggestion is the untested, unskipped suspect that leaves the fewest if its timing goes the worse way, or the lower of two that tie. "Untested" means on that card, in that scene. An offer to check a doubtful run again is shown apart from the suggestion.
@@ -93,11 +95,12 @@ In tests on 40 noisy builds, with a step of about eight times the noise, at leas
 - A side's only run shows no step until two of its timings agree, or a second run agrees with one.
 - The build list is saved whole, so if two tabs change it at the very same moment, the later change wins.
 - **A rise needs every later build to be slower than every earlier one,** so one wild build can hide it, and so can a slow start or a recovery. It's not given beside a slowdown or a spell, even one that's elsewhere in the history. It counts strays, so one stray timing can make or hide a rise.
+- **"May have come back" goes by the newest builds alone,** strays included. One slow timing of a newer build takes it away, and two fast ones can bring it. Scattered fast runs in the middle of a history still get "The speed hasn't come back", and so does just one at its end.
 - A spell goes by every timing, so one wild fast timing keeps its build out of a spell.
 
 ## The code
 
-- site/src/rules/ has the rules and their claims, with no vars or views. Begin at analysis.stet. strays.stet sets strays aside, the search in cuts.stet only proposes steps, and division.stet drops stray runs and keeps the steps that stretch.stet accepts. spells.stet finds the slow spells, and rise.stet a rise. build_list.stet reads the list, existing.stet says which builds exist, and suspects.stet picks among them. rename.stet renames a card, and roster.stet tells the cards apart for an Undo. one_stray.stet and list_only_narrows.stet state the rules about strays and the list, and rules/proofs/ has the lemmas.
+- site/src/rules/ has the rules and their claims, with no vars or views. Begin at analysis.stet. strays.stet sets strays aside, the search in cuts.stet only proposes steps, and division.stet drops stray runs and keeps the steps that stretch.stet accepts. spells.stet finds the slow spells, rise.stet a rise, and comeback.stet the signs that the speed came back. build_list.stet reads the list, existing.stet says which builds exist, and suspects.stet picks among them. rename.stet renames a card, and roster.stet tells the cards apart for an Undo. one_stray.stet and list_only_narrows.stet state the rules about strays and the list, and rules/proofs/ has the lemmas.
 - site/src/notebook.stet has what's saved, and site/src/views/ has the screens.
 
 The page uses Stet's look, data table, dialog, toasts, tooltips, combobox, file button and icons. It leaves these parts:

@@ -73,11 +73,15 @@ pub fn History.between(self, first: Build, last: Build) -> [Run] {
   from_first[..from_first.partition_point(run => run.build <= last)]
 }
 
-// Each timed build's time, which is the median of all its timings, strays included.
+// A timed build's time is the median of all its timings, strays included.
+pub fn History.time_of(self, build: Build) -> Nanos {
+  median_of(@between(build, build).flat_map(run => run.timings))
+}
+
 pub fn History.times(self) -> List<Nanos> {
   claim result.size == @builds().size
 
-  @builds().map(build => median_of(@between(build, build).flat_map(run => run.timings)))
+  @builds().map(build => @time_of(build))
 }
 
 pub fn History.without(self, unwanted: [Run]) -> History {

@@ -1,5 +1,6 @@
 // Looks across the histories. Their findings are set side by side, and their timings never meet.
 import ./analysis { Analysis }
+import ./comeback { comeback }
 import ./history { Subject }
 import ./rise { unexplained_rise }
 import ./run { Build }
@@ -38,25 +39,28 @@ pub fn Lead.may_share_cause(self, other: Lead) -> Bool {
 }
 
 // Why a build is worth timing again. If it has several reasons, the first of them is given.
-pub type Reason = begins_spell | doubted | before_rise | begins_rise
+pub type Reason = begins_spell | doubted | before_rise | begins_rise | begins_comeback
 
 // A build that has been timed, and is worth timing again.
 pub data Check { subject: Subject, build: Build, reason: Reason }
 
 // The first build of each spell, the doubted build of each unconfirmed slowdown that has no
-// suggestion, and the build on each side of a rise. Each comes once, in order of build.
+// suggestion, the build on each side of a rise, and any by which the speed may have come back. Each
+// comes once, in order of build.
 pub fn checks_in(analysis: Analysis) -> List<Check> {
   firsts = spells_in(analysis).map(spell => spell.first)
   doubted = analysis.slowdowns
     .filter(it => it.status() == :unconfirmed and it.next is none)
     .filter_map(it => it.doubt?.build())
   rise = unexplained_rise(analysis)
+  comebacks = analysis.slowdowns.filter_map(it => comeback(it, analysis))
   analysis.history.builds().filter_map(build => {
     reason = try Reason.all.first_where(it => match it {
       :begins_spell => firsts.has(build)
       :doubted => doubted.has(build)
       :before_rise => rise?.last_earlier == build
       :begins_rise => rise?.first_later == build
+      :begins_comeback => comebacks.has(build)
     })
 
     Check { subject: analysis.history.subject, build, reason }

@@ -1,6 +1,6 @@
 // How the page writes figures and findings.
 import ./analysis { Analysis }
-import ./comeback { is_back_from }
+import ./comeback { comeback, is_back_from }
 import ./rise { Rise, has_rise, unexplained_rise }
 import ./run { Build, Nanos, nanos_per_ms }
 import ./slowdown { Doubt, Slowdown }
@@ -81,6 +81,10 @@ pub fn recovery(slowdown: Slowdown, analysis: Analysis) -> Text {
   // However their runs were judged, the newest builds aren't gainsaid if they're at the old speed.
   claim every first: Int {
     if is_back_from(first, slowdown, analysis) { result != "The speed hasn't come back." }
+  }
+
+  if comeback(slowdown, analysis) is some(build) {
+    return "The speed may have come back by build {build}."
   }
 
   found = slowdown.recovery else return "The speed hasn't come back."

@@ -60,6 +60,11 @@ view Topics() {
     "untested one nearest the middle of them. Skip one that's broken or was never made, and it "
     "won't be suggested for any card or scene."
   </Topic>
+  <Topic title="Whether the speed came back">
+    "A slowdown has recovered once a later stretch is less than a step above its old level. Failing "
+    "that, if the history ends in two or more builds whose times are that fast, the speed may have "
+    "come back, and “Check again” offers the first of them. The slowdown's status stays as it was."
+  </Topic>
   <Topic title="The build list">
     "If your build numbers have gaps, paste the real ones under Builds, each with a description if "
     "you like. The list covers the numbers from its lowest build to its highest. There, a build "

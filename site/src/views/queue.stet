@@ -72,10 +72,11 @@ view Errand(lead: Lead) {
 }
 
 table reason_label(reason: Reason) -> Str {
-  :begins_spell => "Begins a slow spell"
-  :doubted      => "Ends an unconfirmed range"
-  :before_rise  => "Comes just before a rise"
-  :begins_rise  => "Begins a rise"
+  :begins_spell    => "Begins a slow spell"
+  :doubted         => "Ends an unconfirmed range"
+  :before_rise     => "Comes just before a rise"
+  :begins_rise     => "Begins a rise"
+  :begins_comeback => "The speed may be back"
 }
 
 view Recheck(check: Check) {

@@ -143,3 +143,27 @@ test "scattered runs at the old speed say that it may have come back" {
     "Check 50",
   ]
 }
+
+test "it takes two fast builds at the end, and a run that settles it makes a recovery" {
+  (later, status, note) = each(
+    ("{scattered_fast}, 50: 4 4 4", "Recovered", "The speed came back by build 50, to 4.00 ms."),
+    ("{scattered_fast}, 80: 6 6 6", "Open", "The speed hasn't come back."),
+    ("50: 4", "Open", "The speed hasn't come back."),
+    ("50: 4.2, 60: 3.4", "Open", "The speed hasn't come back."),
+  )
+  expect hunt("{slowed}, {later}") == ["+50% in builds 21–30", status, "25", note]
+}
+
+test "the whole row is named, though it's no step down, or follows a partial recovery" {
+  (later, headline, build) = each(
+    (
+      "30: 4.24 4.24 4.24, 40: 4.24 4.24 4.24, 50: 4.24 4.24 4.24, 60: 4.05 4.05 4.05, 70: 4.05 4.05 4.05",
+      "+6.0% in builds 21–30",
+      60,
+    ),
+    ("{slowed}, 50: 4.199999, 60: 3.4", "+50% in builds 21–30", 50),
+    ("{slowed}, 50: 5 5 5, 60: 5 5 5, 70: 4, 80: 3.7, 90: 3.4", "+50% in builds 21–30", 70),
+  )
+  note = "The speed may have come back by build {build}."
+  expect hunt(later) == [headline, "Open", "25", note, "Check {build}"]
+}
