@@ -54,3 +54,16 @@ test "the builds to check follow the chosen card, and open the form" {
   tab.click("Save")
   expect tab.texts(css(".slowdown .badge")) == ["Pinned"]
 }
+
+const hitch_inside = "21: 9, 22: 6 6 6, 40: 6 6 6"
+
+test "a suspect that has only a hitch is offered, and timing it again pins the slowdown" {
+  tab = open_with(level_then(hitch_inside), address: "/")
+  expect offered(tab) == "Check 21" and not tab.is_visible(all_narrowed)
+  tab.click("Check build 21 of Fog on Aurora")
+  tab.type("Timings in milliseconds", "4 4 4")
+  tab.click("Save")
+  tab.click("All histories")
+  expect tab.texts(css(".tile .badge, .tile p")) == ["Pinned", "+50% in build 22"]
+  expect offered(tab) == "" and tab.is_visible(all_narrowed)
+}
