@@ -48,6 +48,19 @@ pub data Check { subject: Subject, build: Build, reason: Reason }
 // suggestion, the build on each side of a rise, and any by which the speed may have come back. Each
 // comes once, in order of build.
 pub fn checks_in(analysis: Analysis) -> List<Check> {
+  // No hunt is left with nothing to time, unless it's over or every build that would help is
+  // skipped.
+  claim every slowdown in analysis.slowdowns {
+    every build: Build {
+      if slowdown.status() != :recovered
+          and slowdown.suspects.surrounds(build)
+          and analysis.existing.has(build)
+          and not analysis.skipped.has(build) {
+        slowdown.next is not none or result.any(check => check.build == build)
+      }
+    }
+  }
+
   firsts = spells_in(analysis).map(spell => spell.first)
   doubted = analysis.slowdowns
     .filter(it => it.status() == :unconfirmed and it.next is none)
