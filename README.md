@@ -13,7 +13,7 @@ A notebook of hand-entered graphics timings. It divides each history into level 
 - **Open a history** to see its chart. Each slowdown shows its suspect builds, one to time next, whether the speed came back, and which other cards slowed in the same builds. Any **slow spell** is listed too: builds that are plainly slower, at no steady level. A history with neither may still warn of a **rise**, when all of its later builds are slower than all of its earlier ones. **Skip** a build that's broken or was never made.
 - **Builds,** in the top bar, keeps the **build list**, for a team whose build numbers have gaps. Paste it or choose a text file, with a build number on each line, and optionally a description after spaces or a tab. A hunt then suspects only the builds that exist, and shows their descriptions. There you can also skip, unskip or remove a build, clear the list, or export it as text that reads back the same.
 - **Rename card,** on a history's screen, gives a new name to every run on that card, in every scene.
-- **With a spare machine,** pick its card under "Time next" on the first screen. **Check again** there offers builds that have been timed already: the first of each slow spell, the doubted build of each unconfirmed slowdown that has no suggestion, the build on each side of a rise that the page warns of, and the build by which the speed may have come back. A build appears once per history.
+- **With a spare machine,** pick its card under "Time next" on the first screen. **Check again** there offers builds that have been timed already: the first of each slow spell, the build on each side of a rise that the page warns of, and the build by which the speed may have come back. For a slowdown that has no suggestion and isn't Recovered, it offers each unskipped suspect between the ends, and the doubted build if it's unconfirmed. A build appears once per history. With nothing to offer for the chosen card, the panel says that skipped builds are in the way if such a slowdown still has several suspects, and otherwise that no range needs narrowing.
 - **Export** the runs as CSV, since only this browser has them. **Import** adds those that you lack, from a file with the columns `build`, `card`, `scene` and `timings_ms`, and optionally `entered` and `note`.
 
 A first visit shows a made-up example, where **Simulate** invents timings for the suggested build. Removing the example keeps any run that you typed, edited or imported. It forgets the builds that you skipped in its histories, unless one is in a range of your own.
@@ -40,6 +40,7 @@ The rules use three terms:
 | A history with a slow spell is never called level. | Every row of oddly slow builds that's long enough is a spell, and nothing else is. If a history has any, its summary gives one, and has no line that begins "Level" or "Down". | Which builds are oddly slow is only tested. So is that the summary gives the newest spell. |
 | A history with a rise is never called level. | If a history has a rise, no line of its summary begins "Level" or "Down". There's a rise to warn of exactly when it has one, and no slowdown or spell. | Working out each build's time is only tested. So are choosing among several splits, and the warning's words. |
 | The suggested build exists, is untested and unskipped, and is inside the suspect range. | It exists, is strictly between the range's ends, has no run on that card in that scene, not even a stray one, and isn't skipped. Of such builds, it leaves the fewest suspects at worst, and is the lowest if several tie. There's no suggestion only if there's no such build. | |
+| A hunt doesn't stop while another run could help. | If a slowdown isn't Recovered and has no suggestion, each unskipped build that exists between its ends is among those to check again. | That nothing else is offered is only tested, and so is what the panel says when it's empty. |
 | A slowdown is never pinned while another build exists between its ends. | A build exists exactly when it's listed, timed, or outside the numbers that the list covers. A slowdown's first suspect and its count of suspects go by the builds that exist. A pinned one has none between its ends. | A build with only stray timings doesn't count as timed in its own history. Gathering the list and the other histories' runs, and leaving out the example, are only tested. |
 | The list never changes a step, a level, a range's ends or a recovery. | Whichever builds exist, a history has the same stretches, and each slowdown has the same ends and recovery. With an empty list, every number in a range is a suspect. | |
 | It notes whether the speed came back. | A slowdown has a full recovery exactly when a later stretch is less than a step above its old level, and it names the first such stretch. Otherwise it has a partial one exactly when the latest stretch is a step faster than its slow level, and it names the latest. Either gives that stretch's level and first clear build. | Faster runs count only if the page finds a stretch in them. |
@@ -53,7 +54,7 @@ These are proved too:
 - Adding to the build list drops no build and blanks no description.
 - Undoing a change to the build list restores each build that's still as the change left it, and leaves alone those that the change didn't touch.
 
-The proofs are about calculations that finish. That an analysis finishes, and doesn't panic, is only tested. So are reading entries, CSV and the build list, exporting, saving, passing the saved runs and settings to the rules, and all that the page draws, including Check again and the message on saving.
+The proofs are about calculations that finish. That an analysis finishes, and doesn't panic, is only tested. So are reading entries, CSV and the build list, exporting, saving, passing the saved runs and settings to the rules, and all that the page draws, including the rest of Check again and the message on saving.
 
 In tests on 40 noisy builds, with a step of about eight times the noise, at least 95 of 100 steps are placed exactly, and at most 5 of 100 level histories raise a false alarm. Those are fixed samples, and at 5% noise the long-run share of exact steps is nearer 94.5%. Shorter histories do worse: with ten builds at 5% noise, about one level history in five shows a slowdown. It's also tested that a stray run hides no step, that one uneven run with timings at both levels erases no step that two runs show on each side, and that a history's only lone timing changes no step if it's marked as a stray.
 
@@ -96,6 +97,7 @@ In tests on 40 noisy builds, with a step of about eight times the noise, at leas
 - The build list is saved whole, so if two tabs change it at the very same moment, the later change wins.
 - **A rise needs every later build to be slower than every earlier one,** so one wild build can hide it, and so can a slow start or a recovery. It's not given beside a slowdown or a spell, even one that's elsewhere in the history. It counts strays, so one stray timing can make or hide a rise.
 - **"May have come back" goes by the newest builds alone,** strays included. One slow timing of a newer build takes it away, and two fast ones can bring it. Scattered fast runs in the middle of a history still get "The speed hasn't come back", and so does just one at its end.
+- Check again may go on offering a build that's really between the two levels, since no run of it is clear. Listing and skipping it, under Builds, ends that for a suspect. A build that it offers for another reason is offered even if it's skipped.
 - A spell goes by every timing, so one wild fast timing keeps its build out of a spell.
 
 ## The code

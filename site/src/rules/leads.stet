@@ -39,43 +39,77 @@ pub fn Lead.may_share_cause(self, other: Lead) -> Bool {
 }
 
 // Why a build is worth timing again. If it has several reasons, the first of them is given.
-pub type Reason = begins_spell | doubted | before_rise | begins_rise | begins_comeback
+pub type Reason = begins_spell | doubted | unclear | before_rise | begins_rise | begins_comeback
 
 // A build that has been timed, and is worth timing again.
 pub data Check { subject: Subject, build: Build, reason: Reason }
 
-// The first build of each spell, the doubted build of each unconfirmed slowdown that has no
-// suggestion, the build on each side of a rise, and any by which the speed may have come back. Each
-// comes once, in order of build.
-pub fn checks_in(analysis: Analysis) -> List<Check> {
-  // No hunt is left with nothing to time, unless it's over or every build that would help is
-  // skipped.
-  claim every slowdown in analysis.slowdowns {
-    every build: Build {
-      if slowdown.status() != :recovered
-          and slowdown.suspects.surrounds(build)
-          and analysis.existing.has(build)
-          and not analysis.skipped.has(build) {
-        slowdown.next is not none or result.any(check => check.build == build)
-      }
+// The build is an unskipped suspect, between the ends of a slowdown that has no suggestion and
+// hasn't recovered.
+spec fn could_revive_a_hunt(build: Build, analysis: Analysis) -> Bool {
+  analysis.existing.has(build)
+    and not analysis.skipped.has(build)
+    and any slowdown in analysis.slowdowns {
+      slowdown.suspects.surrounds(build)
+        and slowdown.next is none
+        and slowdown.status() != :recovered
     }
+}
+
+// The first build of each spell, the build on each side of a rise, and any by which the speed may
+// have come back. A slowdown that has no suggestion and hasn't recovered adds its unskipped
+// suspects between its ends, and its doubted build if it's unconfirmed. Each comes once, in order
+// of build.
+pub fn checks_in(analysis: Analysis) -> List<Check> {
+  // No hunt is left with nothing to time, unless every build that would help is skipped.
+  claim every build: Build {
+    if could_revive_a_hunt(build, analysis) { result.any(check => check.build == build) }
   }
 
+  builds = analysis.history.builds()
   firsts = spells_in(analysis).map(spell => spell.first)
   doubted = analysis.slowdowns
     .filter(it => it.status() == :unconfirmed and it.next is none)
     .filter_map(it => it.doubt?.build())
+  unclear = unclear_suspects(analysis)
   rise = unexplained_rise(analysis)
   comebacks = analysis.slowdowns.filter_map(it => comeback(it, analysis))
-  analysis.history.builds().filter_map(build => {
-    reason = try Reason.all.first_where(it => match it {
+  var checks = List<Check>()
+  for at, build in builds {
+    invariant every seen in builds[..at] {
+      if unclear.has(seen) { checks.any(check => check.build == seen) }
+    }
+
+    found = Reason.all.first_where(reason => match reason {
       :begins_spell => firsts.has(build)
       :doubted => doubted.has(build)
+      :unclear => unclear.has(build)
       :before_rise => rise?.last_earlier == build
       :begins_rise => rise?.first_later == build
       :begins_comeback => comebacks.has(build)
     })
 
-    Check { subject: analysis.history.subject, build, reason }
+    if found is some(reason) {
+      checks.push(Check { subject: analysis.history.subject, build, reason })
+    }
+  }
+
+  checks
+}
+
+// Where there's no suggestion, every unskipped suspect has been timed.
+fn unclear_suspects(analysis: Analysis) -> List<Build> {
+  claim every build: Build { result.has(build) == could_revive_a_hunt(build, analysis) }
+  claim every build in result { analysis.history.builds().has(build) }
+
+  prove every build: Build {
+    if could_revive_a_hunt(build, analysis) { analysis.history.runs.any(run => run.build == build) }
+  }
+
+  stalled = analysis.slowdowns.filter(it => it.status() != :recovered and it.next is none)
+  analysis.history.builds().filter(build => {
+    stalled.any(slowdown => slowdown.suspects.surrounds(build))
+      and analysis.existing.has(build)
+      and not analysis.skipped.has(build)
   })
 }

@@ -54,5 +54,7 @@ pub fn Slowdown.status(self) -> Status {
   if @suspects.count == 1 { :pinned } else { :open }
 }
 
+pub fn Slowdown.needs_narrowing(self) -> Bool { @suspects.count > 1 and @status() != :recovered }
+
 // A key that sorts slowdowns by status, and then from the largest down.
 pub fn Slowdown.rank(self) -> (Int, Int) { (Int(@status()), -(@after * 1000 / @before)) }

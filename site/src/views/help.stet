@@ -58,7 +58,9 @@ view Topics() {
     "A slowdown began after the last build that's clearly fast, and no later than the first that's "
     "clearly slow. The suspects are the builds there that exist, and the notebook suggests the "
     "untested one nearest the middle of them. Skip one that's broken or was never made, and it "
-    "won't be suggested for any card or scene."
+    "won't be suggested for any card or scene. Once nothing is left to suggest, “Check again” "
+    "offers the unskipped suspects between the range's ends, unless the slowdown has recovered. If "
+    "they're all skipped, and there's nothing else to time, “Time next” says that they're in the way."
   </Topic>
   <Topic title="Whether the speed came back">
     "A slowdown has recovered once a later stretch is less than a step above its old level. Failing "

@@ -11,9 +11,8 @@ pub view Queue() {
 
   // The chosen card may have lost its last run since.
   live card = if notebook.names.cards.has(@chosen) { @chosen } else { "" }
-  live wanted = notebook.leads.filter(
-    lead => lead.is_worth_timing() and (@card == "" or lead.subject.card == @card)
-  )
+  live on_card = notebook.leads.filter(lead => @card == "" or lead.subject.card == @card)
+  live wanted = @on_card.filter(lead => lead.is_worth_timing())
   live checks = notebook.analyses
     .filter(analysis => @card == "" or analysis.history.subject.card == @card)
     .flat_map(checks_in)
@@ -36,9 +35,13 @@ pub view Queue() {
         <ul aria-labelledby="check-again">
           for i, check in @checks key i { <Recheck check={check}/> }
         </ul>
-      } else if @wanted.is_empty() {
+      } else if @on_card.all(lead => not lead.slowdown.needs_narrowing()) {
         <p class="muted">
           "No range needs narrowing. It's a good moment to time the newest build."
+        </p>
+      } else if @wanted.is_empty() {
+        <p class="muted">
+          "Skipped builds are in the way. Unskip one that can be timed, to narrow its range."
         </p>
       }
     </div>
@@ -74,6 +77,7 @@ view Errand(lead: Lead) {
 table reason_label(reason: Reason) -> Str {
   :begins_spell    => "Begins a slow spell"
   :doubted         => "Ends an unconfirmed range"
+  :unclear         => "Timed, but still a suspect"
   :before_rise     => "Comes just before a rise"
   :begins_rise     => "Begins a rise"
   :begins_comeback => "The speed may be back"

@@ -1,7 +1,7 @@
 import test_tabs { BrowserTab, css }
 import ../rules/helpers { level_then }
 import ../rules/run { Run }
-import ./pages { open_with }
+import ./pages { add_run, open_hunt, open_with }
 
 with test_tabs
 
@@ -26,7 +26,11 @@ test "spells and unconfirmed ranges are offered apart from the suggestions" {
     ("29: 4 4 4, 30: 4, 31: 6 6 6, 40: 6 6 6", "Check 30", ""),
     // A side with one run is offered only once there's nothing left to suggest.
     ("22: 6 6 6", "", "Time 21"),
-    ("21: 20, 22: 6 6 6", "Check 22", ""),
+    ("21: 20, 22: 6 6 6", "Check 21, Check 22", ""),
+    // So are the suspects that have been timed, unless the speed has come back.
+    ("21: 9, 23: 6 6 6, 40: 6 6 6", "", "Time 22"),
+    ("21: 9, 22: 2, 23: 6 6 6, 40: 6 6 6", "Check 21, Check 22", ""),
+    ("21: 9, 22: 6 6 6, 40: 6 6 6, 50: 4 4 4, 60: 4 4 4", "", ""),
     // Build 21 is the doubted end of two slowdowns.
     ("21: 6 6 6, 22: 9 9 9, 30: 9 9 9", "Check 21", ""),
   )
@@ -66,4 +70,30 @@ test "a suspect that has only a hitch is offered, and timing it again pins the s
   tab.click("All histories")
   expect tab.texts(css(".tile .badge, .tile p")) == ["Pinned", "+50% in build 22"]
   expect offered(tab) == "" and tab.is_visible(all_narrowed)
+}
+
+const in_the_way =
+  "Skipped builds are in the way. Unskip one that can be timed, to narrow its range."
+
+test "skipped builds are said to be in the way, if the chosen card has nothing else to offer" {
+  pinned = "21: 6 6 6, 40: 6 6 6"
+  (other, is_blocked) = each((pinned, true), (tripled, false), ("30: 6 6 6, 40: 6 6 6", false))
+  tab = open_with(level_then("22: 6 6 6, 40: 6 6 6") + on("Basalt", other))
+  tab.click("Skip build 21")
+  tab.click("All histories")
+  expect tab.is_visible(in_the_way) == is_blocked and not tab.is_visible(all_narrowed)
+  tab.type("Spare machine", "Basalt")
+  expect not tab.is_visible(in_the_way) and tab.is_visible(all_narrowed) == (other == pinned)
+  tab.type("Spare machine", "Aurora")
+  expect tab.texts(css(".tile .badge, .tile p"))[..2] == ["Open", "+50% in builds 21–22"]
+  expect offered(tab) == "" and suggested(tab) == ""
+  expect tab.is_visible(in_the_way) and not tab.is_visible(all_narrowed)
+}
+
+test "a timed build isn't offered again if it's skipped, or isn't a suspect" {
+  tab = open_hunt(runs: level_then("21: 9, 23: 6 6 6, 40: 6 6 6"), list: "20\n22\n23")
+  tab.click("Skip build 22")
+  add_run(tab, "22", "2")
+  tab.click("All histories")
+  expect offered(tab) == "" and tab.is_visible(in_the_way)
 }
