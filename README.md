@@ -26,13 +26,13 @@ The rules use three terms:
 - The **evidence** is what's left once stray timings, stray runs and any uneven runs that hide a step are set aside (see "The other rules").
 - A **clear run** is evidence that plainly belongs to one side of a step. Its median is at least twice as near that side's level as the other's, and most of its timings are nearer it too.
 
-**The proofs are about the steps that the page finds, and finding them is only tested.** A notebook that never found a step would meet every claim below. So "Level", "No lasting slowdown" and "The speed hasn't come back" aren't proved true of your timings, and nor is it proved that a range holds the build that's really at fault. Which runs are strays, and which are clear, is only tested too. Runs that disagree with each other can all be set aside, which can hide a large slowdown or a recovery. REVIEWS.md has cases.
+**The proofs are about the steps that the page finds, and finding them is only tested.** A notebook that never found a step would meet every claim below. So "Level", "No lasting slowdown" and "The speed hasn't come back" aren't proved true of your timings, and nor is it proved that a range holds the build that's really at fault. Which runs are strays, and which are clear, is only tested too. Runs that disagree with each other can all be set aside, which can hide a large slowdown or a recovery. The warning of a rise, and "may have come back", go by every timing and so catch the plainest cases, but not all (see "Limits").
 
 | Rule | What's proved | Where the proof stops |
 |-|-|-|
 | History is ordered by build number. | Every history's runs are in order of build, and the order of entry changes no history. Each run is in exactly one stretch, and no build is in two. | |
 | Cards are never pooled. | Each card and scene have exactly one history, which has all of their runs and no others. | It goes by the exact names on the saved runs. Giving a run the right name is only tested. |
-| One stray timing never establishes a step. | With or without any one stray timing, a history has the same steps, at the same builds and between the same levels. Each slowdown has the same range, status and recovery. That holds whatever the noise, the other strays and the build list. | A timing that another agrees with isn't a stray, and can tip a history that was on the brink of a step. A stray can still change the suggestion or a slow spell, and makes its build exist for the other histories. |
+| One stray timing never establishes a step. | With or without any one stray timing, a history has the same steps, at the same builds and between the same levels. Each slowdown has the same range, status and recovery. That holds whatever the noise, the other strays and the build list. | A timing that another agrees with isn't a stray, and can tip a history that was on the brink of a step. A stray can still change the suggestion, a slow spell, a rise, "may have come back" and Check again, and makes its build exist for the other histories. |
 | | If all of a history's timings but one differ by less than the smallest step, it has no step. At any step, strike any one timing from the evidence, and most on the slow side are still a step above most on the fast side. | |
 | | Every run of a step's evidence is within a margin of its stretch's level. The search checks this on every call, and begins again without any run that isn't. | The margin's size is only tested. It's the smallest step or four times the measured noise, whichever is larger, so it can be very wide. A run that's marked as a stray only because of a hitch that another timing agrees with may still count toward a step by its other timings. |
 | Each slowdown shows the builds responsible. | Every step up has exactly one slowdown, with that step's levels, and there are no others. Its range runs from the last clear run before the step to the first clear run after it. A side with none uses a run that set its level. It's marked as resting on one run exactly when a side has fewer than two clear runs. The list behind the tally and "Time next" has each slowdown once, under its own card. | |
@@ -40,7 +40,7 @@ The rules use three terms:
 | A history with a slow spell is never called level. | Every row of oddly slow builds that's long enough is a spell, and nothing else is. If a history has any, its summary gives one, and has no line that begins "Level" or "Down". | Which builds are oddly slow is only tested. So is that the summary gives the newest spell. |
 | A history with a rise is never called level. | If a history has a rise, no line of its summary begins "Level" or "Down". There's a rise to warn of exactly when it has one, and no slowdown or spell. | Working out each build's time is only tested. So are choosing among several splits, and the warning's words. |
 | The suggested build exists, is untested and unskipped, and is inside the suspect range. | It exists, is strictly between the range's ends, has no run on that card in that scene, not even a stray one, and isn't skipped. Of such builds, it leaves the fewest suspects at worst, and is the lowest if several tie. There's no suggestion only if there's no such build. | |
-| A hunt doesn't stop while another run could help. | If a slowdown isn't Recovered and has no suggestion, each unskipped build that exists between its ends is among those to check again. | That nothing else is offered is only tested, and so is what the panel says when it's empty. |
+| A hunt doesn't stop while another run could help. | If a slowdown isn't Recovered and has no suggestion, each unskipped build that exists between its ends is among those to check again. | The other builds that are offered are only tested, and so is what the panel says when it's empty. |
 | A slowdown is never pinned while another build exists between its ends. | A build exists exactly when it's listed, timed, or outside the numbers that the list covers. A slowdown's first suspect and its count of suspects go by the builds that exist. A pinned one has none between its ends. | A build with only stray timings doesn't count as timed in its own history. Gathering the list and the other histories' runs, and leaving out the example, are only tested. |
 | The list never changes a step, a level, a range's ends or a recovery. | Whichever builds exist, a history has the same stretches, and each slowdown has the same ends and recovery. With an empty list, every number in a range is a suspect. | |
 | It notes whether the speed came back. | A slowdown has a full recovery exactly when a later stretch is less than a step above its old level, and it names the first such stretch. Otherwise it has a partial one exactly when the latest stretch is a step faster than its slow level, and it names the latest. Either gives that stretch's level and first clear build. | Faster runs count only if the page finds a stretch in them. |
@@ -95,7 +95,7 @@ In tests on 40 noisy builds, with a step of about eight times the noise, at leas
 - In a history of a few builds that all differ, real steps can pass for noise.
 - A side's only run shows no step until two of its timings agree, or a second run agrees with one.
 - The build list is saved whole, so if two tabs change it at the very same moment, the later change wins.
-- **A rise needs every later build to be slower than every earlier one,** so one wild build can hide it, and so can a slow start or a recovery. It's not given beside a slowdown or a spell, even one that's elsewhere in the history. It counts strays, so one stray timing can make or hide a rise.
+- **A rise needs every later build to be slower than every earlier one,** so one wild build can hide it, and so can a slow start or a recovery, and the history may then be called level. It's not given beside a slowdown or a spell, even one that's elsewhere in the history. It counts strays, so one stray timing can make or hide a rise. The chart still draws the stretch that was found, with any builds that are far from it on its edge.
 - **"May have come back" goes by the newest builds alone,** strays included. One slow timing of a newer build takes it away, and two fast ones can bring it. Scattered fast runs in the middle of a history still get "The speed hasn't come back", and so does just one at its end.
 - Check again may go on offering a build that's really between the two levels, since no run of it is clear. Listing and skipping it, under Builds, ends that for a suspect. A build that it offers for another reason is offered even if it's skipped.
 - A spell goes by every timing, so one wild fast timing keeps its build out of a spell.
