@@ -127,10 +127,12 @@ fn with_sifted(stretches: [Stretch], sifted: History) -> List<Stretch> {
   stretches.map(it => it.with_sifted(sifted.between(it.first_build(), it.last_build())))
 }
 
-// The stretches are apart, rest on no stray, and have a step between each and the next.
+// The stretches were found in this history. They're apart, rest on no stray, and have a step
+// between each and the next.
 spec fn is_sound(found: Division, history: History, percent: Percent) -> Bool {
   stretches = found.stretches[..]
-  are_apart(stretches)
+  identical(found.sifted, history)
+    and are_apart(stretches)
     and set_nothing_aside(stretches)
     and rest_on_no_stray(stretches, found.tolerance)
     and (every stretch in stretches { has_no_more_timings(stretch.sifted, history.runs) })
