@@ -45,7 +45,6 @@ pub fn comeback(slowdown: Slowdown, analysis: Analysis) -> Build? {
 
   var start = builds.size
   while start > 0 and is_back(builds[start - 1], slowdown, analysis) {
-    invariant 0 <= start <= builds.size
     invariant every at in start..builds.size { is_back(builds[at], slowdown, analysis) }
 
     start -= 1

@@ -52,6 +52,8 @@ fn widest_split(times: [Nanos], percent: Percent) -> Int? {
   var slowest = try times.first(), widest: Gap? = none
   for split in 2..times.size - 1 {
     invariant slowest == times[..split - 1].max()
+
+    // A split is kept as soon as one rises, and only another that rises replaces it.
     invariant if widest is some(it) { rises_at(it.split, times, percent) }
     invariant if widest is none {
       every tried in 0..split { not rises_at(tried, times, percent) }
