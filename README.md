@@ -40,12 +40,12 @@ The rules use three terms:
 | A history with a slow spell is never called level. | Every row of oddly slow builds that's long enough is a spell, and nothing else is. If a history has any, its summary gives one, and has no line that begins "Level" or "Down". | Which builds are oddly slow is only tested. So is that the summary gives the newest spell. |
 | A history with a rise is never called level. | If a history has a rise, no line of its summary begins "Level" or "Down". There's a rise to warn of exactly when it has one, and no slowdown or spell. | Working out each build's time is only tested. So are choosing among several splits, and the warning's words. |
 | The suggested build exists, is untested and unskipped, and is inside the suspect range. | It exists, is strictly between the range's ends, has no run on that card in that scene, not even a stray one, and isn't skipped. Of such builds, it leaves the fewest suspects at worst, and is the lowest if several tie. There's no suggestion only if there's no such build. | |
-| A hunt doesn't stop while another run could help. | If a slowdown isn't Recovered and has no suggestion, each unskipped build that exists between its ends is among those to check again. | The other builds that are offered are only tested, and so is what the panel says when it's empty. |
+| A range with no suggestion offers its suspects again. | If a slowdown isn't Recovered and has no suggestion, each unskipped build that exists between its ends is among those to check again. | The other builds that are offered are only tested, and so is what the panel says when it's empty. |
 | A slowdown is never pinned while another build exists between its ends. | A build exists exactly when it's listed, timed, or outside the numbers that the list covers. A slowdown's first suspect and its count of suspects go by the builds that exist. A pinned one has none between its ends. | A build with only stray timings doesn't count as timed in its own history. Gathering the list and the other histories' runs, and leaving out the example, are only tested. |
 | The list never changes a step, a level, a range's ends or a recovery. | Whichever builds exist, a history has the same stretches, and each slowdown has the same ends and recovery. With an empty list, every number in a range is a suspect. | |
 | It notes whether the speed came back. | A slowdown has a full recovery exactly when a later stretch is less than a step above its old level, and it names the first such stretch. Otherwise it has a partial one exactly when the latest stretch is a step faster than its slow level, and it names the latest. Either gives that stretch's level and first clear build. | Faster runs count only if the page finds a stretch in them. |
 | | The note is never "The speed hasn't come back" while the history ends in two or more builds, after the range, that are less than a step above the old level. With no full recovery, the build to name is the first of that whole row, and there's none without such a row. | Working out each build's time is only tested, and so are the note's other words. |
-| A rename changes nothing in a run but its card's name, and leaves all of the card's runs with one name. | A rename, or its Undo, gives back the same runs, with the new name on each of that card's and nothing else changed. No card is split, or pooled with another. It's refused exactly when the new name is empty or another card's, or either name is one of the example's. | Tidying the name, matching names in another case, and knowing the example's cards are only tested. So is finding a card's present name, for the run form and other tabs. |
+| A rename changes nothing in a run but its card's name, and leaves all of the card's runs with one name. | A rename, or its Undo, gives back the same runs, with the new name on each of that card's and nothing else changed. No card is split, or pooled with another. It's refused exactly when the new name is empty or another card's, or either name is one of the example's. An Undo is also refused by the next rule. | Tidying the name, matching names in another case, and knowing the example's cards are only tested. So is finding a card's present name, for the run form and other tabs. |
 | No Undo puts one card's run on another card. | The name that an Undo goes by is on no run of another card. It's withheld exactly when such a run has it. | Keeping track of which card each run is on is only tested, and so is passing that name on. A tab knows only what it has seen (see "Limits"). |
 
 These are proved too:
