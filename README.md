@@ -36,7 +36,7 @@ The rules use three terms:
 | | If all of a history's timings but one differ by less than the smallest step, it has no step. At any step, strike any one timing from the evidence, and most on the slow side are still a step above most on the fast side. | |
 | | Every run of a step's evidence is within a margin of its stretch's level. The search checks this on every call, and begins again without any run that isn't. | The margin's size is only tested. It's the smallest step or four times the measured noise, whichever is larger, so it can be very wide. A run that's marked as a stray only because of a hitch that another timing agrees with may still count toward a step by its other timings. |
 | Each slowdown shows the builds responsible. | Every step up has exactly one slowdown, with that step's levels, and there are no others. Its range runs from the last clear run before the step to the first clear run after it. A side with none uses a run that set its level. It's marked as resting on one run exactly when a side has fewer than two clear runs. The list behind the tally and "Time next" has each slowdown once, under its own card. | |
-| One timing never pins a build. | Each end of a pinned range has at least two timings that aren't strays. A slowdown is pinned exactly when its range is one build, each side has two clear runs, each end has two timings in clear runs, and it has no full, confirmed recovery. | A run that's saved twice counts twice, so it can confirm itself. Telling open from unconfirmed is only tested. |
+| One saved timing never pins a build. | Each end of a pinned range has at least two timings that aren't strays. A slowdown is pinned exactly when its range is one build, each side has two clear runs, each end has two timings in clear runs, and it has no full, confirmed recovery. | A run that's saved twice counts twice, so it can confirm itself. Telling open from unconfirmed is only tested. |
 | A history with a slow spell is never called level. | Every row of oddly slow builds that's long enough is a spell, and nothing else is. If a history has any, its summary gives one, and has no line that begins "Level" or "Down". | Which builds are oddly slow is only tested. So is that the summary gives the newest spell. |
 | A history with a rise is never called level. | If a history has a rise, no line of its summary begins "Level" or "Down". There's a rise to warn of exactly when it has one, and no slowdown or spell. | Working out each build's time is only tested. So are choosing among several splits, and the warning's words. |
 | The suggested build exists, is untested and unskipped, and is inside the suspect range. | It exists, is strictly between the range's ends, has no run on that card in that scene, not even a stray one, and isn't skipped. Of such builds, it leaves the fewest suspects at worst, and is the lowest if several tie. There's no suggestion only if there's no such build. | |
@@ -65,7 +65,7 @@ In tests on 40 noisy builds, with a step of about eight times the noise, at leas
 - A step has to stand out from the history's own noise, and reach the **smallest step**, which is 5% unless you change it.
 - The noise goes by the usual jump between runs and the usual scatter inside one, where a run of one timing has none. An **uneven run** has timings further apart than the noise and the smallest step allow. It counts like any other, unless it hides a step among runs of one timing. If the other runs show more levels without the uneven ones, then those are left out of the evidence, and narrow no range.
 - A slowdown with only one run on a side is **unconfirmed**. So is a range of one build, until each end has two timings in clear runs, not counting strays. Only then is it **pinned**. A single timing may narrow a wider range, which stays open, with a warning. **Recovered** comes before all of these.
-- A **stray run**, which the page marks, is further from its level than both the noise and the smallest step allow. A lone run above both of its neighbors, or below both, is one until a second run agrees. A run that's at neither level leaves its build under suspicion.
+- A **stray run**, which the page marks, is further from its level than both the noise and the smallest step allow. A lone run above both of its neighbors, or below both, is one too. A second run that agrees usually makes a level of them, but not always (see "Limits"). A run that's at neither level leaves its build under suspicion.
 - A timed build is **oddly slow** if all its runs are marked as strays, and all its timings, stray or not, are at least the smallest step above its stretch's level. A **slow spell** is a whole unbroken row of such builds, among a history's timed builds. It needs two or more, or else the newest build with two or more timings. A history's screen lists every spell, and its tile gives the newest, beside any slowdown. A history with one is never summed up as "Level" or "Down", and never says "No lasting slowdown". A spell isn't a step or a slowdown, and isn't in the tally.
 - A build's **time** is the median of all its timings in that history, strays included, to the nanosecond below. A history has a **rise** if its timed builds split into earlier and later, two or more of each, with every later time at least 10% above every earlier one, or the smallest step if that's larger. Of several splits, it takes the widest gap in percent, and then the earliest. With no slowdown or spell, the history's tile and screen read "Slower from build 30, with no clear step", and never "Level", "Down" or "No lasting slowdown". A rise isn't a step, and isn't in the tally.
 - A slowdown with no full recovery has the note "The speed may have come back by build 50" if its history ends in a row of two or more timed builds, after its range, whose times are each less than the smallest step above its old level, or below it. It names the first of the whole row, and takes the place of a note about a partial recovery. It isn't a recovery, so the status, tally and suggestion stay.
@@ -76,7 +76,7 @@ In tests on 40 noisy builds, with a step of about eight times the noise, at leas
 - A slowdown shows its listed suspects, folded away if there are more than ten, and says if it has a suspect that the list doesn't cover, unless the list is empty. The run form warns of a covered build that isn't listed, and still saves it. None of that goes for the example's histories.
 - A build is listed once. A later description replaces an earlier one, and a line with none keeps it. A bad line refuses the whole text, and a description that's only more build numbers is bad, even with commas or semicolons between them. Undo reverses one addition, removal or clearing, and leaves what has been changed since.
 - The chart's scale takes in the levels, the timings near them, and the medians of a spell's runs. Any other timing is put on its edge.
-- Names that differ only in case, or in how many spaces are between their words, are the same card or scene. `RTX4070` and `RTX 4070` are two. `4,1` is refused, since it could be one timing or two.
+- Names that differ only in case, or in how many spaces are between their words, are the same card or scene when they're typed or imported. `RTX4070` and `RTX 4070` are two. `4,1` is refused, since it could be one timing or two.
 - A card's new name is tidied as in the run form, and may differ from the old one only in case. It's refused if it's blank, or is another card's, since that would pool their timings. While the example is showing, its three cards can't be renamed, and no other can take their names. Scenes can't be renamed.
 - A rename's Undo is offered for a minute. It gives the card its old name back, on runs added since as well, and even if it has been renamed again. It's refused if another card has taken that name meanwhile, or has taken the new one while the card had no runs.
 - A deletion's Undo puts the run back on its own card. While another card has that card's name, in any scene or case of letters, through a rename or any Undo, it's refused and says why. The run then stays deleted. A run that's typed, imported or edited under the name of a card with no runs is on that card, so it stands in no Undo's way.
@@ -99,6 +99,22 @@ In tests on 40 noisy builds, with a step of about eight times the noise, at leas
 - **"May have come back" goes by the newest builds alone,** strays included. One slow timing of a newer build takes it away, and two fast ones can bring it. Scattered fast runs in the middle of a history still get "The speed hasn't come back", and so does just one at its end.
 - Check again may go on offering a build that's really between the two levels, since no run of it is clear. Listing and skipping it, under Builds, ends that for a suspect. A build that it offers for another reason is offered even if it's skipped.
 - A spell goes by every timing, so one wild fast timing keeps its build out of a spell.
+- A run can stay a stray though a second agrees. `30: 6 6 6` and `30: 6.25 6.25 6.25` both do in the middle of a level of 4.
+- Undoing a deletion can leave two scenes, `fog` and `Fog`, if the scene had no other run and was entered again in another case.
+- Undoing a deletion doubles a run that was imported again meanwhile, and so does a line that's twice in one file. One timing can then pin a build.
+- An import drops a real second run that has the same timings as one of yours, with its note.
+- An import ignores other named columns without a word, even if they hold timings.
+- An import's Undo deletes its runs even if they've been corrected since.
+- If two tabs edit one run, the later Save wins, with no warning or Undo.
+- One wrong line in the build list can clear thousands of builds. A wrapped line such as `64 march steps` makes the list cover every number from 64 on.
+- A build can be pinned though the one before it was timed slow as often as fast. The slow run is listed as a stray, and isn't offered under Check again.
+- Two small rises can add up unseen. Two runs at each of 4, 4.19 and 4.39 ms are "Level at 4.19 ms".
+- With 3% of noise and a step of 10%, about one hunt in five ends on a range without the true build.
+- A partial recovery names the latest stretch, even if the speed came back earlier and that stretch is another slowdown.
+- Back can lead to a card's old name after a rename. "Add a run" there fills in that name.
+- A double click on a slowdown's Skip skips two builds.
+- Export gives a file with no runs, and no warning, if it's pressed while the notebook is loading.
+- Undoing the deletion of an example's run, after the example has been removed, brings back that run and the example's notice.
 
 ## The code
 
