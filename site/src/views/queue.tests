@@ -1,5 +1,5 @@
 import test_tabs { BrowserTab, css }
-import ../rules/helpers { level_then }
+import ../rules/helpers { level_then, runs_from }
 import ../rules/run { Run }
 import ./pages { add_run, open_hunt, open_with }
 
@@ -96,4 +96,23 @@ test "a timed build isn't offered again if it's skipped, or isn't a suspect" {
   add_run(tab, "22", "2")
   tab.click("All histories")
   expect offered(tab) == "" and tab.is_visible(in_the_way)
+}
+
+test "each build is offered once, with its first reason" {
+  (runs, offers) = each<(List<Run>, List<Text>)>(
+    (
+      runs_from("10: 3.5 4 4.5, 20: 3 3.75 4.25, 30: 12 12 12, 40: 12 12 12"),
+      ["Comes just before a rise", "Check 20", "Begins a rise", "Check 30"],
+    ),
+    (
+      level_then("21: 8 9 10, 22: 12 14 16, 23: 6 6 6, 40: 6 6 6"),
+      ["Begins a slow spell", "Check 21", "Timed, but still a suspect", "Check 22"],
+    ),
+    (
+      level_then("30: 6 6 6, 40: 6 6 6, 50: 4, 60: 3.7, 70: 3.4"),
+      ["The speed may be back", "Check 50"],
+    ),
+  )
+  tab = open_with(runs, address: "/")
+  expect tab.texts(css(".recheck small:last-child, .recheck button")) == offers
 }

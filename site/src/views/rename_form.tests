@@ -351,6 +351,34 @@ test "moving a card's last run to a new card doesn't take its deleted run along"
   expect holds(tab, runs_of("Kit", "Fog", "10: 4") + runs_of("Basalt", "Fog", "20: 9"))
 }
 
+test "another tab doesn't follow one run that's moved to a new card" {
+  tab = open_with(runs_of("A", "Fog", "10: 4 4 4, 20: 4 4 4"), address: "/?scene=Fog&card=A")
+  other = open_tab("/?scene=Fog&card=A")
+  tab.click("Edit build 20")
+  tab.type("Card", "B")
+  tab.click("Save")
+  expect tab.texts(css("h1")) == ["Fog on B"] and other.texts(css("h1")) == ["Fog on A"]
+  expect other.is_visible("1 run of 1 build, in 1 level stretch")
+}
+
+test "a deleted run keeps its own spelling of a card that was saved with two" {
+  runs = runs_of("Kit", "Fog", "10: 4") + runs_of("kit", "Fog", "20: 4, 30: 4")
+  tab = open_with(runs, address: "/?scene=Fog&card=kit")
+  tab.click("Delete build 20")
+  tab.click("Undo")
+  expect holds(tab, runs)
+}
+
+test "the screen follows a rename's Undo, though the card has no runs left" {
+  tab = open_with(runs_of("Kit", "Fog", "10: 4"), address: "/?scene=Fog&card=Kit")
+  rename_to(tab, "Radeon")
+  tab.click("Delete build 10")
+  undo(tab, "Renamed 1 run")
+  expect tab.texts(css("h1")) == ["Fog on Kit"] and tab.is_visible("This history has no runs.")
+  undo(tab, "Deleted a run")
+  expect holds(tab, runs_of("Kit", "Fog", "10: 4"))
+}
+
 test "two tabs can't give two cards the same name" {
   tab = open_devkit()
   other = open_tab("/?scene=Fog&card=Devkit B2")

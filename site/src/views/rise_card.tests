@@ -22,6 +22,10 @@ test "a history that tripled from scattered runs has a rise, which isn't in the 
 test "a history's screen gives its rise and doesn't call it level, until a run settles the step" {
   tab = open_with(runs_from(tripled))
   expect tab.texts(css(".rise h3")) == [rise(30)] and tab.is_visible("4 runs of 4 builds")
+  expect tab.is_visible(
+    "Every build from 30 on is slower than every build before it, but the timings don't settle a "
+      + "step. Time builds 20 and 30 again."
+  )
   expect tab.attribute(css(".plot svg"), "aria-label") == "Timings by build. {rise(30)}."
   expect not ["Level at", "1 level stretch", "Down", "No lasting"].any(
     it => tab.screen().contains(it)

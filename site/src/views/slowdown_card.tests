@@ -33,6 +33,22 @@ test "one slow timing is no slowdown" {
   expect tab.is_visible("No lasting slowdown of 5% or more stands out from the noise.")
 }
 
+test "one build has nothing to be compared with" {
+  tab = open_with(runs_from("10: 4 4 4"))
+  expect tab.is_visible("Time a second build, to have something to compare.")
+}
+
+test "the advice says when one run is left, when none is, and when a build is in doubt" {
+  tab = open_with(level_then("22: 6 6 6, 40: 6 6 6"))
+  expect advice(tab) == ["Time next", "21", "One more run should pin it down."]
+  tab.click("Skip build 21")
+  expect advice(tab)[1] == "Every build in the range has been timed or skipped."
+
+  doubted = open_with(level_then("21: 6, 30: 6 6 6, 40: 6 6 6"))
+  expect heading(doubted)[1] == "Unconfirmed"
+  expect advice(doubted)[..2] == ["It seems to begin in", "21"]
+}
+
 test "one slow run is unconfirmed until it's checked" {
   tab = open_with(series([4.0, 4.0, 4.0, 6.0]))
   expect heading(tab)[1] == "Unconfirmed"

@@ -20,6 +20,11 @@ test "a history that tripled has a spell, which is no step and isn't in the tall
   tab = open_with(level_then(tripled))
   expect not tab.is_visible(no_slowdown) and listed(tab) == [spell("builds 30–40")]
   expect tab.is_visible("4 runs of 4 builds, in 1 level stretch") and tab.count(css(".band")) == 0
+  expect tab.is_visible(
+    "Every timing here is slow, but they don't settle a new level. Time build 30 again, to see "
+      + "whether it's real."
+  )
+  expect tab.is_visible("A spell may be hiding one, but there's no step to trace yet.")
   expect tab.attribute(css(".plot svg"), "aria-label")
     == "Timings by build. {spell("builds 30–40")}."
   tab.click("All histories")
@@ -31,6 +36,11 @@ test "a tile gives a spell in addition to a slowdown" {
   expect tile("{tripled}, 30: 9 9 9") == ["Open", "+125% in builds 21–30", spell("build 40")]
   expect tile("30: 6 6 6, 40: 6 6 6, 50: 4 4 4, 60: 4 4 4, 70: 8 9 10, 80: 12 14 16")
     == ["Recovered", "+50% in builds 21–30", spell("builds 70–80")]
+}
+
+test "a spell may be inside a slowdown's range" {
+  expect tile("21: 8 9 10, 22: 12 14 16, 23: 6 6 6, 40: 6 6 6")
+    == ["Open", "+50% in builds 21–23", spell("builds 21–22")]
 }
 
 test "one build is a spell only if it's the newest, and has two timings and no ordinary run" {

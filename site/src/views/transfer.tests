@@ -50,3 +50,57 @@ test "a backup restores a run that began in the example, on a browser that still
   other.click("Remove the example")
   expect other.texts(css("tbody tr > :nth-child(6)")) == ["Ask about the driver"]
 }
+
+test "a file that can't be read says why, and adds no run" {
+  header = "build,card,scene,timings_ms"
+  (bytes, reason) = each<(List<u8>, Text)>(
+    ([0xff, 0xfe, 0x38, 0x00], "The file isn't UTF-8 text."),
+    ("{header},entered\n10,A,Fog,4,yesterday".bytes, "Line 2: Write the day as in 2027-03-01."),
+    ("{header}\n10,A,Fog,4\n20,\"A,Fog,4".bytes, "Line 3 isn't valid CSV: a quote isn't closed."),
+  )
+  tab = open_with([], address: "/")
+  tab.add_file("runs.csv", "text/csv", bytes)
+  tab.type(css("input[type=file]"), "runs.csv")
+  expect tab.is_visible("Nothing was imported. {reason}")
+  expect tab.is_visible("Your notebook is empty")
+}
+
+test "semicolons or tabs may separate the cells, and an export is named for its day" {
+  tab = open_with([], address: "/")
+  for text in [
+    "build;card;scene;timings_ms\n10;Devkit;Fog;4 4 4",
+    "build\tcard\tscene\ttimings_ms\n20\tdevkit\tFOG\t4 4 4",
+  ] {
+    tab.add_file("runs.csv", "text/csv", text.bytes)
+    tab.type(css("input[type=file]"), "runs.csv")
+  }
+
+  expect tab.is_visible("2 runs of 1 scene, on 1 card")
+  expect tab.texts(css(".tile h3, .tile p")) == ["Devkit", "Level at 4.00 ms"]
+  tab.click("Export")
+  expect tab.downloads().map(file => file.name) == ["shader-timings-2027-03-01.csv"]
+}
+
+test "README.md's hunt runs as it's shown, from a first visit" {
+  tab = open_tab("/")
+  tab.click("Remove the example")
+  import_rows(tab, """
+    100,Devkit,Fog,4.01 3.99 4.00
+    200,Devkit,Fog,4.02 4.00 3.98
+    300,Devkit,Fog,6.01 5.99 6.00
+    400,Devkit,Fog,6.00 6.02 5.98
+    """)
+  expect tab.texts(css(".tile .badge, .tile p")) == ["Open", "+50% in builds 201–300"]
+  expect tab.is_visible("+50%, 100 suspects") and tab.is_visible("Time 250")
+  tab.click("Time build 250 of Fog on Devkit")
+  tab.type("Timings in milliseconds", "6 6 6")
+  tab.click("Save")
+  expect tab.is_visible("Saved build 250. It's slow. That leaves builds 201–250 under suspicion.")
+  for build in [225, 237, 243, 240, 241, 242] {
+    tab.click("Enter timings for build {build}")
+    tab.type("Timings in milliseconds", if build < 242 { "4 4 4" } else { "6 6 6" })
+    tab.click("Save")
+  }
+
+  expect tab.texts(css(".slowdown .badge, .advice > :not(p)")) == ["Pinned", "It began in", "242"]
+}
