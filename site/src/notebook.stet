@@ -12,8 +12,6 @@ import ./rules/example
 import ./rules/existing { Existing, every_number }
 import ./rules/history { Subject, histories, subject_of }
 import ./rules/leads { leads_in }
-import ./rules/rename { Rename, is_among, is_same_card, renames_between }
-import ./rules/roster { Card, Roster }
 import ./rules/run { Build, Run }
 import ./rules/stretch { Percent }
 import ./rules/suspects { Suspects }
@@ -39,14 +37,6 @@ live stored = storage.records<Run>("runs")
 live lists = storage.records<BuildList>("builds")
 live settings = storage.slot("settings", Settings {})
 
-// The renames since the page was opened, for whatever is still holding an older name.
-var renames: List<Rename> = []
-
-// The runs as they were when they were last searched for another tab's renames.
-var searched = Map<Text, Run>()
-
-var roster = Roster()
-
 pub live is_loading = @stored.is_loading or @lists.is_loading
 pub live is_unsaved = @stored.is_unavailable or @stored.has_failed or @lists.has_failed
 pub live unreadable_count = @stored.unreadable.size
@@ -66,7 +56,6 @@ pub live analyses = histories(@runs).map(history => {
 pub live leads = leads_in(@analyses)
 pub live own_runs = @stored.all.filter((id, _) => not id.starts_with(example_prefix)).values()
 pub live has_example = @own_runs.size < @runs.size
-live example_cards: List<Text> = if @has_example { example.cards() } else { [] }
 
 task greet_first_visit {
   run while not @is_loading
@@ -74,14 +63,6 @@ task greet_first_visit {
   if @settings.value.has_visited { return }
   @settings.change(it => it.has_visited = true)
   if @runs.is_empty() { load_example() }
-}
-
-task notice_renames {
-  restart on @stored.all
-
-  @renames += renames_between(@searched, @stored.all)
-  @searched = @stored.all
-  @roster.notice(@stored.all)
 }
 
 pub fn today() -> time.Date { locale.local_date(Clock.now()) else time.date(Clock.now()) }
@@ -122,63 +103,15 @@ pub fn add(run: Run) -> ignorable Text {
   id
 }
 
-// An example's run becomes the person's own once they've edited it.
-pub fn revise(id: Str, run: Run) {
-  if not id.starts_with(example_prefix) {
-    @stored.set(id, run)
-
-    // Moving a card's only run would pass for a rename.
-    @searched = @stored.all
-    @roster.notice_edit(id, @stored.all)
-    return
-  }
-
-  @stored.remove(id)
-  add(run)
-}
+pub fn put(id: Str, run: Run) { @stored.set(id, run) }
 
 pub fn remove(id: Str) { @stored.remove(id) }
 
-// An Undo holds on to this, since the name may be another card's by the time that it's pressed.
-pub fn card_called(name: Str) -> Card {
-  @roster.card_called(name) else panic("no run has been on that card")
-}
-
-// Puts a run back on the card that it was removed from, unless another card has that one's name.
-pub fn restore(id: Str, run: Run, card: Card) {
-  name = @roster.name_of(card, @stored.all)
-  is_unchanged = is_same_card(name, run.card) and @names.cards.has(run.card)
-  @stored.set(id, if is_unchanged { run } else { Run { ..run, card: name } })
-}
-
-pub fn can_rename(card: Str) -> Bool { not is_among(card, @example_cards) }
-
-// Returns how many runs the card has. Nothing waits between the writes, so all are saved or none.
-pub fn rename_card(change: Rename) -> Int {
-  for id, run in change.apply(@stored.all, @example_cards) {
-    if @stored.all.get(id) != run { @stored.set(id, run) }
-  }
-
-  @renames.push(change)
-  @searched = @stored.all
-  @runs.count(run => is_same_card(run.card, change.to))
-}
-
-pub fn undo_rename(card: Card, old_name: Str) {
-  _ = rename_card(Rename { from: @roster.name_of(card, @stored.all), to: old_name })
-  @roster.rename(card, old_name)
-}
-
-// Tells of each rename, so that a name that's held outside the runs can follow it.
-pub helper watch_renames(on.rename: Rename) {
-  var heard = @renames.size
-
-  task pass_on {
-    restart on @renames.size
-
-    for change in copy @renames[@heard..] { on.rename(change) }
-    @heard = @renames.size
-  }
+// An example's run becomes the person's own once they've edited it, and so gets a new id.
+pub fn revise(id: Str, run: Run) {
+  if not id.starts_with(example_prefix) { return put(id, run) }
+  remove(id)
+  add(run)
 }
 
 pub fn set_build_list(list: BuildList) { @lists.set(list_key, list) }

@@ -76,23 +76,3 @@ pub fn Rename.apply(self, runs: Map<Text, Run>, example_cards: [Text]) -> Map<Te
   for id, run in runs { renamed[id] = Run { ..run, card: @name_for(run.card) } }
   renamed
 }
-
-// Whether the card's runs that are left all have the new name, which was free.
-fn Rename.has_happened(self, before: Map<Text, Run>, after: Map<Text, Run>) -> Bool {
-  renamed = @apply(before, []) catch _ { return false }
-  after.all((id, run) => renamed.get(id)?.card != @to or run.card == @to)
-}
-
-// The renames that show between two states of the notebook. That's all that another tab has to go
-// by, since no old name is saved.
-pub fn renames_between(before: Map<Text, Run>, after: Map<Text, Run>) -> List<Rename> {
-  var moves = List<Rename>()
-  for id, run in before {
-    now = after.get(id) else continue
-    if now.card == run.card { continue }
-    change = Rename { from: run.card, to: now.card }
-    if not moves.has(change) { moves.push(change) }
-  }
-
-  moves.filter(change => change.has_happened(before, after))
-}

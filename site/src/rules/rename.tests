@@ -32,21 +32,3 @@ test "the example's cards keep their names to themselves, even one that has lost
 
   expect renamed(["Kit", "Aurora"], from, to).any((_, run) => run.card == to)
 }
-
-test "a rename shows in the runs, and a run that's moved to another card isn't one" {
-  (after, found) = each(
-    ("A A B", ""),
-    ("C C B", "A to C"),
-    ("a a B", "A to a"),
-    ("C C B C", "A to C"),
-    ("C", "A to C"),
-    ("C C D", "A to C, B to D"),
-    ("C A B", ""),
-    ("C D B", ""),
-    ("A A A", ""),
-    ("B B B", ""),
-  )
-  renames =
-    renames_between(runs_on(["A", "A", "B"]), runs_on(after.words().list().map(it => "{it}")))
-  expect renames.map(it => "{it.from} to {it.to}").join(", ") == found
-}

@@ -1,7 +1,8 @@
-// Tells the cards apart while the page is open, so that an Undo finds the one that it's about. A
-// name can't, since a card whose runs are all deleted leaves its name free for another.
+// Follows each card while the page is open. A name can't do that, since it changes with a rename,
+// and a card whose runs are all deleted leaves it free for another. So a card is known by the ids
+// of its runs, and a rename shows as those runs moving to another name.
 import unicode
-import ./rename { Refusal, is_same_card }
+import ./rename { Refusal, Rename, is_same_card }
 import ./run { Run }
 
 // A card stays the same through renames, and while it has no runs.
@@ -14,9 +15,86 @@ pub type Roster {
   cards: Map<Text, Card> = Map(),
   // All of the cards. Those that had runs most recently come last.
   by_recency: List<Card> = [],
+  // The notebook's runs as they were when they were last noticed.
+  seen: Map<Text, Run> = Map(),
+  // The renames so far, for whatever holds a name and not a Card, such as the page's address.
+  pub readonly renames: List<Rename> = [],
 }
 
 pub fn Roster.new() -> Roster { Roster {} }
+
+fn Roster.is_called(self, card: Card, name: Str) -> Bool { is_same_card(@names[card], name) }
+
+// The card that has this name, or else the last that had it.
+pub fn Roster.card_called(self, name: Str) -> Card? {
+  @by_recency.last_where(card => @is_called(card, name))
+}
+
+// Takes in the notebook's runs as they are now, whichever tab changed them.
+pub fn Roster.notice(edit self, runs: Map<Text, Run>) {
+  moves = @moves_in(runs)
+  for move in moves {
+    if @is_plain_rename(move, runs) {
+      @renames.push(Rename { from: @names[move.card], to: move.to })
+    }
+  }
+
+  groups = groups_in(runs)
+  holders = @holders_of(groups, moves)
+  for i, group in groups {
+    card = holders[i] else Card { number: @names.size }
+    @names[card] = group.name
+    for id in group.ids { @cards[id] = card }
+    @by_recency.retain(other => other != card)
+    @by_recency.push(card)
+  }
+
+  @seen = runs
+}
+
+// Takes in a rename that this tab has made. The runs wouldn't show it if the card has none.
+pub fn Roster.notice_rename(edit self, card: Card, to: Str, runs: Map<Text, Run>) {
+  @renames.push(Rename { from: @names[card], to })
+  @names[card] = to
+  @seen = runs
+}
+
+// Takes in an edit that this tab has made. The run counts as a new one, or else moving a card's
+// only run would pass for a rename.
+pub fn Roster.notice_edit(edit self, id: Str, runs: Map<Text, Run>) {
+  _ = @cards.swap_remove(id)
+  @notice(runs)
+}
+
+// A run of this card has arrived under this name, from another name or from being deleted.
+data Move { card: Card, to: Text }
+
+fn Roster.moves_in(self, runs: Map<Text, Run>) -> List<Move> {
+  var moves = List<Move>()
+  for id, run in runs {
+    if @seen.get(id)?.card == run.card { continue }
+    move = Move { card: @cards.get(id) else continue, to: run.card }
+    if not moves.has(move) { moves.push(move) }
+  }
+
+  moves
+}
+
+// Whether all of the card's runs that are left have made the move, to a name that was free. After
+// any other move, the old name or the new one may mean another card, so a held name has to stay.
+fn Roster.is_plain_rename(self, move: Move, runs: Map<Text, Run>) -> Bool {
+  var has_moved = false
+  for id, before in @seen {
+    if @cards.get(id) != move.card { continue }
+    now = runs.get(id) else continue
+    if now.card != move.to { return false }
+    if before.card != move.to { has_moved = true }
+  }
+
+  has_moved
+    and (@is_called(move.card, move.to)
+      or not @seen.any((_, run) => is_same_card(run.card, move.to)))
+}
 
 // The ids of the runs that have one name, in any case.
 data Group { name: Text, ids: List<Text> = [] }
@@ -30,28 +108,19 @@ fn groups_in(runs: Map<Text, Run>) -> List<Group> {
   groups.values()
 }
 
-fn Roster.is_called(self, card: Card, name: Str) -> Bool { is_same_card(@names[card], name) }
-
-// The card that has this name, or else the last that had it.
-pub fn Roster.card_called(self, name: Str) -> Card? {
-  @by_recency.last_where(card => @is_called(card, name))
-}
-
-// Takes in the notebook's runs as they are now, whichever tab changed them.
-pub fn Roster.notice(edit self, runs: Map<Text, Run>) {
-  groups = groups_in(runs)
-  former = groups.map(group => group.ids.filter_map(id => @cards.get(id)))
-
+// The card that has each group's name now, or none where it's a new card.
+fn Roster.holders_of(self, groups: [Group], moves: [Move]) -> List<Card?> {
   // A name stays with a card that has a run under it.
-  var holders = List.filled_by(groups.size, i => {
-    former[i].first_where(card => @is_called(card, groups[i].name))
+  var holders = groups.map(group => {
+    group.ids.filter_map(id => @cards.get(id)).first_where(card => @is_called(card, group.name))
   })
 
-  // Or else it goes to one whose runs have left their old name for it, which is a rename.
-  for i in 0..groups.size {
-    if holders[i] is none {
-      holders[i] = former[i].first_where(card => not holders.has(card))
-    }
+  // Or else it goes to one whose runs have moved to it, and have left it no other name.
+  for i, group in groups {
+    if holders[i] is not none { continue }
+    holders[i] = moves.first_where(
+      move => is_same_card(move.to, group.name) and not holders.has(move.card)
+    )?.card
   }
 
   // Or else its runs are new to it. They're on the last card of that name, if that's still free.
@@ -61,22 +130,7 @@ pub fn Roster.notice(edit self, runs: Map<Text, Run>) {
       @by_recency.last_where(card => @is_called(card, group.name) and not holders.has(card))
   }
 
-  for i, group in groups {
-    card = holders[i] else Card { number: @names.size }
-    @rename(card, group.name)
-    for id in group.ids { @cards[id] = card }
-    @by_recency.retain(other => other != card)
-    @by_recency.push(card)
-  }
-}
-
-// This is needed only for a card with no runs, whose rename doesn't show.
-pub fn Roster.rename(edit self, card: Card, name: Str) { @names[card] = name }
-
-// An edited run counts as a new one, so that moving it isn't taken for a rename.
-pub fn Roster.notice_edit(edit self, id: Str, runs: Map<Text, Run>) {
-  _ = @cards.swap_remove(id)
-  @notice(runs)
+  holders
 }
 
 // The name by which an Undo can reach this card and no other. It fails while another card has it.

@@ -42,6 +42,34 @@ test name_after {
   "A A B, - A B, - B A"       => "B"
 }
 
+test "a rename shows in the runs, and a run that's moved to another card isn't one" {
+  (after, found) = each(
+    ("A A B", ""),
+    ("C C B", "A to C"),
+    ("a a B", "A to a"),
+    ("C C B C", "A to C"),
+    ("C", "A to C"),
+    ("C C D", "A to C, B to D"),
+    ("C A B", ""),
+    ("C D B", ""),
+    ("A A A", ""),
+    ("B B B", ""),
+  )
+  var roster = Roster()
+  roster.notice(runs_on("A A B"))
+  roster.notice(runs_on(after))
+  expect roster.renames.map(it => "{it.from} to {it.to}").join(", ") == found
+}
+
+test "this tab's rename is told of once, and its edit of a card's only run isn't one" {
+  var roster = Roster()
+  roster.notice(runs_on("A B"))
+  roster.notice_rename(roster.cards["0"], "C", runs_on("C B"))
+  roster.notice(runs_on("C B"))
+  roster.notice_edit("1", runs_on("C D"))
+  expect roster.renames == [Rename { from: "A", to: "C" }]
+}
+
 test "a tab that misses some changes still never takes one card for another" (seed: u32) {
   var rng = random.new(seed), roster = Roster()
   var names: List<Text> = ["A", "B", "C"], runs = runs_on("A B C A B C")

@@ -2,6 +2,7 @@
 import icons { Icon }
 import widgets/toasts
 import widgets/tooltips
+import ../cards
 import ../notebook
 import ./help { HelpButton }
 import ./links { BuildsLink }
@@ -9,7 +10,7 @@ import ./run_form { RunDialog }
 import ./transfer { TransferButtons }
 
 pub view Frame(children: view()) {
-  live renames = notebook.watch_renames(on.rename: links.follow(value))
+  live renames = cards.watch_renames(on.rename: links.follow(value))
 
   <div id="top"></div>
   <div class="shell">

@@ -1,5 +1,6 @@
 // One card's history in one scene.
 import icons { Icon }
+import ../cards
 import ../notebook
 import ../rules/analysis { Analysis }
 import ../rules/history { Subject }
@@ -29,7 +30,7 @@ pub view HistoryScreen(subject: Subject) {
     </hgroup>
     <div class="row card-choices">
       <OtherCards subject={subject}/>
-      if @found is not none and notebook.can_rename(subject.card) {
+      if @found is not none and cards.can_rename(subject.card) {
         <RenameButton card={subject.card}/>
       }
     </div>

@@ -1,4 +1,5 @@
 // What to time, for someone who has just found a spare machine.
+import ../cards
 import ../notebook
 import ../rules/leads { Check, Lead, Reason, checks_in }
 import ../rules/words
@@ -7,7 +8,7 @@ import ./run_form
 
 pub view Queue() {
   var chosen = ""
-  live renames = notebook.watch_renames(on.rename: @chosen = value.name_for(@chosen))
+  live renames = cards.watch_renames(on.rename: @chosen = value.name_for(@chosen))
 
   // The chosen card may have lost its last run since.
   live card = if notebook.names.cards.has(@chosen) { @chosen } else { "" }

@@ -2,7 +2,7 @@
 import icons { Icon }
 import widgets/dialog
 import widgets/toasts
-import ../notebook
+import ../cards
 import ../rules/entry { tidy }
 import ../rules/rename { Rename }
 import ../rules/roster { Card }
@@ -14,7 +14,7 @@ action offer_undo(change: Rename, renamed: Card, count: Int) {
 
   // The usual ten seconds are too short to add a run and then think again.
   if not await toasts.show_with_button(message, "Undo", duration: 1m) { return }
-  notebook.undo_rename(renamed, change.from) catch refusal {
+  cards.rename_card(renamed, change.from) catch refusal {
     return toasts.show("The rename wasn't undone. {refusal.message}", kind: :error, duration: 20s)
   }
 }
@@ -35,8 +35,8 @@ view RenameDialog(card: Str, on.close) {
   fn save() {
     change = Rename { from: card, to: tidy(@typed) }
     if change.to == card { return on.close() }
-    renamed = notebook.card_called(card)
-    count = notebook.rename_card(change) catch refusal {
+    renamed = cards.card_called(card)
+    count = cards.rename_card(renamed, change.to) catch refusal {
       @mistake = refusal.message
       return Window.focus("new-name")
     }

@@ -4,6 +4,7 @@ import time
 import widgets/combobox
 import widgets/dialog
 import widgets/toasts
+import ../cards
 import ../notebook
 import ../rules/entry { Entry, Field, Mistake, entry_of, names_in, read_build, tidy }
 import ../rules/history { Subject, subject_of }
@@ -57,7 +58,7 @@ fn save(adds_another: Bool = false) {
     return
   }
 
-  if @editing_id is some(id) { notebook.revise(id, run) } else { notebook.add(run) }
+  if @editing_id is some(id) { cards.revise_run(id, run) } else { notebook.add(run) }
   announce(run)
   @last_subject = subject_of(run)
   if adds_another { return open(Entry { card: run.card, scene: run.scene }) }
@@ -73,7 +74,7 @@ fn follow(change: Rename) {
 
 // A click outside an AlertDialog does nothing, so a slip of the mouse can't lose what was typed.
 pub view RunDialog() {
-  live renames = notebook.watch_renames(on.rename: follow(value))
+  live renames = cards.watch_renames(on.rename: follow(value))
 
   if @is_open {
     <dialog.AlertDialog aria-labelledby="run-title" on.close={@is_open = false}>

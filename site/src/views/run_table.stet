@@ -5,6 +5,7 @@ import locale
 import time
 import extra/data_table
 import widgets/toasts
+import ../cards
 import ../notebook
 import ../rules/analysis { Analysis }
 import ../rules/entry { exact_ms }
@@ -41,10 +42,10 @@ action delete(id: Text) {
   overlap if running
 
   run = copy (notebook.runs_by_id.get(id) else return)
-  card = notebook.card_called(run.card)
+  card = cards.card_called(run.card)
   notebook.remove(id)
   if not await toasts.show_with_button("Deleted a run of build {run.build}.", "Undo") { return }
-  notebook.restore(id, run, card) catch refusal {
+  cards.restore_run(id, run, card) catch refusal {
     toasts.show("The run wasn't brought back. {refusal.message}", kind: :error, duration: 20s)
   }
 }
