@@ -1,17 +1,18 @@
 // All that the page says about one history.
 import ./division {
-  Division, divide, divides, find_stretches, follow_from, have_same_steps, rest_on_no_stray,
+  Division, divide, divides, find_stretches, follow_from, have_same_steps, keep_to_their_levels,
 }
 import ./existing { Existing, every_number }
 import ./history { History }
-import ./noise {
-  clear_timings, count_clear, count_clear_timings, is_clear, is_first_witnessed, is_last_witnessed,
-  is_stray, witnesses,
+import ./clear_runs {
+  clear_or_middle_runs, clear_timings, count_clear, count_clear_timings, is_clear,
+  is_first_clear_or_middle, is_last_clear_or_middle,
 }
+import ./noise { is_off_level }
 import ./recovery { Recovery, find_recovery, is_recovery_from }
 import ./run { Build, Nanos, Run, count_timings, has_no_more_timings }
 import ./slowdown { End, Slowdown, find_doubt }
-import ./strays { without_strays }
+import ./stray_timings { without_stray_timings }
 import ./stretch { Percent, Stretch, is_drawn_from, is_step }
 import ./suspects { Suspects }
 
@@ -73,8 +74,8 @@ spec fn describes(
   )
   slowdown.before == before.level
     and slowdown.after == after.level
-    and is_last_witnessed(range.last_fast, before, after, tolerance)
-    and is_first_witnessed(range.first_slow, after, before, tolerance)
+    and is_last_clear_or_middle(range.last_fast, before, after, tolerance)
+    and is_first_clear_or_middle(range.first_slow, after, before, tolerance)
     and (slowdown.doubt is some(:lone_run(_))) == (fewest_clear < 2)
     and (slowdown.doubt is none) == (fewest_clear >= 2 and fewest_timings >= 2)
     and is_recovery_from(slowdown.recovery, stretches, at, percent, tolerance)
@@ -94,7 +95,7 @@ pub type Analysis {
 }
   claim divides(@stretches, @history)
   claim is_drawn_from(@stretches.flat_map(stretch => stretch.evidence), @history.runs)
-  claim @stretches.size <= 1 or rest_on_no_stray(@stretches, @tolerance)
+  claim @stretches.size <= 1 or keep_to_their_levels(@stretches, @tolerance)
   claim every i in 1..@stretches.size { is_step(@stretches[i - 1], @stretches[i], @percent) }
   claim every slowdown in @slowdowns { is_well_advised(slowdown, @history, @skipped, @existing) }
   claim every slowdown in @slowdowns { slowdown.suspects.are_among(@existing) }
@@ -116,23 +117,29 @@ pub fn Analysis.new(
 ) -> Analysis {
   claim identical(result.history, history)
   claim result.percent == percent and result.skipped == skipped
-  claim identical(result.existing, known.including(without_strays(history, percent).builds()))
+  claim identical(
+    result.existing,
+    known.including(without_stray_timings(history, percent).builds()),
+  )
   claim identical(result.stretches, divide(history, percent).stretches)
   claim have_same_steps(
     result.stretches,
-    find_stretches(without_strays(history, percent), percent).stretches,
+    find_stretches(without_stray_timings(history, percent), percent).stretches,
   )
   claim follow_from(
     result.stretches,
     result.tolerance,
-    find_stretches(without_strays(history, percent), percent),
+    find_stretches(without_stray_timings(history, percent), percent),
   )
 
   // Nobody's change is blamed on the word of one timing, or of a stray.
   claim every slowdown in result.slowdowns {
     if slowdown.status() == :pinned {
-      count_timings(without_strays(history, percent).runs, slowdown.suspects.last_fast) >= 2
-        and count_timings(without_strays(history, percent).runs, slowdown.suspects.first_slow) >= 2
+      count_timings(without_stray_timings(history, percent).runs, slowdown.suspects.last_fast) >= 2
+        and count_timings(
+          without_stray_timings(history, percent).runs,
+          slowdown.suspects.first_slow,
+        ) >= 2
     }
   }
 
@@ -142,7 +149,7 @@ pub fn Analysis.new(
       every build: Build {
         if slowdown.suspects.last_fast < build < slowdown.suspects.first_slow {
           not known.has(build)
-            and without_strays(history, percent).runs.all(run => run.build != build)
+            and without_stray_timings(history, percent).runs.all(run => run.build != build)
         }
       }
     }
@@ -157,7 +164,7 @@ pub fn Analysis.new(
     stretches,
     percent,
     tolerance,
-    without_strays(history, percent).runs,
+    without_stray_timings(history, percent).runs,
   )
   borne_out = timings_by_build(sifted)
   Analysis { history, percent, skipped, existing, tolerance, stretches, slowdowns, borne_out }
@@ -228,8 +235,8 @@ fn slowdown_at(
 
   before = stretches[at - 1]
   after = stretches[at]
-  fast = witnesses(before, after, tolerance)
-  slow = witnesses(after, before, tolerance)
+  fast = clear_or_middle_runs(before, after, tolerance)
+  slow = clear_or_middle_runs(after, before, tolerance)
   (last_fast, first_slow) = (fast[fast.size - 1].build, slow[0].build)
   fast_timings = clear_timings(last_fast, before, after, tolerance)
   slow_timings = clear_timings(first_slow, after, before, tolerance)
@@ -261,13 +268,15 @@ pub fn Analysis.judged(self, run: Run) -> Run {
   if timings.is_empty() { run } else { Run { ..run, timings } }
 }
 
-// A run inside a suspect range could belong to either side, so it has to be far from both.
-pub fn Analysis.is_stray(self, run: Run) -> Bool {
+// Whether the page marks this run as a stray, which goes by the finished stretches and not by what
+// the search set aside. A run inside a suspect range could belong to either side, so it has to be
+// off both levels.
+pub fn Analysis.is_stray_run(self, run: Run) -> Bool {
   judged = @judged(run)
-  is_stray(judged, @stretch_of(run.build).level, @tolerance)
+  is_off_level(judged, @stretch_of(run.build).level, @tolerance)
     and @slowdowns.all(
-      it => not it.suspects.surrounds(run.build) or is_stray(judged, it.after, @tolerance)
+      it => not it.suspects.surrounds(run.build) or is_off_level(judged, it.after, @tolerance)
     )
 }
 
-pub fn Analysis.strays(self) -> List<Run> { @history.runs.filter(run => @is_stray(run)) }
+pub fn Analysis.stray_runs(self) -> List<Run> { @history.runs.filter(run => @is_stray_run(run)) }

@@ -25,7 +25,7 @@ test "a stray at the step stays a suspect, and isn't suggested" {
   analysis = Analysis(history_of(series([4.0, 4.0, each(2.0, 9.0), 6.0, 6.0])), 5, [])
   expect analysis.slowdowns.map(it => (it.suspects.first, it.suspects.first_slow)) == [(21, 40)]
   expect analysis.slowdowns[0].next == 29
-  expect analysis.strays().map(run => run.build) == [30]
+  expect analysis.stray_runs().map(run => run.build) == [30]
 }
 
 test "a run that's halfway between two close levels doesn't narrow the range" {
@@ -117,7 +117,7 @@ test "a run on a busy machine doesn't hide a slowdown" {
   analysis = Analysis(history_of(series([4.0, 4.0, 6.0, 6.0, 6.0]) + [busy]), 5, [])
   expect analysis.slowdowns.map(it => (it.suspects.first, it.suspects.first_slow, it.status()))
     == [(21, 30, :open)]
-  expect analysis.strays() == [busy]
+  expect analysis.stray_runs() == [busy]
 }
 
 test "a hunt goes on though its first suggestion was timed on a busy machine" {
@@ -132,7 +132,7 @@ test "a run whose hitch another timing agrees with narrows no range" {
   runs = level_then("25: {each("6 12", "6 12 0.6")}, 27: 12, 30: 6 6 6, 40: 6 6 6")
   analysis = Analysis(history_of(runs), 5, [])
   expect analysis.slowdowns.map(it => it.suspects) == [Suspects(20, 30)]
-  expect analysis.strays().map(run => run.build) == [25, 27]
+  expect analysis.stray_runs().map(run => run.build) == [25, 27]
 }
 
 test "a recovery comes before a doubt about the range" {

@@ -3,6 +3,7 @@
 //
 // The search finds the cheapest way to explain the runs as a few levels. A run costs more the
 // further it is from its level, but never much more than 1, so a wild one can't pull a level along.
+import ./noise { is_off_level }
 import ./run { Build, Run }
 
 // A trip away from a level and back takes two cuts, which one odd run can't pay for but two can.
@@ -54,8 +55,22 @@ fn cheapest(fits: [Fit]) -> read Fit {
   fits[best]
 }
 
+// Leaves out each run of one timing that neither run beside it agrees with, so that it pays for
+// no cut.
+fn without_isolated_runs(runs: [Run], tolerance: F64) -> List<Run> {
+  var kept = List<Run>()
+  for i, run in runs {
+    nearby = runs[max(i - 1, 0)..min(i + 2, runs.size)]
+    agreeing = nearby.count(other => not is_off_level(run, other.median(), tolerance))
+    if run.timings.size > 1 or agreeing > 1 { kept.push(run) }
+  }
+
+  kept
+}
+
 // Returns the first build of each new level. The runs have to be in order of build.
-pub fn propose_cuts(runs: [Run], tolerance: F64) -> List<Build> {
+pub fn propose_cuts(evidence: [Run], tolerance: F64) -> List<Build> {
+  runs = without_isolated_runs(evidence, tolerance)
   if runs.is_empty() { return [] }
   heights = runs.map(run => F64(run.median()).ln() / tolerance)
   var fits = levels_to_try(heights).map(level => Fit { level })

@@ -1,9 +1,9 @@
 // Divides a history into level stretches.
 import ./cuts { propose_cuts }
 import ./history { History }
-import ./noise { is_stray, without_lone_strays }
+import ./noise { is_off_level }
 import ./run { Build, Run, has_no_more_timings, is_in_order }
-import ./strays { without_strays }
+import ./stray_timings { without_stray_timings }
 import ./stretch { Percent, Stretch, has_builds_of, is_drawn_from, is_step }
 
 part proofs/division
@@ -58,19 +58,19 @@ fn unfounded_cut(stretches: [Stretch], percent: Percent) -> Build? {
   none
 }
 
-pub spec fn rest_on_no_stray(stretches: [Stretch], tolerance: F64) -> Bool {
+pub spec fn keep_to_their_levels(stretches: [Stretch], tolerance: F64) -> Bool {
   every stretch in stretches {
-    every run in stretch.evidence { not is_stray(run, stretch.level, tolerance) }
+    every run in stretch.evidence { not is_off_level(run, stretch.level, tolerance) }
   }
 }
 
 // The furthest from their level come first.
-fn stray_runs(stretches: [Stretch], tolerance: F64) -> List<Run> {
-  claim if result.is_empty() { rest_on_no_stray(stretches, tolerance) }
+fn runs_off_level(stretches: [Stretch], tolerance: F64) -> List<Run> {
+  claim if result.is_empty() { keep_to_their_levels(stretches, tolerance) }
 
   var strays = stretches.flat_map(it => {
     it.evidence
-      .filter(run => is_stray(run, it.level, tolerance))
+      .filter(run => is_off_level(run, it.level, tolerance))
       .map(run => (noise.distance(run.median(), it.level), run))
   })
 
@@ -99,17 +99,17 @@ data Attempt { stretches: List<Stretch>, strays: List<Run> }
 // No cut is judged while there's a stray run, whose timings could outnumber the rest of its side.
 fn search(history: History, percent: Percent, tolerance: F64) -> Attempt {
   claim divides(result.stretches, history) and set_nothing_aside(result.stretches)
-  claim if result.strays.is_empty() { rest_on_no_stray(result.stretches, tolerance) }
+  claim if result.strays.is_empty() { keep_to_their_levels(result.stretches, tolerance) }
   claim if result.strays.is_empty() {
     every i in 1..result.stretches.size {
       is_step(result.stretches[i - 1], result.stretches[i], percent)
     }
   }
 
-  var cuts = propose_cuts(without_lone_strays(history.runs, tolerance), tolerance)
+  var cuts = propose_cuts(history.runs, tolerance)
   loop {
     stretches = cut_at(history, cuts)
-    strays = stray_runs(stretches, tolerance)
+    strays = runs_off_level(stretches, tolerance)
     if not strays.is_empty() { return Attempt { stretches, strays } }
     unfounded = unfounded_cut(stretches, percent)
       else return Attempt { strays: blips(stretches), stretches }
@@ -134,13 +134,13 @@ spec fn is_sound(found: Division, history: History, percent: Percent) -> Bool {
   identical(found.sifted, history)
     and are_apart(stretches)
     and set_nothing_aside(stretches)
-    and rest_on_no_stray(stretches, found.tolerance)
+    and keep_to_their_levels(stretches, found.tolerance)
     and (every stretch in stretches { has_no_more_timings(stretch.sifted, history.runs) })
     and is_drawn_from(stretches.flat_map(stretch => stretch.runs), history.runs)
     and every i in 1..stretches.size { is_step(stretches[i - 1], stretches[i], percent) }
 }
 
-fn has_lone_timing(runs: [Run]) -> Bool { runs.any(run => run.timings.size == 1) }
+fn has_run_of_one_timing(runs: [Run]) -> Bool { runs.any(run => run.timings.size == 1) }
 
 // How many levels were found. Those that two runs show come first.
 fn Division.levels_shown(self) -> (Int, Int) {
@@ -153,13 +153,13 @@ pub fn find_stretches(history: History, percent: Percent) -> Division {
   claim is_sound(result, history, percent)
 
   found = settle(history, percent)
-  if not has_lone_timing(history.runs) { return found }
+  if not has_run_of_one_timing(history.runs) { return found }
   uneven = noise.uneven_runs(history.runs, percent)
   if uneven.is_empty() { return found }
   retried = settle(history, percent, left_out: uneven)
   is_better = retried.stretches.size > 1
     and retried.levels_shown() > found.levels_shown()
-    and retried.stretches.any(stretch => has_lone_timing(stretch.evidence))
+    and retried.stretches.any(stretch => has_run_of_one_timing(stretch.evidence))
   if is_better { retried } else { found }
 }
 
@@ -188,7 +188,7 @@ fn settle(history: History, percent: Percent, left_out: [Run] = []) -> Division 
       // The milder ones may only look like strays beside the worst, so they get another hearing.
       // Any timing that only the worst bore out goes with them.
       worst = lone[..max(1, lone.size / 2)]
-      measured = without_strays(measured.without(worst), percent)
+      measured = without_stray_timings(measured.without(worst), percent)
       evidence = measured
     }
   }
@@ -256,11 +256,11 @@ pub fn divide(history: History, percent: Percent) -> Division {
   claim follow_from(
     result.stretches,
     result.tolerance,
-    find_stretches(without_strays(history, percent), percent),
+    find_stretches(without_stray_timings(history, percent), percent),
   )
   claim have_same_steps(
     result.stretches,
-    find_stretches(without_strays(history, percent), percent).stretches,
+    find_stretches(without_stray_timings(history, percent), percent).stretches,
   )
   claim divides(result.stretches, history)
   claim every i in 1..result.stretches.size {
@@ -268,9 +268,9 @@ pub fn divide(history: History, percent: Percent) -> Division {
   }
 
   claim is_drawn_from(result.stretches.flat_map(stretch => stretch.evidence), history.runs)
-  claim result.stretches.size <= 1 or rest_on_no_stray(result.stretches, result.tolerance)
+  claim result.stretches.size <= 1 or keep_to_their_levels(result.stretches, result.tolerance)
 
-  found = find_stretches(without_strays(history, percent), percent)
+  found = find_stretches(without_stray_timings(history, percent), percent)
 
   // With no evidence there's no step, and the strays are all that there is to draw a level from.
   if found.stretches.is_empty() {

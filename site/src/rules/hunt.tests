@@ -7,7 +7,7 @@ import ./lineup { lineup }
 import ./outcome { outcome }
 import ./plot { plot_of }
 import ./run { Build, Nanos, Run }
-import ./strays { without_strays }
+import ./stray_timings { without_stray_timings }
 import ./stretch { Percent }
 import ./suspects { Suspects }
 
@@ -48,7 +48,7 @@ fn check_description(runs: [Run], percent: Percent) {
     expect outcome(run, analysis) != "" and 0.0 <= plot_of(analysis).x(run.build) <= 100.0
   }
 
-  kept = without_strays(analysis.history, percent).runs
+  kept = without_stray_timings(analysis.history, percent).runs
   for slowdown in analysis.slowdowns {
     suspects = slowdown.suspects
     expect lineup(slowdown, analysis).sum(span => span.size) == suspects.count + 1
@@ -100,14 +100,14 @@ test "a stray run's timings don't carry a run that's split in half into a step" 
   analysis = Analysis(history_of(runs), 1, [])
 
   // Without its stray 1, the split run's median is 51, so it's a stray run too.
-  expect analysis.slowdowns.is_empty() and analysis.strays() == runs[1..]
+  expect analysis.slowdowns.is_empty() and analysis.stray_runs() == runs[1..]
 }
 
 // As a reader of the table would count them, in unmarked runs whose timings mostly side with
 // `level`.
 fn timings_for(level: Nanos, other: Nanos, build: Build, analysis: Analysis) -> Int {
   analysis.history.runs
-    .filter(run => run.build == build and not analysis.is_stray(run))
+    .filter(run => run.build == build and not analysis.is_stray_run(run))
     .map(run => analysis.judged(run).timings)
     .filter(it => 2 * it.count(timing => (timing - level).abs() < (timing - other).abs()) > it.size)
     .sum(timings => timings.size)
@@ -180,7 +180,8 @@ test "a hunt among the builds that exist matches a plain model" {
         == (whole.suspects.last_fast, whole.suspects.first_slow)
       expect slowdown.recovery == whole.recovery
 
-      suspects = plain_suspects(range, listed, elsewhere + without_strays(history, 5).builds())
+      suspects =
+        plain_suspects(range, listed, elsewhere + without_stray_timings(history, 5).builds())
       expect (range.first, range.count) == (suspects[0], suspects.size)
       expect slowdown.next == plain_suggestion(suspects, history.builds() + skipped)
       spans = lineup(slowdown, analysis)[1..]

@@ -4,7 +4,7 @@ import ./division { find_stretches }
 import ./existing { Existing }
 import ./history { History }
 import ./run { Build }
-import ./strays { without_strays }
+import ./stray_timings { without_stray_timings }
 import ./stretch { Percent }
 
 // Whichever builds exist, a history has the same steps and levels, and each of its slowdowns has
@@ -31,7 +31,7 @@ pub proof fn the_list_moves_no_finding(
   findings_decide_slowdowns(
     Analysis(history, percent, skipped, known: one),
     Analysis(history, percent, skipped, known: other),
-    find_stretches(without_strays(history, percent), percent),
+    find_stretches(without_stray_timings(history, percent), percent),
   )
 }
 

@@ -4,9 +4,9 @@ import ./division { find_stretches, have_same_steps }
 import ./existing { Existing }
 import ./history { History, order_of_entry_is_ignored }
 import ./run { Build, Nanos, Run }
-import ./strays {
+import ./stray_timings {
   agree, are_near, company, count_agreeing, is_borne_out, is_repeated, is_steady, left_with,
-  scatter_in_a_run, sifted, without_strays,
+  scatter_in_a_run, sifted, without_stray_timings,
 }
 import ./stretch {
   Percent, Stretch, a_step_takes_two_timings, count_outside, counted_by_run, is_step, outside_in,
@@ -86,7 +86,7 @@ pub proof fn a_stray_changes_no_slowdown(mishap: Mishap, skipped: List<Build>, k
   findings_decide_slowdowns(
     Analysis(mishap.spoiled, mishap.percent, skipped, known: known),
     Analysis(mishap.clean, mishap.percent, skipped, known: known),
-    find_stretches(without_strays(mishap.clean, mishap.percent), mishap.percent),
+    find_stretches(without_stray_timings(mishap.clean, mishap.percent), mishap.percent),
   )
 }
 

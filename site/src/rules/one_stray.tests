@@ -86,7 +86,7 @@ test "no lone timing is both called a stray and the cause of a step" {
     for hundredths in 300..=500 {
       lone = timed(build, [F64(hundredths) / 100.0])
       analysis = Analysis(history_of(on_the_brink() + [lone]), 5, [])
-      if analysis.is_stray(lone) {
+      if analysis.is_stray_run(lone) {
         called_stray += 1
         expect analysis.stretches.size == 1
       }
@@ -157,7 +157,7 @@ test "if a history's only lone timing is called a stray, the steps are the same 
   expected = steps(runs)
   for _ in 0..40 {
     lone = timed(5 * rng.below(2 * runs.size + 2), [3.0 + 2.0 * rng.float()])
-    if Analysis(history_of(runs + [lone]), 5, []).is_stray(lone) {
+    if Analysis(history_of(runs + [lone]), 5, []).is_stray_run(lone) {
       expect steps(runs + [lone]) == expected
     }
   }
@@ -174,7 +174,7 @@ test "a stray changes no slowdown, and nothing that's said of a run with other t
   runs = rough_runs(edit rng)
   stray = each(0.6, 5.0, 30.0)
   clean = Analysis(history_of(runs), 5, [])
-  kept = without_strays(clean.history, 5).runs
+  kept = without_stray_timings(clean.history, 5).runs
   for at, run in runs {
     apart = Analysis(history_of(runs + [timed(at, [stray])]), 5, [])
     expect findings(apart) == findings(clean)
@@ -183,7 +183,7 @@ test "a stray changes no slowdown, and nothing that's said of a run with other t
     spoiled = Analysis(history_of(hitched), 5, [])
     expect spoiled.slowdowns == clean.slowdowns
     if kept.any(other => other.build == run.build and run.timings.has(other.timings[0])) {
-      expect spoiled.is_stray(hitched[at]) == clean.is_stray(run)
+      expect spoiled.is_stray_run(hitched[at]) == clean.is_stray_run(run)
       expect outcome(hitched[at], spoiled) == outcome(run, clean)
     }
   }

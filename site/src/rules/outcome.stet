@@ -1,6 +1,6 @@
 // What a run that has just been saved tells us.
 import ./analysis { Analysis }
-import ./noise { is_clearly_at }
+import ./clear_runs { is_plainly_nearer }
 import ./run { Run }
 import ./slowdown { Slowdown }
 import ./words
@@ -9,7 +9,7 @@ import ./words
 pub fn outcome(run: Run, analysis: Analysis) -> Text {
   stretch = analysis.stretch_of(run.build)
   judged = analysis.judged(run)
-  if analysis.is_stray(run) {
+  if analysis.is_stray_run(run) {
     offset = words.change(stretch.level, judged.median())
     return "At {offset}, it's a stray until another run agrees."
   }
@@ -21,11 +21,11 @@ pub fn outcome(run: Run, analysis: Analysis) -> Text {
 
     // An earlier run may have made this build an end of the range, and this one may disagree.
     if run.build == slowdown.suspects.first_slow {
-      return verdict("slow", is_clearly_at(judged, slowdown.after, slowdown.before), slowdown)
+      return verdict("slow", is_plainly_nearer(judged, slowdown.after, slowdown.before), slowdown)
     }
 
     if run.build == slowdown.suspects.last_fast {
-      return verdict("fast", is_clearly_at(judged, slowdown.before, slowdown.after), slowdown)
+      return verdict("fast", is_plainly_nearer(judged, slowdown.before, slowdown.after), slowdown)
     }
   }
 
@@ -37,8 +37,8 @@ pub fn outcome(run: Run, analysis: Analysis) -> Text {
   "It fits the level of {words.ms(stretch.level)}."
 }
 
-fn verdict(side: Str, is_clear: Bool, slowdown: Slowdown) -> Text {
-  if not is_clear { return "It isn't clearly {side}, so it confirms nothing." }
+fn verdict(side: Str, is_nearer: Bool, slowdown: Slowdown) -> Text {
+  if not is_nearer { return "It isn't clearly {side}, so it confirms nothing." }
   "It's {side}. {progress(slowdown)}"
 }
 

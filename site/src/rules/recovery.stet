@@ -1,5 +1,5 @@
 // Whether the speed ever came back after a slowdown.
-import ./noise { count_clear, is_first_witnessed, witnesses }
+import ./clear_runs { count_clear, is_first_clear_or_middle, clear_or_middle_runs }
 import ./run { Build, Nanos }
 import ./stretch { Percent, Stretch, exceeds }
 
@@ -13,7 +13,7 @@ pub spec fn Recovery.is_at(self, stretches: [Stretch], at: Int, tolerance: F64) 
   (before, stretch) = (stretches[at - 1], stretches[at])
   falls_further = at + 1 < stretches.size and stretches[at + 1].level < stretch.level
   @level == stretch.level
-    and is_first_witnessed(@build, stretch, before, tolerance)
+    and is_first_clear_or_middle(@build, stretch, before, tolerance)
     and @is_confirmed == (count_clear(stretch, before, tolerance) >= 2 or falls_further)
 }
 
@@ -52,7 +52,7 @@ pub spec fn is_recovery_from(
 fn recovery_at(stretches: [Stretch], at: Int, is_full: Bool, tolerance: F64) -> Recovery {
   claim result.is_full == is_full and result.is_at(stretches, at, tolerance)
 
-  seen = witnesses(stretches[at], stretches[at - 1], tolerance)
+  seen = clear_or_middle_runs(stretches[at], stretches[at - 1], tolerance)
 
   // A lone run is also borne out if the history went on to be faster still.
   falls_further = stretches.get(at + 1) is some(next) and next.level < stretches[at].level

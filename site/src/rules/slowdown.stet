@@ -13,7 +13,7 @@ pub fn Doubt.build(self) -> Build {
   }
 }
 
-// One end of a range, with how many runs vouch for its side, and how many timings for its build.
+// One end of a range, with how many runs stand for its side, and how many timings for its build.
 pub data End { build: Build, runs: Int, timings: Int }
 
 pub fn find_doubt(fast: End, slow: End) -> Doubt? {

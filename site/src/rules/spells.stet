@@ -10,7 +10,8 @@ pub data Spell { key first: Build, last: Build }
 fn is_oddly_slow(build: Build, analysis: Analysis) -> Bool {
   level = analysis.stretch_of(build).level
   analysis.history.between(build, build).all(run => {
-    run.timings.all(timing => exceeds(timing, level, analysis.percent)) and analysis.is_stray(run)
+    run.timings.all(timing => exceeds(timing, level, analysis.percent))
+      and analysis.is_stray_run(run)
   })
 }
 

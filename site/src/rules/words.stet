@@ -72,7 +72,7 @@ fn all_is_well(analysis: Analysis) -> Text {
   latest = analysis.stretches[analysis.stretches.size - 1]
   if analysis.stretches.size > 1 { return "Down from {ms(first.level)} to {ms(latest.level)}" }
   if first.first_build() == first.last_build() { return "One build, at {ms(first.level)}" }
-  strays = analysis.strays().size
+  strays = analysis.stray_runs().size
   if strays == 0 { return "Level at {ms(first.level)}" }
   "Level at {ms(first.level)}, with {strays.with_noun("stray", "strays")}"
 }

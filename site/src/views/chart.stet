@@ -42,7 +42,7 @@ pub view Chart(analysis: Analysis) {
             run={run}
             plot={@plot}
             median={analysis.judged(run).median()}
-            is_stray={analysis.is_stray(run)}
+            is_stray={analysis.is_stray_run(run)}
           />
         }
         <StepLabels stretches={analysis.stretches} plot={@plot}/>

@@ -14,7 +14,7 @@ import ./run_table { RunTable }
 import ./slowdown_card { SlowdownCard }
 import ./smallest_step { SmallestStep }
 import ./spell_card { SpellCard }
-import ./strays { Strays }
+import ./stray_runs { StrayRuns }
 
 pub view HistoryScreen(subject: Subject) {
   live found = notebook.analysis_of(subject)
@@ -38,7 +38,7 @@ pub view HistoryScreen(subject: Subject) {
   if @found is some(analysis) {
     <Chart analysis={analysis}/>
     <Findings analysis={analysis}/>
-    <Strays analysis={analysis}/>
+    <StrayRuns analysis={analysis}/>
     <section><h2>"Runs"</h2><RunTable analysis={analysis}/></section>
   }
 }

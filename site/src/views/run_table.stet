@@ -32,7 +32,7 @@ fn row_of(id: Str, run: Run, analysis: Analysis) -> Row {
     build: run.build,
     median: analysis.judged(run).median(),
     level: analysis.stretch_of(run.build).level,
-    is_stray: analysis.is_stray(run),
+    is_stray: analysis.is_stray_run(run),
     entered: run.entered,
     note: run.note,
   }

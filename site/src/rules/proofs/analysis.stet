@@ -161,12 +161,12 @@ spec fn are_judged_alike(
     })
     and every one: Build {
       every other: Build {
-        (if is_first_witnessed(one, a, beside_a, tolerance)
-            and is_first_witnessed(other, b, beside_b, tolerance) {
+        (if is_first_clear_or_middle(one, a, beside_a, tolerance)
+            and is_first_clear_or_middle(other, b, beside_b, tolerance) {
           one == other
         })
-          and (if is_last_witnessed(one, a, beside_a, tolerance)
-              and is_last_witnessed(other, b, beside_b, tolerance) {
+          and (if is_last_clear_or_middle(one, a, beside_a, tolerance)
+              and is_last_clear_or_middle(other, b, beside_b, tolerance) {
                 one == other
               })
       }

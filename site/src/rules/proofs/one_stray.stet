@@ -244,10 +244,16 @@ proof fn copies_by_run(part: [Run], runs: [Run], percent: Percent, kept: Run) {
 
 proof fn Mishap.stray_changes_no_evidence(self) {
   require @is_one_stray()
-  claim identical(without_strays(@spoiled, @percent), without_strays(@clean, @percent))
+  claim identical(
+    without_stray_timings(@spoiled, @percent),
+    without_stray_timings(@clean, @percent),
+  )
 
   @stray_changes_no_sifting()
-  order_of_entry_is_ignored(without_strays(@spoiled, @percent), without_strays(@clean, @percent))
+  order_of_entry_is_ignored(
+    without_stray_timings(@spoiled, @percent),
+    without_stray_timings(@clean, @percent),
+  )
 }
 
 proof fn evidence_has_two_outside(stretches: [Stretch], percent: Percent, low: Nanos, high: Nanos) {

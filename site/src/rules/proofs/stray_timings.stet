@@ -1,4 +1,4 @@
-part of strays
+part of stray_timings
 
 proof fn filter_is_slice(runs: [Run], from: Int, to: Int, keep: fn(Run) -> Bool) {
   require 0 <= from <= to <= runs.size

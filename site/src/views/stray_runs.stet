@@ -3,8 +3,8 @@ import ../rules/analysis { Analysis }
 import ../rules/words
 import ./run_form
 
-pub view Strays(analysis: Analysis) {
-  live strays = analysis.strays()
+pub view StrayRuns(analysis: Analysis) {
+  live strays = analysis.stray_runs()
 
   if not @strays.is_empty() {
     <div class="row strays">

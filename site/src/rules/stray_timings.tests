@@ -3,7 +3,7 @@ import ./analysis { Analysis }
 import ./helpers { history_of, rough_runs, series, steady, timed }
 
 fn kept(runs: [Run], percent: Percent = 5) -> List<Run> {
-  without_strays(history_of(runs), percent).runs
+  without_stray_timings(history_of(runs), percent).runs
 }
 
 expect kept([]).is_empty() and kept([timed(10, [4.0])]).is_empty()

@@ -1,12 +1,13 @@
-// Sets aside each timing that no other bears out. This is done before anything else is worked out,
-// since a stray that's left in can tip a level, a bulk or the noise, and so make a step elsewhere.
+// Sets aside each stray timing, which is one that no other bears out. A run or a history without
+// its stray timings is called sifted. Sifting comes before anything else is worked out, since a
+// stray that's left in can tip a level, a bulk or the noise, and so make a step elsewhere.
 //
-// Bearing out is mutual, so a stray vouches for no other timing, and nothing depends on it.
+// Bearing out is mutual, so a stray bears out no other timing, and nothing depends on it.
 import ./history { History, subject_of }
 import ./run { Build, Nanos, Run }
 import ./stretch { Percent, exceeds, has_builds_of, is_drawn_from, outside_in }
 
-part proofs/strays
+part proofs/stray_timings
 
 // Timings of one run that differ by less than this are ordinary scatter. If the smallest step
 // decided that, then choosing a small one would throw whole runs away, and hide large steps.
@@ -108,7 +109,13 @@ fn has_company(timing: Nanos, runs: [Run], percent: Percent) -> Bool {
   false
 }
 
-fn is_kept(timing: Nanos, history: History, at: Int, steady: [Build], percent: Percent) -> Bool {
+fn is_no_stray(
+  timing: Nanos,
+  history: History,
+  at: Int,
+  steady: [Build],
+  percent: Percent,
+) -> Bool {
   require 0 <= at < history.runs.size
   proved require identical(steady, steady_builds(history.runs))
   claim result == is_borne_out(timing, history.runs[at], history.runs, percent)
@@ -124,7 +131,7 @@ fn is_kept(timing: Nanos, history: History, at: Int, steady: [Build], percent: P
   has_company(timing, runs[at..to], percent) or has_company(timing, runs[from..to], percent)
 }
 
-pub fn without_strays(history: History, percent: Percent) -> History {
+pub fn without_stray_timings(history: History, percent: Percent) -> History {
   claim result.subject == history.subject
   claim is_permutation(
     result.runs,
@@ -150,7 +157,7 @@ pub fn without_strays(history: History, percent: Percent) -> History {
         run.timings[..i].filter(it => is_borne_out(it, run, history.runs, percent)),
       )
 
-      if is_kept(timing, history, at, steady, percent) { timings.push(timing) }
+      if is_no_stray(timing, history, at, steady, percent) { timings.push(timing) }
     }
 
     if not timings.is_empty() { kept.push(Run { ..run, timings }) }
