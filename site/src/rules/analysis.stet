@@ -1,6 +1,6 @@
 // All that the page says about one history.
 import ./division {
-  Division, divide, divides, find_stretches, follow_from, have_same_steps, keep_to_their_levels,
+  Division, Outline, divide, divides, find_plateaus, follow_from, have_steps_of, keeps_to_its_level,
 }
 import ./existing { Existing, every_number }
 import ./history { History }
@@ -51,7 +51,7 @@ spec fn is_well_advised(
 // The places of the stretches that are slower than the one before, among the first `size`.
 spec fn steps_up(stretches: [Stretch], size: Int) -> [Int] {
   range_list(1, size)
-    .filter(at => 1 <= at < stretches.size and stretches[at].level > stretches[at - 1].level)
+    .filter(at => 1 <= at < stretches.size and stretches[at].level() > stretches[at - 1].level())
 }
 
 // The slowdown is that of the step into the stretch at `at`. Its range runs from the last build
@@ -72,8 +72,8 @@ spec fn describes(
     count_clear_timings(range.last_fast, before, after, tolerance),
     count_clear_timings(range.first_slow, after, before, tolerance),
   )
-  slowdown.before == before.level
-    and slowdown.after == after.level
+  slowdown.before == before.level()
+    and slowdown.after == after.level()
     and is_last_clear_or_middle(range.last_fast, before, after, tolerance)
     and is_first_clear_or_middle(range.first_slow, after, before, tolerance)
     and (slowdown.doubt is some(:lone_run(_))) == (fewest_clear < 2)
@@ -94,9 +94,12 @@ pub type Analysis {
   borne_out: Set<(Build, Nanos)>,
 }
   claim divides(@stretches, @history)
-  claim is_drawn_from(@stretches.flat_map(stretch => stretch.evidence), @history.runs)
-  claim @stretches.size <= 1 or keep_to_their_levels(@stretches, @tolerance)
-  claim every i in 1..@stretches.size { is_step(@stretches[i - 1], @stretches[i], @percent) }
+  claim is_drawn_from(@stretches.flat_map(stretch => stretch.plateau.evidence), @history.runs)
+  claim @stretches.size <= 1
+    or every stretch in @stretches { keeps_to_its_level(stretch.plateau, @tolerance) }
+  claim every i in 1..@stretches.size {
+    is_step(@stretches[i - 1].plateau, @stretches[i].plateau, @percent)
+  }
   claim every slowdown in @slowdowns { is_well_advised(slowdown, @history, @skipped, @existing) }
   claim every slowdown in @slowdowns { slowdown.suspects.are_among(@existing) }
   claim every slowdown in @slowdowns { slowdown.before < slowdown.after }
@@ -122,14 +125,15 @@ pub fn Analysis.new(
     known.including(without_stray_timings(history, percent).builds()),
   )
   claim identical(result.stretches, divide(history, percent).stretches)
-  claim have_same_steps(
+  claim have_steps_of(
     result.stretches,
-    find_stretches(without_stray_timings(history, percent), percent).stretches,
+    find_plateaus(without_stray_timings(history, percent), percent).plateaus,
   )
   claim follow_from(
     result.stretches,
     result.tolerance,
-    find_stretches(without_stray_timings(history, percent), percent),
+    without_stray_timings(history, percent),
+    find_plateaus(without_stray_timings(history, percent), percent),
   )
 
   // Nobody's change is blamed on the word of one timing, or of a stray.
@@ -211,7 +215,7 @@ fn find_slowdowns(
       describes(slowdowns[i], stretches, step, percent, tolerance)
     }
 
-    if stretches[at].level > stretches[at - 1].level {
+    if stretches[at].level() > stretches[at - 1].level() {
       slowdowns.push(slowdown_at(stretches, at, percent, tolerance, ruled_out, existing))
     }
   }
@@ -242,8 +246,8 @@ fn slowdown_at(
   slow_timings = clear_timings(first_slow, after, before, tolerance)
   suspects = Suspects(last_fast, first_slow, existing: existing)
   Slowdown {
-    before: before.level,
-    after: after.level,
+    before: before.level(),
+    after: after.level(),
     suspects,
     next: suspects.suggest(ruled_out, existing: existing),
     doubt: find_doubt(
@@ -273,7 +277,7 @@ pub fn Analysis.judged(self, run: Run) -> Run {
 // off both levels.
 pub fn Analysis.is_stray_run(self, run: Run) -> Bool {
   judged = @judged(run)
-  is_off_level(judged, @stretch_of(run.build).level, @tolerance)
+  is_off_level(judged, @stretch_of(run.build).level(), @tolerance)
     and @slowdowns.all(
       it => not it.suspects.surrounds(run.build) or is_off_level(judged, it.after, @tolerance)
     )

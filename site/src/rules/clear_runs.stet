@@ -14,8 +14,8 @@ pub fn is_plainly_nearer(run: Run, level: Nanos, other: Nanos) -> Bool {
 
 // The run is plainly nearer this stretch than its neighbor, and is at its level.
 fn fits_side(run: Run, stretch: Stretch, neighbor: Stretch, tolerance: F64) -> Bool {
-  is_plainly_nearer(run, stretch.level, neighbor.level)
-    and not is_off_level(run, stretch.level, tolerance)
+  is_plainly_nearer(run, stretch.level(), neighbor.level())
+    and not is_off_level(run, stretch.level(), tolerance)
 }
 
 // A clear run is evidence that fits its side. The search may have taken a timing from it that's no
@@ -27,7 +27,7 @@ pub spec fn is_clear(run: Run, stretch: Stretch, neighbor: Stretch, tolerance: F
 }
 
 pub spec fn count_clear(stretch: Stretch, neighbor: Stretch, tolerance: F64) -> Int {
-  stretch.evidence.count(run => is_clear(run, stretch, neighbor, tolerance))
+  stretch.plateau.evidence.count(run => is_clear(run, stretch, neighbor, tolerance))
 }
 
 // The build has one of the stretch's clear runs. If there are none, it's the first build with a
@@ -38,15 +38,18 @@ pub spec fn is_clear_or_middle(
   neighbor: Stretch,
   tolerance: F64,
 ) -> Bool {
-  has_none_clear = every run in stretch.evidence { not is_clear(run, stretch, neighbor, tolerance) }
-  is_first_at_level = every run in stretch.evidence {
-    if run.median() == stretch.level { build <= run.build }
+  has_none_clear = every run in stretch.plateau.evidence {
+    not is_clear(run, stretch, neighbor, tolerance)
   }
 
-  any run in stretch.evidence {
+  is_first_at_level = every run in stretch.plateau.evidence {
+    if run.median() == stretch.level() { build <= run.build }
+  }
+
+  any run in stretch.plateau.evidence {
     run.build == build
       and (is_clear(run, stretch, neighbor, tolerance)
-        or (has_none_clear and run.median() == stretch.level and is_first_at_level))
+        or (has_none_clear and run.median() == stretch.level() and is_first_at_level))
   }
 }
 
@@ -56,9 +59,10 @@ pub spec fn is_first_clear_or_middle(
   neighbor: Stretch,
   tolerance: F64,
 ) -> Bool {
-  is_clear_or_middle(build, stretch, neighbor, tolerance) and every run in stretch.evidence {
-    if is_clear(run, stretch, neighbor, tolerance) { build <= run.build }
-  }
+  is_clear_or_middle(build, stretch, neighbor, tolerance)
+    and every run in stretch.plateau.evidence {
+      if is_clear(run, stretch, neighbor, tolerance) { build <= run.build }
+    }
 }
 
 pub spec fn is_last_clear_or_middle(
@@ -67,9 +71,10 @@ pub spec fn is_last_clear_or_middle(
   neighbor: Stretch,
   tolerance: F64,
 ) -> Bool {
-  is_clear_or_middle(build, stretch, neighbor, tolerance) and every run in stretch.evidence {
-    if is_clear(run, stretch, neighbor, tolerance) { run.build <= build }
-  }
+  is_clear_or_middle(build, stretch, neighbor, tolerance)
+    and every run in stretch.plateau.evidence {
+      if is_clear(run, stretch, neighbor, tolerance) { run.build <= build }
+    }
 }
 
 fn builds_that_fit(stretch: Stretch, neighbor: Stretch, tolerance: F64) -> Set<Build> {
@@ -90,15 +95,15 @@ fn builds_that_fit(stretch: Stretch, neighbor: Stretch, tolerance: F64) -> Set<B
 fn clear_runs(stretch: Stretch, neighbor: Stretch, tolerance: F64) -> List<Run> {
   claim identical(
     result[..],
-    stretch.evidence.filter(run => is_clear(run, stretch, neighbor, tolerance)),
+    stretch.plateau.evidence.filter(run => is_clear(run, stretch, neighbor, tolerance)),
   )
 
   builds = builds_that_fit(stretch, neighbor, tolerance)
   var clear = List<Run>()
-  for at, run in stretch.evidence {
+  for at, run in stretch.plateau.evidence {
     invariant identical(
       clear[..],
-      stretch.evidence[..at].filter(it => is_clear(it, stretch, neighbor, tolerance)),
+      stretch.plateau.evidence[..at].filter(it => is_clear(it, stretch, neighbor, tolerance)),
     )
 
     if fits_side(run, stretch, neighbor, tolerance) and builds.has(run.build) { clear.push(run) }
@@ -117,7 +122,7 @@ pub spec fn count_clear_timings(
 ) -> Int {
   min(
     count_timings(
-      stretch.evidence.filter(it => fits_side(it, stretch, neighbor, tolerance)),
+      stretch.plateau.evidence.filter(it => fits_side(it, stretch, neighbor, tolerance)),
       build,
     ),
     count_timings(stretch.sifted.filter(it => fits_side(it, stretch, neighbor, tolerance)), build),
@@ -136,7 +141,7 @@ pub fn clear_timings(build: Build, stretch: Stretch, neighbor: Stretch, toleranc
   claim result == count_clear_timings(build, stretch, neighbor, tolerance)
 
   min(
-    stretch.evidence.sum(run => timings_for(build, run, stretch, neighbor, tolerance)),
+    stretch.plateau.evidence.sum(run => timings_for(build, run, stretch, neighbor, tolerance)),
     stretch.sifted.sum(run => timings_for(build, run, stretch, neighbor, tolerance)),
   )
 }
@@ -152,7 +157,7 @@ pub fn clear_or_middle_runs(stretch: Stretch, neighbor: Stretch, tolerance: F64)
 
   if not clear.is_empty() { return clear }
   [
-    stretch.evidence.first_where(run => run.median() == stretch.level)
+    stretch.plateau.evidence.first_where(run => run.median() == stretch.level())
       else panic("a level is a run's median"),
   ]
 }

@@ -111,7 +111,7 @@ test "no one run hides or moves a step that two runs show on each side" (
     for level in [2.0, 7.0, 9.0, 40.0] {
       odd = timed(build, List.filled(size, level))
       stretches = divide(history_of(runs + [odd]), 5).stretches
-      expect stretches.map(it => it.level) == [ms(4.0), ms(6.0)]
+      expect stretches.map(it => it.level()) == [ms(4.0), ms(6.0)]
       expect stretches[1].first_build() == 10 * (fast + 1)
     }
   }
@@ -140,7 +140,7 @@ test "no one uneven run erases a step that two runs show on each side, however s
     })
 
     uneven = uneven_run(5 * rng.between(1, 2 * runs.size + 1), 4.0, later, edit rng)
-    found = divide(history_of(runs + [uneven]), 5).stretches.map(it => it.level)
+    found = divide(history_of(runs + [uneven]), 5).stretches.map(it => it.level())
     from = found.find_where(level => noise.distance(level, ms(4.0)) < 0.01)
     expect from is some(at) and found[at..].any(level => noise.distance(level, ms(later)) < 0.01)
   }

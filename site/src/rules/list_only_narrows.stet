@@ -1,6 +1,6 @@
 // What a build list may change and what it may not, as claims that compare whole analyses.
 import ./analysis { Analysis, findings_decide_slowdowns }
-import ./division { find_stretches }
+import ./division { find_plateaus }
 import ./existing { Existing }
 import ./history { History }
 import ./run { Build }
@@ -31,7 +31,8 @@ pub proof fn the_list_moves_no_finding(
   findings_decide_slowdowns(
     Analysis(history, percent, skipped, known: one),
     Analysis(history, percent, skipped, known: other),
-    find_stretches(without_stray_timings(history, percent), percent),
+    without_stray_timings(history, percent),
+    find_plateaus(without_stray_timings(history, percent), percent),
   )
 }
 

@@ -1,6 +1,6 @@
 // "One stray timing never establishes a step", as a claim that compares two whole analyses.
 import ./analysis { Analysis, findings_decide_slowdowns }
-import ./division { find_stretches, have_same_steps }
+import ./division { find_plateaus, have_same_steps }
 import ./existing { Existing }
 import ./history { History, order_of_entry_is_ignored }
 import ./run { Build, Nanos, Run }
@@ -86,7 +86,8 @@ pub proof fn a_stray_changes_no_slowdown(mishap: Mishap, skipped: List<Build>, k
   findings_decide_slowdowns(
     Analysis(mishap.spoiled, mishap.percent, skipped, known: known),
     Analysis(mishap.clean, mishap.percent, skipped, known: known),
-    find_stretches(without_stray_timings(mishap.clean, mishap.percent), mishap.percent),
+    without_stray_timings(mishap.clean, mishap.percent),
+    find_plateaus(without_stray_timings(mishap.clean, mishap.percent), mishap.percent),
   )
 }
 

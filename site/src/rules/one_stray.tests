@@ -9,7 +9,7 @@ fn steps(runs: [Run]) -> List<(Build, Nanos, Nanos)> {
   stretches = Analysis(history_of(runs), 5, []).stretches
   List.filled_by(
     stretches.size - 1,
-    i => (stretches[i + 1].first_build(), stretches[i].level, stretches[i + 1].level),
+    i => (stretches[i + 1].first_build(), stretches[i].level(), stretches[i + 1].level()),
   )
 }
 

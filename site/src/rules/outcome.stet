@@ -10,7 +10,7 @@ pub fn outcome(run: Run, analysis: Analysis) -> Text {
   stretch = analysis.stretch_of(run.build)
   judged = analysis.judged(run)
   if analysis.is_stray_run(run) {
-    offset = words.change(stretch.level, judged.median())
+    offset = words.change(stretch.level(), judged.median())
     return "At {offset}, it's a stray until another run agrees."
   }
 
@@ -31,10 +31,10 @@ pub fn outcome(run: Run, analysis: Analysis) -> Text {
 
   if analysis.history.runs.size == 1 { return "It begins a new history." }
   if stretch.runs.size == 1 {
-    return "It may begin a new level, at {words.ms(stretch.level)}."
+    return "It may begin a new level, at {words.ms(stretch.level())}."
   }
 
-  "It fits the level of {words.ms(stretch.level)}."
+  "It fits the level of {words.ms(stretch.level())}."
 }
 
 fn verdict(side: Str, is_nearer: Bool, slowdown: Slowdown) -> Text {

@@ -22,7 +22,7 @@ pub fn plot_of(analysis: Analysis, spacing: Spacing = :to_scale) -> Plot {
 // The range takes in every timing near the levels, and the medians of a spell's runs, but not a
 // wild timing, which would flatten the rest. It's never so narrow that noise looks like a step.
 fn timing_range(analysis: Analysis) -> (Int, Int) {
-  levels = analysis.stretches.map(stretch => stretch.level).sorted()
+  levels = analysis.stretches.map(stretch => stretch.level()).sorted()
   (fastest, slowest) = (levels[0], levels[levels.size - 1])
   var low: Int = fastest, high: Int = slowest
   for timing in analysis.history.runs.flat_map(run => run.timings) {

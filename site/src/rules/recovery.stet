@@ -11,8 +11,8 @@ pub spec fn Recovery.is_at(self, stretches: [Stretch], at: Int, tolerance: F64) 
 
   if not (1 <= at < stretches.size) { return false }
   (before, stretch) = (stretches[at - 1], stretches[at])
-  falls_further = at + 1 < stretches.size and stretches[at + 1].level < stretch.level
-  @level == stretch.level
+  falls_further = at + 1 < stretches.size and stretches[at + 1].level() < stretch.level()
+  @level == stretch.level()
     and is_first_clear_or_middle(@build, stretch, before, tolerance)
     and @is_confirmed == (count_clear(stretch, before, tolerance) >= 2 or falls_further)
 }
@@ -20,7 +20,7 @@ pub spec fn Recovery.is_at(self, stretches: [Stretch], at: Int, tolerance: F64) 
 // Every stretch between `slow` and `end` is at least a step above the one before `slow`.
 spec fn stays_slow(stretches: [Stretch], slow: Int, end: Int, percent: Percent) -> Bool {
   1 <= slow < end <= stretches.size and every later in slow + 1..end {
-    exceeds(stretches[later].level, stretches[slow - 1].level, percent)
+    exceeds(stretches[later].level(), stretches[slow - 1].level(), percent)
   }
 }
 
@@ -40,7 +40,7 @@ pub spec fn is_recovery_from(
         and not stays_slow(stretches, slow, at + 1, percent)
         and full.is_at(stretches, at, tolerance)
     }
-  } else if exceeds(stretches[slow].level, stretches[latest].level, percent) {
+  } else if exceeds(stretches[slow].level(), stretches[latest].level(), percent) {
     recovery is some(partial)
       and not partial.is_full
       and partial.is_at(stretches, latest, tolerance)
@@ -55,9 +55,9 @@ fn recovery_at(stretches: [Stretch], at: Int, is_full: Bool, tolerance: F64) -> 
   seen = clear_or_middle_runs(stretches[at], stretches[at - 1], tolerance)
 
   // A lone run is also borne out if the history went on to be faster still.
-  falls_further = stretches.get(at + 1) is some(next) and next.level < stretches[at].level
+  falls_further = stretches.get(at + 1) is some(next) and next.level() < stretches[at].level()
   is_confirmed = seen.size >= 2 or falls_further
-  Recovery { is_full, build: seen[0].build, level: stretches[at].level, is_confirmed }
+  Recovery { is_full, build: seen[0].build, level: stretches[at].level(), is_confirmed }
 }
 
 // `slow` is the place of the stretch that the slowdown began.
@@ -70,16 +70,16 @@ pub fn find_recovery(
   require 1 <= slow < stretches.size
   claim is_recovery_from(result, stretches, slow, percent, tolerance)
   claim (result is some(found) and found.is_full) == any later in slow + 1..stretches.size {
-    not exceeds(stretches[later].level, stretches[slow - 1].level, percent)
+    not exceeds(stretches[later].level(), stretches[slow - 1].level(), percent)
   }
 
   for later in slow + 1..stretches.size {
-    if not exceeds(stretches[later].level, stretches[slow - 1].level, percent) {
+    if not exceeds(stretches[later].level(), stretches[slow - 1].level(), percent) {
       return recovery_at(stretches, later, true, tolerance)
     }
   }
 
   latest = stretches.size - 1
-  if not exceeds(stretches[slow].level, stretches[latest].level, percent) { return none }
+  if not exceeds(stretches[slow].level(), stretches[latest].level(), percent) { return none }
   recovery_at(stretches, latest, false, tolerance)
 }

@@ -8,7 +8,7 @@ pub data Spell { key first: Build, last: Build }
 
 // Here stray timings count too, since they may be all that a build has.
 fn is_oddly_slow(build: Build, analysis: Analysis) -> Bool {
-  level = analysis.stretch_of(build).level
+  level = analysis.stretch_of(build).level()
   analysis.history.between(build, build).all(run => {
     run.timings.all(timing => exceeds(timing, level, analysis.percent))
       and analysis.is_stray_run(run)

@@ -8,7 +8,7 @@ import ./words
 
 fn is_odd_build(build: Build, analysis: Analysis) -> Bool {
   runs = analysis.history.runs.filter(run => run.build == build)
-  level = analysis.stretch_of(build).level
+  level = analysis.stretch_of(build).level()
   runs.all(run => analysis.stray_runs().has(run))
     and runs.flat_map(run => run.timings).all(it => (it - level) * 100 >= level * analysis.percent)
 }

@@ -1,5 +1,5 @@
-// A stretch is a series of runs at one level, and a step is what lies between two stretches. This
-// file says how much evidence a step needs.
+// A stretch is a series of runs at one level, its plateau is the evidence for that level, and a
+// step is what lies between two plateaus. This file says how much evidence a step needs.
 import ./run { Build, Nanos, Run, is_in_order }
 
 // The smallest change that counts as a step.
@@ -71,61 +71,56 @@ fn middle_vote(votes: [Nanos]) -> Nanos {
   votes.sorted()[(votes.size - 1) / 2]
 }
 
-// `runs` are as they were entered, and nothing is judged by them. `sifted` has the runs that the
-// evidence spans, without their stray timings. `evidence` is what the search left of those, and the
-// rest is worked out from it alone.
-pub type Stretch {
-  pub readonly runs: List<Run>,
-  pub readonly sifted: List<Run>,
+// Some evidence, in order of build, and what's worked out from it alone.
+pub type Plateau {
   pub readonly evidence: List<Run>,
   pub readonly timings: List<Nanos>,
   pub readonly level: Nanos,
   pub readonly bulk: Bulk?,
 }
-  claim not @runs.is_empty()
-  claim is_in_order(@evidence) and has_builds_of(@runs, @evidence)
+  claim not @evidence.is_empty() and is_in_order(@evidence)
   claim @timings == @evidence.flat_map(run => run.timings)
   claim is_level_of(@level, @evidence)
   claim if @bulk is some(bulk) { is_bulk_of(bulk, @timings) }
 
-pub fn Stretch.new(runs: [Run]) -> Stretch {
+pub fn Plateau.new(evidence: [Run]) -> Plateau {
+  require not evidence.is_empty()
+  proved require is_in_order(evidence)
+  claim identical(result.evidence[..], evidence)
+
+  timings = evidence.flat_map(run => run.timings)
+  Plateau { evidence, level: level_of(evidence), bulk: bulk_of(timings), timings }
+}
+
+pub fn Plateau.first_build(self) -> Build { @evidence[0].build }
+pub fn Plateau.last_build(self) -> Build { @evidence[@evidence.size - 1].build }
+
+pub type Stretch {
+  pub readonly plateau: Plateau,
+  // Every run from the plateau's first build to its last, without its stray timings.
+  pub readonly sifted: List<Run>,
+  // The stretch's share of the history, as it was entered. Nothing is judged by these.
+  pub readonly runs: List<Run>,
+}
+  claim not @runs.is_empty() and has_builds_of(@runs, @plateau.evidence)
+
+pub fn Stretch.new(plateau: Plateau, sifted: [Run], runs: [Run]) -> Stretch {
   require not runs.is_empty()
-  proved require is_in_order(runs)
-  claim identical(result.runs[..], runs)
+  proved require has_builds_of(runs, plateau.evidence)
 
-  timings = runs.flat_map(run => run.timings)
-  Stretch {
-    runs,
-    sifted: runs,
-    evidence: runs,
-    level: level_of(runs),
-    bulk: bulk_of(timings),
-    timings,
-  }
+  Stretch { plateau, sifted, runs }
 }
 
-pub spec fn Stretch.has_findings_of(self, other: Stretch) -> Bool {
-  identical(@sifted, other.sifted)
-    and identical(@evidence, other.evidence)
-    and @level == other.level
-    and @bulk == other.bulk
-}
-
-pub fn Stretch.with_sifted(self, sifted: [Run]) -> Stretch { Stretch { ..self, sifted } }
-
-// The same findings, for the runs that the evidence was drawn from.
-pub fn Stretch.covering(self, runs: [Run]) -> Stretch {
-  require not runs.is_empty()
-  proved require has_builds_of(runs, @evidence)
-
-  Stretch { ..self, runs }
-}
-
+pub fn Stretch.level(self) -> Nanos { @plateau.level }
 pub fn Stretch.first_build(self) -> Build { @runs[0].build }
 pub fn Stretch.last_build(self) -> Build { @runs[@runs.size - 1].build }
 
+pub spec fn Stretch.has_findings_of(self, other: Stretch) -> Bool {
+  identical(@plateau, other.plateau) and identical(@sifted, other.sifted)
+}
+
 // The levels have to differ by `percent`, and so does the bulk of the timings.
-pub fn Stretch.is_slower_than(self, fast: Stretch, percent: Percent) -> Bool {
+pub fn Plateau.is_slower_than(self, fast: Plateau, percent: Percent) -> Bool {
   claim result
     == (exceeds(@level, fast.level, percent)
       and @bulk is some(above)
@@ -137,7 +132,7 @@ pub fn Stretch.is_slower_than(self, fast: Stretch, percent: Percent) -> Bool {
   exceeds(@level, fast.level, percent) and exceeds(slow_bulk.low, fast_bulk.high, percent)
 }
 
-pub fn is_step(before: Stretch, after: Stretch, percent: Percent) -> Bool {
+pub fn is_step(before: Plateau, after: Plateau, percent: Percent) -> Bool {
   after.is_slower_than(before, percent) or before.is_slower_than(after, percent)
 }
 
@@ -170,8 +165,8 @@ pub proof fn counted_by_run(runs: [Run], low: Nanos, high: Nanos) {
 
 // Take any band that's narrower than a step. At least two of a step's timings lie outside it.
 pub proof fn a_step_takes_two_timings(
-  before: Stretch,
-  after: Stretch,
+  before: Plateau,
+  after: Plateau,
   percent: Percent,
   low: Nanos,
   high: Nanos,

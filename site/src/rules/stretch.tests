@@ -1,6 +1,6 @@
 import ./helpers { ms, timed }
 
-fn one_run(timings: [F64]) -> Stretch { Stretch([timed(1, timings)]) }
+fn one_run(timings: [F64]) -> Plateau { Plateau([timed(1, timings)]) }
 
 test "a change of exactly the smallest step counts, in either direction" {
   fast = one_run([4.0, 4.0])
@@ -18,6 +18,6 @@ test "a difference that hangs on one timing is no step" {
 
 test "neither a long run nor a lone timing drags the level" {
   long = timed(2, [9.0, 9.0, 9.0, 9.0, 9.0, 9.0, 9.0])
-  expect Stretch([timed(1, [4.0, 4.0]), long, timed(3, [4.1, 4.1])]).level == ms(4.1)
-  expect Stretch([timed(1, [6.0, 6.0]), timed(2, [2.0])]).level == ms(6.0)
+  expect Plateau([timed(1, [4.0, 4.0]), long, timed(3, [4.1, 4.1])]).level == ms(4.1)
+  expect Plateau([timed(1, [6.0, 6.0]), timed(2, [2.0])]).level == ms(6.0)
 }

@@ -70,11 +70,14 @@ pub fn summary(analysis: Analysis) -> Text { summary_lines(analysis).join(". ") 
 fn all_is_well(analysis: Analysis) -> Text {
   first = analysis.stretches.first() else return "No runs"
   latest = analysis.stretches[analysis.stretches.size - 1]
-  if analysis.stretches.size > 1 { return "Down from {ms(first.level)} to {ms(latest.level)}" }
-  if first.first_build() == first.last_build() { return "One build, at {ms(first.level)}" }
+  if analysis.stretches.size > 1 {
+    return "Down from {ms(first.level())} to {ms(latest.level())}"
+  }
+
+  if first.first_build() == first.last_build() { return "One build, at {ms(first.level())}" }
   strays = analysis.stray_runs().size
-  if strays == 0 { return "Level at {ms(first.level)}" }
-  "Level at {ms(first.level)}, with {strays.with_noun("stray", "strays")}"
+  if strays == 0 { return "Level at {ms(first.level())}" }
+  "Level at {ms(first.level())}, with {strays.with_noun("stray", "strays")}"
 }
 
 pub fn recovery(slowdown: Slowdown, analysis: Analysis) -> Text {

@@ -109,16 +109,16 @@ view Suggestions(analysis: Analysis, plot: Plot) {
 
 view Levels(stretches: [Stretch], plot: Plot) {
   for i, stretch in stretches key i {
-    y = percent(plot.y(stretch.level))
+    y = percent(plot.y(stretch.level()))
     end = percent(plot.x(stretch.last_build()))
     if stretches.get(i + 1) is some(next) {
       <line
         class="riser"
-        class.up={next.level > stretch.level}
+        class.up={next.level() > stretch.level()}
         x1={end}
         y1={y}
         x2={percent(plot.x(next.first_build()))}
-        y2={percent(plot.y(next.level))}
+        y2={percent(plot.y(next.level()))}
       />
     }
     <line class="level" x1={percent(plot.x(stretch.first_build()))} x2={end} y1={y} y2={y}/>
@@ -129,9 +129,14 @@ view StepLabels(stretches: [Stretch], plot: Plot) {
   for i, before in stretches key i {
     after = stretches.get(i + 1) else continue
     x = (plot.x(before.last_build()) + plot.x(after.first_build())) / 2.0
-    y = (plot.y(before.level) + plot.y(after.level)) / 2.0
-    <text class="step-label" class.up={after.level > before.level} x={percent(x)} y={percent(y)}>
-      {words.change(before.level, after.level)}
+    y = (plot.y(before.level()) + plot.y(after.level())) / 2.0
+    <text
+      class="step-label"
+      class.up={after.level() > before.level()}
+      x={percent(x)}
+      y={percent(y)}
+    >
+      {words.change(before.level(), after.level())}
     </text>
   }
 }

@@ -31,7 +31,7 @@ fn row_of(id: Str, run: Run, analysis: Analysis) -> Row {
     id,
     build: run.build,
     median: analysis.judged(run).median(),
-    level: analysis.stretch_of(run.build).level,
+    level: analysis.stretch_of(run.build).level(),
     is_stray: analysis.is_stray_run(run),
     entered: run.entered,
     note: run.note,

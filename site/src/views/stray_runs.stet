@@ -10,7 +10,7 @@ pub view StrayRuns(analysis: Analysis) {
     <div class="row strays">
       <span class="muted">"Set aside as stray until a second run agrees:"</span>
       for i, run in @strays key i {
-        offset = words.change(analysis.stretch_of(run.build).level, analysis.judged(run).median())
+        offset = words.change(analysis.stretch_of(run.build).level(), analysis.judged(run).median())
         <button
           class="small"
           data-tip="Enter another run of this build"

@@ -67,10 +67,15 @@ spec fn are_alike(one: Slowdown, other: Slowdown) -> Bool {
 // `describes` leaves no choice of ends, doubt or recovery, and looks neither at the runs as they
 // were entered nor at which builds exist. So two analyses with the same findings have the same
 // slowdowns, but for their suspects, and with the same builds they have those too.
-pub proof fn findings_decide_slowdowns(one: Analysis, other: Analysis, found: Division) {
+pub proof fn findings_decide_slowdowns(
+  one: Analysis,
+  other: Analysis,
+  sifted: History,
+  found: Outline,
+) {
   require one.percent == other.percent
-  require follow_from(one.stretches, one.tolerance, found)
-  require follow_from(other.stretches, other.tolerance, found)
+  require follow_from(one.stretches, one.tolerance, sifted, found)
+  require follow_from(other.stretches, other.tolerance, sifted, found)
   claim one.slowdowns.size == other.slowdowns.size
   claim every i, slowdown in one.slowdowns { are_alike(slowdown, other.slowdowns[i]) }
   claim if identical(one.existing, other.existing) {
@@ -183,7 +188,7 @@ proof fn judged_alike(
   require a.has_findings_of(b) and beside_a.has_findings_of(beside_b)
   claim are_judged_alike(a, beside_a, b, beside_b, tolerance)
 
-  prove every run in a.evidence {
+  prove every run in a.plateau.evidence {
     is_clear(run, a, beside_a, tolerance) == is_clear(run, b, beside_b, tolerance)
   }
 }

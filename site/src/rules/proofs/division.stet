@@ -1,15 +1,15 @@
 part of division
 
-proof fn same_evidence(stretches: [Stretch], found: [Stretch]) {
-  require stretches.size == found.size
-  require every i, stretch in stretches { identical(stretch.evidence, found[i].runs) }
+proof fn same_evidence(stretches: [Stretch], plateaus: [Plateau]) {
+  require stretches.size == plateaus.size
+  require every i, stretch in stretches { identical(stretch.plateau, plateaus[i]) }
   claim identical(
-    stretches.flat_map(stretch => stretch.evidence),
-    found.flat_map(stretch => stretch.runs),
+    stretches.flat_map(stretch => stretch.plateau.evidence),
+    plateaus.flat_map(plateau => plateau.evidence),
   )
 
-  if not found.is_empty() {
-    same_evidence(stretches[..found.size - 1], found[..found.size - 1])
+  if not plateaus.is_empty() {
+    same_evidence(stretches[..plateaus.size - 1], plateaus[..plateaus.size - 1])
   }
 }
 
@@ -26,12 +26,12 @@ proof fn slice_has_builds(runs: [Run], start: Int, end: Int, part: [Run]) {
   claim if start <= end { has_builds_of(runs[start..end], part) }
 }
 
-pub proof fn same_steps_carry_over(a: [Stretch], b: [Stretch], found: [Stretch]) {
-  about have_same_steps(a, found), have_same_steps(b, found)
-  claim if have_same_steps(a, found) and have_same_steps(b, found) { have_same_steps(a, b) }
+pub proof fn same_steps_carry_over(a: [Stretch], b: [Stretch], found: [Plateau]) {
+  about have_steps_of(a, found), have_steps_of(b, found)
+  claim if have_steps_of(a, found) and have_steps_of(b, found) { have_same_steps(a, b) }
 }
 
-proof fn each_has_builds(runs: [Run], stretches: [Stretch]) {
-  require has_builds_of(runs, stretches.flat_map(stretch => stretch.runs))
-  claim every stretch in stretches { has_builds_of(runs, stretch.runs) }
+proof fn each_has_builds(runs: [Run], plateaus: [Plateau]) {
+  require has_builds_of(runs, plateaus.flat_map(plateau => plateau.evidence))
+  claim every plateau in plateaus { has_builds_of(runs, plateau.evidence) }
 }

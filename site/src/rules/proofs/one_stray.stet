@@ -257,14 +257,14 @@ proof fn Mishap.stray_changes_no_evidence(self) {
 }
 
 proof fn evidence_has_two_outside(stretches: [Stretch], percent: Percent, low: Nanos, high: Nanos) {
-  require stretches.size >= 2 and is_step(stretches[0], stretches[1], percent)
+  require stretches.size >= 2 and is_step(stretches[0].plateau, stretches[1].plateau, percent)
   require (high - low) * 100 < low * percent
-  claim outside_in(stretches.flat_map(stretch => stretch.evidence), low, high) >= 2
+  claim outside_in(stretches.flat_map(stretch => stretch.plateau.evidence), low, high) >= 2
 
-  a_step_takes_two_timings(stretches[0], stretches[1], percent, low, high)
+  a_step_takes_two_timings(stretches[0].plateau, stretches[1].plateau, percent, low, high)
   prove identical(stretches, [stretches[0]] + [stretches[1]] + stretches[2..])
-  rest = stretches[2..].flat_map(stretch => stretch.evidence)
-  counted_by_run(stretches[0].evidence, low, high)
-  counted_by_run(stretches[1].evidence, low, high)
+  rest = stretches[2..].flat_map(stretch => stretch.plateau.evidence)
+  counted_by_run(stretches[0].plateau.evidence, low, high)
+  counted_by_run(stretches[1].plateau.evidence, low, high)
   counted_by_run(rest, low, high)
 }
