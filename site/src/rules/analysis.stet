@@ -1,16 +1,15 @@
 // All that the page says about one history.
-import ./division {
-  Division, Outline, divide, divides, find_plateaus, follow_from, have_steps_of, keeps_to_its_level,
-}
-import ./existing { Existing, every_number }
-import ./history { History }
 import ./clear_runs {
   clear_or_middle_runs, clear_timings, count_clear, count_clear_timings, is_clear,
   is_first_clear_or_middle, is_last_clear_or_middle,
 }
+import ./division { Division, divide, divides, follow_from, have_steps_of }
+import ./existing { Existing, every_number }
+import ./history { History }
 import ./noise { is_off_level }
 import ./recovery { Recovery, find_recovery, is_recovery_from }
 import ./run { Build, Nanos, Run, count_timings, has_no_more_timings }
+import ./search { Outline, find_plateaus, keeps_to_its_level }
 import ./slowdown { End, Slowdown, find_doubt }
 import ./stray_timings { without_stray_timings }
 import ./stretch { Percent, Stretch, is_drawn_from, is_step }

@@ -1,7 +1,7 @@
-// Proposes where a history changes level. Nothing here is trusted: division.stet keeps a cut only
+// Proposes where a history changes level. Nothing here is trusted: search.stet keeps a cut only
 // if the evidence on both sides bears it out.
 //
-// The search finds the cheapest way to explain the runs as a few levels. A run costs more the
+// It finds the cheapest way to explain the runs as a few levels. A run costs more the
 // further it is from its level, but never much more than 1, so a wild one can't pull a level along.
 import ./noise { is_off_level }
 import ./run { Build, Run }

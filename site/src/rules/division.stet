@@ -1,183 +1,16 @@
-// Divides a history into level stretches.
-import ./cuts { propose_cuts }
+// Divides a history into level stretches, in three stages:
+//
+// 1. stray_timings.stet sifts the history, so that no stray timing can change what follows.
+// 2. search.stet finds the plateaus in what's left. It sets some runs aside as it goes.
+// 3. share_out makes a stretch of each plateau, so that every run is in one, even a stray.
 import ./history { History }
-import ./noise { is_off_level }
-import ./run { Build, Run, has_no_more_timings, is_in_order }
+import ./noise
+import ./run { Run, has_no_more_timings, is_in_order }
+import ./search { Outline, are_apart, find_plateaus, keeps_to_its_level }
 import ./stray_timings { without_stray_timings }
 import ./stretch { Percent, Plateau, Stretch, has_builds_of, is_drawn_from, is_step }
 
 part proofs/division
-
-spec fn are_apart(plateaus: [Plateau]) -> Bool {
-  every i in 1..plateaus.size { plateaus[i - 1].last_build() < plateaus[i].first_build() }
-}
-
-// The plateaus hold each of the history's runs once, in order, and no two share a build.
-spec fn take_in(plateaus: [Plateau], history: History) -> Bool {
-  identical(plateaus.flat_map(plateau => plateau.evidence), history.runs) and are_apart(plateaus)
-}
-
-fn cut_at(history: History, cuts: [Build]) -> List<Plateau> {
-  claim take_in(result, history)
-  claim if cuts.is_empty() { result.size <= 1 }
-
-  runs = history.runs
-  prove is_in_order(runs)
-  var plateaus = List<Plateau>(), start = 0
-  for end in 1..=runs.size {
-    invariant 0 <= start < end and (end <= runs.size or start == runs.size)
-    invariant identical(plateaus.flat_map(plateau => plateau.evidence)[..], runs[..start])
-    invariant if cuts.is_empty() { plateaus.size <= Int(end > runs.size) }
-    invariant if start < runs.size and plateaus.last() is some(last) {
-      last.last_build() < runs[start].build
-    }
-
-    if end == runs.size or (runs[end].build != runs[end - 1].build and cuts.has(runs[end].build)) {
-      plateaus.push(Plateau(runs[start..end]))
-      start = end
-    }
-  }
-
-  plateaus
-}
-
-fn unfounded_cut(plateaus: [Plateau], percent: Percent) -> Build? {
-  claim if result is none {
-    every i in 1..plateaus.size { is_step(plateaus[i - 1], plateaus[i], percent) }
-  }
-
-  for i in 1..plateaus.size {
-    if not is_step(plateaus[i - 1], plateaus[i], percent) { return plateaus[i].first_build() }
-  }
-
-  none
-}
-
-pub spec fn keeps_to_its_level(plateau: Plateau, tolerance: F64) -> Bool {
-  every run in plateau.evidence { not is_off_level(run, plateau.level, tolerance) }
-}
-
-spec fn keep_to_their_levels(plateaus: [Plateau], tolerance: F64) -> Bool {
-  every plateau in plateaus { keeps_to_its_level(plateau, tolerance) }
-}
-
-// The furthest from their level come first.
-fn runs_off_level(plateaus: [Plateau], tolerance: F64) -> List<Run> {
-  claim if result.is_empty() { keep_to_their_levels(plateaus, tolerance) }
-
-  var strays = plateaus.flat_map(it => {
-    it.evidence
-      .filter(run => is_off_level(run, it.level, tolerance))
-      .map(run => (noise.distance(run.median(), it.level), run))
-  })
-
-  strays.sort_with((a, b) => a.0 > b.0)
-  strays.map(it => it.1)
-}
-
-// A lone run that's above both of its neighbors, or below both, isn't a change that lasted. The run
-// just after one has to wait, since it may only stand out beside the first.
-fn blips(plateaus: [Plateau]) -> List<Run> {
-  var found = List<Run>()
-  for i in 2..plateaus.size {
-    (before, middle, after) = (plateaus[i - 2], plateaus[i - 1], plateaus[i])
-    stands_out = (middle.level > before.level) == (middle.level > after.level)
-    if middle.evidence.size == 1 and stands_out and found.last() != before.evidence[0] {
-      found.push(middle.evidence[0])
-    }
-  }
-
-  found
-}
-
-// A search's plateaus stand only if it met no stray runs.
-data Attempt { plateaus: List<Plateau>, strays: List<Run> }
-
-// No cut is judged while there's a stray run, whose timings could outnumber the rest of its side.
-fn search(history: History, percent: Percent, tolerance: F64) -> Attempt {
-  claim take_in(result.plateaus, history)
-  claim if result.strays.is_empty() { keep_to_their_levels(result.plateaus, tolerance) }
-  claim if result.strays.is_empty() {
-    every i in 1..result.plateaus.size {
-      is_step(result.plateaus[i - 1], result.plateaus[i], percent)
-    }
-  }
-
-  var cuts = propose_cuts(history.runs, tolerance)
-  loop {
-    plateaus = cut_at(history, cuts)
-    strays = runs_off_level(plateaus, tolerance)
-    if not strays.is_empty() { return Attempt { plateaus, strays } }
-    unfounded = unfounded_cut(plateaus, percent)
-      else return Attempt { strays: blips(plateaus), plateaus }
-    cuts.retain(cut => cut != unfounded)
-  }
-}
-
-// Some plateaus, and the tolerance that they were found with.
-pub data Outline { plateaus: List<Plateau>, tolerance: F64 }
-
-// The plateaus were found in this history. They're apart, rest on no stray, and have a step
-// between each and the next.
-spec fn is_sound(found: Outline, history: History, percent: Percent) -> Bool {
-  plateaus = found.plateaus[..]
-  are_apart(plateaus)
-    and keep_to_their_levels(plateaus, found.tolerance)
-    and is_drawn_from(plateaus.flat_map(plateau => plateau.evidence), history.runs)
-    and every i in 1..plateaus.size { is_step(plateaus[i - 1], plateaus[i], percent) }
-}
-
-fn has_run_of_one_timing(runs: [Run]) -> Bool { runs.any(run => run.timings.size == 1) }
-
-// How many levels were found. Those that two runs show come first.
-fn Outline.levels_shown(self) -> (Int, Int) {
-  (@plateaus.count(plateau => plateau.evidence.size >= 2), @plateaus.size)
-}
-
-// An uneven run can outvote the runs of one timing beside it, or come between two that agree. So
-// there's a second search without the uneven runs, which stands if such runs then show more levels.
-pub fn find_plateaus(history: History, percent: Percent) -> Outline {
-  claim is_sound(result, history, percent)
-
-  found = settle(history, percent)
-  if not has_run_of_one_timing(history.runs) { return found }
-  uneven = noise.uneven_runs(history.runs, percent)
-  if uneven.is_empty() { return found }
-  retried = settle(history, percent, left_out: uneven)
-  is_better = retried.plateaus.size > 1
-    and retried.levels_shown() > found.levels_shown()
-    and retried.plateaus.any(plateau => has_run_of_one_timing(plateau.evidence))
-  if is_better { retried } else { found }
-}
-
-// A run's timings may be borne out, and yet turn out to be far from its level. The page would call
-// it a stray, so the search begins again without it.
-fn settle(history: History, percent: Percent, left_out: [Run] = []) -> Outline {
-  claim is_sound(result, history, percent)
-
-  // Longer stray runs stay in `measured`. Without them the noise would seem smaller, which would
-  // make strays of yet more runs.
-  var measured = history.without(left_out), evidence = measured
-  loop {
-    invariant is_drawn_from(measured.runs, history.runs)
-    invariant is_drawn_from(evidence.runs, history.runs)
-
-    tolerance = noise.tolerance(measured.runs, percent)
-    Attempt { plateaus, strays } = search(evidence, percent, tolerance)
-    if strays.is_empty() { return Outline { plateaus, tolerance } }
-
-    lone = strays.filter(run => run.timings.size == 1)
-    if lone.is_empty() {
-      evidence = evidence.without(strays)
-    } else {
-      // The milder ones may only look like strays beside the worst, so they get another hearing.
-      // Any timing that only the worst bore out goes with them.
-      worst = lone[..max(1, lone.size / 2)]
-      measured = without_stray_timings(measured.without(worst), percent)
-      evidence = measured
-    }
-  }
-}
 
 // A history's stretches, the tolerance that they were found with, and the history without its stray
 // timings, in which they were found.

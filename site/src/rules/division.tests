@@ -1,6 +1,6 @@
 import random
 import ./helpers { history_of, ms, runs_from, series, steady, timed }
-import ./run { Nanos, Run }
+import ./run { Build, Nanos, Run }
 
 fn starts(runs: [Run], percent: Percent = 5) -> List<Build> {
   divide(history_of(runs), percent).stretches.map(stretch => stretch.first_build())

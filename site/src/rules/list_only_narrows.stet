@@ -1,9 +1,9 @@
 // What a build list may change and what it may not, as claims that compare whole analyses.
 import ./analysis { Analysis, findings_decide_slowdowns }
-import ./division { find_plateaus }
 import ./existing { Existing }
 import ./history { History }
 import ./run { Build }
+import ./search { find_plateaus }
 import ./stray_timings { without_stray_timings }
 import ./stretch { Percent }
 

@@ -1,9 +1,10 @@
 // "One stray timing never establishes a step", as a claim that compares two whole analyses.
 import ./analysis { Analysis, findings_decide_slowdowns }
-import ./division { find_plateaus, have_same_steps }
+import ./division { have_same_steps }
 import ./existing { Existing }
 import ./history { History, order_of_entry_is_ignored }
 import ./run { Build, Nanos, Run }
+import ./search { find_plateaus }
 import ./stray_timings {
   agree, are_near, company, count_agreeing, is_borne_out, is_repeated, is_steady, left_with,
   scatter_in_a_run, sifted, without_stray_timings,
