@@ -1,4 +1,4 @@
-// All that the page says about one history.
+// A history's stretches and slowdowns, and how each of its runs is judged.
 import ./clear_runs {
   clear_or_middle_runs, clear_timings, count_clear, count_clear_timings, is_clear,
   is_first_clear_or_middle, is_last_clear_or_middle,

@@ -22,22 +22,20 @@ fn is_back(build: Build, slowdown: Slowdown, analysis: Analysis) -> Bool {
     and not exceeds(analysis.history.time_of(build), slowdown.before, analysis.percent)
 }
 
-// The first build of the longest such row, unless the slowdown has a full recovery.
+// The first build of the longest such row.
 pub fn comeback(slowdown: Slowdown, analysis: Analysis) -> Build? {
-  spec has_recovered = slowdown.recovery is some(it) and it.is_full
   claim every first: Int {
-    if not has_recovered and is_back_from(first, slowdown, analysis) {
+    if is_back_from(first, slowdown, analysis) {
       result is some(build) and build <= analysis.history.builds()[first]
     }
   }
 
   claim if result is some(build) {
-    not has_recovered and any first, timed in analysis.history.builds() {
+    any first, timed in analysis.history.builds() {
       timed == build and is_back_from(first, slowdown, analysis)
     }
   }
 
-  if slowdown.recovery is some(recovery) and recovery.is_full { return none }
   builds = analysis.history.builds()
   prove every later in 0..builds.size {
     every earlier in 0..later { builds[earlier] < builds[later] }

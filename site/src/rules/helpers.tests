@@ -1,7 +1,10 @@
 import random
 import time
+import ./analysis { Analysis }
+import ./findings { Findings }
 import ./history { History, Subject }
 import ./run { Build, Nanos, Run, nanos_per_ms }
+import ./stretch { Percent }
 
 pub fn day(number: Int) -> time.Date { time.Date.of(2027, 1, number) else panic("not a day") }
 
@@ -15,6 +18,10 @@ pub fn timed(build: Build, timings: [F64], card: Str = "Aurora", scene: Str = "F
 
 pub fn history_of(runs: [Run]) -> History {
   History(Subject { scene: "Fog", card: "Aurora" }, runs)
+}
+
+pub fn findings_of(runs: [Run], percent: Percent = 5) -> Findings {
+  Findings(Analysis(history_of(runs), percent, []))
 }
 
 // A run of three timings that agree.

@@ -2,6 +2,7 @@
 import random
 import ./analysis { Analysis }
 import ./existing { Existing }
+import ./findings { Findings }
 import ./helpers { history_of, rough_runs, steady, timed }
 import ./lineup { lineup }
 import ./outcome { outcome }
@@ -45,7 +46,7 @@ fn check_description(runs: [Run], percent: Percent) {
   analysis = Analysis(history_of(runs), percent, [4, 5, 6])
   for run in runs {
     expect analysis.stretch_of(run.build).runs.has(run)
-    expect outcome(run, analysis) != "" and 0.0 <= plot_of(analysis).x(run.build) <= 100.0
+    expect outcome(run, analysis) != "" and 0.0 <= plot_of(Findings(analysis)).x(run.build) <= 100.0
   }
 
   kept = without_stray_timings(analysis.history, percent).runs

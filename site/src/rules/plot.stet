@@ -1,7 +1,6 @@
 // Where builds and timings fall on a chart, as percentages of its width and height.
-import ./analysis { Analysis }
+import ./findings { Findings }
 import ./run { Build }
-import ./spells { spells_in }
 
 const side_margin = 2.0
 
@@ -12,16 +11,17 @@ pub data Plot { anchors: List<Build>, low: Int, high: Int } where anchors.size >
 // Even spacing opens up the builds that a hunt has packed together.
 pub type Spacing = to_scale | even
 
-pub fn plot_of(analysis: Analysis, spacing: Spacing = :to_scale) -> Plot {
-  var anchors = analysis.history.builds()
+pub fn plot_of(findings: Findings, spacing: Spacing = :to_scale) -> Plot {
+  var anchors = findings.analysis.history.builds()
   if spacing == :to_scale and anchors.size > 2 { anchors.remove_range(1, anchors.size - 1) }
-  (low, high) = timing_range(analysis)
+  (low, high) = timing_range(findings)
   Plot { anchors, low, high }
 }
 
 // The range takes in every timing near the levels, and the medians of a spell's runs, but not a
 // wild timing, which would flatten the rest. It's never so narrow that noise looks like a step.
-fn timing_range(analysis: Analysis) -> (Int, Int) {
+fn timing_range(findings: Findings) -> (Int, Int) {
+  analysis = findings.analysis
   levels = analysis.stretches.map(stretch => stretch.level()).sorted()
   (fastest, slowest) = (levels[0], levels[levels.size - 1])
   var low: Int = fastest, high: Int = slowest
@@ -32,7 +32,7 @@ fn timing_range(analysis: Analysis) -> (Int, Int) {
     }
   }
 
-  for spell in spells_in(analysis) {
+  for spell in findings.spells {
     for run in analysis.history.between(spell.first, spell.last) {
       high = max(high, analysis.judged(run).median())
     }

@@ -1,8 +1,8 @@
-import ./helpers { history_of, level_then, ms, timed }
+import ./helpers { findings_of, level_then, ms, timed }
 
-fn uneven() -> Analysis {
+fn uneven() -> Findings {
   runs = [timed(100, [4.0, 4.0]), timed(125, [4.0, 4.0, 400.0]), timed(200, [10.0, 10.0])]
-  Analysis(history_of(runs), 5, [])
+  findings_of(runs)
 }
 
 test "builds are placed to scale, or evenly" {
@@ -20,12 +20,12 @@ test "a wild timing is put on the edge, and doesn't stretch the chart" {
 }
 
 test "a single timing is in the middle" {
-  plot = plot_of(Analysis(history_of([timed(7, [4.0])]), 5, []))
+  plot = plot_of(findings_of([timed(7, [4.0])]))
   expect (plot.x(7), plot.y(ms(4.0))) == (50.0, 50.0) and plot.build_ticks() == [7]
 }
 
 fn scale(later: Str) -> (Int, Int) {
-  plot = plot_of(Analysis(history_of(level_then(later)), 5, []))
+  plot = plot_of(findings_of(level_then(later)))
   (plot.low, plot.high)
 }
 

@@ -1,9 +1,7 @@
 // A history that's plainly slower than it was. This goes by the builds' times alone, so it doesn't
 // matter which runs were set aside.
-import ./analysis { Analysis }
 import ./history { History }
 import ./run { Build, Nanos }
-import ./spells { spells_in }
 import ./stretch { Percent, exceeds }
 
 const smallest_rise: Percent = 10
@@ -69,15 +67,10 @@ fn widest_split(times: [Nanos], percent: Percent) -> Int? {
   widest?.split
 }
 
-// The history's rise, unless it has a slowdown or a spell, which says more.
-pub fn unexplained_rise(analysis: Analysis) -> Rise? {
-  claim (result is not none)
-    == (has_rise(analysis.history, analysis.percent)
-      and analysis.slowdowns.is_empty()
-      and spells_in(analysis).is_empty())
+pub fn rise_in(history: History, percent: Percent) -> Rise? {
+  claim (result is not none) == has_rise(history, percent)
 
-  if not analysis.slowdowns.is_empty() or not spells_in(analysis).is_empty() { return none }
-  builds = analysis.history.builds()
-  split = try widest_split(analysis.history.times(), analysis.percent)
+  builds = history.builds()
+  split = try widest_split(history.times(), percent)
   Rise { last_earlier: builds[split - 1], first_later: builds[split] }
 }

@@ -1,8 +1,9 @@
 // Compares the rises with a slow, plain reading of their rule.
 import random
-import ./helpers { history_of, runs_from, timed }
-import ./leads { checks_in }
+import ./check_again { checks_in }
+import ./helpers { findings_of, runs_from, timed }
 import ./run { Run }
+import ./spells { spells_in }
 import ./words
 
 fn plain_time(build: Build, runs: [Run]) -> F64 {
@@ -46,15 +47,16 @@ test "a rise is given and offered just when a history has one, and no slowdown o
   var warned = 0
   for seed in 0..2000 {
     var rng = random.new(seed)
-    analysis = Analysis(history_of(climbing_runs(edit rng)), percent, [])
-    said = words.summary(analysis)
+    findings = findings_of(climbing_runs(edit rng), percent: percent)
+    analysis = findings.analysis
+    said = words.summary(findings)
     is_explained = not analysis.slowdowns.is_empty() or not spells_in(analysis).is_empty()
     if not is_explained and plain_rise(analysis.history, percent) is some(rise) {
       warned += 1
       expect said == "Slower from build {rise.first_later}, with no clear step"
-      expect checks_in(analysis).map(it => it.build) == [rise.last_earlier, rise.first_later]
+      expect checks_in(findings).map(it => it.build) == [rise.last_earlier, rise.first_later]
     } else {
-      expect unexplained_rise(analysis) is none and not said.contains("Slower from")
+      expect findings.rise() is none and not said.contains("Slower from")
     }
   }
 

@@ -1,7 +1,6 @@
 // Compares the spells with a slow, plain reading of their rule.
 import random
-import ./helpers { history_of, timed }
-import ./rise { unexplained_rise }
+import ./helpers { findings_of, timed }
 import ./run { Run }
 import ./stretch { Percent }
 import ./words
@@ -48,12 +47,13 @@ test "a summary gives the newest spell, and is level or down only if there's non
   var with_one = 0, with_several = 0
   for seed in 0..1000 {
     var rng = random.new(seed)
-    analysis = Analysis(history_of(wild_runs(edit rng)), percent, [])
+    findings = findings_of(wild_runs(edit rng), percent: percent)
+    analysis = findings.analysis
     spells = plain_spells(analysis)
     expect spells_in(analysis).map(spell => (spell.first, spell.last)) == spells
-    said = words.summary(analysis)
+    said = words.summary(findings)
     is_calm = ["Level", "Down", "One build"].any(word => said.contains(word))
-    has_no_rise = unexplained_rise(analysis) is none
+    has_no_rise = findings.rise() is none
     expect is_calm == (spells.is_empty() and analysis.slowdowns.is_empty() and has_no_rise)
     expect said.contains("Slower in") == not spells.is_empty()
     (first, last) = spells.last() else continue

@@ -1,7 +1,9 @@
 // How the page writes figures and findings.
 import ./analysis { Analysis }
-import ./comeback { comeback, is_back_from }
-import ./rise { Rise, has_rise, unexplained_rise }
+import ./comeback { is_back_from }
+import ./findings { Findings, aftermath }
+import ./recovery { Recovery }
+import ./rise { Rise, has_rise }
 import ./run { Build, Nanos, nanos_per_ms }
 import ./slowdown { Doubt, Slowdown }
 import ./spells { Spell, spells_in }
@@ -35,37 +37,39 @@ pub fn headline(slowdown: Slowdown) -> Text {
   "{change(slowdown.before, slowdown.after)} in {range(slowdown.suspects)}"
 }
 
-// A history's most pressing slowdown and its newest spell, or else its rise, or else that all is
-// well.
-pub fn summary_lines(analysis: Analysis) -> List<Text> {
-  claim if spells_in(analysis).last() is some(newest) {
+// A history's verdict, and its newest spell if that's beside a slowdown.
+pub fn summary_lines(findings: Findings) -> List<Text> {
+  claim if spells_in(findings.analysis).last() is some(newest) {
     result.has(spell(newest)) and every line in result {
       not line.starts_with("Level") and not line.starts_with("Down")
     }
   }
 
   // However its runs were judged, a history that has plainly got slower isn't said to be well.
-  claim if has_rise(analysis.history, analysis.percent) {
+  claim if has_rise(findings.analysis.history, findings.analysis.percent) {
     every line in result {
       not line.starts_with("Level") and not line.starts_with("Down")
     }
   }
 
-  var lines = List<Text>()
-  if analysis.most_pressing() is some(slowdown) {
-    others = analysis.slowdowns.size - 1
-    lines.push(
-      if others == 0 { headline(slowdown) } else { "{headline(slowdown)}, and {others} more" }
-    )
-  }
+  match findings.verdict {
+    :slowdown(slowdown) => {
+      others = findings.analysis.slowdowns.size - 1
+      line = if others == 0 {
+        headline(slowdown)
+      } else {
+        "{headline(slowdown)}, and {others} more"
+      }
 
-  if spells_in(analysis).last() is some(newest) { lines.push(spell(newest)) }
-  if unexplained_rise(analysis) is some(found) { lines.push(rise(found)) }
-  if lines.is_empty() { lines.push(all_is_well(analysis)) }
-  lines
+      if findings.spells.last() is some(newest) { [line, spell(newest)] } else { [line] }
+    }
+    :spell(newest) => [spell(newest)]
+    :rise(found) => [rise(found)]
+    :all_is_well => [all_is_well(findings.analysis)]
+  }
 }
 
-pub fn summary(analysis: Analysis) -> Text { summary_lines(analysis).join(". ") }
+pub fn summary(findings: Findings) -> Text { summary_lines(findings).join(". ") }
 
 fn all_is_well(analysis: Analysis) -> Text {
   first = analysis.stretches.first() else return "No runs"
@@ -86,11 +90,14 @@ pub fn recovery(slowdown: Slowdown, analysis: Analysis) -> Text {
     if is_back_from(first, slowdown, analysis) { result != "The speed hasn't come back." }
   }
 
-  if comeback(slowdown, analysis) is some(build) {
-    return "The speed may have come back by build {build}."
+  match aftermath(slowdown, analysis) {
+    :recovery(found) => recovered(slowdown, found)
+    :comeback(build) => "The speed may have come back by build {build}."
+    :still_slow => "The speed hasn't come back."
   }
+}
 
-  found = slowdown.recovery else return "The speed hasn't come back."
+fn recovered(slowdown: Slowdown, found: Recovery) -> Text {
   subject = if found.is_full { "The speed" } else { "Some of the speed" }
   verb = if found.is_confirmed { "came back" } else { "may have come back" }
   rest = if found.is_full { "" } else { ", which is still {change(slowdown.before, found.level)}" }

@@ -2,6 +2,7 @@
 // size.
 import ../rules/analysis { Analysis }
 import ../rules/entry { exact_ms }
+import ../rules/findings { Findings }
 import ../rules/plot { Plot, Spacing, plot_of }
 import ../rules/run { Nanos, Run }
 import ../rules/stretch { Stretch }
@@ -9,8 +10,10 @@ import ../rules/words
 
 pub fn percent(amount: F64) -> Text { "{amount.to_fixed(2)}%" }
 
-pub view Sparkline(analysis: Analysis) {
-  live plot = plot_of(analysis)
+pub view Sparkline(findings: Findings) {
+  live plot = plot_of(findings)
+
+  analysis = findings.analysis
 
   <svg class="sparkline" aria-hidden="true">
     <Bands analysis={analysis} plot={@plot}/>
@@ -26,13 +29,15 @@ pub view Sparkline(analysis: Analysis) {
   </svg>
 }
 
-pub view Chart(analysis: Analysis) {
+pub view Chart(findings: Findings) {
   var spacing = Spacing.to_scale
-  live plot = plot_of(analysis, spacing: @spacing)
+  live plot = plot_of(findings, spacing: @spacing)
+
+  analysis = findings.analysis
 
   <figure class="panel chart">
     <div class="plot">
-      <svg role="img" aria-label="Timings by build. {words.summary(analysis)}.">
+      <svg role="img" aria-label="Timings by build. {words.summary(findings)}.">
         <Axes plot={@plot}/>
         <Bands analysis={analysis} plot={@plot}/>
         <Suggestions analysis={analysis} plot={@plot}/>

@@ -2,10 +2,8 @@
 import icons { Icon }
 import ../cards
 import ../notebook
-import ../rules/analysis { Analysis }
+import ../rules/findings { Findings }
 import ../rules/history { Subject }
-import ../rules/rise { unexplained_rise }
-import ../rules/spells { spells_in }
 import ./chart { Chart }
 import ./links { HistoryLink }
 import ./rename_form { RenameButton }
@@ -17,7 +15,7 @@ import ./spell_card { SpellCard }
 import ./stray_runs { StrayRuns }
 
 pub view HistoryScreen(subject: Subject) {
-  live found = notebook.analysis_of(subject)
+  live found = notebook.analysis_of(subject).map(analysis => Findings(analysis))
 
   <title>"{subject.scene} on {subject.card} · Shader Timing Notebook"</title>
   <header>
@@ -25,7 +23,7 @@ pub view HistoryScreen(subject: Subject) {
       <a class="back" href="/"><Icon name={icons.arrow_left}/>"All histories"</a>
       <h1>"{subject.scene} " <span class="muted">"on {subject.card}"</span></h1>
       <p>
-        if @found is some(analysis) { {extent(analysis)} } else { "This history has no runs." }
+        if @found is some(findings) { {extent(findings)} } else { "This history has no runs." }
       </p>
     </hgroup>
     <div class="row card-choices">
@@ -35,48 +33,51 @@ pub view HistoryScreen(subject: Subject) {
       }
     </div>
   </header>
-  if @found is some(analysis) {
-    <Chart analysis={analysis}/>
-    <Findings analysis={analysis}/>
-    <StrayRuns analysis={analysis}/>
-    <section><h2>"Runs"</h2><RunTable analysis={analysis}/></section>
+  if @found is some(findings) {
+    <Chart findings={findings}/>
+    if not findings.spells.is_empty() {
+      <section>
+        <h2>"Slow spells"</h2>
+        for spell in findings.spells.reversed() { <SpellCard spell={spell}/> }
+      </section>
+    }
+    <Slowdowns findings={findings}/>
+    <StrayRuns analysis={findings.analysis}/>
+    <section><h2>"Runs"</h2><RunTable analysis={findings.analysis}/></section>
   }
 }
 
-view Findings(analysis: Analysis) {
-  live spells = spells_in(analysis)
+view Slowdowns(findings: Findings) {
+  analysis = findings.analysis
 
-  if not @spells.is_empty() {
-    <section>
-      <h2>"Slow spells"</h2>
-      for spell in @spells.reversed() { <SpellCard spell={spell}/> }
-    </section>
-  }
   <section>
     <header><h2>"Slowdowns"</h2><SmallestStep/></header>
-    for i, slowdown in analysis.slowdowns.reversed() key i {
-      <SlowdownCard slowdown={slowdown} analysis={analysis}/>
-    }
-    if analysis.history.builds().size == 1 {
-      <p class="muted">"Time a second build, to have something to compare."</p>
-    } else if unexplained_rise(analysis) is some(rise) {
-      <RiseCard rise={rise}/>
-    } else if analysis.slowdowns.is_empty() and not @spells.is_empty() {
-      <p class="muted">"A spell may be hiding one, but there's no step to trace yet."</p>
-    } else if analysis.slowdowns.is_empty() {
-      <p class="muted">
-        "No lasting slowdown of {analysis.percent}% or more stands out from the noise."
+    match findings.verdict {
+      :slowdown(_) => for i, slowdown in analysis.slowdowns.reversed() key i {
+        <SlowdownCard slowdown={slowdown} analysis={analysis}/>
+      }
+      :spell(_) => <p class="muted">
+        "A spell may be hiding one, but there's no step to trace yet."
+      </p>
+      :rise(rise) => <RiseCard rise={rise}/>
+      :all_is_well => <p class="muted">
+        if analysis.history.builds().size == 1 {
+          "Time a second build, to have something to compare."
+        } else {
+          "No lasting slowdown of {analysis.percent}% or more stands out from the noise."
+        }
       </p>
     }
   </section>
 }
 
-fn extent(analysis: Analysis) -> Text {
+fn extent(findings: Findings) -> Text {
+  analysis = findings.analysis
   runs = analysis.history.runs.size.with_noun("run", "runs")
   builds = analysis.history.builds().size.with_noun("build", "builds")
 
   // Beside a rise, "in 1 level stretch" would say that nothing has changed.
-  if unexplained_rise(analysis) is not none { return "{runs} of {builds}" }
+  if findings.verdict is :rise(_) { return "{runs} of {builds}" }
   stretches = analysis.stretches.size.with_noun("level stretch", "level stretches")
   "{runs} of {builds}, in {stretches}"
 }

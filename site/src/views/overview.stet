@@ -1,6 +1,6 @@
 // The first screen, which shows the whole notebook at a glance.
 import ../notebook
-import ../rules/analysis { Analysis }
+import ../rules/findings { Findings }
 import ../rules/slowdown { Status }
 import ../rules/words
 import ./chart { Sparkline }
@@ -11,6 +11,8 @@ import ./smallest_step { SmallestStep }
 import ./status { StatusBadge, status_label, status_meaning }
 
 pub view Overview() {
+  live all_findings = notebook.analyses.map(analysis => Findings(analysis))
+
   <title>"Shader Timing Notebook"</title>
   if notebook.runs.is_empty() {
     <Welcome/>
@@ -22,9 +24,11 @@ pub view Overview() {
     <Tally/>
     <div class="board">
       <div class="scenes">
-        for scene in notebook.names.scenes { <Scene scene={scene}/> }
+        for scene in notebook.names.scenes {
+          <Scene scene={scene} shown={@all_findings.filter(it => it.subject().scene == scene)}/>
+        }
       </div>
-      <Queue/>
+      <Queue all_findings={@all_findings}/>
     </div>
   }
 }
@@ -48,27 +52,25 @@ view Tally() {
   </dl>
 }
 
-view Scene(scene: Str) {
-  live shown = notebook.analyses.filter(analysis => analysis.history.subject.scene == scene)
-
+view Scene(scene: Str, shown: [Findings]) {
   <section class="scene">
     <h2>{scene}</h2>
     <div class="tiles">
-      for analysis in @shown key analysis.history.subject.card { <Tile analysis={analysis}/> }
+      for findings in shown key findings.subject().card { <Tile findings={findings}/> }
     </div>
   </section>
 }
 
-view Tile(analysis: Analysis) {
-  subject = analysis.history.subject
+view Tile(findings: Findings) {
+  subject = findings.subject()
 
   <HistoryLink class="panel tile" subject={subject}>
     <header>
       <h3>{subject.card}</h3>
-      if analysis.most_pressing() is some(slowdown) { <StatusBadge status={slowdown.status()}/> }
+      if findings.verdict is :slowdown(slowdown) { <StatusBadge status={slowdown.status()}/> }
     </header>
-    <Sparkline analysis={analysis}/>
-    for line in words.summary_lines(analysis) { <p>{line}</p> }
+    <Sparkline findings={findings}/>
+    for line in words.summary_lines(findings) { <p>{line}</p> }
   </HistoryLink>
 }
 

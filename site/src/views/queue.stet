@@ -1,12 +1,14 @@
 // What to time, for someone who has just found a spare machine.
 import ../cards
 import ../notebook
-import ../rules/leads { Check, Lead, Reason, checks_in }
+import ../rules/check_again { Check, Reason, checks_in }
+import ../rules/findings { Findings }
+import ../rules/leads { Lead }
 import ../rules/words
 import ./links { HistoryLink }
 import ./run_form
 
-pub view Queue() {
+pub view Queue(all_findings: [Findings]) {
   var chosen = ""
   live renames = cards.watch_renames(on.rename: @chosen = value.name_for(@chosen))
 
@@ -14,8 +16,8 @@ pub view Queue() {
   live card = if notebook.names.cards.has(@chosen) { @chosen } else { "" }
   live on_card = notebook.leads.filter(lead => @card == "" or lead.subject.card == @card)
   live wanted = @on_card.filter(lead => lead.is_worth_timing())
-  live checks = notebook.analyses
-    .filter(analysis => @card == "" or analysis.history.subject.card == @card)
+  live checks = all_findings
+    .filter(findings => @card == "" or findings.subject().card == @card)
     .flat_map(checks_in)
 
   <aside class="queue">
