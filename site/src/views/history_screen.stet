@@ -7,12 +7,11 @@ import ../rules/history { Subject }
 import ./chart { Chart }
 import ./links { HistoryLink }
 import ./rename_form { RenameButton }
-import ./rise_card { RiseCard }
 import ./run_table { RunTable }
 import ./slowdown_card { SlowdownCard }
 import ./smallest_step { SmallestStep }
-import ./spell_card { SpellCard }
 import ./stray_runs { StrayRuns }
+import ./warning_card { RiseCard, SpellCard }
 
 pub view HistoryScreen(subject: Subject) {
   live found = notebook.analysis_of(subject).map(analysis => Findings(analysis))

@@ -1,3 +1,4 @@
+// What a history's tile and screen say of a rise.
 import test_tabs { BrowserTab, css }
 import ../rules/helpers { runs_from }
 import ./pages { add_run, open_with }

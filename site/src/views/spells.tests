@@ -1,3 +1,4 @@
+// What a history's tile and screen say of a spell.
 import test_tabs { BrowserTab, css }
 import ../rules/helpers { level_then }
 import ./pages { open_with }
