@@ -1,3 +1,4 @@
+// Runs and histories that several files of tests share.
 import random
 import time
 import ./analysis { Analysis }
@@ -53,6 +54,31 @@ pub fn runs_from(text: Str) -> List<Run> {
       timings.words().list().map(word => word.to_float() else panic("not a timing")),
     )
   })
+}
+
+// After level_then, these have a spell and no step.
+pub const tripled_at_no_level = "30: 8 9 10, 40: 12 14 16"
+
+// After level_then, these have a range of one build, which rests on one timing.
+pub const pinned_by_one = "21: 6, 30: 6 6 6, 40: 6 6 6"
+
+// A whole history, which has a rise and no step.
+pub const tripled_from_scatter = "10: 3.5 4 4.5, 20: 3 3.75 4.25, 30: 12 12 12, 40: 12 12 12"
+
+pub fn on(card: Str, runs: [Run], scene: Str = "Fog") -> List<Run> {
+  runs.map(run => Run { ..run, card, scene })
+}
+
+// A run on each of these cards, with its position as its id. A dash is a run that's deleted.
+pub fn runs_on(cards: [Text]) -> Map<Text, Run> {
+  var runs = Map<Text, Run>()
+  for i, card in cards {
+    if card != "-" {
+      runs["{i}"] = Run { ..timed(i, [4.0], card: card), note: "Run {i}" }
+    }
+  }
+
+  runs
 }
 
 // Up to ten runs of a few crowded builds, which slow down from 4 ms to 6 ms and may recover. Runs

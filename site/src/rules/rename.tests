@@ -1,14 +1,4 @@
-import ./helpers { timed }
-
-// A run on each of these cards, with its position as its id.
-fn runs_on(cards: [Text]) -> Map<Text, Run> {
-  var runs = Map<Text, Run>()
-  for i, card in cards {
-    runs["{i}"] = Run { ..timed(i, [4.0], card: card), note: "Run {i}" }
-  }
-
-  runs
-}
+import ./helpers { runs_on }
 
 fn renamed(cards: [Text], from: Str, to: Str, example_cards: [Text] = []) -> Map<Text, Run> {
   Rename { from, to }.apply(runs_on(cards), example_cards)

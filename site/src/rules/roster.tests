@@ -1,21 +1,14 @@
 import random
-import ./helpers { timed }
+import ./helpers { runs_on, timed }
 
-// A run on each of these cards, with its position as its id. A dash is a run that's deleted.
-fn runs_on(cards: Str) -> Map<Text, Run> {
-  var runs = Map<Text, Run>()
-  for i, card in cards.words().list() {
-    if card != "-" { runs["{i}"] = timed(i, [4.0], card: card) }
-  }
-
-  runs
-}
+// The notebook with these cards' runs, written as "A A - B".
+fn state(cards: Str) -> Map<Text, Run> { runs_on(cards.words().list().map(it => "{it}")) }
 
 // The name that run 0 would come back under, after the notebook has been in each of these states.
 fn name_after(states: Str) -> Text {
   var roster = Roster(), runs = Map<Text, Run>()
-  for state in states.split(',') {
-    runs = runs_on(state)
+  for cards in states.split(',') {
+    runs = state(cards)
     roster.notice(runs)
   }
 
@@ -56,23 +49,23 @@ test "a rename shows in the runs, and a run that's moved to another card isn't o
     ("B B B", ""),
   )
   var roster = Roster()
-  roster.notice(runs_on("A A B"))
-  roster.notice(runs_on(after))
+  roster.notice(state("A A B"))
+  roster.notice(state(after))
   expect roster.renames.map(it => "{it.from} to {it.to}").join(", ") == found
 }
 
 test "this tab's rename is told of once, and its edit of a card's only run isn't one" {
   var roster = Roster()
-  roster.notice(runs_on("A B"))
-  roster.notice_rename(roster.cards["0"], "C", runs_on("C B"))
-  roster.notice(runs_on("C B"))
-  roster.notice_edit("1", runs_on("C D"))
+  roster.notice(state("A B"))
+  roster.notice_rename(roster.cards["0"], "C", state("C B"))
+  roster.notice(state("C B"))
+  roster.notice_edit("1", state("C D"))
   expect roster.renames == [Rename { from: "A", to: "C" }]
 }
 
 test "a tab that misses some changes still never takes one card for another" (seed: u32) {
   var rng = random.new(seed), roster = Roster()
-  var names: List<Text> = ["A", "B", "C"], runs = runs_on("A B C A B C")
+  var names: List<Text> = ["A", "B", "C"], runs = state("A B C A B C")
   roster.notice(runs)
   cards = names.map(name => roster.card_called(name) else panic("it has runs"))
   for _ in 0..30 {

@@ -1,19 +1,14 @@
 // How the build list shapes a hunt, from the Builds screen to a slowdown's card.
-import test_tabs { BrowserTab, css, open_tab }
+import test_tabs { css, open_tab }
 import ../rules/helpers { level_then, runs_from }
-import ./pages { add_run, ends, fog_on_aurora, open_hunt, paste_builds }
+import ./pages {
+  add_run, ends, facts, finding, fog_on_aurora, offered, open_hunt, paste_builds, tiles,
+}
 
 with test_tabs
 
 const hunted = "{ends}, 483400: 4 4 4, 484200: 5 5 5"
 const not_covered = "Add to it under Builds"
-
-// The slowdown's headline, status and count, and its suggestion if it has one.
-fn finding(tab: BrowserTab) -> Text {
-  tab.texts(css(".slowdown h3, .slowdown .badge, .ends :nth-child(2), .advice .next")).join(", ")
-}
-
-fn facts(tab: BrowserTab) -> List<Text> { tab.texts(css(".facts li > span")) }
 
 const six = "+25% in builds 483150–484870, Open, 6 suspects, 483400"
 const pinned = "+25% in build 484200, Pinned, 1 suspect"
@@ -27,7 +22,7 @@ test "only the listed builds are suspects, and the findings follow the list at o
   expect tab.attribute(css(".strip :nth-child(4)"), "data-tip") == "483400: next"
 
   other = open_tab("/")
-  expect other.texts(css(".tile p")) == ["+25% in builds 483150–484870"]
+  expect tiles(other) == ["Open", "+25% in builds 483150–484870"]
   expect other.is_visible("+25%, 6 suspects") and other.is_visible("Time 483400")
   other.click("Builds")
   other.click("Clear the list")
@@ -56,7 +51,7 @@ test "one timing leaves a sole suspect unconfirmed" {
   tab = open_hunt(runs: runs_from("{ends}, 483400: 4 4 4, 484200: 5"))
   expect finding(tab) == "+25% in build 484200, Unconfirmed, 1 suspect"
   tab.click("All histories")
-  expect tab.texts(css(".recheck button")) == ["Check 484200"]
+  expect offered(tab) == "Check 484200"
 }
 
 const reopened = "+25% in builds 483800–484200, Open, 2 suspects, 483800"

@@ -1,11 +1,9 @@
 import test_tabs { BrowserTab, css, open_tab }
-import ./pages { add_run, builds_screen, changelists, fog_on_aurora, open_with, paste_builds }
+import ./pages {
+  add_run, builds_screen, changelists, column, fog_on_aurora, open_with, paste_builds,
+}
 
 with test_tabs
-
-fn column(tab: BrowserTab, number: Int) -> List<Text> {
-  tab.texts(css("tbody tr > :nth-child({number})"))
-}
 
 // The table's builds and descriptions, written as they would be pasted.
 fn shown(tab: BrowserTab) -> Text {

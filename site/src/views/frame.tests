@@ -1,6 +1,6 @@
 import test_tabs { css }
 import ../rules/helpers { series }
-import ./pages { add_run, open_with }
+import ./pages { add_run, exported, open_with }
 
 with test_tabs
 
@@ -26,6 +26,5 @@ test "a run that can't be saved can still be exported" {
   tab.set_storage_full(true)
   add_run(tab, "7", "4.5")
   expect tab.is_visible("This browser isn't saving the notebook. Export it before you leave.")
-  tab.click("Export")
-  expect tab.downloads()[0].text().contains("7,Aurora,Fog,4.50,")
+  expect exported(tab).contains("7,Aurora,Fog,4.50,")
 }

@@ -1,8 +1,9 @@
 import json
 import test_tabs { BrowserTab, css, open_tab, wait }
-import ../rules/helpers { level_then, series, timed }
-import ../rules/run { Run }
-import ./pages { add_run, fog_on_aurora, open_with }
+import ../rules/helpers { level_then, on, pinned_by_one, series, timed }
+import ./pages {
+  add_run, column, exported, facts, fog_on_aurora, import_csv, open_with, suggested, tiles,
+}
 
 with test_tabs
 
@@ -24,18 +25,14 @@ test "a tile leads to its history, whatever is in its names" {
   expect tab.texts(css("h1")) == ["Día + noche? on A&B #2 / 50%"]
   expect tab.is_visible("1 run of 1 build, in 1 level stretch")
   tab.click("All histories")
-  expect tab.texts(css(".tile p")) == ["One build, at 4.00 ms"]
-}
-
-fn on(card: Str, scene: Str, levels: [F64]) -> List<Run> {
-  series(levels).map(run => Run { ..run, card, scene })
+  expect tiles(tab) == ["One build, at 4.00 ms"]
 }
 
 fn open_mixture() -> BrowserTab {
-  runs = on("Aurora", "Fog", [4.0, 4.0, 5.0, 5.0])
-    + on("Basalt", "Fog", [8.0, 8.0, 12.0, 12.0])
-    + on("Cinder", "Fog", [1.0, 1.0, 1.0, 3.0])
-    + on("Dune", "Rain", [2.0, 2.0, 4.0, 4.0, 2.0, 2.0])
+  runs = on("Aurora", series([4.0, 4.0, 5.0, 5.0]))
+    + on("Basalt", series([8.0, 8.0, 12.0, 12.0]))
+    + on("Cinder", series([1.0, 1.0, 1.0, 3.0]))
+    + on("Dune", series([2.0, 2.0, 4.0, 4.0, 2.0, 2.0]), scene: "Rain")
   open_with(runs, address: "/")
 }
 
@@ -43,12 +40,11 @@ test "the overview counts the slowdowns, and sums up each history" {
   tab = open_mixture()
   expect tab.is_visible("18 runs of 2 scenes, on 4 cards")
   expect tab.texts(css(".tally dt")) == ["2 Open", "0 Pinned", "1 Unconfirmed", "1 Recovered"]
-  expect tab.texts(css(".tile .badge")) == ["Open", "Open", "Unconfirmed", "Recovered"]
-  expect tab.texts(css(".tile p")) == [
-    "+25% in builds 21–30",
-    "+50% in builds 21–30",
-    "+200% in builds 31–40",
-    "+100% in builds 21–30",
+  expect tiles(tab) == [
+    "Open", "+25% in builds 21–30",
+    "Open", "+50% in builds 21–30",
+    "Unconfirmed", "+200% in builds 31–40",
+    "Recovered", "+100% in builds 21–30",
   ]
   expect tab.count(css(".sparkline .dot")) == 18
   expect tab.attribute(css(".sparkline .band.is-unconfirmed"), "x") == "66.00%"
@@ -62,15 +58,12 @@ test "the queue puts large confirmed slowdowns first, and leaves out the recover
   tab.type("Spare machine", "Dune")
   expect tab.count(css(".errand")) == 0
   tab.type("Spare machine", "Cinder")
-  expect tab.texts(css(".errand button")) == ["Time 35"]
+  expect suggested(tab) == "Time 35"
   tab.click("Time build 35 of Fog on Cinder")
   expect ["Card", "Scene", "Build number"].map(field => tab.value(field)) == ["Cinder", "Fog", "35"]
 }
 
 fn tally(tab: BrowserTab) -> Text { tab.texts(css(".tally dt")).join(", ") }
-fn tile(tab: BrowserTab) -> List<Text> { tab.texts(css(".tile .badge, .tile p")) }
-
-const pinned_by_one = "21: 6, 30: 6 6 6, 40: 6 6 6"
 
 test "one timing at either end leaves a range of one build unconfirmed" {
   (later, headline) = each(
@@ -79,7 +72,7 @@ test "one timing at either end leaves a range of one build unconfirmed" {
     ("29: 4 4 4, 30: 4, 31: 6 6 6, 40: 6 6 6", "+50% in build 31"),
   )
   tab = open_with(level_then(later), address: "/")
-  expect tile(tab) == ["Unconfirmed", headline]
+  expect tiles(tab) == ["Unconfirmed", headline]
   expect tally(tab) == "0 Open, 0 Pinned, 1 Unconfirmed, 0 Recovered"
 }
 
@@ -89,20 +82,19 @@ test "a second run pins a range that rested on one timing, or opens it" {
     ("4 4 4", "Open", "+50% in builds 22–30", "Time 25"),
   )
   tab = open_with(level_then("{pinned_by_one}, 21: {second}"), address: "/")
-  expect tile(tab) == [badge, headline] and tab.texts(css(".errand button")).join("") == next
+  expect tiles(tab) == [badge, headline] and suggested(tab) == next
 }
 
 test "another card's range that rests on one timing isn't given as a fact" {
-  basalt = level_then(pinned_by_one).map(run => Run { ..run, card: "Basalt" })
+  basalt = on("Basalt", level_then(pinned_by_one))
   tab = open_with(series([4.0, 4.0, 6.0, 6.0]) + basalt)
-  expect tab.texts(css(".facts li > span"))[2..]
-    == ["Basalt may have slowed too: +50% in build 21."]
+  expect facts(tab)[2..] == ["Basalt may have slowed too: +50% in build 21."]
 }
 
 test "a slowdown names the cards whose ranges overlap its own, in the same scene" {
   tab = open_mixture()
   tab.visit("/?scene=Fog&card=Aurora")
-  expect tab.texts(css(".facts li > span"))[2..] == ["Basalt slowed too: +50% in builds 21–30."]
+  expect facts(tab)[2..] == ["Basalt slowed too: +50% in builds 21–30."]
   tab.click(css(".facts a"))
   expect tab.texts(css("h1")) == ["Fog on Basalt"]
 }
@@ -119,7 +111,7 @@ test "a slowdown in the example is hunted down, and only typed runs outlast the 
   tab.click("Edit build 1500")
   tab.click("Save")
   tab.click("Remove the example")
-  expect tab.texts(css("tbody tr > :first-child")) == ["1600", "1500"]
+  expect column(tab, 1) == ["1600", "1500"]
 }
 
 test "a build that was skipped in the example is forgotten with it" {
@@ -144,11 +136,6 @@ test "a build that was skipped in one's own hunt outlasts the example" {
 
 // The first three make something that could be lost or left behind.
 type Deed = skip_own | skip_in_example | edit_example | narrow_own | hide_steps
-
-fn exported(tab: BrowserTab) -> Text {
-  tab.click("Export")
-  tab.downloads().last()?.text() else ""
-}
 
 test "the example takes its own skips with it, and nothing of the person's" {
   set_time_limit(2m)
@@ -180,8 +167,7 @@ test "the example takes its own skips with it, and nothing of the person's" {
   expect (tab.stored(:local, "settings") else "").contains(`"skipped":` + json.encode(own_skips))
 
   restored = open_tab("/", browser: "laptop")
-  restored.add_file("runs.csv", "text/csv", backup.bytes)
-  restored.type(css("input[type=file]"), "runs.csv")
+  import_csv(restored, backup)
   restored.click("Remove the example")
   expect exported(restored) == backup
 }

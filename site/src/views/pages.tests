@@ -1,5 +1,6 @@
+// The steps and readings that the page's tests share.
 import json
-import test_tabs { BrowserTab, open_blank_tab }
+import test_tabs { BrowserTab, css, open_blank_tab }
 import ../rules/helpers { runs_from }
 import ../rules/run { Run }
 
@@ -50,4 +51,35 @@ pub fn paste_builds(tab: BrowserTab, text: Str) {
   tab.click("Builds")
   tab.paste("Builds to add", text)
   tab.click("Add builds")
+}
+
+pub const csv_header = "build,card,scene,timings_ms"
+
+pub fn import_csv(tab: BrowserTab, contents: [u8]) {
+  tab.add_file("runs.csv", "text/csv", contents)
+  tab.type(css("input[type=file]"), "runs.csv")
+}
+
+pub fn exported(tab: BrowserTab) -> Text {
+  tab.click("Export")
+  tab.downloads().last()?.text() else panic("nothing was exported")
+}
+
+// Each tile's status, if it has one, and its lines.
+pub fn tiles(tab: BrowserTab) -> List<Text> { tab.texts(css(".tile .badge, .tile p")) }
+
+// The buttons under "Time next", and those under "Check again".
+pub fn suggested(tab: BrowserTab) -> Text { tab.texts(css(".errand button")).join(", ") }
+pub fn offered(tab: BrowserTab) -> Text { tab.texts(css(".recheck button")).join(", ") }
+
+// Each slowdown's headline, status and count, and its suggestion if it has one.
+pub fn finding(tab: BrowserTab) -> Text {
+  tab.texts(css(".slowdown h3, .slowdown .badge, .ends :nth-child(2), .advice .next")).join(", ")
+}
+
+pub fn facts(tab: BrowserTab) -> List<Text> { tab.texts(css(".facts li > span")) }
+
+// A column of the screen's table, counting from 1.
+pub fn column(tab: BrowserTab, number: Int) -> List<Text> {
+  tab.texts(css("tbody tr > :nth-child({number})"))
 }

@@ -1,21 +1,18 @@
-import test_tabs { BrowserTab, css }
-import ../rules/helpers { level_then, runs_from }
+import test_tabs { css }
+import ../rules/helpers {
+  level_then, on, pinned_by_one, runs_from, tripled_at_no_level, tripled_from_scatter,
+}
 import ../rules/run { Run }
-import ./pages { add_run, open_hunt, open_with }
+import ./pages { add_run, offered, open_hunt, open_with, suggested, tiles }
 
 with test_tabs
 
-const tripled = "30: 8 9 10, 40: 12 14 16"
-const pinned_by_one = "21: 6, 30: 6 6 6, 40: 6 6 6"
 const all_narrowed = "No range needs narrowing. It's a good moment to time the newest build."
-
-fn offered(tab: BrowserTab) -> Text { tab.texts(css(".recheck button")).join(", ") }
-fn suggested(tab: BrowserTab) -> Text { tab.texts(css(".errand button")).join(", ") }
 
 test "spells and unconfirmed ranges are offered apart from the suggestions" {
   (later, checks, next) = each(
-    (tripled, "Check 30", ""),
-    ("{tripled}, 30: 9 9 9", "Check 40", "Time 25"),
+    (tripled_at_no_level, "Check 30", ""),
+    ("{tripled_at_no_level}, 30: 9 9 9", "Check 40", "Time 25"),
     ("30: 8", "", ""),
     ("30: 6 6 6, 40: 6 6 6, 50: 4 4 4, 60: 4 4 4, 70: 8 9 10, 80: 12 14 16", "Check 70", ""),
     ("30: 8, 40: 12, 50: 4 4 4, 60: 4 4 4, 70: 8 9 10", "Check 30, Check 70", ""),
@@ -40,10 +37,10 @@ test "spells and unconfirmed ranges are offered apart from the suggestions" {
   expect tab.is_visible(all_narrowed) == (checks == "" and next == "")
 }
 
-fn on(card: Str, later: Str) -> List<Run> { level_then(later).map(run => Run { ..run, card }) }
-
 test "the builds to check follow the chosen card, and open the form" {
-  runs = on("Aurora", tripled) + on("Basalt", "29: 4 4 4, 30: 6, 40: 6 6 6") + on("Cinder", "30: 4")
+  runs = on("Aurora", level_then(tripled_at_no_level))
+    + on("Basalt", level_then("29: 4 4 4, 30: 6, 40: 6 6 6"))
+    + on("Cinder", level_then("30: 4"))
   tab = open_with(runs, address: "/")
   expect offered(tab) == "Check 30, Check 30"
   expect tab.texts(css(".recheck small"))
@@ -68,7 +65,7 @@ test "a suspect that has only a hitch is offered, and timing it again pins the s
   tab.type("Timings in milliseconds", "4 4 4")
   tab.click("Save")
   tab.click("All histories")
-  expect tab.texts(css(".tile .badge, .tile p")) == ["Pinned", "+50% in build 22"]
+  expect tiles(tab) == ["Pinned", "+50% in build 22"]
   expect offered(tab) == "" and tab.is_visible(all_narrowed)
 }
 
@@ -77,15 +74,16 @@ const in_the_way =
 
 test "skipped builds are said to be in the way, if the chosen card has nothing else to offer" {
   pinned = "21: 6 6 6, 40: 6 6 6"
-  (other, is_blocked) = each((pinned, true), (tripled, false), ("30: 6 6 6, 40: 6 6 6", false))
-  tab = open_with(level_then("22: 6 6 6, 40: 6 6 6") + on("Basalt", other))
+  (other, is_blocked) =
+    each((pinned, true), (tripled_at_no_level, false), ("30: 6 6 6, 40: 6 6 6", false))
+  tab = open_with(level_then("22: 6 6 6, 40: 6 6 6") + on("Basalt", level_then(other)))
   tab.click("Skip build 21")
   tab.click("All histories")
   expect tab.is_visible(in_the_way) == is_blocked and not tab.is_visible(all_narrowed)
   tab.type("Spare machine", "Basalt")
   expect not tab.is_visible(in_the_way) and tab.is_visible(all_narrowed) == (other == pinned)
   tab.type("Spare machine", "Aurora")
-  expect tab.texts(css(".tile .badge, .tile p"))[..2] == ["Open", "+50% in builds 21–22"]
+  expect tiles(tab)[..2] == ["Open", "+50% in builds 21–22"]
   expect offered(tab) == "" and suggested(tab) == ""
   expect tab.is_visible(in_the_way) and not tab.is_visible(all_narrowed)
 }
@@ -101,7 +99,7 @@ test "a timed build isn't offered again if it's skipped, or isn't a suspect" {
 test "each build is offered once, with its first reason" {
   (runs, offers) = each<(List<Run>, List<Text>)>(
     (
-      runs_from("10: 3.5 4 4.5, 20: 3 3.75 4.25, 30: 12 12 12, 40: 12 12 12"),
+      runs_from(tripled_from_scatter),
       ["Comes just before a rise", "Check 20", "Begins a rise", "Check 30"],
     ),
     (

@@ -3,7 +3,7 @@ import test_tabs { BrowserTab, css, open_tab, wait }
 import ../rules/helpers { day, runs_from, timed }
 import ../rules/run { Run }
 import ../rules/sheet
-import ./pages { add_run, open_with }
+import ./pages { add_run, exported, finding, import_csv, open_with, suggested, tiles }
 
 with test_tabs
 
@@ -33,21 +33,6 @@ fn rename_to(tab: BrowserTab, name: Str) {
   tab.click("Save")
 }
 
-// The history's title, and its slowdown's headline, status and suggestion.
-fn shown(tab: BrowserTab) -> Text {
-  tab.texts(css("h1, .slowdown h3, .slowdown .badge, .advice .next")).join(", ")
-}
-
-fn exported(tab: BrowserTab) -> Text {
-  tab.click("Export")
-  tab.downloads().last()?.text() else panic("nothing was exported")
-}
-
-fn import_text(tab: BrowserTab, text: Str) {
-  tab.add_file("runs.csv", "text/csv", text.bytes)
-  tab.type(css("input[type=file]"), "runs.csv")
-}
-
 // Whether the notebook has just these runs, down to their notes and days.
 fn holds(tab: BrowserTab, runs: [Run]) -> Bool { exported(tab) == sheet.write_sheet(runs) }
 
@@ -59,14 +44,15 @@ test "a rename reaches every scene and screen, and outlasts a reload" {
   tab.press("enter")
   expect tab.is_visible("Renamed 6 runs to Radeon 9070.") and not tab.is_visible("Card name")
   if each(false, true) { tab.reload() }
-  expect shown(tab) == "Fog on Radeon 9070, +50% in builds 21–30, Open, 25"
+  expect tab.texts(css("h1")) == ["Fog on Radeon 9070"]
+  expect finding(tab) == "+50% in builds 21–30, Open, 10 suspects, 25"
   expect tab.title() == "Fog on Radeon 9070 · Shader Timing Notebook"
   tab.click(css(".cards a", text: "Devkit B2"))
   expect tab.is_visible("Radeon 9070 slowed too: +50% in builds 21–30.")
   tab.click("All histories")
   expect tab.is_visible("10 runs of 2 scenes, on 2 cards")
   expect tab.texts(css(".tile h3")) == ["Devkit B2", "Radeon 9070", "Radeon 9070"]
-  expect tab.texts(css(".scene:last-child .tile p")) == ["Level at 2.00 ms"]
+  expect tiles(tab)[4..] == ["Level at 2.00 ms"]
 }
 
 test "only the new name is offered, and the export differs in nothing else" {
@@ -94,7 +80,7 @@ test "a name is tidied, and may have any signs in it, or differ only in case" {
   tab.click("All histories")
   tab.click(css(".scene:last-child .tile"))
   expect tab.texts(css("h1")) == ["Rain on {name}"] and tab.count(css(".run")) == 2
-  import_text(tab, exported(tab))
+  import_csv(tab, exported(tab))
   expect tab.is_visible("That file has no runs that are new to the notebook.")
 }
 
@@ -106,7 +92,8 @@ test "a run that's typed in another case joins the renamed card" {
   tab.type("Build number", "25")
   tab.type("Timings in milliseconds", "4 4 4")
   tab.click("Save")
-  expect shown(tab) == "Fog on DEVKIT B, +50% in builds 26–30, Open, 27"
+  expect tab.texts(css("h1")) == ["Fog on DEVKIT B"]
+  expect finding(tab) == "+50% in builds 26–30, Open, 5 suspects, 27"
 }
 
 test "a refusal says why, and leaves the text to be corrected" {
@@ -144,7 +131,7 @@ test "an older export comes back as a separate card" {
   tab = open_devkit()
   older = exported(tab)
   rename_to(tab, "Radeon 9070")
-  import_text(tab, older)
+  import_csv(tab, older)
   expect tab.is_visible("Imported 6 new runs.")
   tab.click("All histories")
   expect tab.is_visible("16 runs of 2 scenes, on 3 cards")
@@ -152,8 +139,8 @@ test "an older export comes back as a separate card" {
 
 test "beside the example, only the person's own cards can be renamed" {
   tab = open_tab("/")
-  tiles = tab.texts(css(".tile"))
-  import_text(tab, sheet.write_sheet(ten_runs() + runs_of("Aurora 780", "Snow", "10: 1 1 1")))
+  before = tab.texts(css(".tile"))
+  import_csv(tab, sheet.write_sheet(ten_runs() + runs_of("Aurora 780", "Snow", "10: 1 1 1")))
   tally = tab.texts(css(".tally"))
   for scene in ["Volumetric fog", "Snow"] {
     tab.visit("/?scene={scene}&card=Aurora 780")
@@ -168,7 +155,7 @@ test "beside the example, only the person's own cards can be renamed" {
   tab.click("Save")
   expect tab.is_visible("Renamed 6 runs to Radeon 9070.")
   tab.click("All histories")
-  expect tab.texts(css(".tile")).filter(tile => tiles.has(tile)) == tiles
+  expect tab.texts(css(".tile")).filter(tile => before.has(tile)) == before
   expect tab.texts(css(".tally")) == tally
 
   tab.click("Remove the example")
@@ -194,7 +181,8 @@ test "Undo gives the old name back, to a run that was added since as well" {
   add_run(tab, "25", "4 4 4")
   tab.click("Undo")
   if each(false, true) { tab.reload() }
-  expect shown(tab) == "Fog on Devkit B, +50% in builds 26–30, Open, 27"
+  expect tab.texts(css("h1")) == ["Fog on Devkit B"]
+  expect finding(tab) == "+50% in builds 26–30, Open, 5 suspects, 27"
   expect exported(tab).lines().count(line => line.contains(",Devkit B,")) == 7
   tab.click("All histories")
   expect tab.is_visible("11 runs of 2 scenes, on 2 cards")
@@ -233,7 +221,7 @@ test "Undo is refused once another card has the old name" {
   tab = open_devkit()
   older = exported(tab)
   rename_to(tab, "Radeon 9070")
-  import_text(tab, older)
+  import_csv(tab, older)
   before = exported(tab)
   undo(tab, "Renamed 6 runs to Radeon 9070.")
   expect tab.is_visible(
@@ -273,14 +261,14 @@ test "a deleted run doesn't bring back a second spelling of a name" {
     address: "/?scene=Snow&card=radeon",
   )
   tab.click("Delete build 10")
-  import_text(tab, sheet.write_sheet(runs_of("Radeon", "Snow", "20: 9")))
+  import_csv(tab, sheet.write_sheet(runs_of("Radeon", "Snow", "20: 9")))
   undo(tab, "Deleted a run")
   expect holds(tab, ten_runs() + runs_of("Radeon", "Snow", "10: 9, 20: 9"))
 }
 
 test "undoing an import takes back its runs, whatever their card is called by then" {
   tab = open_devkit()
-  import_text(tab, sheet.write_sheet(runs_of("Devkit B", "Fog", "50: 6 6 6")))
+  import_csv(tab, sheet.write_sheet(runs_of("Devkit B", "Fog", "50: 6 6 6")))
   rename_to(tab, "Radeon 9070")
   undo(tab, "Imported 1 new run")
   expect holds(tab, ten_runs(card: "Radeon 9070"))
@@ -299,7 +287,7 @@ test "the run form and the spare machine follow a rename and its Undo" {
   expect tab.value("Card") == "Devkit B" and tab.value("Build number") == "27"
   tab.click("Cancel")
   expect tab.value("Spare machine") == "Devkit B"
-  expect tab.texts(css(".errand button")) == ["Time 27"]
+  expect suggested(tab) == "Time 27"
 }
 
 test "the history never leaves the screen, and Back doesn't go to its old name" {
@@ -401,7 +389,7 @@ test "a thousand runs are renamed together, as another tab sees it" {
   set_time_limit(2m)
   runs = List.filled_by(1000, i => timed(i, [4.0], card: "Devkit B", scene: "Scene {i % 20}"))
   tab = open_with([], address: "/?scene=Scene 0&card=Devkit B")
-  import_text(tab, sheet.write_sheet(runs))
+  import_csv(tab, sheet.write_sheet(runs))
   other = open_tab("/?scene=Scene 7&card=Devkit B")
   rename_to(tab, "Radeon 9070")
   expect tab.is_visible("Renamed 1,000 runs to Radeon 9070.")
@@ -441,7 +429,7 @@ test "a deleted run doesn't come back while another card has been given its name
   expect holds(tab, level_runs(name)) and tab.is_visible(stays_deleted(name))
   tab.reload()
   tab.click("All histories")
-  expect tab.texts(css(".tile h3, .tile p")) == [name, "Level at 4.00 ms"]
+  expect tab.texts(css(".tile h3")) == [name] and tiles(tab) == ["Level at 4.00 ms"]
   expect holds(tab, level_runs(name))
 }
 

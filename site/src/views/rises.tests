@@ -1,27 +1,23 @@
 // What a history's tile and screen say of a rise.
 import test_tabs { BrowserTab, css }
-import ../rules/helpers { runs_from }
-import ./pages { add_run, open_with }
+import ../rules/helpers { runs_from, tripled_from_scatter }
+import ./pages { add_run, open_with, tiles }
 
 with test_tabs
-
-const tripled = "10: 3.5 4 4.5, 20: 3 3.75 4.25, 30: 12 12 12, 40: 12 12 12"
 
 fn rise(build: Int) -> Text { "Slower from build {build}, with no clear step" }
 
 // What the first screen says of its one history, and what it offers to time or check.
-fn overview(tab: BrowserTab) -> List<Text> {
-  tab.texts(css(".tile .badge, .tile p, .queue li button"))
-}
+fn overview(tab: BrowserTab) -> List<Text> { tiles(tab) + tab.texts(css(".queue li button")) }
 
 test "a history that tripled from scattered runs has a rise, which isn't in the tally" {
-  tab = open_with(runs_from(tripled), address: "/")
+  tab = open_with(runs_from(tripled_from_scatter), address: "/")
   expect overview(tab) == [rise(30), "Check 20", "Check 30"]
   expect tab.texts(css(".tally b")) == ["0", "0", "0", "0"]
 }
 
 test "a history's screen gives its rise and doesn't call it level, until a run settles the step" {
-  tab = open_with(runs_from(tripled))
+  tab = open_with(runs_from(tripled_from_scatter))
   expect tab.texts(css(".rise h3")) == [rise(30)] and tab.is_visible("4 runs of 4 builds")
   expect tab.is_visible(
     "Every build from 30 on is slower than every build before it, but the timings don't settle a "

@@ -1,12 +1,8 @@
-import test_tabs { BrowserTab, css }
+import test_tabs { css }
 import ../rules/helpers { level_then, series, timed }
-import ./pages { add_run, open_with }
+import ./pages { add_run, column, open_with }
 
 with test_tabs
-
-fn column(tab: BrowserTab, number: Int) -> List<Text> {
-  tab.texts(css("tbody tr > :nth-child({number})"))
-}
 
 test "the table lists one card's runs by build, whenever they were entered" {
   tab = open_with(series([4.0, 9.0, 4.1, 6.0, 6.0]) + [timed(15, [1.0], card: "Basalt")])

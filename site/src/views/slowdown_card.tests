@@ -1,16 +1,15 @@
 import test_tabs { BrowserTab, css }
 import ../rules/helpers { level_then, runs_from, series, steady, timed }
-import ./pages { add_run, open_with }
+import ./pages { add_run, facts, finding, offered, open_with }
 
 with test_tabs
 
-fn heading(tab: BrowserTab) -> List<Text> { tab.texts(css(".slowdown header > *")) }
-fn facts(tab: BrowserTab) -> List<Text> { tab.texts(css(".facts li > span")) }
 fn advice(tab: BrowserTab) -> List<Text> { tab.texts(css(".advice > :not(div)")) }
 
 test "a slowdown is hunted down by following the suggestions" {
   tab = open_with(series([4.0, 4.0, 6.0, 6.0]))
-  expect heading(tab) == ["+50% in builds 21–30", "Open", "4.00 ms → 6.00 ms"]
+  expect finding(tab) == "+50% in builds 21–30, Open, 10 suspects, 25"
+  expect tab.texts(css(".levels")) == ["4.00 ms → 6.00 ms"]
   expect tab.texts(css(".ends span")) == ["20 is fast", "10 suspects", "30 is slow"]
   expect facts(tab) == ["Untested: 21–29.", "The speed hasn't come back."]
   expect advice(tab) == ["Time next", "25", "About 4 more runs should pin it down."]
@@ -24,7 +23,8 @@ test "a slowdown is hunted down by following the suggestions" {
     tab.press("enter")
   }
 
-  expect heading(tab) == ["+50% in build 24", "Pinned", "4.00 ms → 6.00 ms"]
+  expect finding(tab) == "+50% in build 24, Pinned, 1 suspect"
+  expect tab.texts(css(".levels")) == ["4.00 ms → 6.00 ms"]
   expect advice(tab) == ["It began in", "24", "The build just before it is fast."]
 }
 
@@ -45,19 +45,19 @@ test "the advice says when one run is left, when none is, and when a build is in
   expect advice(tab)[1] == "Every build in the range has been timed or skipped."
 
   doubted = open_with(level_then("21: 6, 30: 6 6 6, 40: 6 6 6"))
-  expect heading(doubted)[1] == "Unconfirmed"
+  expect finding(doubted) == "+50% in build 21, Unconfirmed, 1 suspect"
   expect advice(doubted)[..2] == ["It seems to begin in", "21"]
 }
 
 test "one slow run is unconfirmed until it's checked" {
   tab = open_with(series([4.0, 4.0, 4.0, 6.0]))
-  expect heading(tab)[1] == "Unconfirmed"
+  expect finding(tab) == "+50% in builds 31–40, Unconfirmed, 10 suspects, 35"
   expect facts(tab)[2] == "One side of this step rests on a single run, of build 40."
   tab.click("Check it")
   expect tab.value("Build number") == "40"
   tab.type("Timings in milliseconds", "6 6.1")
   tab.click("Save")
-  expect heading(tab)[1] == "Open" and facts(tab).size == 2
+  expect finding(tab) == "+50% in builds 31–40, Open, 10 suspects, 35" and facts(tab).size == 2
 }
 
 test "a stray inside the range is named, and isn't suggested" {
@@ -87,31 +87,31 @@ test "skipping moves the suggestion, and never narrows the range" {
   tab.click("Skip build 22")
   tab.reload()
   expect advice(tab)[0] == "Nothing left to suggest"
-  expect heading(tab)[..2] == ["+50% in builds 21–23", "Open"]
-    and facts(tab)[0] == "Untested: 21–22."
+  expect finding(tab) == "+50% in builds 21–23, Open, 3 suspects"
+  expect facts(tab)[0] == "Untested: 21–22."
   tab.click("Unskip build 22")
   expect advice(tab)[1] == "22"
 }
 
 test "a small step shows once the smallest step is lowered" {
   tab = open_with(series([4.0, 4.0, 4.16, 4.16]))
-  expect heading(tab).is_empty()
+  expect finding(tab) == ""
   tab.type("Smallest step", "3%")
   tab.reload()
-  expect heading(tab)[0] == "+4.0% in builds 21–30"
+  expect finding(tab) == "+4.0% in builds 21–30, Open, 10 suspects, 25"
 }
 
 test "a run counts as a single timing, whatever strays are beside it" {
   timings = each("6", "6 12", "6 12 0.6")
   tab = open_with(level_then("25: {timings}, 30: 6 6 6, 40: 6 6 6"))
-  expect heading(tab)[..2] == ["+50% in builds 21–25", "Open"] and advice(tab)[1] == "22"
+  expect finding(tab) == "+50% in builds 21–25, Open, 5 suspects, 22"
   expect facts(tab)[2] == "One end of this range rests on a single timing, of build 25."
   expect tab.count(css(".run.stray")) == 0 and tab.count(css(".strays")) == 0
 }
 
 test "a timing confirms a slowdown, whatever strays are beside it" {
   tab = open_with(level_then("30: 6 6 6, 40: {each("6", "6 12", "6 12 0.6")}"))
-  expect heading(tab)[..2] == ["+50% in builds 21–30", "Open"]
+  expect finding(tab) == "+50% in builds 21–30, Open, 10 suspects, 25"
 }
 
 test "an uneven run leaves a slowdown standing, and may narrow it" {
@@ -120,41 +120,38 @@ test "an uneven run leaves a slowdown standing, and may narrow it" {
       "10: 4.02, 20: 3.98, 30: 6.01, 40: 5.97",
       "25",
       "4.01 6.02 5.99",
-      "+50% in builds 21–30, Open, 25",
-      "+51% in builds 21–25, Open, 22",
+      "+50% in builds 21–30, Open, 10 suspects, 25",
+      "+51% in builds 21–25, Open, 5 suspects, 22",
     ),
     (
       "10: 4, 20: 4, 30: 4, 40: 4, 50: 8, 60: 8, 70: 8, 80: 8",
       "10",
       "4 8 8",
-      "+100% in builds 41–50, Open, 45",
-      "+100% in builds 41–50, Open, 45",
+      "+100% in builds 41–50, Open, 10 suspects, 45",
+      "+100% in builds 41–50, Open, 10 suspects, 45",
     ),
   )
-  finding = css(".slowdown h3, .slowdown .badge, .advice .next")
   tab = open_with(runs_from(runs))
-  expect tab.texts(finding).join(", ") == before
+  expect finding(tab) == before
   add_run(tab, build, timings)
-  expect tab.texts(finding).join(", ") == after
+  expect finding(tab) == after
 }
 
 const slowed = "30: 6 6 6, 40: 6 6 6"
 const scattered_fast = "50: 4, 60: 3.7, 70: 3.4"
 
-// The one slowdown's heading, suggestion and note, and then what's offered to check again.
+// The one slowdown's finding and note, and then what's offered to check again.
 fn hunt(later: Str) -> List<Text> {
   tab = open_with(level_then(later))
-  shown = heading(tab)[..2] + [advice(tab)[1], facts(tab)[1]]
+  shown: List<Text> = [finding(tab), facts(tab)[1]]
   tab.click("All histories")
-  shown + tab.texts(css(".recheck button"))
+  shown + [offered(tab)]
 }
 
 test "scattered runs at the old speed say that it may have come back" {
   later = each(scattered_fast, "50: 3 3.5 4, 60: 3.2 3.7 4.3")
   expect hunt("{slowed}, {later}") == [
-    "+50% in builds 21–30",
-    "Open",
-    "25",
+    "+50% in builds 21–30, Open, 10 suspects, 25",
     "The speed may have come back by build 50.",
     "Check 50",
   ]
@@ -167,7 +164,7 @@ test "it takes two fast builds at the end, and a run that settles it makes a rec
     ("50: 4", "Open", "The speed hasn't come back."),
     ("50: 4.2, 60: 3.4", "Open", "The speed hasn't come back."),
   )
-  expect hunt("{slowed}, {later}") == ["+50% in builds 21–30", status, "25", note]
+  expect hunt("{slowed}, {later}") == ["+50% in builds 21–30, {status}, 10 suspects, 25", note, ""]
 }
 
 test "the whole row is named, though it's no step down, or follows a partial recovery" {
@@ -181,5 +178,5 @@ test "the whole row is named, though it's no step down, or follows a partial rec
     ("{slowed}, 50: 5 5 5, 60: 5 5 5, 70: 4, 80: 3.7, 90: 3.4", "+50% in builds 21–30", 70),
   )
   note = "The speed may have come back by build {build}."
-  expect hunt(later) == [headline, "Open", "25", note, "Check {build}"]
+  expect hunt(later) == ["{headline}, Open, 10 suspects, 25", note, "Check {build}"]
 }

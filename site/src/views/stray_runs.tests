@@ -1,6 +1,6 @@
 import test_tabs { css }
 import ../rules/helpers { on_the_brink, series }
-import ./pages { add_run, open_with }
+import ./pages { add_run, finding, open_with }
 
 test "a stray that a second run repeats becomes a slowdown" with test_tabs {
   tab = open_with(series([4.0, 4.0, 5.0, 4.0, 4.0]))
@@ -8,7 +8,7 @@ test "a stray that a second run repeats becomes a slowdown" with test_tabs {
   tab.type("Timings in milliseconds", "5 5 5")
   tab.click("Save")
   expect tab.count(css(".strays")) == 0
-  expect tab.texts(css(".slowdown header > *"))[..2] == ["+25% in builds 21–30", "Recovered"]
+  expect finding(tab) == "+25% in builds 21–30, Recovered, 10 suspects, 25"
 }
 
 test "a timing that the page calls a stray opens no slowdown" with test_tabs {

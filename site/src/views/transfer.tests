@@ -1,20 +1,15 @@
-import test_tabs { BrowserTab, css, open_tab }
+import test_tabs { css, open_tab }
 import ../rules/helpers { timed }
-import ./pages { open_with }
+import ./pages { column, csv_header, exported, import_csv, open_with, tiles }
 
 with test_tabs
 
-fn import_rows(tab: BrowserTab, rows: Str) {
-  tab.add_file("runs.csv", "text/csv", "build,card,scene,timings_ms\n{rows}".bytes)
-  tab.type(css("input[type=file]"), "runs.csv")
-}
-
 test "importing a file twice adds its runs once, and Undo takes back only those" {
   tab = open_with([timed(1, [4.0])])
-  rows = "1,Aurora,Fog,4\n2,Aurora,Fog,4\n3,Aurora,Fog,9\n"
-  import_rows(tab, rows)
+  text = "{csv_header}\n1,Aurora,Fog,4\n2,Aurora,Fog,4\n3,Aurora,Fog,9\n"
+  import_csv(tab, text)
   expect tab.is_visible("Imported 2 new runs.")
-  import_rows(tab, rows)
+  import_csv(tab, text)
   expect tab.is_visible("That file has no runs that are new to the notebook.")
   expect tab.is_visible("3 runs of 3 builds, in 1 level stretch")
   tab.click("Undo")
@@ -23,7 +18,7 @@ test "importing a file twice adds its runs once, and Undo takes back only those"
 
 test "a bad line is named, and nothing is imported" {
   tab = open_with([timed(1, [4.0])])
-  import_rows(tab, "2,Aurora,Fog,4\n3,,Fog,4\n")
+  import_csv(tab, "{csv_header}\n2,Aurora,Fog,4\n3,,Fog,4\n")
   expect tab.is_visible("Nothing was imported. Line 3: Name the card.")
   expect tab.count(css(".run")) == 1
 }
@@ -31,9 +26,8 @@ test "a bad line is named, and nothing is imported" {
 test "an export has the person's own runs, and not the example's" {
   tab = open_with([], address: "/")
   tab.click("Show the example")
-  import_rows(tab, "2,Aurora,Fog,4.5 4.125\n")
-  tab.click("Export")
-  lines = tab.downloads()[0].text().lines()
+  import_csv(tab, "{csv_header}\n2,Aurora,Fog,4.5 4.125\n")
+  lines = exported(tab).lines()
   expect lines.size == 2 and lines[1].starts_with("2,Aurora,Fog,4.50 4.125,")
 }
 
@@ -42,25 +36,25 @@ test "a backup restores a run that began in the example, on a browser that still
   tab.click("Edit build 1500")
   tab.type("Note (optional)", "Ask about the driver")
   tab.click("Save")
-  tab.click("Export")
+  backup = exported(tab)
 
   other = open_tab("/?scene=Volumetric fog&card=Aurora 780", browser: "laptop")
-  other.add_file("runs.csv", "text/csv", tab.downloads()[0].text().bytes)
-  other.type(css("input[type=file]"), "runs.csv")
+  import_csv(other, backup)
   other.click("Remove the example")
-  expect other.texts(css("tbody tr > :nth-child(6)")) == ["Ask about the driver"]
+  expect column(other, 6) == ["Ask about the driver"]
 }
 
 test "a file that can't be read says why, and adds no run" {
-  header = "build,card,scene,timings_ms"
   (bytes, reason) = each<(List<u8>, Text)>(
     ([0xff, 0xfe, 0x38, 0x00], "The file isn't UTF-8 text."),
-    ("{header},entered\n10,A,Fog,4,yesterday".bytes, "Line 2: Write the day as in 2027-03-01."),
-    ("{header}\n10,A,Fog,4\n20,\"A,Fog,4".bytes, "Line 3 isn't valid CSV: a quote isn't closed."),
+    ("{csv_header},entered\n10,A,Fog,4,yesterday".bytes, "Line 2: Write the day as in 2027-03-01."),
+    (
+      "{csv_header}\n10,A,Fog,4\n20,\"A,Fog,4".bytes,
+      "Line 3 isn't valid CSV: a quote isn't closed.",
+    ),
   )
   tab = open_with([], address: "/")
-  tab.add_file("runs.csv", "text/csv", bytes)
-  tab.type(css("input[type=file]"), "runs.csv")
+  import_csv(tab, bytes)
   expect tab.is_visible("Nothing was imported. {reason}")
   expect tab.is_visible("Your notebook is empty")
 }
@@ -71,12 +65,11 @@ test "semicolons or tabs may separate the cells, and an export is named for its 
     "build;card;scene;timings_ms\n10;Devkit;Fog;4 4 4",
     "build\tcard\tscene\ttimings_ms\n20\tdevkit\tFOG\t4 4 4",
   ] {
-    tab.add_file("runs.csv", "text/csv", text.bytes)
-    tab.type(css("input[type=file]"), "runs.csv")
+    import_csv(tab, text)
   }
 
   expect tab.is_visible("2 runs of 1 scene, on 1 card")
-  expect tab.texts(css(".tile h3, .tile p")) == ["Devkit", "Level at 4.00 ms"]
+  expect tab.texts(css(".tile h3")) == ["Devkit"] and tiles(tab) == ["Level at 4.00 ms"]
   tab.click("Export")
   expect tab.downloads().map(file => file.name) == ["shader-timings-2027-03-01.csv"]
 }
@@ -84,13 +77,14 @@ test "semicolons or tabs may separate the cells, and an export is named for its 
 test "README.md's hunt runs as it's shown, from a first visit" {
   tab = open_tab("/")
   tab.click("Remove the example")
-  import_rows(tab, """
+  import_csv(tab, """
+    build,card,scene,timings_ms
     100,Devkit,Fog,4.01 3.99 4.00
     200,Devkit,Fog,4.02 4.00 3.98
     300,Devkit,Fog,6.01 5.99 6.00
     400,Devkit,Fog,6.00 6.02 5.98
     """)
-  expect tab.texts(css(".tile .badge, .tile p")) == ["Open", "+50% in builds 201–300"]
+  expect tiles(tab) == ["Open", "+50% in builds 201–300"]
   expect tab.is_visible("+50%, 100 suspects") and tab.is_visible("Time 250")
   tab.click("Time build 250 of Fog on Devkit")
   tab.type("Timings in milliseconds", "6 6 6")
