@@ -3,6 +3,7 @@ import json
 import test_tabs { BrowserTab, css, open_blank_tab }
 import ../rules/helpers { runs_from }
 import ../rules/run { Run }
+import ../rules/sheet
 
 pub const fog_on_aurora = "/?scene=Fog&card=Aurora"
 
@@ -82,4 +83,26 @@ pub fn facts(tab: BrowserTab) -> List<Text> { tab.texts(css(".facts li > span"))
 // A column of the screen's table, counting from 1.
 pub fn column(tab: BrowserTab, number: Int) -> List<Text> {
   tab.texts(css("tbody tr > :nth-child({number})"))
+}
+
+// Whether the notebook has just these runs, down to their notes and days.
+pub fn holds(tab: BrowserTab, runs: [Run]) -> Bool { exported(tab) == sheet.write_sheet(runs) }
+
+pub fn rename_to(tab: BrowserTab, name: Str) {
+  tab.click("Rename card")
+  tab.type("Card name", name)
+  tab.click("Save")
+}
+
+// Presses Undo on the message that has these words.
+pub fn undo(tab: BrowserTab, words: Str) {
+  at = tab.texts(css(".toast")).find_where(it => it.contains(words)) else panic("no such message")
+  tab.click(css(".toast:nth-child({at + 1}) button", text: "Undo"))
+}
+
+// Goes by links, since a reload would take the messages away.
+pub fn open_history(tab: BrowserTab, scene: Str, card: Str) {
+  if tab.is_visible("All histories") { tab.click("All histories") }
+  at = tab.texts(css(".scene h2")).find(scene) else panic("no such scene")
+  tab.click(css(".scene:nth-child({at + 1}) .tile h3", text: card))
 }

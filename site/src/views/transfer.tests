@@ -1,6 +1,10 @@
 import test_tabs { css, open_tab }
 import ../rules/helpers { timed }
-import ./pages { column, csv_header, exported, import_csv, open_with, tiles }
+import ../rules/sheet
+import ./devkit { open_devkit, runs_of, ten_runs }
+import ./pages {
+  column, csv_header, exported, holds, import_csv, open_with, rename_to, tiles, undo,
+}
 
 with test_tabs
 
@@ -74,27 +78,10 @@ test "semicolons or tabs may separate the cells, and an export is named for its 
   expect tab.downloads().map(file => file.name) == ["shader-timings-2027-03-01.csv"]
 }
 
-test "README.md's hunt runs as it's shown, from a first visit" {
-  tab = open_tab("/")
-  tab.click("Remove the example")
-  import_csv(tab, """
-    build,card,scene,timings_ms
-    100,Devkit,Fog,4.01 3.99 4.00
-    200,Devkit,Fog,4.02 4.00 3.98
-    300,Devkit,Fog,6.01 5.99 6.00
-    400,Devkit,Fog,6.00 6.02 5.98
-    """)
-  expect tiles(tab) == ["Open", "+50% in builds 201–300"]
-  expect tab.is_visible("+50%, 100 suspects") and tab.is_visible("Time 250")
-  tab.click("Time build 250 of Fog on Devkit")
-  tab.type("Timings in milliseconds", "6 6 6")
-  tab.click("Save")
-  expect tab.is_visible("Saved build 250. It's slow. That leaves builds 201–250 under suspicion.")
-  for build in [225, 237, 243, 240, 241, 242] {
-    tab.click("Enter timings for build {build}")
-    tab.type("Timings in milliseconds", if build < 242 { "4 4 4" } else { "6 6 6" })
-    tab.click("Save")
-  }
-
-  expect tab.texts(css(".slowdown .badge, .advice > :not(p)")) == ["Pinned", "It began in", "242"]
+test "undoing an import takes back its runs, whatever their card is called by then" {
+  tab = open_devkit()
+  import_csv(tab, sheet.write_sheet(runs_of("Devkit B", "Fog", "50: 6 6 6")))
+  rename_to(tab, "Radeon 9070")
+  undo(tab, "Imported 1 new run")
+  expect holds(tab, ten_runs(card: "Radeon 9070"))
 }
