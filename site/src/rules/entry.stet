@@ -1,7 +1,8 @@
-// Reads what a person typed as a run, or says what's wrong with it.
+// An entry is a run as a person types it. This file reads one, or says what's wrong with it.
 import time
 import unicode
 import ./run { Build, Nanos, Run, Timings, nanos_per_ms }
+import ./words
 
 pub data Entry {
   build: Text = "",
@@ -109,14 +110,8 @@ pub fn Entry.read(self, names: Names, entered: time.Date) -> Run {
   }
 }
 
-// A timing in milliseconds, with every digit that was entered.
-pub fn exact_ms(timing: Int) -> Text {
-  var fraction = (timing % nanos_per_ms).zero_pad(6)
-  while fraction.size > 2 and fraction.ends_with("0") { fraction.truncate(fraction.size - 1) }
-  "{timing / nanos_per_ms}.{fraction}"
-}
-
+// The entry that reads back as this run, for editing or exporting it.
 pub fn entry_of(run: Run) -> Entry {
-  timings = run.timings.map(exact_ms).join(" ")
+  timings = run.timings.map(words.exact_ms).join(" ")
   Entry { build: "{run.build}", card: run.card, scene: run.scene, timings, note: run.note }
 }

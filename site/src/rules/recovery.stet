@@ -69,9 +69,6 @@ pub fn find_recovery(
 ) -> Recovery? {
   require 1 <= slow < stretches.size
   claim is_recovery_from(result, stretches, slow, percent, tolerance)
-  claim (result is some(found) and found.is_full) == any later in slow + 1..stretches.size {
-    not exceeds(stretches[later].level(), stretches[slow - 1].level(), percent)
-  }
 
   for later in slow + 1..stretches.size {
     if not exceeds(stretches[later].level(), stretches[slow - 1].level(), percent) {

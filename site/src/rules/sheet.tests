@@ -1,4 +1,5 @@
 import ./helpers { day, timed }
+import ./words
 
 const header = "build,card,scene,timings_ms\n"
 
@@ -42,12 +43,12 @@ type Cells = List<Timings?> where it.size <= 4
 
 test "a row is imported with all of its timings, or not at all" (first: Timings, more: Cells) {
   comma = each(",", ";", "\t")
-  cells = more.map(timings => timings.map(it => it.map(entry.exact_ms).join(" ")) else "")
+  cells = more.map(timings => timings.map(it => it.map(words.exact_ms).join(" ")) else "")
 
   // A column of row numbers often has no name either.
   lines: List<List<Text>> = [
     ["", "build", "card", "scene", "timings_ms"] + List.filled(more.size, "") + ["note"],
-    ["0", "1", "Aurora", "Fog", first.map(entry.exact_ms).join(" ")] + cells + ["7"],
+    ["0", "1", "Aurora", "Fog", first.map(words.exact_ms).join(" ")] + cells + ["7"],
   ]
   runs = new_runs(lines.map(line => line.join(comma)).join("\n"), [], day(1)) catch _ {
     expect cells.any(it => it != "")

@@ -15,6 +15,13 @@ pub fn ms(timing: Nanos) -> Text {
   "{(F64(timing) / F64(nanos_per_ms)).to_fixed(places)} ms"
 }
 
+// A timing in milliseconds, with every digit that was entered, and no unit.
+pub fn exact_ms(timing: Int) -> Text {
+  var fraction = (timing % nanos_per_ms).zero_pad(6)
+  while fraction.size > 2 and fraction.ends_with("0") { fraction.truncate(fraction.size - 1) }
+  "{timing / nanos_per_ms}.{fraction}"
+}
+
 pub fn change(before: Nanos, after: Nanos) -> Text {
   percent = (100.0 * F64(after - before) / F64(before)).abs()
   sign = if after < before { "−" } else { "+" }

@@ -8,6 +8,7 @@ import widgets/toasts
 import ../notebook
 import ../rules/build_list { BuildList }
 import ../rules/run { Build }
+import ./refusals { show_refusal }
 
 pub data Row { build: Build, description: Text, is_timed: Bool, is_skipped: Bool }
 
@@ -110,9 +111,7 @@ view AddBuilds() {
   </form>
 }
 
-fn refuse_file(reason: Str) {
-  toasts.show("Nothing was added. {reason}", kind: :error, duration: 20s)
-}
+fn refuse_file(reason: Str) { show_refusal("Nothing was added.", reason) }
 
 action add_file(file: File) {
   overlap if running

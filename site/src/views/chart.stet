@@ -1,7 +1,6 @@
 // Draws a history. Every position is a percentage, so a chart fits any width and its text keeps its
 // size.
 import ../rules/analysis { Analysis }
-import ../rules/entry { exact_ms }
 import ../rules/findings { Findings }
 import ../rules/plot { Plot, Spacing, plot_of }
 import ../rules/run { Nanos, Run }
@@ -79,7 +78,7 @@ view Axes(plot: Plot) {
     for timing in plot.timing_ticks() {
       y = percent(plot.y(timing))
       <line class="rule" x1="0" x2="100%" y1={y} y2={y}/>
-      <text x="-8" y={y}>"{exact_ms(timing)} ms"</text>
+      <text x="-8" y={y}>"{words.exact_ms(timing)} ms"</text>
     }
   </g>
   <g class="build-axis">
@@ -149,7 +148,7 @@ view StepLabels(stretches: [Stretch], plot: Plot) {
 view RunMarks(run: Run, plot: Plot, median: Nanos, is_stray: Bool) {
   x = percent(plot.x(run.build))
   y = percent(plot.y(median))
-  timings = run.timings.map(exact_ms).join(", ")
+  timings = run.timings.map(words.exact_ms).join(", ")
 
   <g class="run" class.stray={is_stray} data-tip="Build {run.build}: {timings} ms">
     for i, timing in run.timings key i {

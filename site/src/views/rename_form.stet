@@ -6,6 +6,7 @@ import ../cards
 import ../rules/entry { tidy }
 import ../rules/rename { Rename }
 import ../rules/roster { Card }
+import ./refusals { show_refusal }
 
 action offer_undo(change: Rename, renamed: Card, count: Int) {
   overlap if running
@@ -15,7 +16,7 @@ action offer_undo(change: Rename, renamed: Card, count: Int) {
   // The usual ten seconds are too short to add a run and then think again.
   if not await toasts.show_with_button(message, "Undo", duration: 1m) { return }
   cards.rename_card(renamed, change.from) catch refusal {
-    return toasts.show("The rename wasn't undone. {refusal.message}", kind: :error, duration: 20s)
+    return show_refusal("The rename wasn't undone.", refusal.message)
   }
 }
 

@@ -8,10 +8,10 @@ import widgets/toasts
 import ../cards
 import ../notebook
 import ../rules/analysis { Analysis }
-import ../rules/entry { exact_ms }
 import ../rules/history { subject_of }
 import ../rules/run { Build, Nanos, Run }
 import ../rules/words
+import ./refusals { show_refusal }
 import ./run_form
 
 pub data Row {
@@ -46,7 +46,7 @@ action delete(id: Text) {
   notebook.remove(id)
   if not await toasts.show_with_button("Deleted a run of build {run.build}.", "Undo") { return }
   cards.restore_run(id, run, card) catch refusal {
-    toasts.show("The run wasn't brought back. {refusal.message}", kind: :error, duration: 20s)
+    show_refusal("The run wasn't brought back.", refusal.message)
   }
 }
 
@@ -102,9 +102,11 @@ view Timings(run: Run, judged: Run) {
     for i, timing in run.timings key i {
       if i > 0 { " " }
       if judged.timings.has(timing) {
-        {exact_ms(timing)}
+        {words.exact_ms(timing)}
       } else {
-        <s class="stray" data-tip="A stray timing, left out of the median">{exact_ms(timing)}</s>
+        <s class="stray" data-tip="A stray timing, left out of the median">
+          {words.exact_ms(timing)}
+        </s>
       }
     }
   </span>

@@ -5,10 +5,9 @@ import uploads
 import widgets/toasts
 import ../notebook
 import ../rules/sheet { new_runs, write_sheet }
+import ./refusals { show_refusal }
 
-fn refuse(reason: Str) {
-  toasts.show("Nothing was imported. {reason}", kind: :error, duration: 20s)
-}
+fn refuse(reason: Str) { show_refusal("Nothing was imported.", reason) }
 
 action import_file(file: File) {
   overlap if running
