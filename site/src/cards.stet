@@ -38,10 +38,11 @@ pub fn can_rename(name: Str) -> Bool { not is_among(name, @example_cards) }
 // Makes a rename, or undoes one, and returns how many runs the card has. Nothing waits between the
 // writes, so all are saved or none.
 pub fn rename_card(card: Card, to: Str) -> ignorable Int {
-  change = Rename { from: @roster.name_of(card, notebook.runs_by_id), to }
-  renamed = change.apply(notebook.runs_by_id, @example_cards)
+  // This is read once, since reading it after each write would copy all of the runs each time.
+  before = copy notebook.runs_by_id
+  renamed = Rename { from: @roster.name_of(card, before), to }.apply(before, @example_cards)
   for id, run in renamed {
-    if notebook.runs_by_id.get(id) != run { notebook.put(id, run) }
+    if before.get(id) != run { notebook.put(id, run) }
   }
 
   @roster.notice_rename(card, to, notebook.runs_by_id)
