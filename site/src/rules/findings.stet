@@ -1,5 +1,5 @@
-// Gathers a history's spells and rise beside its slowdowns, and says which finding gives way to
-// which. These count stray timings, and so are kept out of the analysis, which no stray may change.
+// Gathers the spells, the rise and the comebacks, and says which finding gives way to which. They
+// count stray timings, and so are kept out of the analysis, which no stray may change.
 import ./analysis { Analysis }
 import ./comeback { comeback, is_back_from }
 import ./history { Subject }
